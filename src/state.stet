@@ -1,0 +1,43 @@
+// The stored data, and the rules that every change to it has to follow.
+import json { Json }
+import server/saved_state { Tx }
+import server/store
+
+pub type StoreId = Text
+  where 1 <= it.size <= 64 and it.bytes.all(byte => byte is 'a'..='z' | '0'..='9' | '-'),
+    "must be 1 to 64 lower-case letters, digits or hyphens"
+
+pub type Name = Text where 1 <= it.size <= 200
+
+// A length of time in seconds, up to a year.
+pub type Period = Int where 1 <= it <= 31_536_000
+
+// How long after it's made each kind of batch has to be at headquarters.
+pub data Windows is Json {
+  payment: Period = 14_400,
+  stock: Period = 43_200,
+  sales: Period = 86_400,
+}
+
+pub data Settings is Json {
+  name: Name,
+  deliver_within_seconds: Windows = Windows {},
+  silent_after_seconds: Period = 900,
+}
+
+pub data Store { settings: Settings, registered_at: Moment }
+
+pub type State { pub stores: store.Table<Text, Store> = store.Table() }
+pub State is store.Tables
+
+pub const database = saved_state.Database<State>.new()
+
+pub State is saved_state.Stored {
+  fn rules(before: State, after: State, edit tx: Tx) {
+    State { stores } = after  // A new table won't compile until it's listed here.
+
+    // Removing a store would drop all that it owes.
+    none_removed = stores.all_changes(before.stores, (_, _, new_store) => new_store is not none)
+    tx.guard_rule("a store is never removed", none_removed)
+  }
+}
