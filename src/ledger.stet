@@ -1,0 +1,122 @@
+// Which of a store's batch numbers are known, and which of those headquarters has received.
+import json { Json }
+import server/store
+
+// JavaScript clients read numbers of this size exactly.
+pub type Number = Int where 1 <= it <= 1_000_000_000_000_000
+
+// The numbers from `first` to `last`, both included.
+pub data Range is Json { first: Number, last: Number } where first <= last
+
+pub fn Range.size(self) -> Int { @last - @first + 1 }
+
+spec fn covers(ranges: [Range], number: Int) -> Bool {
+  any range in ranges { range.first <= number <= range.last }
+}
+
+// The ranges rise, and no two of them overlap or touch.
+spec fn are_apart(ranges: [Range]) -> Bool {
+  every i in 0..ranges.size {
+    every j in i + 1..ranges.size { ranges[i].last + 1 < ranges[j].first }
+  }
+}
+
+// A store numbers its batches without holes, so every number from `first` to `highest` is known to
+// exist. While none is known, `highest` is just below `first`.
+pub type Ledger {
+  pub readonly first: Number,
+  pub readonly highest: Int,
+  pub readonly received: List<Range>,
+}
+  claim @first - 1 <= @highest <= 1_000_000_000_000_000
+  claim every range in @received { @first <= range.first and range.last <= @highest }
+  // Only neighbors are compared, since this is tested whenever a saved ledger is read.
+  claim every i in 1..@received.size { @received[i - 1].last + 1 < @received[i].first }
+
+pub Ledger is store.Row
+
+proof fn neighbors_suffice(ranges: [Range]) {
+  require every i in 1..ranges.size { ranges[i - 1].last + 1 < ranges[i].first }
+  claim are_apart(ranges)
+
+  if ranges.size > 1 { neighbors_suffice(ranges[..ranges.size - 1]) }
+}
+
+pub fn Ledger.new(first: Number) -> Ledger {
+  claim result.first == first and result.highest == first - 1 and result.received.is_empty()
+
+  Ledger { first, highest: first - 1, received: [] }
+}
+
+pub fn Ledger.is_received(self, number: Int) -> Bool {
+  claim result == covers(@received, number)
+
+  proof neighbors_suffice(@received)
+  at = @received.partition_point(range => range.last < number)
+  at < @received.size and @received[at].first <= number
+}
+
+// Records that this batch exists, and so do all those before it.
+pub fn Ledger.learn_of(edit self, number: Number) {
+  claim @first == old @first and @highest == max(old @highest, number)
+  claim @received == old @received
+
+  @highest = max(@highest, number)
+}
+
+// Records that headquarters has this batch.
+pub fn Ledger.confirm(edit self, number: Number) {
+  require number >= @first
+  claim @first == old @first and @highest == max(old @highest, number)
+
+  // This batch is received, and every other stays as it was.
+  claim every other: Int {
+    covers(@received, other) == (other == number or covers(old @received, other))
+  }
+
+  proof neighbors_suffice(@received)
+  @highest = max(@highest, number)
+  at = @received.partition_point(range => range.last < number)
+  if at < @received.size and @received[at].first <= number { return }
+
+  joins_previous = at > 0 and @received[at - 1].last + 1 == number
+  joins_next = at < @received.size and @received[at].first - 1 == number
+  if joins_previous and joins_next {
+    @received[at - 1].last = @received[at].last
+    _ = @received.remove(at)
+  } else if joins_previous {
+    @received[at - 1].last = number
+  } else if joins_next {
+    @received[at].first = number
+  } else {
+    @received.insert(at, Range { first: number, last: number })
+  }
+}
+
+// The batches that the store still owes.
+pub fn Ledger.missing(self) -> List<Range> {
+  // Each known number is either missing or received, and never both. No other number is either.
+  claim every number: Int {
+    covers(result, number) == (@first <= number <= @highest and not covers(@received, number))
+  }
+
+  claim are_apart(result)
+
+  proof neighbors_suffice(@received)
+  var gaps = List<Range>(), next: Int = @first
+  for at, range in @received {
+    invariant next == if at == 0 { @first } else { @received[at - 1].last + 1 }
+    invariant are_apart(gaps) and every gap in gaps { gap.last + 1 < next }
+    invariant every number: Int {
+      covers(gaps, number) == (@first <= number < next and not covers(@received, number))
+    }
+
+    if next < range.first { gaps.push(Range { first: next, last: range.first - 1 }) }
+    next = range.last + 1
+  }
+
+  if next <= @highest { gaps.push(Range { first: next, last: @highest }) }
+  gaps
+}
+
+pub fn Ledger.owed_count(self) -> Int { @missing().sum(range => range.size()) }
