@@ -120,3 +120,15 @@ pub fn Ledger.missing(self) -> List<Range> {
 }
 
 pub fn Ledger.owed_count(self) -> Int { @missing().sum(range => range.size()) }
+
+pub fn Ledger.is_empty(self) -> Bool { @highest < @first }
+
+// Returns whether this still has every known number and every receipt of an earlier ledger.
+pub fn Ledger.extends(self, earlier: Ledger) -> Bool {
+  if earlier.is_empty() { return true }
+
+  @first == earlier.first and @highest >= earlier.highest and earlier.received.all(kept => {
+    at = @received.partition_point(range => range.last < kept.last)
+    at < @received.size and @received[at].first <= kept.first
+  })
+}

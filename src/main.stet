@@ -8,11 +8,13 @@ import server/config
 import server/http
 import server/saved_state
 import ./access
+import ./receipts
 import ./state { database }
 import ./stores
 
 fn add_routes(edit router: http.Router<Text>) {
   stores.add_routes(edit router)
+  receipts.add_routes(edit router)
   router.health("/healthz", () => true)
 }
 

@@ -1,7 +1,10 @@
 // The stored data, and the rules that every change to it has to follow.
+import error
 import json { Json }
 import server/saved_state { Tx }
 import server/store
+import ./access
+import ./ledger { Ledger }
 
 pub type StoreId = Text
   where 1 <= it.size <= 64 and it.bytes.all(byte => byte is 'a'..='z' | '0'..='9' | '-'),
@@ -25,7 +28,16 @@ pub data Settings is Json {
   silent_after_seconds: Period = 900,
 }
 
-pub data Store { settings: Settings, registered_at: Moment }
+pub data Store { settings: Settings, registered_at: Moment, ledger: Ledger }
+
+// This bounds the work for one store, and stops a mistyped number from opening a vast gap.
+const max_owed_batches = 100_000
+
+pub fn Store.check_quota(self) {
+  if @ledger.owed_count() > max_owed_batches {
+    fail error.conflict("the store would owe over 100,000 batches", code: "too_many_owed")
+  }
+}
 
 pub type State { pub stores: store.Table<Text, Store> = store.Table() }
 pub State is store.Tables
@@ -39,5 +51,21 @@ pub State is saved_state.Stored {
     // Removing a store would drop all that it owes.
     none_removed = stores.all_changes(before.stores, (_, _, new_store) => new_store is not none)
     tx.guard_rule("a store is never removed", none_removed)
+
+    nothing_forgotten = stores.all_changes(before.stores, (_, old_store, new_store) => {
+      was = old_store else return true
+      new_store is some(now) and now.ledger.extends(was.ledger)
+    })
+
+    tx.guard_rule("no known number and no receipt is forgotten", nothing_forgotten)
+
+    none_confirmed = stores.all_changes(before.stores, (_, old_store, new_store) => {
+      now = new_store else return true
+      was = old_store else return now.ledger.received.is_empty()
+      now.ledger.received == was.ledger.received
+    })
+
+    may_confirm = tx.role == access.headquarters_role
+    tx.guard_rule("only headquarters confirms a batch", may_confirm or none_confirmed)
   }
 }

@@ -1,0 +1,53 @@
+// What headquarters has received from each store, and what's still missing.
+import error
+import json { Json }
+import server/http { Request, Response, SignedIn }
+import server/verbs { Verbs }
+import ./access { Headquarters }
+import ./ledger { Ledger, Number, Range }
+import ./state { database, StoreId }
+
+pub fn add_routes(edit router: http.Router<Text>) {
+  router.write("POST /stores/:id/receipts", record)
+  router.read("GET /stores/:id/ranges", show_ranges)
+}
+
+type Numbers = List<Number> where 1 <= it.size <= 1_000
+data Receipt is Json { numbers: Numbers }
+data Recorded is Json { owed_batches: Int }
+
+// A receipt may come before the store has reported its batches, and may be repeated.
+fn record(by: Headquarters, request: Request, id: StoreId, receipt: Receipt) -> Response {
+  database.write(request, by.caller, (state, _) => {
+    var store = error.found(state.stores.get(id))
+    for number in receipt.numbers {
+      if number < store.ledger.first {
+        fail error.conflict("a number is below the store's first", code: "before_first_number")
+      }
+
+      store.ledger.confirm(number)
+    }
+
+    store.check_quota()
+    owed_batches = store.ledger.owed_count()
+    state.stores.put(id, store)
+    http.json_of(200, Recorded { owed_batches })
+  })
+}
+
+data Ranges { known: Range?, received: List<Range>, missing: List<Range> }
+Ranges is Json { writes_null = true }
+
+fn ranges_of(ledger: Ledger) -> Ranges {
+  known: Range? = if ledger.is_empty() {
+    none
+  } else {
+    Range { first: ledger.first, last: ledger.highest }
+  }
+
+  Ranges { known, received: ledger.received, missing: ledger.missing() }
+}
+
+fn show_ranges(_: SignedIn<Text>, request: Request, id: StoreId) -> Ranges {
+  database.read(request, state => ranges_of(error.found(state.stores.get(id)).ledger))
+}

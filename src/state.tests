@@ -1,0 +1,48 @@
+// Each test breaks a rule in `State.rules` on purpose, so that it's noticed if the rule is
+// weakened.
+import ./ledger { Number }
+
+fn ledger_with(highest: Number, received: [Number]) -> Ledger {
+  var ledger = Ledger(1)
+  ledger.learn_of(highest)
+  for number in received { ledger.confirm(number) }
+  ledger
+}
+
+// Returns whether the rules allow a change to a store that has had batches 1, 2 and 4 of 5
+// confirmed.
+fn allows(role: Int, change: fn(edit State)) -> Bool {
+  var before = State {}
+  before.stores.put("leeds", Store {
+    settings: Settings { name: "Leeds" },
+    registered_at: Moment.epoch(),
+    ledger: ledger_with(5, [1, 2, 4]),
+  })
+
+  var after = copy before, tx = saved_state.fake_tx("someone", Moment.epoch(), role: role)
+  change(edit after)
+  saved_state.run_rules(before, after, edit tx)
+  tx.broken_rule is none
+}
+
+fn allows_ledger(role: Int, ledger: Ledger) -> Bool {
+  allows(role, state => {
+    _ = state.stores.update("leeds", store => { store.ledger = ledger })
+  })
+}
+
+test "a store is never removed" {
+  expect not allows(access.staff_role, state => state.stores.remove("leeds"))
+}
+
+test "no known number and no receipt is forgotten" {
+  expect allows_ledger(access.headquarters_role, ledger_with(6, [1, 2, 3, 4]))
+  expect not allows_ledger(access.headquarters_role, ledger_with(4, [1, 2, 4]))
+  expect not allows_ledger(access.headquarters_role, ledger_with(5, [2, 3, 4]))
+  expect not allows_ledger(access.headquarters_role, ledger_with(5, [1, 2, 5]))
+}
+
+test "only headquarters confirms a batch" {
+  expect allows_ledger(access.staff_role, ledger_with(6, [1, 2, 4]))
+  expect not allows_ledger(access.staff_role, ledger_with(5, [1, 2, 3, 4]))
+}
