@@ -1,12 +1,15 @@
 // Who is calling, and what they may do.
+import codec
 import error
 import settings
 import server/auth
 import server/config
 import server/http { SignedIn }
 import server/verbs { NoDatabase }
+import ./state { database, StoreId }
 
 // Headquarters is the system that receives the batches. Staff rank above it, but can't confirm one.
+pub const store_role = 0
 pub const headquarters_role = 1
 pub const staff_role = 2
 
@@ -27,7 +30,36 @@ pub fn sign_in(tokens: Tokens, request: http.SignInRequest) -> auth.SignIn<Text>
     return auth.by_proof(proof, staff_role)
   }
 
-  auth.by_proof(auth.verify_token(request.bearer(), tokens.headquarters), headquarters_role)
+  if auth.verify_token(request.bearer(), tokens.headquarters) is some(proof) {
+    return auth.by_proof(proof, headquarters_role)
+  }
+
+  auth.by_hash(request.bearer(), hash => {
+    (id, _) = database.state().keys.find(it => it.hash, codec.hex(hash)) else return :unknown
+    :found(store_caller(id), store_role)
+  })
+}
+
+// The name that a store's own server signs in under.
+pub fn store_caller(id: Str) -> Text { "store:{id}" }
+
+// A store's server deals only with that store. Staff and headquarters deal with them all.
+pub fn may_reach(caller_id: Str, role: Int, id: Str) -> Bool {
+  role > store_role or caller_id == store_caller(id)
+}
+
+data InStore { id: StoreId }
+
+// Someone who may read about the store in the path.
+pub check Viewer { pub readonly store_id: StoreId }
+
+pub Viewer is verbs.Caller<Text> {
+  checks = ["own store"]
+  may_write = false
+  fn admit(take by: SignedIn<Text>, given: InStore, edit _tx: NoDatabase) -> Viewer {
+    if not may_reach(by.id, by.role, given.id) { fail error.not_found() }
+    Viewer { store_id: given.id }
+  }
 }
 
 pub check Headquarters { pub readonly caller: SignedIn<Text> }

@@ -22,6 +22,11 @@ fn register(id: Str) {
   expect staff().put("/stores/{id}", json.object().put("name", id).finish()).status() == 201
 }
 
+// Issues a new key, and returns the store's server signed in with it.
+fn server_of(id: Str) -> TestClient {
+  with_token(id, staff().post("/stores/{id}/key", "").text_at("key"))
+}
+
 fn confirm(id: Str, numbers: List<Int>) -> Reply {
   headquarters().post("/stores/{id}/receipts", json.object().put("numbers", numbers).finish())
 }
@@ -97,5 +102,37 @@ test "the first number can be corrected only while no batch is known" {
     expect moved.text_at("error") == "numbering_begun"
     expect staff().put("/stores/leeds", `{"name":"Leeds Central"}`).int_at("first_number") == 10
     expect ranges("leeds", "missing") == "10-11"
+  })
+}
+
+test "stores are listed a page at a time" {
+  with_server(() => {
+    for id in ["york", "bath", "leeds"] { register(id) }
+    first = staff().get("/stores?limit=2")
+    expect first.text_at("stores.0.id") == "bath" and first.text_at("stores.1.id") == "leeds"
+    second = staff().get("/stores?limit=2&from={first.text_at("next")}")
+    expect second.text_at("stores.0.id") == "york" and second.json_at("next") == "null"
+  })
+}
+
+test "a store's key opens only that store, and only until it's replaced" {
+  with_server(() => {
+    for id in ["leeds", "york"] { register(id) }
+    leeds = server_of("leeds")
+    for page in ["", "/ranges"] {
+      expect leeds.get("/stores/leeds{page}").status() == 200
+      expect leeds.get("/stores/york{page}").status() == 404
+      expect headquarters().get("/stores/york{page}").status() == 200
+      expect anonymous().get("/stores/york{page}").status() == 401
+    }
+
+    expect leeds.get("/stores").status() == 403
+    expect leeds.post("/stores/leeds/receipts", `{"numbers":[1]}`).status() == 403
+    expect leeds.put("/stores/leeds", `{"name":"Mine"}`).status() == 403
+    expect leeds.post("/stores/york/key", "").status() == 403
+    expect staff().post("/stores/bath/key", "").status() == 404
+
+    expect server_of("leeds").get("/stores/leeds").status() == 200
+    expect leeds.get("/stores/leeds").status() == 401
   })
 }

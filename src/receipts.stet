@@ -1,9 +1,9 @@
 // What headquarters has received from each store, and what's still missing.
 import error
 import json { Json }
-import server/http { Request, Response, SignedIn }
+import server/http { Request, Response }
 import server/verbs { Verbs }
-import ./access { Headquarters }
+import ./access { Headquarters, Viewer }
 import ./ledger { Ledger, Number, Range }
 import ./state { database, StoreId }
 
@@ -48,6 +48,6 @@ fn ranges_of(ledger: Ledger) -> Ranges {
   Ranges { known, received: ledger.received, missing: ledger.missing() }
 }
 
-fn show_ranges(_: SignedIn<Text>, request: Request, id: StoreId) -> Ranges {
-  database.read(request, state => ranges_of(error.found(state.stores.get(id)).ledger))
+fn show_ranges(viewer: Viewer, request: Request) -> Ranges {
+  database.read(request, state => ranges_of(error.found(state.stores.get(viewer.store_id)).ledger))
 }

@@ -39,14 +39,32 @@ pub fn Store.check_quota(self) {
   }
 }
 
-pub type State { pub stores: store.Table<Text, Store> = store.Table() }
+// The hash of the key that a store's server signs in with.
+pub data Key { hash: Text }
+pub data KeyIndexes { hash: store.Index<Text> }
+
+KeyIndexes is store.Indexes<Text, Key> {
+  fn add_keys(edit self, _id: Text, key: Key) { @hash.add_unique(key.hash) }
+}
+
+pub type State {
+  pub stores: store.Table<Text, Store> = store.Table(),
+  pub keys: store.Table<Text, Key, store.InMemory, KeyIndexes> = store.Table(),  // by store
+}
+
 pub State is store.Tables
 
 pub const database = saved_state.Database<State>.new()
 
 pub State is saved_state.Stored {
+  // A store's key may be replaced while a request that used it is still running.
+  fn check_caller(self, user: saved_state.AppUser, _now: Moment) {
+    hash = user.key_hash else return
+    if @keys.find(it => it.hash, hash) is none { fail error.new(401, code: "key_replaced") }
+  }
+
   fn rules(before: State, after: State, edit tx: Tx) {
-    State { stores } = after  // A new table won't compile until it's listed here.
+    State { stores, keys } = after  // A new table won't compile until it's listed here.
 
     // Removing a store would drop all that it owes.
     none_removed = stores.all_changes(before.stores, (_, _, new_store) => new_store is not none)
@@ -67,5 +85,8 @@ pub State is saved_state.Stored {
 
     may_confirm = tx.role == access.headquarters_role
     tx.guard_rule("only headquarters confirms a batch", may_confirm or none_confirmed)
+
+    same_keys = keys.all_changes(before.keys, (_, old_key, new_key) => old_key == new_key)
+    tx.guard_rule("only staff issue keys", tx.role == access.staff_role or same_keys)
   }
 }

@@ -46,3 +46,10 @@ test "only headquarters confirms a batch" {
   expect allows_ledger(access.staff_role, ledger_with(6, [1, 2, 4]))
   expect not allows_ledger(access.staff_role, ledger_with(5, [1, 2, 3, 4]))
 }
+
+test "only staff issue keys" {
+  for role in [access.store_role, access.headquarters_role, access.staff_role] {
+    expect allows(role, state => state.keys.put("leeds", Key { hash: "00" }))
+      == (role == access.staff_role)
+  }
+}

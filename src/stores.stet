@@ -1,13 +1,21 @@
-// The routes by which staff register stores.
+// The routes by which staff register stores, look them up and issue their keys.
+import codec
 import error
 import format
 import json { Json }
+import server/auth
 import server/http { Request, Response, Staff }
 import server/verbs { Verbs }
+import ./access { Viewer }
 import ./ledger { Ledger, Number }
-import ./state { database, Settings, Store, StoreId }
+import ./state { database, Key, Settings, Store, StoreId }
 
-pub fn add_routes(edit router: http.Router<Text>) { router.write("PUT /stores/:id", register) }
+pub fn add_routes(edit router: http.Router<Text>) {
+  router.read("GET /stores", list)
+  router.read("GET /stores/:id", show)
+  router.write("PUT /stores/:id", register)
+  router.write("POST /stores/:id/key", issue_key)
+}
 
 data StoreView is Json { id: Text, settings: Settings, first_number: Number, registered_at: Moment }
 
@@ -18,6 +26,26 @@ fn view(id: Str, store: Store) -> StoreView {
     first_number: store.ledger.first,
     registered_at: store.registered_at,
   }
+}
+
+type PageSize = Int where 1 <= it <= 1_000
+data Wanted is http.Query { from: Text = "", limit: PageSize = 100 }
+
+data Stores { stores: List<StoreView>, next: Text? }
+Stores is Json { writes_null = true }
+
+fn list(_: Staff<Text>, request: Request, wanted: Wanted) -> Stores {
+  database.read(request, state => {
+    page = state.stores.all().page(wanted.from, wanted.limit, (id, store) => some(view(id, store)))
+    Stores { stores: page.items, next: page.next }
+  })
+}
+
+fn show(viewer: Viewer, request: Request) -> StoreView {
+  database.read(
+    request,
+    state => view(viewer.store_id, error.found(state.stores.get(viewer.store_id))),
+  )
 }
 
 // A store that was trading before it was registered needn't start at batch 1.
@@ -41,5 +69,15 @@ fn register(caller: Staff<Text>, request: Request, id: StoreId, given: Registrat
 
     state.stores.put(id, store)
     http.json_of(if is_new { 201 } else { 200 }, view(id, store))
+  })
+}
+
+// The key is shown only in this reply, and the store's previous key stops working.
+fn issue_key(caller: Staff<Text>, request: Request, id: StoreId) -> Response {
+  token = auth.new_token()
+  database.write(request, caller, (state, _) => {
+    if not state.stores.has(id) { fail error.not_found() }
+    state.keys.put(id, Key { hash: codec.hex(token.hash) })
+    http.json(201, json.object().put("store", id).finish()).with_token("key", token)
   })
 }
