@@ -71,3 +71,19 @@ pub Headquarters is verbs.Caller<Text> {
     Headquarters { caller: by }
   }
 }
+
+// Someone who may report for the store in the path: its own server, or staff who have been told
+// its state by a technician.
+pub check Reporter { pub readonly caller: SignedIn<Text>, pub readonly store_id: StoreId }
+
+pub Reporter is verbs.Caller<Text> {
+  checks = ["own store", "not headquarters"]
+  fn admit(take by: SignedIn<Text>, given: InStore, edit _tx: NoDatabase) -> Reporter {
+    if not may_reach(by.id, by.role, given.id) { fail error.not_found() }
+    if by.role == headquarters_role {
+      fail error.forbidden("headquarters can't report for a store")
+    }
+
+    Reporter { caller: by, store_id: given.id }
+  }
+}

@@ -9,11 +9,13 @@ import server/http
 import server/saved_state
 import ./access
 import ./receipts
+import ./reports
 import ./state { database }
 import ./stores
 
 fn add_routes(edit router: http.Router<Text>) {
   stores.add_routes(edit router)
+  reports.add_routes(edit router)
   receipts.add_routes(edit router)
   router.health("/healthz", () => true)
 }

@@ -1,5 +1,5 @@
 // These tests run the real server on a simulated network, disk and clock.
-import json
+import json { Json }
 import server/scenarios { Reply, TestClient, anonymous, as_user, kill, start }
 
 with scenarios
@@ -27,6 +27,30 @@ fn server_of(id: Str) -> TestClient {
   with_token(id, staff().post("/stores/{id}/key", "").text_at("key"))
 }
 
+// A scene starts a moment after 09:00. This is that many minutes later.
+fn at(minutes: Int) -> Moment { Moment.from_seconds(1_803_891_600) + minutes * 1m }
+
+data SentBatch is Json {
+  number: Int,
+  kind: Text = "sales",
+  bytes: Int = 1_000,
+  created_at: Moment = at(0),
+}
+
+data SentReport is Json {
+  taken_at: Moment = at(0),
+  last_number: Int,
+  oldest_on_disk: Int? = none,
+  free_bytes: Int = 1_000_000_000,
+  write_bytes_per_second: Int = 10,
+  link_bytes_per_second: Int = 0,
+  batches: List<SentBatch> = [],
+}
+
+fn report(id: Str, sent: SentReport) -> Reply {
+  staff().post("/stores/{id}/reports", json.encode(sent))
+}
+
 fn confirm(id: Str, numbers: List<Int>) -> Reply {
   headquarters().post("/stores/{id}/receipts", json.object().put("numbers", numbers).finish())
 }
@@ -35,8 +59,8 @@ fn confirm(id: Str, numbers: List<Int>) -> Reply {
 fn ranges(id: Str, which: Str) -> Text {
   reply = staff().get("/stores/{id}/ranges")
   List
-    .filled_by(reply.int_at("{which}.size"), at => {
-      "{reply.int_at("{which}.{at}.first")}-{reply.int_at("{which}.{at}.last")}"
+    .filled_by(reply.int_at("{which}.size"), i => {
+      "{reply.int_at("{which}.{i}.first")}-{reply.int_at("{which}.{i}.last")}"
     })
     .join(" ")
 }
@@ -126,6 +150,10 @@ test "a store's key opens only that store, and only until it's replaced" {
       expect anonymous().get("/stores/york{page}").status() == 401
     }
 
+    body = json.encode(SentReport { last_number: 1 })
+    expect leeds.post("/stores/leeds/reports", body).status() == 200
+    expect leeds.post("/stores/york/reports", body).status() == 404
+    expect headquarters().post("/stores/york/reports", body).status() == 403
     expect leeds.get("/stores").status() == 403
     expect leeds.post("/stores/leeds/receipts", `{"numbers":[1]}`).status() == 403
     expect leeds.put("/stores/leeds", `{"name":"Mine"}`).status() == 403
@@ -134,5 +162,66 @@ test "a store's key opens only that store, and only until it's replaced" {
 
     expect server_of("leeds").get("/stores/leeds").status() == 200
     expect leeds.get("/stores/leeds").status() == 401
+  })
+}
+
+test "a report makes numbers known, and never brings back a received one" {
+  with_server(() => {
+    register("leeds")
+    expect confirm("leeds", [2]).status() == 200
+    sent = SentReport {
+      last_number: 5,
+      batches: [SentBatch { number: 2 }, SentBatch { number: 4 }],
+    }
+
+    for _ in 0..2 { expect report("leeds", sent).int_at("owed_batches") == 4 }
+    expect ranges("leeds", "received") == "2-2" and ranges("leeds", "missing") == "1-1 3-5"
+  })
+}
+
+test "a delayed report doesn't replace a newer one" {
+  with_server(() => {
+    register("leeds")
+    newer = SentReport { last_number: 5, free_bytes: 7 }
+    older = SentReport { taken_at: at(-10), last_number: 3, free_bytes: 900 }
+    expect report("leeds", newer).json_at("is_latest") == "true"
+    expect report("leeds", older).json_at("is_latest") == "false"
+    expect staff().get("/stores/leeds").int_at("last_report.free_bytes") == 7
+  })
+}
+
+test "a report that can't be true is refused whole" {
+  with_server(() => {
+    expect staff().put("/stores/leeds", `{"name":"Leeds","first_number":3}`).status() == 201
+    good = SentReport { last_number: 5, batches: [SentBatch { number: 4 }] }
+    expect report("leeds", good).status() == 200
+
+    next = SentReport { taken_at: at(1), last_number: 6 }
+    for sent in [
+      SentReport { ..next, taken_at: at(6) },
+      SentReport { ..next, oldest_on_disk: 8 },
+      SentReport { ..next, free_bytes: -1 },
+      SentReport { ..next, batches: [SentBatch { number: 7 }] },
+      SentReport { ..next, batches: [SentBatch { number: 6, created_at: at(2) }] },
+      SentReport { ..next, batches: [SentBatch { number: 6, kind: "gossip" }] },
+    ] {
+      expect report("leeds", sent).status() == 400
+    }
+
+    for (sent, code) in [
+      (SentReport { ..next, batches: [SentBatch { number: 2 }] }, "before_first_number"),
+      (
+        SentReport { ..next, batches: [SentBatch { number: 4, created_at: at(1) }] },
+        "batch_differs",
+      ),
+      (SentReport { ..next, last_number: 4 }, "numbering_went_back"),
+      (SentReport { ..next, taken_at: at(-1) }, "numbering_went_back"),
+      (SentReport { ..next, last_number: 100_003 }, "too_many_owed"),
+    ] {
+      expect report("leeds", sent).text_at("error") == code
+    }
+
+    expect ranges("leeds", "missing") == "3-5"
+    expect staff().get("/stores/leeds").int_at("last_report.last_number") == 5
   })
 }

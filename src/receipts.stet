@@ -20,15 +20,20 @@ data Recorded is Json { owed_batches: Int }
 fn record(by: Headquarters, request: Request, id: StoreId, receipt: Receipt) -> Response {
   database.write(request, by.caller, (state, _) => {
     var store = error.found(state.stores.get(id))
+    known_through = store.ledger.highest
     for number in receipt.numbers {
       if number < store.ledger.first {
         fail error.conflict("a number is below the store's first", code: "before_first_number")
       }
 
       store.ledger.confirm(number)
+      if state.batches.get((id, number)) is some(:unlisted(_)) {
+        state.batches.remove((id, number))
+      }
     }
 
     store.check_quota()
+    state.add_unlisted(id, store.ledger, known_through, store.heard_at())
     owed_batches = store.ledger.owed_count()
     state.stores.put(id, store)
     http.json_of(200, Recorded { owed_batches })

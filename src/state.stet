@@ -4,7 +4,7 @@ import json { Json }
 import server/saved_state { Tx }
 import server/store
 import ./access
-import ./ledger { Ledger }
+import ./ledger { Ledger, Number }
 
 pub type StoreId = Text
   where 1 <= it.size <= 64 and it.bytes.all(byte => byte is 'a'..='z' | '0'..='9' | '-'),
@@ -28,7 +28,42 @@ pub data Settings is Json {
   silent_after_seconds: Period = 900,
 }
 
-pub data Store { settings: Settings, registered_at: Moment, ledger: Ledger }
+// The kinds of record, from the most to the least important.
+pub type Kind = payment | stock | sales
+
+pub type BatchBytes = Int where 1 <= it <= 1_000_000_000
+pub type DiskBytes = Int where 0 <= it <= 1_000_000_000_000_000
+pub type Speed = Int where 0 <= it <= 10_000_000_000              // in bytes a second
+pub type LastNumber = Int where 0 <= it <= 1_000_000_000_000_000  // 0 before the first batch
+
+pub data Details { kind: Kind, bytes: BatchBytes, created_at: Moment }
+
+// An unlisted batch is known only because a later number is. It has the earliest time at which it
+// can have been made.
+pub type Batch = listed(Details) | unlisted(Moment)
+
+// A store's disk and connection, as its latest report gave them.
+pub data Reading is Json {
+  taken_at: Moment,
+  last_number: LastNumber,
+  oldest_on_disk: Number,
+  free_bytes: DiskBytes,
+  write_bytes_per_second: Speed,
+  link_bytes_per_second: Speed,
+}
+
+pub data Store {
+  settings: Settings,
+  registered_at: Moment,
+  ledger: Ledger,
+  reading: Reading? = none,
+  typical_bytes: BatchBytes = 1_000_000,  // the size to assume for an unlisted batch
+}
+
+// Nothing is known of what the store has done since this time.
+pub fn Store.heard_at(self) -> Moment { @reading?.taken_at else @registered_at }
+
+pub fn Store.oldest_on_disk(self) -> Number { @reading?.oldest_on_disk else @ledger.first }
 
 // This bounds the work for one store, and stops a mistyped number from opening a vast gap.
 const max_owed_batches = 100_000
@@ -50,9 +85,25 @@ KeyIndexes is store.Indexes<Text, Key> {
 pub type State {
   pub stores: store.Table<Text, Store> = store.Table(),
   pub keys: store.Table<Text, Key, store.InMemory, KeyIndexes> = store.Table(),  // by store
+  // Every owed batch, by store and number. A listed one stays after its receipt until the store's
+  // next report, since it still counts toward the room on the disk.
+  pub batches: store.Table<(Text, Int), Batch> = store.Table(),
 }
 
 pub State is store.Tables
+
+// Adds a row for each owed batch that the ledger has learned of since it ended at `known_through`.
+pub fn State.add_unlisted(
+  edit self,
+  id: Str,
+  ledger: Ledger,
+  known_through: Int,
+  made_after: Moment,
+) {
+  for number in known_through + 1..=ledger.highest {
+    if not ledger.is_received(number) { @batches.insert((id, number), :unlisted(made_after)) }
+  }
+}
 
 pub const database = saved_state.Database<State>.new()
 
@@ -64,7 +115,7 @@ pub State is saved_state.Stored {
   }
 
   fn rules(before: State, after: State, edit tx: Tx) {
-    State { stores, keys } = after  // A new table won't compile until it's listed here.
+    State { stores, keys, batches } = after  // A new table won't compile until it's listed here.
 
     // Removing a store would drop all that it owes.
     none_removed = stores.all_changes(before.stores, (_, _, new_store) => new_store is not none)
@@ -88,5 +139,25 @@ pub State is saved_state.Stored {
 
     same_keys = keys.all_changes(before.keys, (_, old_key, new_key) => old_key == new_key)
     tx.guard_rule("only staff issue keys", tx.role == access.staff_role or same_keys)
+
+    owed_kept = batches.all_changes(before.batches, ((id, number), old_batch, new_batch) => {
+      match (old_batch, new_batch) {
+        (none, _) | (some(:unlisted(_)), some(:listed(_))) => true
+        (_, none) => stores.read(id, store => store.ledger.is_received(number)) == true
+        else => old_batch == new_batch
+      }
+    })
+
+    tx.guard_rule("an owed batch is never dropped or redated", owed_kept)
+
+    only_own = stores.all_changes(
+      before.stores,
+      (id, _, _) => access.may_reach(tx.user_id, tx.role, id),
+    )
+      and batches.all_changes(
+        before.batches,
+        ((id, _), _, _) => access.may_reach(tx.user_id, tx.role, id),
+      )
+    tx.guard_rule("a store changes only its own rows", only_own)
   }
 }

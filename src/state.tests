@@ -9,6 +9,8 @@ fn ledger_with(highest: Number, received: [Number]) -> Ledger {
   ledger
 }
 
+fn listed(created_at: Moment) -> Batch { :listed(Details { kind: :sales, bytes: 1, created_at }) }
+
 // Returns whether the rules allow a change to a store that has had batches 1, 2 and 4 of 5
 // confirmed.
 fn allows(role: Int, change: fn(edit State)) -> Bool {
@@ -18,6 +20,11 @@ fn allows(role: Int, change: fn(edit State)) -> Bool {
     registered_at: Moment.epoch(),
     ledger: ledger_with(5, [1, 2, 4]),
   })
+
+  before.batches.put(("leeds", 3), :unlisted(Moment.epoch()))
+  for number in [4, 5] {
+    before.batches.put(("leeds", number), listed(Moment.epoch()))
+  }
 
   var after = copy before, tx = saved_state.fake_tx("someone", Moment.epoch(), role: role)
   change(edit after)
@@ -52,4 +59,18 @@ test "only staff issue keys" {
     expect allows(role, state => state.keys.put("leeds", Key { hash: "00" }))
       == (role == access.staff_role)
   }
+}
+
+test "an owed batch is never dropped or redated" {
+  later = Moment.epoch() + 1h
+  expect allows(access.staff_role, state => state.batches.remove(("leeds", 4)))
+  expect allows(access.staff_role, state => state.batches.put(("leeds", 3), listed(later)))
+  expect not allows(access.staff_role, state => state.batches.remove(("leeds", 5)))
+  expect not allows(access.staff_role, state => state.batches.put(("leeds", 5), listed(later)))
+  expect not allows(access.staff_role, state => state.batches.put(("leeds", 3), :unlisted(later)))
+}
+
+test "a store changes only its own rows" {
+  expect not allows_ledger(access.store_role, ledger_with(6, [1, 2, 4]))
+  expect not allows(access.store_role, state => state.batches.remove(("leeds", 4)))
 }

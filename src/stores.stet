@@ -8,7 +8,7 @@ import server/http { Request, Response, Staff }
 import server/verbs { Verbs }
 import ./access { Viewer }
 import ./ledger { Ledger, Number }
-import ./state { database, Key, Settings, Store, StoreId }
+import ./state { database, Key, Reading, Settings, Store, StoreId }
 
 pub fn add_routes(edit router: http.Router<Text>) {
   router.read("GET /stores", list)
@@ -17,7 +17,15 @@ pub fn add_routes(edit router: http.Router<Text>) {
   router.write("POST /stores/:id/key", issue_key)
 }
 
-data StoreView is Json { id: Text, settings: Settings, first_number: Number, registered_at: Moment }
+data StoreView {
+  id: Text,
+  settings: Settings,
+  first_number: Number,
+  registered_at: Moment,
+  last_report: Reading?,
+}
+
+StoreView is Json { writes_null = true }
 
 fn view(id: Str, store: Store) -> StoreView {
   StoreView {
@@ -25,6 +33,7 @@ fn view(id: Str, store: Store) -> StoreView {
     settings: store.settings,
     first_number: store.ledger.first,
     registered_at: store.registered_at,
+    last_report: store.reading,
   }
 }
 
@@ -60,7 +69,7 @@ fn register(caller: Staff<Text>, request: Request, id: StoreId, given: Registrat
       else Store { settings, registered_at: tx.now, ledger: Ledger(1) }
     store.settings = settings
     if given.first_number is some(first) and first != store.ledger.first {
-      if not store.ledger.is_empty() {
+      if not store.ledger.is_empty() or store.reading is not none {
         fail error.conflict("the store's numbering has already begun", code: "numbering_begun")
       }
 

@@ -1,0 +1,138 @@
+// Takes in what a store says about its batches, its disk and its connection.
+import error
+import json { Json }
+import server/http { Request, Response }
+import server/verbs { Verbs }
+import ./access { Reporter }
+import ./ledger { Number }
+import ./state {
+  database, BatchBytes, Details, DiskBytes, Kind, LastNumber, Reading, Speed, State, Store,
+}
+
+pub fn add_routes(edit router: http.Router<Text>) {
+  router.write("POST /stores/:id/reports", record)
+}
+
+// A report from further ahead than this would keep a silent store looking alive.
+const max_clock_lead = 5m
+
+data Listed is Json { number: Number, kind: Kind, bytes: BatchBytes, created_at: Moment }
+type Listing = List<Listed> where it.size <= 1_000
+
+data Report is Json {
+  taken_at: Moment,
+  last_number: LastNumber,
+  oldest_on_disk: Number?,
+  free_bytes: DiskBytes,
+  write_bytes_per_second: Speed,
+  link_bytes_per_second: Speed,
+  batches: Listing = [],
+}
+
+data Recorded is Json { is_latest: Bool, owed_batches: Int }
+
+fn record(by: Reporter, request: Request, report: Report) -> Response {
+  database.write(request, by.caller, (state, tx) => {
+    check_alone(report, tx.now)
+    http.json_of(200, apply(edit state, by.store_id, report))
+  })
+}
+
+fn check_alone(report: Report, now: Moment) {
+  if report.taken_at > now + max_clock_lead { fail error.bad_request("taken_at is in the future") }
+  if report.oldest_on_disk is some(oldest) and oldest > report.last_number + 1 {
+    fail error.bad_request("oldest_on_disk is more than one past last_number")
+  }
+
+  for batch in report.batches {
+    if batch.number > report.last_number {
+      fail error.bad_request("a batch's number is past last_number")
+    }
+
+    if batch.created_at > report.taken_at {
+      fail error.bad_request("a batch was created after taken_at")
+    }
+  }
+}
+
+fn check_numbering(store: Store, report: Report) {
+  first = store.ledger.first
+  if report.last_number < first - 1 or report.batches.any(batch => batch.number < first) {
+    fail error.conflict("a number is below the store's first", code: "before_first_number")
+  }
+
+  // If a server counted from 1 again, its new batches would pass for ones that were received.
+  latest = store.reading else return
+  if (report.taken_at > latest.taken_at and report.last_number < latest.last_number)
+      or (report.taken_at < latest.taken_at and report.last_number > latest.last_number) {
+    fail error.conflict("a later report has a lower last_number", code: "numbering_went_back")
+  }
+}
+
+// Reports can come out of order. An older one adds its batches, but doesn't replace the reading.
+fn is_latest(report: Report, latest: Reading?) -> Bool {
+  reading = latest else return true
+  (report.taken_at, report.last_number) >= (reading.taken_at, reading.last_number)
+}
+
+fn apply(edit state: State, id: Str, report: Report) -> Recorded {
+  var store = error.found(state.stores.get(id))
+  check_numbering(store, report)
+
+  known_through = store.ledger.highest
+  if Number.of(report.last_number) is some(last) { store.ledger.learn_of(last) }
+  store.check_quota()
+  state.add_unlisted(id, store.ledger, known_through, unlisted_since(store, report))
+  for batch in report.batches {
+    if not store.ledger.is_received(batch.number) { add_details(edit state, id, batch) }
+  }
+
+  replaces_reading = is_latest(report, store.reading)
+  if replaces_reading {
+    take_reading(edit store, report)
+
+    // The new free space accounts for the batches that have been confirmed.
+    for key in state.batches.all().under(id).keys() {
+      if store.ledger.is_received(key.1) { state.batches.remove(key) }
+    }
+  }
+
+  state.stores.put(id, store)
+  Recorded { is_latest: replaces_reading, owed_batches: store.ledger.owed_count() }
+}
+
+// When the batches that this report is the first to tell of may have been made. A store's first
+// report can show that it was trading before it was registered.
+fn unlisted_since(store: Store, report: Report) -> Moment {
+  if store.reading is not none { return store.heard_at() }
+
+  earliest = report.batches.map(batch => batch.created_at).min() else report.taken_at
+  min(store.registered_at, earliest)
+}
+
+// Once a batch has been listed, no report can move its deadline.
+fn add_details(edit state: State, id: Str, batch: Listed) {
+  details = Details { kind: batch.kind, bytes: batch.bytes, created_at: batch.created_at }
+  if state.batches.get((id, batch.number)) is some(:listed(earlier)) {
+    if earlier == details { return }
+    fail error.conflict("batch {batch.number} was listed with other details", code: "batch_differs")
+  }
+
+  state.batches.put((id, batch.number), :listed(details))
+}
+
+fn take_reading(edit store: Store, report: Report) {
+  store.reading = Reading {
+    taken_at: report.taken_at,
+    last_number: report.last_number,
+    oldest_on_disk: report.oldest_on_disk else store.oldest_on_disk(),
+    free_bytes: report.free_bytes,
+    write_bytes_per_second: report.write_bytes_per_second,
+    link_bytes_per_second: report.link_bytes_per_second,
+  }
+
+  if not report.batches.is_empty() {
+    store.typical_bytes =
+      report.batches.sum(batch => Int(batch.bytes)).ceil_div(report.batches.size)
+  }
+}
