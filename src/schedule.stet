@@ -6,8 +6,10 @@ pub data Job {
   number: Int,
   kind: Kind,
   bytes: BatchBytes,
-  wanted_by: Int,
+  deadline: Int,
+  wanted_by: Int,  // what the order aims for, in place of the deadline
   overwritten_at: Int?,  // none if the disk isn't filling
+  is_estimated: Bool = false,
 }
 
 // A job is in time if it arrives by this.

@@ -7,7 +7,7 @@ fn job(
   wanted_by: Int,
   overwritten_at: Int? = none,
 ) -> Job {
-  Job { number, kind, bytes, wanted_by, overwritten_at }
+  Job { number, kind, bytes, deadline: wanted_by, wanted_by, overwritten_at }
 }
 
 // The link sends a byte a second, from time 0.

@@ -22,10 +22,21 @@ pub data Windows is Json {
   sales: Period = 86_400,
 }
 
+pub fn Windows.for_kind(self, kind: Kind) -> Period {
+  match kind {
+    :payment => @payment
+    :stock => @stock
+    :sales => @sales
+  }
+}
+
+pub fn Windows.shortest(self) -> Period { min(@payment, min(@stock, @sales)) }
+
 pub data Settings is Json {
   name: Name,
   deliver_within_seconds: Windows = Windows {},
   silent_after_seconds: Period = 900,
+  is_closed: Bool = false,  // A closed store makes no new records.
 }
 
 // The kinds of record, from the most to the least important.
@@ -62,6 +73,16 @@ pub data Store {
 
 // Nothing is known of what the store has done since this time.
 pub fn Store.heard_at(self) -> Moment { @reading?.taken_at else @registered_at }
+
+pub fn Store.is_silent(self, now: Moment) -> Bool {
+  now - @heard_at() > @settings.silent_after_seconds * 1s
+}
+
+// What's left of the link for the backlog, once it has carried the store's new records.
+pub fn Store.spare_speed(self) -> Speed {
+  reading = @reading else return 0
+  max(reading.link_bytes_per_second - reading.write_bytes_per_second, 0)
+}
 
 pub fn Store.oldest_on_disk(self) -> Number { @reading?.oldest_on_disk else @ledger.first }
 
