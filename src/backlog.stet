@@ -7,7 +7,7 @@ import ./state { Batch, Kind, Store }
 pub data Forecast { job: Job, arrives_at: Int?, will_be_late: Bool, will_be_overwritten: Bool }
 
 // Records that have piled up since the store was last heard from, and have no numbers yet.
-pub data Unreported { bytes: i128, deadline: Int, overwritten_at: Int? }
+pub data Unreported { bytes: Int, deadline: Int, overwritten_at: Int? }
 
 pub data Backlog {
   is_silent: Bool,
@@ -109,7 +109,7 @@ fn unreported(store: Store, listed_bytes: Int, now: Moment) -> Unreported? {
 
   since = store.heard_at().seconds()
   Unreported {
-    bytes: i128(written - sent) * max(now.seconds() - since, 0),  // A store's clock may be ahead.
+    bytes: (written - sent) * max(now.seconds() - since, 0),  // A store's clock may be ahead.
     deadline: since + store.settings.deliver_within_seconds.shortest(),
     overwritten_at: overwritten_at(store, listed_bytes),
   }

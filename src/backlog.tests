@@ -1,12 +1,12 @@
 import ./ledger { Ledger, Number }
-import ./state { BatchBytes, Details, DiskBytes, Reading, Settings, Speed }
+import ./state { BatchBytes, Details, DiskBytes, Reading, Settings, Speed, WriteSpeed }
 
 fn at(seconds: Int) -> Moment { Moment.from_seconds(seconds) }
 
 // A store that reported batches 1 to 3 at time 1,000.
 fn store_with(
   link: Speed,
-  write: Speed = 10,
+  write: WriteSpeed = 10,
   free: DiskBytes = 1_000_000_000,
   received: [Number] = [],
   oldest: Number = 1,

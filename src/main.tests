@@ -1,6 +1,6 @@
 // These tests run the real server on a simulated network, disk and clock.
 import json { Json }
-import server/scenarios { Reply, TestClient, anonymous, as_user, kill, start }
+import server/scenarios { Reply, TestClient, anonymous, as_user, kill, start, wait }
 
 with scenarios
 
@@ -143,7 +143,7 @@ test "a store's key opens only that store, and only until it's replaced" {
   with_server(() => {
     for id in ["leeds", "york"] { register(id) }
     leeds = server_of("leeds")
-    for page in ["", "/ranges"] {
+    for page in ["", "/ranges", "/backlog", "/sending-order"] {
       expect leeds.get("/stores/leeds{page}").status() == 200
       expect leeds.get("/stores/york{page}").status() == 404
       expect headquarters().get("/stores/york{page}").status() == 200
@@ -199,6 +199,7 @@ test "a report that can't be true is refused whole" {
     next = SentReport { taken_at: at(1), last_number: 6 }
     for sent in [
       SentReport { ..next, taken_at: at(6) },
+      SentReport { ..next, taken_at: Moment.from_seconds(-1) },
       SentReport { ..next, oldest_on_disk: 8 },
       SentReport { ..next, free_bytes: -1 },
       SentReport { ..next, batches: [SentBatch { number: 7 }] },
@@ -223,5 +224,120 @@ test "a report that can't be true is refused whole" {
 
     expect ranges("leeds", "missing") == "3-5"
     expect staff().get("/stores/leeds").int_at("last_report.last_number") == 5
+  })
+}
+
+fn backlog_at(id: Str, path: Str) -> Text { staff().get("/stores/{id}/backlog").json_at(path) }
+
+fn sending_order(id: Str) -> List<Int> {
+  reply = staff().get("/stores/{id}/sending-order")
+  List.filled_by(reply.int_at("batches.size"), i => reply.int_at("batches.{i}.number"))
+}
+
+fn one_of_each() -> List<SentBatch> {
+  [
+    SentBatch { number: 1 },
+    SentBatch { number: 2, kind: "stock" },
+    SentBatch { number: 3, kind: "payment" },
+  ]
+}
+
+test "the sending order puts deadlines first, and drops what's confirmed" {
+  with_server(() => {
+    register("leeds")
+    sent = SentReport { last_number: 3, link_bytes_per_second: 20, batches: one_of_each() }
+    expect report("leeds", sent).status() == 200
+    expect sending_order("leeds") == [3, 2, 1]
+
+    head = staff().get("/stores/leeds/sending-order?limit=1")
+    expect head.int_at("waiting_batches") == 3 and head.int_at("batches.size") == 1
+    expect head.text_at("batches.0.kind") == "payment"
+    expect head.text_at("batches.0.deadline") == "2027-03-01T13:00:00.000Z"
+    expect head.text_at("batches.0.arrives_at") == "2027-03-01T09:01:40.000Z"
+    expect backlog_at("leeds", "clears_at") == `"2027-03-01T09:05:00.000Z"`
+
+    expect confirm("leeds", [2]).status() == 200
+    expect sending_order("leeds") == [3, 1] and backlog_at("leeds", "waiting_bytes") == "2000"
+  })
+}
+
+test "a silent store's deadlines run out, and its backlog is an estimate until it reports" {
+  with_server(() => {
+    register("leeds")
+    sent = SentReport { last_number: 3, link_bytes_per_second: 20, batches: one_of_each() }
+    expect report("leeds", sent).status() == 200
+    expect backlog_at("leeds", "is_estimated") == "false"
+
+    wait(5h)
+    expect report("leeds", sent).status() == 200  // A repeat is no sign of life.
+    expect backlog_at("leeds", "is_estimated") == "true"
+      and backlog_at("leeds", "is_silent") == "true"
+    expect staff().get("/stores/leeds/sending-order").json_at("is_estimated") == "true"
+    expect backlog_at("leeds", "overdue_batches") == "1"
+    expect backlog_at("leeds", "will_be_late_batches") == "3"
+    expect backlog_at("leeds", "unreported.estimated_bytes") == "180000"
+
+    expect report("leeds", SentReport { ..sent, taken_at: at(300) }).status() == 200
+    expect backlog_at("leeds", "is_estimated") == "false"
+    expect backlog_at("leeds", "overdue_batches") == "1"
+    expect backlog_at("leeds", "will_be_late_batches") == "1"
+  })
+}
+
+test "a gap's deadline runs from the last report before it, until a delayed report lists it" {
+  with_server(() => {
+    register("leeds")
+    expect report("leeds", SentReport { taken_at: at(-60), last_number: 0 }).status() == 200
+    expect confirm("leeds", [2]).status() == 200
+    expect report("leeds", SentReport { last_number: 2 }).status() == 200
+    guessed = staff().get("/stores/leeds/sending-order")
+    expect guessed.json_at("is_estimated") == "true" and guessed.json_at("batches.0.kind") == "null"
+    expect guessed.text_at("batches.0.deadline") == "2027-03-01T12:00:00.000Z"
+
+    delayed = SentReport {
+      taken_at: at(-30),
+      last_number: 1,
+      batches: [SentBatch { number: 1, created_at: at(-30) }],
+    }
+
+    expect report("leeds", delayed).status() == 200
+    listed = staff().get("/stores/leeds/sending-order")
+    expect listed.json_at("is_estimated") == "false"
+    expect listed.text_at("batches.0.deadline") == "2027-03-02T08:30:00.000Z"
+  })
+}
+
+test "an overwritten batch can't be sent, but is still owed" {
+  with_server(() => {
+    register("leeds")
+    expect report("leeds", SentReport { last_number: 3, batches: one_of_each() }).status() == 200
+    expect report("leeds", SentReport { taken_at: at(1), last_number: 3, oldest_on_disk: 3 })
+        .status()
+      == 200
+    expect report("leeds", SentReport { taken_at: at(2), last_number: 3 }).status() == 200
+    expect sending_order("leeds") == [3] and ranges("leeds", "missing") == "1-3"
+    expect backlog_at("leeds", "overwritten") == `[{"first":1,"last":2}]`
+
+    expect confirm("leeds", [1]).int_at("owed_batches") == 2
+    expect backlog_at("leeds", "overwritten") == `[{"first":2,"last":2}]`
+  })
+}
+
+test "the extremes of time, space and speed can be shown" {
+  with_server(() => {
+    register("leeds")
+    vast = SentReport {
+      taken_at: Moment.epoch(),
+      last_number: 1,
+      free_bytes: 1_000_000_000_000_000,
+      write_bytes_per_second: each(1, 100_000_000),
+      batches: [SentBatch { number: 1, bytes: 1_000_000_000, created_at: Moment.epoch() }],
+    }
+
+    expect report("leeds", vast).status() == 200
+    expect backlog_at("leeds", "will_be_overwritten_batches") == "1"
+    never_fills =
+      staff().get("/stores/leeds/sending-order").json_at("batches.0.overwritten_at") == "null"
+    expect never_fills == (vast.write_bytes_per_second == 1)
   })
 }

@@ -7,6 +7,7 @@ import ./access { Reporter }
 import ./ledger { Number }
 import ./state {
   database, BatchBytes, Details, DiskBytes, Kind, LastNumber, Reading, Speed, State, Store,
+  WriteSpeed,
 }
 
 pub fn add_routes(edit router: http.Router<Text>) {
@@ -24,7 +25,7 @@ data Report is Json {
   last_number: LastNumber,
   oldest_on_disk: Number?,
   free_bytes: DiskBytes,
-  write_bytes_per_second: Speed,
+  write_bytes_per_second: WriteSpeed,
   link_bytes_per_second: Speed,
   batches: Listing = [],
 }
@@ -40,6 +41,11 @@ fn record(by: Reporter, request: Request, report: Report) -> Response {
 
 fn check_alone(report: Report, now: Moment) {
   if report.taken_at > now + max_clock_lead { fail error.bad_request("taken_at is in the future") }
+  if report.taken_at < Moment.epoch()
+      or report.batches.any(batch => batch.created_at < Moment.epoch()) {
+    fail error.bad_request("a time is before 1970")
+  }
+
   if report.oldest_on_disk is some(oldest) and oldest > report.last_number + 1 {
     fail error.bad_request("oldest_on_disk is more than one past last_number")
   }

@@ -44,7 +44,8 @@ pub type Kind = payment | stock | sales
 
 pub type BatchBytes = Int where 1 <= it <= 1_000_000_000
 pub type DiskBytes = Int where 0 <= it <= 1_000_000_000_000_000
-pub type Speed = Int where 0 <= it <= 10_000_000_000              // in bytes a second
+pub type Speed = Int where 0 <= it <= 10_000_000_000  // in bytes a second
+pub type WriteSpeed = Int where 0 <= it <= 100_000_000
 pub type LastNumber = Int where 0 <= it <= 1_000_000_000_000_000  // 0 before the first batch
 
 pub data Details { kind: Kind, bytes: BatchBytes, created_at: Moment }
@@ -59,7 +60,7 @@ pub data Reading is Json {
   last_number: LastNumber,
   oldest_on_disk: Number,
   free_bytes: DiskBytes,
-  write_bytes_per_second: Speed,
+  write_bytes_per_second: WriteSpeed,
   link_bytes_per_second: Speed,
 }
 
