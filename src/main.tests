@@ -154,7 +154,7 @@ test "a store's key opens only that store, and only until it's replaced" {
     expect leeds.post("/stores/leeds/reports", body).status() == 200
     expect leeds.post("/stores/york/reports", body).status() == 404
     expect headquarters().post("/stores/york/reports", body).status() == 403
-    expect leeds.get("/stores").status() == 403
+    expect leeds.get("/stores").status() == 403 and leeds.get("/visits").status() == 403
     expect leeds.post("/stores/leeds/receipts", `{"numbers":[1]}`).status() == 403
     expect leeds.put("/stores/leeds", `{"name":"Mine"}`).status() == 403
     expect leeds.post("/stores/york/key", "").status() == 403
@@ -339,5 +339,69 @@ test "the extremes of time, space and speed can be shown" {
     never_fills =
       staff().get("/stores/leeds/sending-order").json_at("batches.0.overwritten_at") == "null"
     expect never_fills == (vast.write_bytes_per_second == 1)
+  })
+}
+
+// Returns each store on the visit list, with why it's there.
+fn visit_list() -> List<Text> {
+  reply = staff().get("/visits")
+  List.filled_by(reply.int_at("visits.size"), i => {
+    "{reply.text_at("visits.{i}.store")} {reply.text_at("visits.{i}.visit.cause")}"
+  })
+}
+
+fn add_store(id: Str, sent: SentReport) {
+  register(id)
+  expect report(id, sent).status() == 200
+}
+
+test "visits that save data come first, then the soonest deadline, and a healthy store gets none" {
+  with_server(() => {
+    down = SentReport { last_number: 3, batches: one_of_each() }
+    add_store("healthy", SentReport { ..down, link_bytes_per_second: 20 })
+    add_store("down-b", down)
+    add_store("down-a", down)
+    add_store("full-in-20h", SentReport { ..down, free_bytes: 720_000 })
+    add_store("full-in-10h", SentReport { ..down, free_bytes: 360_000 })
+    add_store("full-in-25h", SentReport { ..down, free_bytes: 900_000 })
+    add_store("quiet", SentReport { taken_at: at(-300), last_number: 0, link_bytes_per_second: 20 })
+    big = SentBatch { number: 1, kind: "payment", bytes: 900_000, created_at: at(-60) }
+    add_store("slow", SentReport { last_number: 1, link_bytes_per_second: 20, batches: [big] })
+
+    expect visit_list() == [
+      "full-in-10h link_down",
+      "full-in-20h link_down",
+      "quiet silent",
+      "slow link_too_slow",
+      "down-a link_down",
+      "down-b link_down",
+      "full-in-25h link_down",
+    ]
+    expect backlog_at("healthy", "visit") == "null"
+    expect backlog_at("full-in-10h", "visit.needed_by") == `"2027-03-01T13:00:00.000Z"`
+    expect backlog_at("full-in-10h", "visit.first_loss_at") == `"2027-03-01T19:00:00.000Z"`
+  })
+}
+
+test "a silent store needs a visit even if it owed nothing and was idle, unless it has closed" {
+  with_server(() => {
+    register("never-heard")
+    add_store("idle", SentReport { last_number: 0, write_bytes_per_second: 0 })
+    expect visit_list().is_empty() and backlog_at("never-heard", "is_estimated") == "true"
+
+    wait(16m)
+    expect visit_list() == ["idle silent", "never-heard silent"]
+    expect staff().put("/stores/idle", `{"name":"Idle","is_closed":true}`).status() == 200
+    expect visit_list() == ["never-heard silent"]
+  })
+}
+
+test "a closed store needs a visit for what's on its disk, but not for what's overwritten" {
+  with_server(() => {
+    expect staff().put("/stores/leeds", `{"name":"Leeds","is_closed":true}`).status() == 201
+    expect report("leeds", SentReport { last_number: 3, batches: one_of_each() }).status() == 200
+    expect visit_list() == ["leeds link_down"]
+    expect report("leeds", SentReport { last_number: 3, oldest_on_disk: 4 }).status() == 200
+    expect visit_list().is_empty() and backlog_at("leeds", "owed_batches") == "3"
   })
 }

@@ -2,16 +2,18 @@
 import error
 import format
 import json { Json }
-import server/http { Request }
+import server/http { Request, Staff }
 import server/verbs { Verbs }
 import ./access { Viewer }
 import ./backlog { Backlog, Forecast }
 import ./ledger { Number, Range }
 import ./state { database, Kind, State, Store }
+import ./visits { Visit }
 
 pub fn add_routes(edit router: http.Router<Text>) {
   router.read("GET /stores/:id/backlog", show_backlog)
   router.read("GET /stores/:id/sending-order", show_order)
+  router.read("GET /visits", list_visits)
 }
 
 fn backlog_of(state: State, id: Str, store: Store, now: Moment) -> Backlog {
@@ -30,6 +32,27 @@ fn time_or_never(seconds: Int?) -> Moment? {
 data UnreportedView { estimated_bytes: Int, deadline: Moment, overwritten_at: Moment? }
 UnreportedView is Json { writes_null = true }
 
+type Cause = silent | link_down | link_too_slow
+data VisitView { cause: Cause, needed_by: Moment, first_loss_at: Moment?, is_urgent: Bool }
+VisitView is Json { writes_null = true }
+
+fn visit_view(visit: Visit, store: Store, projected: Backlog) -> VisitView {
+  cause: Cause = if projected.is_silent or store.reading is none {
+    :silent
+  } else if store.reading?.link_bytes_per_second == 0 {
+    :link_down
+  } else {
+    :link_too_slow
+  }
+
+  VisitView {
+    cause,
+    needed_by: Moment.from_seconds(visit.needed_by),
+    first_loss_at: time_or_never(visit.first_loss_at),
+    is_urgent: visit.is_urgent,
+  }
+}
+
 data Summary {
   store: Text,
   name: Text,
@@ -45,6 +68,7 @@ data Summary {
   will_be_overwritten_batches: Int,
   clears_at: Moment?,
   unreported: UnreportedView?,
+  visit: VisitView?,
 }
 
 Summary is Json { writes_null = true }
@@ -70,6 +94,7 @@ fn summary(id: Str, store: Store, projected: Backlog, now: Moment) -> Summary {
       deadline: Moment.from_seconds(records.deadline),
       overwritten_at: time_or_never(records.overwritten_at),
     }),
+    visit: visits.needed(projected).map(visit => visit_view(visit, store, projected)),
   }
 }
 
@@ -147,5 +172,23 @@ fn show_order(viewer: Viewer, request: Request, head: Head) -> Order {
       waiting_batches: projected.order.size,
       batches: projected.order.first_items(head.limit).map(entry),
     }
+  })
+}
+
+data Visits is Json { visits: List<Summary> }
+
+fn list_visits(_: Staff<Text>, request: Request) -> Visits {
+  now = Clock.now()
+  database.read(request, state => {
+    var ranked = List<((Int, Int), Summary)>()
+    for row in state.stores.all() {
+      (id, store) = (row.key(), row.value())
+      projected = backlog_of(state, id, store, now)
+      visit = visits.needed(projected) else continue
+      ranked.push((visit.rank(), summary(id, store, projected, now)))
+    }
+
+    ranked.sort_by(pair => pair.0)  // The sort is stable, so ties stay in the order of their ids.
+    Visits { visits: ranked.map(pair => pair.1) }
   })
 }

@@ -1,0 +1,59 @@
+// Decides which stores need a technician, and in what order. Times are whole seconds since 1970.
+import ./backlog { Backlog, Forecast }
+
+// Overwriting can't be undone, so a store that's this close to it comes before any that's only
+// late.
+const urgent_within = 86_400
+
+pub data Visit {
+  needed_by: Int,  // when the first harm is done, which may be in the past
+  first_loss_at: Int?,
+  is_urgent: Bool,
+}
+
+fn is_stuck(forecast: Forecast) -> Bool {
+  forecast.will_be_overwritten
+    or not (forecast.arrives_at is some(arrival) and arrival <= forecast.job.wanted_by)
+}
+
+// Returns none if the store can deliver everything by itself.
+pub fn needed(projected: Backlog) -> Visit? {
+  claim (result is none)
+    == (projected.unreported is none and every each in projected.order {
+      not each.will_be_overwritten
+        and each.arrives_at is some(arrival)
+        and arrival <= each.job.wanted_by
+    })
+
+  // A technician who comes on time is never too late to save a batch from being overwritten.
+  claim every each in projected.order {
+    if each.will_be_overwritten and each.job.overwritten_at is some(loss) {
+      result is some(visit)
+        and visit.needed_by <= loss
+        and (visit.is_urgent or loss - projected.link.now > 86_400)
+    }
+  }
+
+  var first_lateness: Int? = projected.unreported?.deadline, first_loss: Int? = none
+  if projected.unreported is some(records) { first_loss = records.overwritten_at }
+  for each in projected.order {
+    if is_stuck(each) { first_lateness = earlier(first_lateness, each.job.deadline) }
+    if each.will_be_overwritten and each.job.overwritten_at is some(loss) {
+      first_loss = earlier(first_loss, loss)
+    }
+  }
+
+  Visit {
+    needed_by: earlier(first_loss, try first_lateness),
+    first_loss_at: first_loss,
+    is_urgent: first_loss is some(loss) and loss <= projected.link.now + urgent_within,
+  }
+}
+
+fn earlier(so_far: Int?, time: Int) -> Int { min(so_far else time, time) }
+
+// Visits are made in rising order of this: urgent ones by when they lose data, and then the rest by
+// when they're needed.
+pub fn Visit.rank(self) -> (Int, Int) {
+  if @is_urgent and @first_loss_at is some(loss) { (0, loss) } else { (1, @needed_by) }
+}
