@@ -84,10 +84,19 @@ fn job_of(store: Store, number: Int, batch: Batch, overwritten_at: Int?) -> Job 
     kind,
     bytes,
     deadline,
-    wanted_by: deadline,
+    wanted_by: wanted_by(deadline, store.clearing_since),
     overwritten_at,
     is_estimated: batch is :unlisted(_),
   }
+}
+
+const catch_up_seconds = 3_600
+
+// A connection that has come back gets an hour for what was already late, which is sooner than a
+// technician would help. The hour doesn't run from now, or a batch could stay unconfirmed for ever.
+fn wanted_by(deadline: Int, clearing_since: Moment?) -> Int {
+  since = (clearing_since else return deadline).seconds()
+  if deadline < since { since + catch_up_seconds } else { deadline }
 }
 
 // The disk is a ring, so new records reach a batch once they've used the free space and overwritten

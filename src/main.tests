@@ -405,3 +405,25 @@ test "a closed store needs a visit for what's on its disk, but not for what's ov
     expect visit_list().is_empty() and backlog_at("leeds", "owed_batches") == "3"
   })
 }
+
+test "a link that comes back gets one hour to clear what's already late" {
+  with_server(() => {
+    late = SentBatch { number: 1, kind: "payment", created_at: at(-600) }
+    add_store("leeds", SentReport { last_number: 1, batches: [late] })
+    expect visit_list() == ["leeds link_down"]
+
+    // The store says that its link works, but headquarters never gets the batch.
+    for minutes in 0..=60 by 10 {
+      back = SentReport { taken_at: at(minutes), last_number: 1, link_bytes_per_second: 20 }
+      expect report("leeds", back).status() == 200
+      expect visit_list().is_empty() == (minutes < 60)
+      expect backlog_at("leeds", "overdue_batches") == "1"
+      wait(10m)
+    }
+
+    // After a silence, the hour starts again.
+    wait(20m)
+    again = SentReport { taken_at: at(90), last_number: 1, link_bytes_per_second: 20 }
+    expect report("leeds", again).status() == 200 and visit_list().is_empty()
+  })
+}

@@ -128,6 +128,7 @@ fn add_details(edit state: State, id: Str, batch: Listed) {
 }
 
 fn take_reading(edit store: Store, report: Report) {
+  unbroken_since = if store.is_silent(report.taken_at) { none } else { store.clearing_since }
   store.reading = Reading {
     taken_at: report.taken_at,
     last_number: report.last_number,
@@ -135,6 +136,12 @@ fn take_reading(edit store: Store, report: Report) {
     free_bytes: report.free_bytes,
     write_bytes_per_second: report.write_bytes_per_second,
     link_bytes_per_second: report.link_bytes_per_second,
+  }
+
+  store.clearing_since = if store.spare_speed() > 0 {
+    unbroken_since else report.taken_at
+  } else {
+    none
   }
 
   if not report.batches.is_empty() {

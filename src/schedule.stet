@@ -7,7 +7,7 @@ pub data Job {
   kind: Kind,
   bytes: BatchBytes,
   deadline: Int,
-  wanted_by: Int,        // what the order aims for, in place of the deadline
+  wanted_by: Int,        // the deadline, unless it was missed and there's time allowed to catch up
   overwritten_at: Int?,  // none if the disk isn't filling
   is_estimated: Bool = false,
 }

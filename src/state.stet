@@ -69,6 +69,7 @@ pub data Store {
   registered_at: Moment,
   ledger: Ledger,
   reading: Reading? = none,
+  clearing_since: Moment? = none,         // since when its reports have all shown speed to spare
   typical_bytes: BatchBytes = 1_000_000,  // the size to assume for an unlisted batch
 }
 
