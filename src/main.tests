@@ -1,5 +1,8 @@
 // These tests run the real server on a simulated network, disk and clock.
 import json { Json }
+import tasks
+import server/access_test { Customer }
+import server/request_search
 import server/scenarios { Reply, TestClient, anonymous, as_user, kill, start, wait }
 
 with scenarios
@@ -426,4 +429,110 @@ test "a link that comes back gets one hour to clear what's already late" {
     again = SentReport { taken_at: at(90), last_number: 1, link_bytes_per_second: 20 }
     expect report("leeds", again).status() == 200 and visit_list().is_empty()
   })
+}
+
+// Sends one of three writes that overlap in the batches that they name.
+fn overlapping_write(which: Int) -> Reply {
+  match which {
+    0 => report("leeds", SentReport { last_number: 3, batches: one_of_each() })
+    1 => confirm("leeds", [2, 5])
+    else => confirm("leeds", [1])
+  }
+}
+
+test "reports and receipts that come at once give the same backlog in any order" {
+  with_server(() => {
+    register("leeds")
+    replies = simulate(only: [], () => tasks.map_index(3, overlapping_write))
+    expect replies.all(reply => reply.status() == 200)
+    expect ranges("leeds", "received") == "1-2 5-5" and ranges("leeds", "missing") == "3-4"
+    expect sending_order("leeds") == [3, 4]
+  })
+}
+
+test "whatever fails, what was acknowledged is kept, and a retry does no harm" {
+  with_server(() => {
+    register("leeds")
+    replies = simulate(() => tasks.map_index(3, overlapping_write))
+    if replies[0].end is :status(200) { expect sending_order("leeds").has(3) }
+    if replies[1].end is :status(200) { expect ranges("leeds", "received").ends_with("2 5-5") }
+    if replies[2].end is :status(200) { expect ranges("leeds", "received").starts_with("1-") }
+
+    for which in 0..3 { expect overlapping_write(which).status() == 200 }
+    expect ranges("leeds", "received") == "1-2 5-5" and sending_order("leeds") == [3, 4]
+  })
+}
+
+type FewNumbers = Int where 1 <= it <= 8
+
+type Event =
+  | reported(last: FewNumbers, listed: FewNumbers)
+  | confirmed(FewNumbers)
+  | pause
+  | restart
+
+type Events = List<Event> where it.size <= 12
+
+test "the ranges and the sending order agree with a plain list of what's owed" (events: Events) {
+  with_server(() => {
+    register("leeds")
+    var highest = 0, last_reported = 0, received = Set<Int>(), minutes = 0
+    for event in events {
+      match event {
+        :reported(last, listed) => {
+          last_reported = max(last_reported, max(last, listed))
+          highest = max(highest, last_reported)
+          sent = SentReport {
+            taken_at: at(minutes),
+            last_number: last_reported,
+            link_bytes_per_second: 20,
+            batches: [SentBatch { number: listed }],
+          }
+
+          expect report("leeds", sent).status() == 200
+        }
+        :confirmed(number) => {
+          highest = max(highest, number)
+          received.add(number)
+          expect confirm("leeds", [number]).status() == 200
+        }
+        :pause => {
+          minutes += 20
+          wait(20m)
+        }
+        :restart => {
+          kill()
+          start([])
+        }
+      }
+
+      owed = List.filled_by(highest, i => i + 1).filter(number => not received.has(number))
+      expect sending_order("leeds").sorted() == owed
+      expect backlog_at("leeds", "owed_batches") == "{owed.size}"
+    }
+  })
+}
+
+fn set_up_store(name: Str) -> Customer {
+  register(name)
+  server = server_of(name)
+  sent = SentReport { last_number: 3, oldest_on_disk: 1, batches: one_of_each() }
+  expect server.post("/stores/{name}/reports", json.encode(sent)).status() == 200
+  expect confirm(name, [2]).status() == 200
+  Customer {
+    people: [server],
+    staff: [staff(), headquarters()],
+    staff_only: [
+      "GET /stores", "PUT /stores/:id", "/stores/:id/key", "/stores/:id/receipts", "/visits",
+    ],
+  }
+}
+
+test "each route keeps stores apart" {
+  set_time_limit(5m)
+  access_test.run(with_server, set_up_store)
+}
+
+test "no sequence of requests breaks a rule" (seed: request_search.Seed) {
+  request_search.run(with_server, seed, set_up_store)
 }
