@@ -1,0 +1,147 @@
+#!/usr/bin/env python3
+# Runs the largest requests and backlogs through the built server, and kills it on the way.
+import http.client
+import json
+import os
+import random
+import socket
+import subprocess
+import time
+from datetime import datetime, timedelta, timezone
+
+PORT = int(os.environ["PORT"])
+STAFF, HEADQUARTERS = "token-of-sam-for-tests", "token-of-hq-for-tests"
+MAX_OWED, MAX_LISTED = 100_000, 1_000
+CHAIN_SIZE = int(os.environ.get("CHAIN_SIZE", 300))
+NOW = datetime.now(timezone.utc)
+slowest = {}
+
+
+def start():
+    tokens = {"STAFF_TOKENS": f"sam:{STAFF}", "HEADQUARTERS_TOKENS": f"hq:{HEADQUARTERS}"}
+    server = subprocess.Popen([os.environ["PROGRAM"]], env={**os.environ, **tokens})
+    while server.poll() is None:
+        try:
+            socket.create_connection(("127.0.0.1", PORT)).close()
+            return server
+        except ConnectionRefusedError:
+            time.sleep(0.05)
+    raise AssertionError("the server didn't start")
+
+
+def call(method, path, body=None, token=STAFF, status=200):
+    headers = {"Content-Type": "application/json", "Authorization": f"Bearer {token}"}
+    connection = http.client.HTTPConnection("127.0.0.1", PORT, timeout=60)
+    began = time.monotonic()
+    connection.request(method, path, body and json.dumps(body, indent=2), headers)
+    response = connection.getresponse()
+    text = response.read()
+    connection.close()
+    route = method + " " + ("store" if method == "PUT" else path.split("?")[0].split("/")[-1])
+    slowest[route] = max(slowest.get(route, 0), time.monotonic() - began)
+    assert response.status == status, (method, path, response.status, text[:300])
+    return json.loads(text)
+
+
+def register(store, first_number=1):
+    settings = {"name": store, "first_number": first_number, "silent_after_seconds": 3600}
+    call("PUT", f"/stores/{store}", settings, status=201)
+
+
+def report(store, last_number, numbers=(), link=0, status=200):
+    batches = [
+        {
+            "number": number,
+            "kind": ["payment", "stock", "sales"][number % 3],
+            "bytes": random.randint(1, 10_000),
+            "created_at": (NOW - timedelta(seconds=(last_number - number) // 2)).isoformat(),
+        }
+        for number in numbers
+    ]
+    body = {
+        "taken_at": NOW.isoformat(),
+        "last_number": last_number,
+        "free_bytes": 1_000_000,
+        "write_bytes_per_second": 6_000,
+        "link_bytes_per_second": link,
+        "batches": batches,
+    }
+    return call("POST", f"/stores/{store}/reports", body, status=status)
+
+
+def confirm(store, numbers):
+    return call("POST", f"/stores/{store}/receipts", {"numbers": numbers}, HEADQUARTERS)
+
+
+def in_requests(numbers):
+    return [list(numbers[at : at + MAX_LISTED]) for at in range(0, len(numbers), MAX_LISTED)]
+
+
+def check_order(store, numbers):
+    order = call("GET", f"/stores/{store}/sending-order?limit={MAX_OWED}")["batches"]
+    assert sorted(batch["number"] for batch in order) == list(numbers)
+    return order
+
+
+def fullest_store():
+    """Every batch is listed, at the highest numbers, behind a link that can't save them all."""
+    numbers = range(10**15 - MAX_OWED + 1, 10**15 + 1)
+    register("full", numbers[0])
+    for part in in_requests(numbers):
+        report("full", numbers[-1], part, link=10_000)
+    order = check_order("full", numbers)
+    assert {batch["will_be_overwritten"] for batch in order} == {True, False}
+    assert call("GET", "/stores/full/backlog")["visit"]["is_urgent"]
+    return numbers
+
+
+def most_ranges():
+    """Every second batch is missing, and they're confirmed from the highest down."""
+    register("holes")
+    assert confirm("holes", [MAX_OWED + 1])["owed_batches"] == MAX_OWED
+    assert report("holes", MAX_OWED + 2, status=409)["error"] == "too_many_owed"
+    for part in in_requests(range(MAX_OWED - 1, 0, -2)):
+        confirm("holes", part)
+    for part in in_requests(range(MAX_OWED + 3, 2 * MAX_OWED + 2, 2)):
+        confirm("holes", part)
+    assert report("holes", 2 * MAX_OWED + 1)["owed_batches"] == MAX_OWED
+
+
+def check_most_ranges():
+    ranges = call("GET", "/stores/holes/ranges")
+    evens = range(2, 2 * MAX_OWED + 1, 2)
+    assert ranges["missing"] == [{"first": n, "last": n} for n in evens]
+    assert ranges["received"] == [{"first": n, "last": n} for n in range(1, 2 * MAX_OWED + 2, 2)]
+    check_order("holes", evens)
+
+
+def whole_chain():
+    """Each store of a chain has a thousand batches waiting."""
+    for index in range(CHAIN_SIZE):
+        register(f"store-{index}")
+        report(f"store-{index}", MAX_LISTED, range(1, MAX_LISTED + 1), link=6_000 + index % 2)
+    assert len(call("GET", "/visits")["visits"]) == CHAIN_SIZE + 2
+
+
+random.seed(1)
+server = start()
+try:
+    full_numbers = fullest_store()
+    most_ranges()
+    whole_chain()
+
+    server.kill()
+    server.wait()
+    server = start()
+    check_order("full", full_numbers)
+    check_most_ranges()
+
+    # The report that follows the receipts clears all of the store's rows in one change.
+    for part in in_requests(full_numbers):
+        confirm("full", part)
+    assert report("full", full_numbers[-1], link=10_000)["owed_batches"] == 0
+    assert call("GET", "/stores/full/backlog")["visit"] is None
+finally:
+    server.kill()
+    server.wait()
+    print({route: f"{seconds:.2f}s" for route, seconds in slowest.items()})
