@@ -20,6 +20,26 @@ pub data Backlog {
 // The rows of a store's batches, in the order of their numbers.
 pub type Rows = [(Int, Batch)]
 
+spec fn is_waiting(store: Store, number: Int) -> Bool {
+  number >= store.oldest_on_disk() and not store.ledger.is_received(number)
+}
+
+spec fn is_job_for(store: Store, row: (Int, Batch), job: Job) -> Bool {
+  windows = store.settings.deliver_within_seconds
+  job.number == row.0 and match row.1 {
+    :listed(details) => job.bytes == details.bytes
+      and job.deadline
+        == details.created_at.seconds() + match details.kind {
+          :payment => windows.payment
+          :stock => windows.stock
+          :sales => windows.sales
+        }
+    :unlisted(made_after) => job.is_estimated
+      and job.deadline
+        == made_after.seconds() + min(windows.payment, min(windows.stock, windows.sales))
+  }
+}
+
 pub fn project(store: Store, rows: Rows, now: Moment) -> Backlog {
   claim result.is_silent == (now - store.heard_at() > store.settings.silent_after_seconds * 1s)
   claim if result.is_silent { result.is_estimated }
@@ -31,6 +51,15 @@ pub fn project(store: Store, rows: Rows, now: Moment) -> Backlog {
 
   // A store that's trading isn't taken to have stopped just because it has gone quiet.
   claim if result.is_silent and not store.settings.is_closed { result.unreported is not none }
+
+  // However long the silence, no waiting batch is left out, and its deadline stays where it was.
+  claim every row in rows {
+    if is_waiting(store, row.0) {
+      any each in result.order { is_job_for(store, row, each.job) }
+    }
+  }
+
+  claim every each in result.order { is_waiting(store, each.job.number) }
 
   is_silent = store.is_silent(now)
   link = Link { now: now.seconds(), speed: if is_silent { 0 } else { store.spare_speed() } }
@@ -46,6 +75,14 @@ pub fn project(store: Store, rows: Rows, now: Moment) -> Backlog {
 
 // Returns the owed batches that are still on the disk, and the bytes that are known to be there.
 fn jobs_of(store: Store, rows: Rows) -> (List<Job>, Int) {
+  claim every row in rows {
+    if is_waiting(store, row.0) {
+      any job in result.0 { is_job_for(store, row, job) }
+    }
+  }
+
+  claim every job in result.0 { is_waiting(store, job.number) }
+
   var jobs = List<Job>(), listed_bytes = 0
   for (number, batch) in rows {
     if number < store.oldest_on_disk() { continue }
@@ -62,14 +99,7 @@ fn jobs_of(store: Store, rows: Rows) -> (List<Job>, Int) {
 
 // An unlisted batch is taken to be of the most important kind, and due as soon as any can be.
 fn job_of(store: Store, number: Int, batch: Batch, overwritten_at: Int?) -> Job {
-  claim if batch is :listed(details) {
-    windows = store.settings.deliver_within_seconds
-    result.deadline - details.created_at.seconds() == match details.kind {
-      :payment => windows.payment
-      :stock => windows.stock
-      :sales => windows.sales
-    }
-  }
+  claim is_job_for(store, (number, batch), result)
 
   windows = store.settings.deliver_within_seconds
   (kind, bytes, deadline) = match batch {
