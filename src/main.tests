@@ -310,6 +310,23 @@ test "a gap's deadline runs from the last report before it, until a delayed repo
   })
 }
 
+test "what a first report leaves unlisted is dated and sized by what it lists" {
+  with_server(() => {
+    batches: List<SentBatch> = [
+      SentBatch { number: 2, bytes: 100, created_at: at(-120) },
+      SentBatch { number: 3, bytes: 300 },
+    ]
+    add_store("leeds", SentReport { last_number: 3, batches })
+    order = staff().get("/stores/leeds/sending-order")
+    expect order.int_at("batches.0.number") == 1 and order.int_at("batches.0.bytes") == 200
+    expect order.text_at("batches.0.deadline") == "2027-03-01T11:00:00.000Z"
+
+    shorter = `{"name":"Leeds","deliver_within_seconds":{"stock":60}}`
+    expect staff().put("/stores/leeds", shorter).status() == 200
+    expect backlog_at("leeds", "overdue_batches") == "1"
+  })
+}
+
 test "an overwritten batch can't be sent, but is still owed" {
   with_server(() => {
     register("leeds")
