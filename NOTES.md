@@ -7,13 +7,36 @@ The spec is a brief, so each of these was decided here. The owner may want anoth
 - **How does a full disk overwrite?** As a ring: oldest batch first, at the store's reported rate of writing. Sending a newer batch is taken to buy no time for an older one.
 - **Is a silent store's connection still working?** It's taken to be down until the store reports again, even if receipts keep arriving.
 - **Do the kinds share their numbers?** Yes. A store has one sequence of numbers, with no holes, and never uses a number twice. A server that starts counting again has to be registered as a new store.
-- **Can a lost batch be written off, or a receipt taken back?** No. An overwritten batch stays missing for good, though it's no reason for a visit.
+- **Can a lost batch be written off, or a mistake taken back?** No. An overwritten batch stays missing for good, though it's no reason for a visit. A wrong receipt, a wrong listing or a `last_number` that's too high can't be undone either.
+- **Which visit comes first?** Stores that will overwrite unsent records within 24 hours, soonest first, since that can't be undone. The rest follow by their first missed deadline or loss, whatever the kind, and ties go by id. Travel isn't considered.
 
 ## Rules that must always hold
 1. A batch stays owed until headquarters confirms that exact batch, whatever later ones arrive. Nobody else can confirm it.
 2. Received and missing ranges cover every known number, without overlap.
 3. A silent store's deadlines keep running, and its backlog is marked as estimated.
 4. A batch is never shown as safe if the connection can't deliver it in time.
-5. A store that can't save its batches by itself is on the visit list, and one that can isn't.
+5. A store that can't save its batches by itself is on the visit list, and one whose connection is shown to be enough isn't.
 6. The sending order has every owed batch that's still on the disk, once, and loses none if some other order would lose none.
 7. A report or a receipt that was acknowledged is never lost, and a store can't read or change another's data.
+
+## Other rules
+### Projections
+- New records take their share of the link, so the backlog gets its speed less the write speed. If that leaves nothing, the backlog never clears.
+- A batch that arrives in the very second of its deadline or its overwriting is in time. Projections drop fractions of a second.
+- Batches go in the order that they're due, which is the earlier of the deadline and the overwriting. If they can't all be in time, preventing a loss comes before meeting a deadline, and sales are given up before stock, and stock before payments. Batches that can't be saved come last.
+- A number that's known but was never listed is treated as a payment with the store's shortest window. Its deadline runs from the last report before it was known, and its size is the average in the latest report that listed any, or 1 MB. It makes the backlog an estimate, and its `kind` is null.
+- Before a store's first report, such a deadline runs from its registration, or from the earliest time in that first report if that's sooner. Until then its backlog is an estimate too.
+- A batch that the store no longer has is left out of the sending order and of the `waiting`, `overdue` and `will_be` counts, but not `owed_batches`.
+- Changing a store's windows moves the deadlines of the batches that it already owes.
+
+### Visits
+- A store needs a visit if a batch on its disk will be late or overwritten, if it writes faster than its link can send, or if it's silent, even when it owed nothing.
+- When a link comes back with speed to spare, batches that were already late need no visit if they'll arrive within an hour of that report.
+- A closed store is expected to make no new records, so it needs a visit only for batches on its disk. Stores can't be deleted.
+
+### Reports and receipts
+- Silence is counted from the latest `taken_at`, so a delayed or repeated report is no sign of life. A `taken_at` over 5 minutes ahead gets 400, as does a time before 1970.
+- An older report adds its batches, but leaves the disk and link figures alone.
+- A request is taken whole or not at all. It gets 409 if it lists an owed batch with other details than before (`batch_differs`), makes `last_number` fall over time (`numbering_went_back`), names a number below the store's first (`before_first_number`), or would leave over 100,000 batches owed (`too_many_owed`).
+- `first_number` is kept if a `PUT` leaves it out, and is fixed once the store has a report or a receipt (`numbering_begun`). Other settings that are left out go back to their defaults.
+- Another store's id gets 404 for a store's key. The server won't start if staff and headquarters share a name or a token.
