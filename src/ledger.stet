@@ -35,13 +35,6 @@ pub type Ledger {
 
 pub Ledger is store.Row
 
-proof fn neighbors_suffice(ranges: [Range]) {
-  require every i in 1..ranges.size { ranges[i - 1].last + 1 < ranges[i].first }
-  claim are_apart(ranges)
-
-  if ranges.size > 1 { neighbors_suffice(ranges[..ranges.size - 1]) }
-}
-
 pub fn Ledger.new(first: Number) -> Ledger {
   claim result.first == first and result.highest == first - 1 and result.received.is_empty()
 
@@ -51,7 +44,6 @@ pub fn Ledger.new(first: Number) -> Ledger {
 pub fn Ledger.is_received(self, number: Int) -> Bool {
   claim result == covers(@received, number)
 
-  proof neighbors_suffice(@received)
   at = @received.partition_point(range => range.last < number)
   at < @received.size and @received[at].first <= number
 }
@@ -74,7 +66,6 @@ pub fn Ledger.confirm(edit self, number: Number) {
     covers(@received, other) == (other == number or covers(old @received, other))
   }
 
-  proof neighbors_suffice(@received)
   @highest = max(@highest, number)
   at = @received.partition_point(range => range.last < number)
   if at < @received.size and @received[at].first <= number { return }
@@ -102,7 +93,6 @@ pub fn Ledger.missing(self) -> List<Range> {
 
   claim are_apart(result)
 
-  proof neighbors_suffice(@received)
   var gaps = List<Range>(), next: Int = @first
   for at, range in @received {
     invariant next == if at == 0 { @first } else { @received[at - 1].last + 1 }
