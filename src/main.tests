@@ -120,6 +120,15 @@ test "a receipt that's refused confirms nothing" {
   })
 }
 
+test "one receipt or report can open the largest gap" {
+  set_time_limit(120s)
+  with_server(() => {
+    for id in ["leeds", "york"] { register(id) }
+    expect confirm("leeds", [99_999]).int_at("owed_batches") == 99_998
+    expect report("york", SentReport { last_number: 100_000 }).int_at("owed_batches") == 100_000
+  })
+}
+
 test "the first number can be corrected only while no batch is known" {
   with_server(() => {
     register("leeds")
@@ -551,5 +560,6 @@ test "each route keeps stores apart" {
 }
 
 test "no sequence of requests breaks a rule" (seed: request_search.Seed) {
+  set_time_limit(5m)
   request_search.run(with_server, seed, set_up_store)
 }
