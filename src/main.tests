@@ -457,6 +457,107 @@ test "a link that comes back gets one hour to clear what's already late" {
   })
 }
 
+// Returns the batches whose forecast says this of them, in the order that they're sent.
+fn forecast_as(id: Str, harm: Str) -> List<Int> {
+  reply = staff().get("/stores/{id}/sending-order")
+  List
+    .filled_by(reply.int_at("batches.size"), i => i)
+    .filter(i => reply.json_at("batches.{i}.{harm}") == "true")
+    .map(i => reply.int_at("batches.{i}.number"))
+}
+
+// The disk is full in 1,000 seconds, and the link has 500 bytes a second to spare.
+fn nearly_full(batches: List<SentBatch>) -> SentReport {
+  SentReport {
+    last_number: batches.size,
+    free_bytes: 1_000_000,
+    write_bytes_per_second: 1_000,
+    link_bytes_per_second: 1_500,
+    batches,
+  }
+}
+
+test "sales that fit beside a payment are saved, though the stock between them is lost" {
+  with_server(() => {
+    add_store("leeds", nearly_full([
+      SentBatch { number: 1, bytes: 50_000 },
+      SentBatch { number: 2, kind: "stock", bytes: 400_000 },
+      SentBatch { number: 3, kind: "payment", bytes: 500_000 },
+    ]))
+    expect sending_order("leeds") == [1, 3, 2]
+    order = staff().get("/stores/leeds/sending-order")
+    for i, seconds in [100, 1_100, 1_900] {
+      expect order.json_at("batches.{i}.arrives_at") == json.encode(at(0) + seconds * 1s)
+    }
+
+    expect forecast_as("leeds", "will_be_overwritten") == [2]
+    expect forecast_as("leeds", "will_be_late").is_empty()
+    expect backlog_at("leeds", "will_be_overwritten_batches") == "1"
+    first_loss = json.encode(at(0) + 1_050s)
+    expect backlog_at("leeds", "visit.first_loss_at") == first_loss
+    expect staff().get("/visits").json_at("visits.0.visit.first_loss_at") == first_loss
+
+    expect confirm("leeds", [3]).status() == 200
+    expect sending_order("leeds") == [1, 2]
+    expect forecast_as("leeds", "will_be_overwritten").is_empty()
+    expect forecast_as("leeds", "will_be_late").is_empty()
+    expect backlog_at("leeds", "visit") == "null" and visit_list().is_empty()
+  })
+}
+
+test "thirty small batches aren't given up for one that's lost anyway" {
+  with_server(() => {
+    var batches = List.filled_by(30, i => SentBatch { number: i + 1, bytes: 8_000 })
+    batches.push(SentBatch { number: 31, kind: "stock", bytes: 350_000 })
+    batches.push(SentBatch { number: 32, kind: "payment", bytes: 500_000 })
+    add_store("leeds", nearly_full(batches))
+    expect forecast_as("leeds", "will_be_overwritten") == [31]
+    expect sending_order("leeds").last() == 31
+  })
+}
+
+test "a payment runs late to save a sales batch" {
+  with_server(() => {
+    add_store("leeds", nearly_full([
+      SentBatch { number: 1, bytes: 50_000, created_at: at(-240) },
+      SentBatch { number: 2, kind: "stock", bytes: 400_000, created_at: at(-240) },
+      SentBatch { number: 3, kind: "payment", bytes: 500_000, created_at: at(-222) - 30s },
+    ]))
+    expect sending_order("leeds") == [1, 3, 2]
+    expect forecast_as("leeds", "will_be_late") == [3]
+    expect forecast_as("leeds", "will_be_overwritten") == [2]
+  })
+}
+
+test "if only sales or a payment can be saved, it's the payment" {
+  with_server(() => {
+    add_store("leeds", nearly_full([
+      SentBatch { number: 1, bytes: 400_000 },
+      SentBatch { number: 2, kind: "payment", bytes: 500_000 },
+    ]))
+    expect sending_order("leeds") == [2, 1] and forecast_as("leeds", "will_be_overwritten") == [1]
+  })
+}
+
+test "sales aren't made late for a payment that's late anyway" {
+  with_server(() => {
+    add_store("leeds", SentReport {
+      last_number: 3,
+      free_bytes: 1_000_000,
+      write_bytes_per_second: 0,
+      link_bytes_per_second: 1_000,
+      batches: [
+        SentBatch { number: 1, bytes: 600_000, created_at: at(-1_390) },
+        SentBatch { number: 2, kind: "payment", bytes: 1_800_000, created_at: at(-200) },
+        SentBatch { number: 3, kind: "payment", bytes: 2_400_000, created_at: at(-180) },
+      ],
+    })
+
+    expect forecast_as("leeds", "will_be_late") is [2] | [3]
+    expect backlog_at("leeds", "will_be_late_batches") == "1"
+  })
+}
+
 // Sends one of three writes that overlap in the batches that they name.
 fn overlapping_write(which: Int) -> Reply {
   match which {
