@@ -1,5 +1,6 @@
 // The order in which a store should send its batches. Times here are whole seconds since 1970.
 import ./state { BatchBytes, Kind, Speed }
+import ./timetable { Timetable }
 
 // A batch that's waiting to be sent. No two of a store's jobs have the same number.
 pub data Job {
@@ -48,29 +49,32 @@ pub fn sending_order(jobs: [Job], link: Link) -> List<Job> {
 fn Job.expendability(self) -> (Int, Int, Int) { (Int(@kind), @bytes, @number) }
 
 // Returns the numbers of the jobs to leave out, so that the rest can all arrive by their limits.
-// This is Moore and Hodgson's algorithm, but it weighs a job's kind ahead of its size.
+//
+// The least expendable job is tried first, and each is kept if it fits with those kept so far. None
+// is dropped afterwards, so a job is only ever given up for ones that do arrive in time.
 fn given_up(jobs: [Job], link: Link, limit_of: fn(Job) -> Int?) -> Set<Int> {
-  var numbers = Set<Int>(), kept = Heap<Job>(), kept_bytes = 0
-  limited = jobs.filter_map(job => limit_of(job).map(limit => (limit, job)))
-  for (limit, job) in limited.sorted_by(pair => pair.0) {
-    if not link.delivers(job.bytes, limit) {
-      numbers.add(job.number)
-      continue
-    }
+  backlog = jobs.sum(job => Int(job.bytes))
+  var at_risk =
+    jobs.filter_map(job => link.cutoff(backlog, limit_of(job)).map(limit => (job, limit)))
+  at_risk.sort_by(((job, _)) => job.expendability())
 
-    kept.push(job, is_more_expendable)
-    kept_bytes += job.bytes
-    while not link.delivers(kept_bytes, limit) {
-      dropped = kept.pop(is_more_expendable) else panic("this job fits by itself")
-      numbers.add(dropped.number)
-      kept_bytes -= dropped.bytes
+  var numbers = Set<Int>(), timetable = Timetable(at_risk.map(((_, limit)) => limit))
+  for (job, limit) in at_risk {
+    timetable.book(job.bytes, limit)
+    if not timetable.fits() {
+      timetable.cancel(job.bytes, limit)
+      numbers.add(job.number)
     }
   }
 
   numbers
 }
 
-fn is_more_expendable(a: Job, b: Job) -> Bool { a.expendability() > b.expendability() }
+// How many bytes of the backlog are sent by this time, or none if there's time for them all.
+fn Link.cutoff(self, backlog: Int, by: Int?) -> Int? {
+  time = try by
+  if @delivers(backlog, time) { none } else { @speed * max(time - @now, 0) }
+}
 
 // Given jobs that are sorted by when they're due, and can all be saved from overwriting, returns
 // how many are sent after each one, by its number.
