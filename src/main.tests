@@ -558,6 +558,27 @@ test "sales aren't made late for a payment that's late anyway" {
   })
 }
 
+test "stock isn't made late for a payment that has to wait for a batch to be saved" {
+  with_server(() => {
+    add_store("leeds", SentReport {
+      last_number: 3,
+      free_bytes: 2_000_000,
+      write_bytes_per_second: 1_000,
+      link_bytes_per_second: 2_000,
+      batches: [
+        SentBatch { number: 1, kind: "stock", bytes: 1_500_000, created_at: at(-685) },
+        SentBatch { number: 2, kind: "stock", bytes: 300_000, created_at: at(-680) },
+        SentBatch { number: 3, kind: "payment", bytes: 900_000, created_at: at(-220) },
+      ],
+    })
+
+    expect sending_order("leeds") == [1, 2, 3]
+    expect forecast_as("leeds", "will_be_late") == [3]
+    expect forecast_as("leeds", "will_be_overwritten").is_empty()
+    expect backlog_at("leeds", "will_be_late_batches") == "1"
+  })
+}
+
 // Sends one of three writes that overlap in the batches that they name.
 fn overlapping_write(which: Int) -> Reply {
   match which {
