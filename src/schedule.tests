@@ -205,3 +205,17 @@ test "no batch is late for nothing on a disk that isn't filling, in small and la
 
   expect late > 10_000
 }
+
+test "no batch is late for nothing while others have to be saved, in small and large backlogs" {
+  set_time_limit(120s)
+  var rng = random.new(4), late = 0
+  for _ in 0..20_000 {
+    late += check_lateness(draw_jobs(edit rng, 6), Speed(1 + rng.below(3)), by_every_order)
+  }
+
+  for _ in 0..1_000 {
+    late += check_lateness(draw_jobs(edit rng, 100), Speed(1 + rng.below(3)), by_earliest_limit)
+  }
+
+  expect late > 10_000
+}
