@@ -30,8 +30,9 @@ pub fn Link.delivers(self, bytes: Int, by: Int) -> Bool {
   @arrival(bytes) is some(arrival) and arrival <= by
 }
 
-// If some order has every job in time, so does this one. Otherwise, if some order loses none to
-// overwriting, this one loses none. Jobs that have to be lost come last.
+// A job is lost only if no order saves it along with the saved jobs that are less expendable. A
+// saved job is late only if no order that saves the same jobs has it in time along with the
+// punctual ones that are less expendable. Jobs that are lost come last.
 pub fn sending_order(jobs: [Job], link: Link) -> List<Job> {
   claim is_permutation(result, jobs)
 
@@ -39,8 +40,10 @@ pub fn sending_order(jobs: [Job], link: Link) -> List<Job> {
   order.sort_by(job => (job.due(), Int(job.kind), job.number))
   if link.speed == 0 { return order }
 
-  lost = given_up(order, link, job => job.overwritten_at)
-  turns = turns_from_last(order.filter(job => not lost.has(job.number)), link)
+  lost = given_up(order, link, job => job.overwritten_at, _ => none)
+  saved = order.filter(job => not lost.has(job.number))
+  late = given_up(saved, link, job => some(job.due()), job => job.overwritten_at)
+  turns = turns_from_last(saved, late, link)
   order.sort_by(job => if lost.has(job.number) { 1 } else { -turns[job.number] })
   order
 }
@@ -48,22 +51,40 @@ pub fn sending_order(jobs: [Job], link: Link) -> List<Job> {
 // The job to give up first has the highest: the least important kind, and then the most bytes.
 fn Job.expendability(self) -> (Int, Int, Int) { (Int(@kind), @bytes, @number) }
 
-// Returns the numbers of the jobs to leave out, so that the rest can all arrive by their limits.
+fn is_more_expendable(a: Job, b: Job) -> Bool { a.expendability() > b.expendability() }
+
+// A job that would miss its goal if it went last. Its goal and its fallback are cutoffs, in bytes.
+data AtRisk { job: Job, goal: Int, fallback: Int? }
+
+// Returns the numbers of the jobs that have to miss their goals, so that the rest can meet theirs.
+// Those still have to arrive by their fallbacks, which are no sooner, and can all be met together.
 //
 // The least expendable job is tried first, and each is kept if it fits with those kept so far. None
 // is dropped afterwards, so a job is only ever given up for ones that do arrive in time.
-fn given_up(jobs: [Job], link: Link, limit_of: fn(Job) -> Int?) -> Set<Int> {
+fn given_up(
+  jobs: [Job],
+  link: Link,
+  goal_of: fn(Job) -> Int?,
+  fallback_of: fn(Job) -> Int?,
+) -> Set<Int> {
   backlog = jobs.sum(job => Int(job.bytes))
-  var at_risk =
-    jobs.filter_map(job => link.cutoff(backlog, limit_of(job)).map(limit => (job, limit)))
-  at_risk.sort_by(((job, _)) => job.expendability())
+  var at_risk = List<AtRisk>()
+  for job in jobs {
+    goal = link.cutoff(backlog, goal_of(job)) else continue
+    at_risk.push(AtRisk { job, goal, fallback: link.cutoff(backlog, fallback_of(job)) })
+  }
 
-  var numbers = Set<Int>(), timetable = Timetable(at_risk.map(((_, limit)) => limit))
-  for (job, limit) in at_risk {
-    timetable.book(job.bytes, limit)
+  var timetable =
+    Timetable(at_risk.map(each => each.goal) + at_risk.filter_map(each => each.fallback))
+  for each in at_risk { timetable.move(each.job.bytes, none, each.fallback) }
+
+  var numbers = Set<Int>()
+  at_risk.sort_by(each => each.job.expendability())
+  for each in at_risk {
+    timetable.move(each.job.bytes, each.fallback, each.goal)
     if not timetable.fits() {
-      timetable.cancel(job.bytes, limit)
-      numbers.add(job.number)
+      timetable.move(each.job.bytes, each.goal, each.fallback)
+      numbers.add(each.job.number)
     }
   }
 
@@ -76,31 +97,30 @@ fn Link.cutoff(self, backlog: Int, by: Int?) -> Int? {
   if @delivers(backlog, time) { none } else { @speed * max(time - @now, 0) }
 }
 
-// Given jobs that are sorted by when they're due, and can all be saved from overwriting, returns
-// how many are sent after each one, by its number.
+// Given jobs that are sorted by when they're due, and can all be saved with only these ones late,
+// returns how many are sent after each one, by its number.
 //
 // It chooses from the end, as Lawler's algorithm does: last is a job that can afford to wait for
 // all the others. So a job that's late anyway goes as early as it can without making another late.
-fn turns_from_last(jobs: [Job], link: Link) -> Map<Int, Int> {
-  late = given_up(jobs, link, job => some(job.due()))
-  var turns = Map<Int, Int>(), unsent = jobs.sum(job => Int(job.bytes)), by_due = copy jobs
-  var by_overwrite = jobs.sorted_by(job => job.overwritten_at else Int.max_value())
-  var can_wait = Heap<Candidate>()
-  while turns.size < jobs.size {
+fn turns_from_last(jobs: [Job], late: Set<Int>, link: Link) -> Map<Int, Int> {
+  var turns = Map<Int, Int>(), unsent = jobs.sum(job => Int(job.bytes)), can_wait = Heap<Job>()
+  var punctual = jobs.filter(job => not late.has(job.number))
+  var by_overwrite = jobs.filter(job => late.has(job.number))
+  by_overwrite.sort_by_int(job => job.overwritten_at else Int.max_value())
+  for turn in 0..jobs.size {
     while by_overwrite.last() is some(job) and survives(job, unsent, link) {
-      can_wait.push(Candidate { job, is_late: late.has(job.number) }, goes_later)
+      can_wait.push(job, is_more_expendable)
       _ = by_overwrite.pop()
     }
 
-    while by_due.last() is some(job) and turns.has(job.number) { _ = by_due.pop() }
-    last = if by_due.last() is some(job) and link.delivers(unsent, job.due()) {
-      job
+    next = if punctual.last() is some(job) and link.delivers(unsent, job.due()) {
+      punctual.pop()
     } else {
-      (can_wait.pop(goes_later) else panic("the jobs can all be saved")).job
+      can_wait.pop(is_more_expendable)
     }
 
-    if turns.has(last.number) { continue }
-    turns[last.number] = turns.size
+    last = next else panic("the jobs can all be saved, with only the late ones late")
+    turns[last.number] = turn
     unsent -= last.bytes
   }
 
@@ -109,11 +129,4 @@ fn turns_from_last(jobs: [Job], link: Link) -> Map<Int, Int> {
 
 fn survives(job: Job, bytes: Int, link: Link) -> Bool {
   link.delivers(bytes, job.overwritten_at else return true)
-}
-
-// A job that could go last without being overwritten.
-data Candidate { job: Job, is_late: Bool }
-
-fn goes_later(a: Candidate, b: Candidate) -> Bool {
-  (a.is_late, a.job.expendability()) > (b.is_late, b.job.expendability())
 }

@@ -1,5 +1,5 @@
 // Keeps track of whether one link can send a set of batches by their limits, as batches are booked
-// and canceled. A limit here is the most bytes that may have been sent when a batch is complete.
+// and moved. A limit here is the most bytes that may have been sent when a batch is complete.
 //
 // They all fit exactly when no limit is less than the bytes booked at or before it. A segment tree
 // keeps that answer, so that a change takes logarithmic time.
@@ -39,8 +39,13 @@ pub fn Timetable.new(take limits: List<Int>) -> Timetable {
 // Whether some order sends everything that's booked by its limit.
 pub fn Timetable.fits(self) -> Bool { @spans[1].lowest >= 0 }
 
-pub fn Timetable.book(edit self, bytes: Int, limit: Int) { @add_room(-bytes, limit) }
-pub fn Timetable.cancel(edit self, bytes: Int, limit: Int) { @add_room(bytes, limit) }
+// Moves a booking from one limit to another. Bytes with no limit aren't booked, as they can go
+// last.
+pub fn Timetable.move(edit self, bytes: Int, from: Int?, to: Int?) {
+  if from == to { return }
+  if from is some(limit) { @add_room(bytes, limit) }
+  if to is some(limit) { @add_room(-bytes, limit) }
+}
 
 fn Timetable.add_room(edit self, bytes: Int, limit: Int) {
   at = @limits.partition_point(each => each < limit)
