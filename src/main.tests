@@ -579,6 +579,26 @@ test "stock isn't made late for a payment that has to wait for a batch to be sav
   })
 }
 
+test "when not all can be on time, an overdue payment's hour to catch up is its deadline" {
+  // If it can use the hour, the stock waits for it. If it can't, it waits for the stock.
+  (payment_seconds, expected) = each((3_600, [1, 2, 3]), (3_601, [2, 3, 1]))
+  with_server(() => {
+    // The stock takes 20 minutes and is due in 30. The sales take 10 and are due in 90.
+    add_store("leeds", SentReport {
+      last_number: 3,
+      write_bytes_per_second: 0,
+      link_bytes_per_second: 1,
+      batches: [
+        SentBatch { number: 1, kind: "payment", bytes: payment_seconds, created_at: at(-600) },
+        SentBatch { number: 2, kind: "stock", bytes: 1_200, created_at: at(-690) },
+        SentBatch { number: 3, bytes: 600, created_at: at(-1_350) },
+      ],
+    })
+
+    expect sending_order("leeds") == expected
+  })
+}
+
 // Sends one of three writes that overlap in the batches that they name.
 fn overlapping_write(which: Int) -> Reply {
   match which {

@@ -219,3 +219,12 @@ test "no batch is late for nothing while others have to be saved, in small and l
 
   expect late > 10_000
 }
+
+test "the fastest link, the oldest deadline and the roomiest disk don't overflow" {
+  jobs = [
+    job(1, :payment, 1_000_000_000, -2_000_000_000, 1_000_000_000_000_000),
+    job(2, :sales, 1_000_000_000, 1, 1),
+    job(3, :stock, 1, 1, -2_000_000_000),
+  ]
+  expect order_of(jobs, speed: 10_000_000_000) == [1, 2, 3]
+}

@@ -83,6 +83,49 @@ def check_order(store, numbers):
     return order
 
 
+def seconds(text):
+    return int(datetime.fromisoformat(text.replace("Z", "+00:00")).timestamp())
+
+
+def can_meet(limits, now, speed):
+    """Whether some order has each (time, bytes) arrive by its time."""
+    sent = 0
+    for limit, size in sorted(limits):
+        sent += size
+        if sent > speed * (limit - now):
+            return False
+    return True
+
+
+def check_none_given_up_for_nothing(store, speed):
+    """Tries to fit in the smallest batches that are lost or late, and some others."""
+    reply = call("GET", f"/stores/{store}/sending-order?limit={MAX_OWED}")
+    now, link_back = seconds(reply["as_of"]), int(NOW.timestamp())
+    limits, lost, late = {}, [], []
+    for batch in reply["batches"]:
+        number, size, loss = batch["number"], batch["bytes"], seconds(batch["overwritten_at"])
+        deadline = seconds(batch["deadline"])
+        due = min(loss, link_back + 3600 if deadline < link_back else deadline)
+        if batch["will_be_overwritten"]:
+            lost.append((size, number, loss))
+        elif seconds(batch["arrives_at"]) > due:
+            late.append((size, number, due))
+            limits[number] = (loss, size)
+        else:
+            limits[number] = (due, size)
+
+    assert can_meet(limits.values(), now, speed)
+    for given_up in lost, late:
+        for size, number, limit in sorted(given_up)[:10] + random.sample(given_up, 10):
+            assert not can_meet({**limits, number: (limit, size)}.values(), now, speed), number
+
+
+def seconds_to_order(store):
+    began = time.monotonic()
+    call("GET", f"/stores/{store}/sending-order")
+    return time.monotonic() - began
+
+
 def fullest_store():
     """Every batch is listed, at the highest numbers, behind a link that can't save them all."""
     numbers = range(10**15 - MAX_OWED + 1, 10**15 + 1)
@@ -92,6 +135,8 @@ def fullest_store():
     order = check_order("full", numbers)
     assert {batch["will_be_overwritten"] for batch in order} == {True, False}
     assert call("GET", "/stores/full/backlog")["visit"]["is_urgent"]
+    check_none_given_up_for_nothing("full", speed=4_000)
+    assert min(seconds_to_order("full") for _ in range(5)) < 1.5
     return numbers
 
 
