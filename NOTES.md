@@ -1,14 +1,7 @@
 # Notes
 
 ## Open questions about the spec
-The spec is a brief, so each of these was decided here. The owner may want another answer.
-
-- **How long are the deadlines?** Unless staff set others for a store, a payment batch is due 4 hours after it was made, a stock batch 12 hours, and a sales batch 24 hours. A store is silent after 15 minutes without a report.
-- **How does a full disk overwrite?** As a ring: oldest batch first, at the store's reported rate of writing. Sending a newer batch is taken to buy no time for an older one.
-- **Is a silent store's connection still working?** It's taken to be down until the store reports again, even if receipts keep arriving.
-- **Do the kinds share their numbers?** Yes. A store has one sequence of numbers, with no holes, and never uses a number twice. A server that starts counting again has to be registered as a new store.
-- **Can a lost batch be written off, or a mistake taken back?** No. An overwritten batch stays missing for good, though it's no reason for a visit. A wrong receipt, a wrong listing or a `last_number` that's too high can't be undone either.
-- **Which visit comes first?** Stores that will overwrite unsent records within 24 hours, soonest first, since that can't be undone. The rest follow by their first missed deadline or loss, whatever the kind, and ties go by id. Travel isn't considered.
+None.
 
 ## Rules that must always hold
 1. A batch stays owed until headquarters confirms that exact batch, whatever later ones arrive. Nobody else can confirm it.
@@ -16,14 +9,24 @@ The spec is a brief, so each of these was decided here. The owner may want anoth
 3. A silent store's deadlines keep running, and its backlog is marked as estimated.
 4. A batch is never shown as safe if the connection can't deliver it in time.
 5. A store that can't save its batches by itself is on the visit list, and one whose connection is shown to be enough isn't.
-6. The sending order has every owed batch that's still on the disk, once, and loses none if some other order would lose none.
-7. A report or a receipt that was acknowledged is never lost, and a store can't read or change another's data.
+6. The sending order has every owed batch that's still on the disk, once. If some order loses nothing, or needs no visit, so does this one.
+7. A batch is shown as overwritten only if no order saves it along with all the batches that the sending order saves.
+8. A saved batch misses its deadline only if meeting it would lose another saved batch, or make an on-time one late, in every order. For a batch that was already late when the link came back, the end of its hour to catch up serves as that deadline.
+9. A report or a receipt that was acknowledged is never lost, and a store can't read or change another's data.
 
 ## Other rules
+### Settled by the owner
+- Unless staff set others for a store, a payment batch is due 4 hours after it was made, a stock batch 12 hours, and a sales batch 24 hours. A store is silent after 15 minutes without a report.
+- A full disk overwrites as a ring: oldest batch first, at the store's reported rate of writing. Sending a newer batch is taken to buy no time for an older one.
+- A silent store's connection is taken to be down until the store reports again, even if receipts keep arriving.
+- The kinds share their numbers. A store has one sequence, with no holes, and never uses a number twice. A server that starts counting again has to be registered as a new store.
+- An overwritten batch stays missing for good, though it's no reason for a visit. A wrong receipt, a wrong listing or a `last_number` that's too high can't be undone either.
+- The first visits go to stores that will overwrite unsent records within 24 hours, soonest first, since that can't be undone. The rest follow by their first missed deadline or loss, whatever the kind, and ties go by id. Travel isn't considered.
+
 ### Projections
 - New records take their share of the link, so the backlog gets its speed less the write speed. If that leaves nothing, the backlog never clears.
 - A batch that arrives in the very second of its deadline or its overwriting is in time. Projections drop fractions of a second.
-- Batches go in the order that they're due, which is the earlier of the deadline and the overwriting. If they can't all be in time, preventing a loss comes before meeting a deadline, and sales are given up before stock, and stock before payments. Batches that can't be saved come last.
+- Batches go in the order that they're due, which is the earlier of the deadline and the overwriting. If they can't all be in time, preventing a loss comes before meeting a deadline, and sales are given up before stock, and stock before payments. Within a kind, the largest is given up first, and then the highest number. A late batch goes as early as it can without making another late, and batches that can't be saved come last.
 - A number that's known but was never listed is treated as a payment with the store's shortest window. Its deadline runs from the last report before it was known, and its size is the average in the latest report that listed any, or 1 MB. It makes the backlog an estimate, and its `kind` is null.
 - Before a store's first report, such a deadline runs from its registration, or from the earliest time in that first report if that's sooner. Until then its backlog is an estimate too.
 - A batch that the store no longer has is left out of the sending order and of the `waiting`, `overdue` and `will_be` counts, but not `owed_batches`.

@@ -57,6 +57,11 @@ A store's id has lower-case letters, digits and hyphens. Its settings are `name`
 
 Reports and receipts are safe to repeat, and can come in any order. Times are RFC 3339, and a projected time of `null` means never. A refusal looks like `{"error": "batch_differs", "message": "…"}`. [NOTES.md](NOTES.md) has the rules behind the projections.
 
+## When a link can't save everything
+The sending order gives up no batch for nothing. One is overwritten only if it can't be saved along with those that are, and a saved one is late only if being on time would lose another or make another late. Preventing a loss comes before meeting a deadline, and sales are given up before stock, and stock before payments.
+
+It doesn't promise to give up the fewest possible batches. One payment may be kept at the cost of many sales batches, and even within a kind, another order may have fewer late.
+
 ## What's proved, and what isn't
 **Proved:**
 - Confirming a batch marks that number as received, and no other.
@@ -68,4 +73,4 @@ Reports and receipts are safe to repeat, and can come in any order. Times are RF
 
 **Checked on every write:** only headquarters confirms a batch, no receipt or known number is forgotten, an owed batch is never dropped or redated, only staff issue keys, and a store changes only its own rows.
 
-**Only tested:** that no other sending order would avoid a loss or a visit (against every order of 20,000 small backlogs), the ranking of visits, the hour to catch up, the estimates, taking in reports, the JSON of the replies, who may read what, and that acknowledged writes survive races, crashes and disk faults. test/largest.py runs the largest requests through the built program. With 3,000 stores that each owe 1,000 batches, the visit list took 0.7 s.
+**Only tested:** that no other sending order would avoid a loss or a visit (against every order of 20,000 small backlogs), that no batch is lost or late for nothing or for a less important kind (the same way, and on 1,000 backlogs of up to 100), the ranking of visits, the hour to catch up, the estimates, taking in reports, the JSON of the replies, who may read what, and that acknowledged writes survive races, crashes and disk faults. test/largest.py runs the largest requests through the built program. A store that owes 100,000 batches got its order in 0.2 s. With 3,000 stores that each owe 1,000 batches, the visit list took 0.8 s.
