@@ -48,6 +48,23 @@ pub fn may_reach(caller_id: Str, role: Int, id: Str) -> Bool {
   role > store_role or caller_id == store_caller(id)
 }
 
+// A route's caller is checked before its body is read. Its change asks again, of the user that the
+// store has been given, since that's who the rules in `State.rules` are proved about.
+pub fn permit_confirming(role: Int) {
+  if role != headquarters_role { fail error.forbidden("only headquarters confirms batches") }
+}
+
+pub fn permit_reporting(caller_id: Str, role: Int, id: Str) {
+  if not may_reach(caller_id, role, id) { fail error.not_found() }
+  if role == headquarters_role {
+    fail error.forbidden("headquarters can't report for a store")
+  }
+}
+
+pub fn permit_managing(role: Int) {
+  if role != staff_role { fail error.forbidden() }
+}
+
 data InStore { id: StoreId }
 
 // Someone who may read about the store in the path.
@@ -67,7 +84,7 @@ pub check Headquarters { pub readonly caller: SignedIn<Text> }
 pub Headquarters is verbs.Caller<Text> {
   checks = ["headquarters"]
   fn admit(take by: SignedIn<Text>, _given: (), edit _tx: NoDatabase) -> Headquarters {
-    if by.role != headquarters_role { fail error.forbidden("only headquarters confirms batches") }
+    permit_confirming(by.role)
     Headquarters { caller: by }
   }
 }
@@ -79,11 +96,7 @@ pub check Reporter { pub readonly caller: SignedIn<Text>, pub readonly store_id:
 pub Reporter is verbs.Caller<Text> {
   checks = ["own store", "not headquarters"]
   fn admit(take by: SignedIn<Text>, given: InStore, edit _tx: NoDatabase) -> Reporter {
-    if not may_reach(by.id, by.role, given.id) { fail error.not_found() }
-    if by.role == headquarters_role {
-      fail error.forbidden("headquarters can't report for a store")
-    }
-
+    permit_reporting(by.id, by.role, given.id)
     Reporter { caller: by, store_id: given.id }
   }
 }

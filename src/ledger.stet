@@ -10,7 +10,7 @@ pub data Range is Json { first: Number, last: Number } where first <= last
 
 pub fn Range.size(self) -> Int { @last - @first + 1 }
 
-spec fn covers(ranges: [Range], number: Int) -> Bool {
+pub spec fn covers(ranges: [Range], number: Int) -> Bool {
   any range in ranges { range.first <= number <= range.last }
 }
 
@@ -115,10 +115,29 @@ pub fn Ledger.is_empty(self) -> Bool { @highest < @first }
 
 // Returns whether this still has every known number and every receipt of an earlier ledger.
 pub fn Ledger.extends(self, earlier: Ledger) -> Bool {
+  claim result
+    == (earlier.is_empty()
+      or (@first == earlier.first and @highest >= earlier.highest and every number: Int {
+        if covers(earlier.received, number) { covers(@received, number) }
+      }))
+
   if earlier.is_empty() { return true }
 
-  @first == earlier.first and @highest >= earlier.highest and earlier.received.all(kept => {
-    at = @received.partition_point(range => range.last < kept.last)
-    at < @received.size and @received[at].first <= kept.first
-  })
+  @first == earlier.first
+    and @highest >= earlier.highest
+    and earlier.received.all(kept => @has_received_all(kept))
+}
+
+fn Ledger.has_received_all(self, wanted: Range) -> Bool {
+  claim result == every number in wanted.first..=wanted.last { covers(@received, number) }
+
+  at = @received.partition_point(range => range.last < wanted.last)
+
+  // Received ranges never touch, so if one range doesn't have them all, one of these is missing.
+  prove if at < @received.size { not covers(@received, @received[at].first - 1) }
+  prove if at == @received.size or @received[at].first > wanted.last {
+    not covers(@received, wanted.last)
+  }
+
+  at < @received.size and @received[at].first <= wanted.first
 }

@@ -4,8 +4,8 @@ import json { Json }
 import server/http { Request, Response }
 import server/verbs { Verbs }
 import ./access { Headquarters, Viewer }
-import ./ledger { Ledger, Number, Range }
-import ./state { database, StoreId }
+import ./ledger { covers, Ledger, Number, Range }
+import ./state { database, State, StoreId }
 
 pub fn add_routes(edit router: http.Router<Text>) {
   router.write("POST /stores/:id/receipts", record)
@@ -18,26 +18,44 @@ data Recorded is Json { owed_batches: Int }
 
 // A receipt may come before the store has reported its batches, and may be repeated.
 fn record(by: Headquarters, request: Request, id: StoreId, receipt: Receipt) -> Response {
-  database.write(request, by.caller, (state, _) => {
-    var store = error.found(state.stores.get(id))
-    known_through = store.ledger.highest
-    for number in receipt.numbers {
-      if number < store.ledger.first {
-        fail error.conflict("a number is below the store's first", code: "before_first_number")
-      }
+  database.write(request, by.caller, (state, tx) => {
+    access.permit_confirming(tx.role)
+    http.json_of(200, apply(edit state, id, receipt.numbers))
+  })
+}
 
-      store.ledger.confirm(number)
-      if state.batches.get((id, number)) is some(:unlisted(_)) {
-        state.batches.remove((id, number))
+fn apply(edit state: State, id: Str, numbers: [Number]) -> Recorded {
+  // A receipt confirms exactly the numbers that it names.
+  claim if succeeds {
+    (old state).stores.row(id) is some(was)
+      and state.stores.row(id) is some(now)
+      and every number: Int {
+        covers(now.ledger.received, number)
+          == (covers(was.ledger.received, number) or any named in numbers { named == number })
       }
+  }
+
+  var store = error.found(state.stores.get(id))
+  known_through = store.ledger.highest
+  for number in numbers {
+    invariant every key: (Text, Int) {
+      state.batches.row(key) == (old state).batches.row(key)
+        or (key.0 == id and covers(store.ledger.received, key.1) and state.batches.row(key) is none)
     }
 
-    store.check_quota()
-    state.add_unlisted(id, store.ledger, known_through, store.heard_at())
-    owed_batches = store.ledger.owed_count()
-    state.stores.put(id, store)
-    http.json_of(200, Recorded { owed_batches })
-  })
+    if number < store.ledger.first {
+      fail error.conflict("a number is below the store's first", code: "before_first_number")
+    }
+
+    store.ledger.confirm(number)
+    if state.batches.get((id, number)) is some(:unlisted(_)) { state.batches.remove((id, number)) }
+  }
+
+  store.check_quota()
+  state.add_unlisted(id, store.ledger, known_through, store.heard_at())
+  owed_batches = store.ledger.owed_count()
+  state.stores.put(id, store)
+  Recorded { owed_batches }
 }
 
 data Ranges { known: Range?, received: List<Range>, missing: List<Range> }

@@ -34,6 +34,7 @@ data Recorded is Json { is_latest: Bool, owed_batches: Int }
 
 fn record(by: Reporter, request: Request, report: Report) -> Response {
   database.write(request, by.caller, (state, tx) => {
+    access.permit_reporting(tx.user_id, tx.role, by.store_id)
     check_alone(report, tx.now)
     http.json_of(200, apply(edit state, by.store_id, report))
   })

@@ -123,6 +123,15 @@ pub fn State.add_unlisted(
   known_through: Int,
   made_after: Moment,
 ) {
+  claim identical(@stores, old @stores) and identical(@keys, old @keys)
+  claim every key: (Text, Int) {
+    if key.0 == id and known_through < key.1 <= ledger.highest and not ledger.is_received(key.1) {
+      (old @batches).row(key) is none and @batches.row(key) == some(Batch.unlisted(made_after))
+    } else {
+      @batches.row(key) == (old @batches).row(key)
+    }
+  }
+
   for number in known_through + 1..=ledger.highest {
     if not ledger.is_received(number) { @batches.insert((id, number), :unlisted(made_after)) }
   }
@@ -142,14 +151,17 @@ pub State is saved_state.Stored {
 
     // Removing a store would drop all that it owes.
     none_removed = stores.all_changes(before.stores, (_, _, new_store) => new_store is not none)
-    tx.guard_rule("a store is never removed", none_removed)
+    kept_none_removed = tx.keeps_rule("a store is never removed", none_removed)
+    proved require kept_none_removed
 
     nothing_forgotten = stores.all_changes(before.stores, (_, old_store, new_store) => {
       was = old_store else return true
       new_store is some(now) and now.ledger.extends(was.ledger)
     })
 
-    tx.guard_rule("no known number and no receipt is forgotten", nothing_forgotten)
+    kept_nothing_forgotten =
+      tx.keeps_rule("no known number and no receipt is forgotten", nothing_forgotten)
+    proved require kept_nothing_forgotten
 
     none_confirmed = stores.all_changes(before.stores, (_, old_store, new_store) => {
       now = new_store else return true
@@ -158,10 +170,13 @@ pub State is saved_state.Stored {
     })
 
     may_confirm = tx.role == access.headquarters_role
-    tx.guard_rule("only headquarters confirms a batch", may_confirm or none_confirmed)
+    kept_confirming =
+      tx.keeps_rule("only headquarters confirms a batch", may_confirm or none_confirmed)
+    proved require kept_confirming
 
     same_keys = keys.all_changes(before.keys, (_, old_key, new_key) => old_key == new_key)
-    tx.guard_rule("only staff issue keys", tx.role == access.staff_role or same_keys)
+    kept_keys = tx.keeps_rule("only staff issue keys", tx.role == access.staff_role or same_keys)
+    proved require kept_keys
 
     owed_kept = batches.all_changes(before.batches, ((id, number), old_batch, new_batch) => {
       match (old_batch, new_batch) {
@@ -171,7 +186,8 @@ pub State is saved_state.Stored {
       }
     })
 
-    tx.guard_rule("an owed batch is never dropped or redated", owed_kept)
+    kept_owed = tx.keeps_rule("an owed batch is never dropped or redated", owed_kept)
+    proved require kept_owed
 
     only_own = stores.all_changes(
       before.stores,
@@ -181,6 +197,7 @@ pub State is saved_state.Stored {
         before.batches,
         ((id, _), _, _) => access.may_reach(tx.user_id, tx.role, id),
       )
-    tx.guard_rule("a store changes only its own rows", only_own)
+    kept_only_own = tx.keeps_rule("a store changes only its own rows", only_own)
+    proved require kept_only_own
   }
 }

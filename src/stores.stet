@@ -63,6 +63,7 @@ data Registration is Json { settings: format.Flat<Settings>, first_number: Numbe
 // Adds a store, or replaces the settings of one that's there.
 fn register(caller: Staff<Text>, request: Request, id: StoreId, given: Registration) -> Response {
   database.write(request, caller, (state, tx) => {
+    access.permit_managing(tx.role)
     settings = given.settings.value
     is_new = not state.stores.has(id)
     var store = state.stores.get(id)
@@ -84,7 +85,8 @@ fn register(caller: Staff<Text>, request: Request, id: StoreId, given: Registrat
 // The key is shown only in this reply, and the store's previous key stops working.
 fn issue_key(caller: Staff<Text>, request: Request, id: StoreId) -> Response {
   token = auth.new_token()
-  database.write(request, caller, (state, _) => {
+  database.write(request, caller, (state, tx) => {
+    access.permit_managing(tx.role)
     if not state.stores.has(id) { fail error.not_found() }
     state.keys.put(id, Key { hash: codec.hex(token.hash) })
     http.json(201, json.object().put("store", id).finish()).with_token("key", token)
