@@ -41,6 +41,10 @@ pub fn Ledger.new(first: Number) -> Ledger {
   Ledger { first, highest: first - 1, received: [] }
 }
 
+pub spec fn Ledger.owes(self, number: Int) -> Bool {
+  @first <= number <= @highest and not covers(@received, number)
+}
+
 pub fn Ledger.is_received(self, number: Int) -> Bool {
   claim result == covers(@received, number)
 

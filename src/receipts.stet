@@ -35,9 +35,12 @@ fn apply(edit state: State, id: Str, numbers: [Number]) -> Recorded {
       }
   }
 
+  claim if succeeds and (old state).is_valid() { state.is_valid() }
+
   var store = error.found(state.stores.get(id))
   known_through = store.ledger.highest
   for number in numbers {
+    invariant store.ledger.highest >= known_through
     invariant every key: (Text, Int) {
       state.batches.row(key) == (old state).batches.row(key)
         or (key.0 == id and covers(store.ledger.received, key.1) and state.batches.row(key) is none)

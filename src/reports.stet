@@ -4,7 +4,7 @@ import json { Json }
 import server/http { Request, Response }
 import server/verbs { Verbs }
 import ./access { Reporter }
-import ./ledger { Number }
+import ./ledger { covers, Ledger, Number }
 import ./state {
   database, BatchBytes, Details, DiskBytes, Kind, LastNumber, Reading, Speed, State, Store,
   WriteSpeed,
@@ -35,8 +35,7 @@ data Recorded is Json { is_latest: Bool, owed_batches: Int }
 fn record(by: Reporter, request: Request, report: Report) -> Response {
   database.write(request, by.caller, (state, tx) => {
     access.permit_reporting(tx.user_id, tx.role, by.store_id)
-    check_alone(report, tx.now)
-    http.json_of(200, apply(edit state, by.store_id, report))
+    http.json_of(200, apply(edit state, by.store_id, report, tx.now))
   })
 }
 
@@ -82,26 +81,26 @@ fn is_latest(report: Report, latest: Reading?) -> Bool {
   (report.taken_at, report.last_number) >= (reading.taken_at, reading.last_number)
 }
 
-fn apply(edit state: State, id: Str, report: Report) -> Recorded {
+fn apply(edit state: State, id: Str, report: Report, now: Moment) -> Recorded {
+  claim if succeeds and (old state).is_valid() { state.is_valid() }
+
+  check_alone(report, now)
   var store = error.found(state.stores.get(id))
   check_numbering(store, report)
 
   known_through = store.ledger.highest
   if Number.of(report.last_number) is some(last) { store.ledger.learn_of(last) }
+  prove every batch in report.batches { store.ledger.first <= batch.number <= store.ledger.highest }
   store.check_quota()
   state.add_unlisted(id, store.ledger, known_through, unlisted_since(store, report))
-  for batch in report.batches {
-    if not store.ledger.is_received(batch.number) { add_details(edit state, id, batch) }
-  }
+  add_listing(edit state, id, store.ledger, report.batches)
 
   replaces_reading = is_latest(report, store.reading)
   if replaces_reading {
     take_reading(edit store, report)
 
     // The new free space accounts for the batches that have been confirmed.
-    for key in state.batches.all().under(id).keys() {
-      if store.ledger.is_received(key.1) { state.batches.remove(key) }
-    }
+    remove_received(edit state, id, store.ledger)
   }
 
   state.stores.put(id, store)
@@ -117,6 +116,33 @@ fn unlisted_since(store: Store, report: Report) -> Moment {
   min(store.registered_at, earliest)
 }
 
+fn remove_received(edit state: State, id: Str, ledger: Ledger) {
+  claim identical(state.stores, (old state).stores) and identical(state.keys, (old state).keys)
+  claim every key: (Text, Int) {
+    state.batches.row(key) == (old state).batches.row(key)
+      or (key.0 == id and covers(ledger.received, key.1) and state.batches.row(key) is none)
+  }
+
+  for key in state.batches.all().under(id).keys() {
+    if ledger.is_received(key.1) { state.batches.remove(key) }
+  }
+}
+
+fn add_listing(edit state: State, id: Str, ledger: Ledger, listing: [Listed]) {
+  claim identical(state.stores, (old state).stores) and identical(state.keys, (old state).keys)
+  claim every key: (Text, Int) {
+    state.batches.row(key) == (old state).batches.row(key)
+      or (key.0 == id
+        and state.batches.row(key) is some(:listed(_))
+        and (old state).batches.row(key) is not some(:listed(_))
+        and any batch in listing { batch.number == key.1 })
+  }
+
+  for batch in listing {
+    if not ledger.is_received(batch.number) { add_details(edit state, id, batch) }
+  }
+}
+
 // Once a batch has been listed, no report can move its deadline.
 fn add_details(edit state: State, id: Str, batch: Listed) {
   details = Details { kind: batch.kind, bytes: batch.bytes, created_at: batch.created_at }
@@ -129,6 +155,8 @@ fn add_details(edit state: State, id: Str, batch: Listed) {
 }
 
 fn take_reading(edit store: Store, report: Report) {
+  claim store.ledger == (old store).ledger
+
   unbroken_since = if store.is_silent(report.taken_at) { none } else { store.clearing_since }
   store.reading = Reading {
     taken_at: report.taken_at,

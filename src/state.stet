@@ -115,6 +115,23 @@ pub type State {
 
 pub State is store.Tables
 
+// Each owed number has a row, or it would drop out of the sending order and the visit list. Each
+// row is of a known number, so none is in the way when the next one is learned of.
+pub spec fn State.is_valid(self) -> Bool {
+  every key: (Text, Int) {
+    match @stores.row(key.0) {
+      none => @batches.row(key) is none
+      some(store) => if @batches.row(key) is none {
+        not store.ledger.owes(key.1)
+      } else {
+        store.ledger.first <= key.1 <= store.ledger.highest
+      }
+    }
+  }
+}
+
+pub proof fn new_state_is_valid() { claim State {}.is_valid() }
+
 // Adds a row for each owed batch that the ledger has learned of since it ended at `known_through`.
 pub fn State.add_unlisted(
   edit self,
@@ -199,5 +216,9 @@ pub State is saved_state.Stored {
       )
     kept_only_own = tx.keeps_rule("a store changes only its own rows", only_own)
     proved require kept_only_own
+
+    if not tx.skips_proof {
+      proved require if before.is_valid() { after.is_valid() }
+    }
   }
 }
