@@ -81,8 +81,60 @@ fn is_latest(report: Report, latest: Reading?) -> Bool {
   (report.taken_at, report.last_number) >= (reading.taken_at, reading.last_number)
 }
 
+spec fn is_stored(state: State, id: Str, batch: Listed) -> Bool {
+  state.batches.row((id, batch.number)) is some(:listed(details))
+    and details.kind == batch.kind
+    and details.bytes == batch.bytes
+    and details.created_at == batch.created_at
+}
+
+// The hour to catch up starts again only after a silence, or a report with no speed to spare.
+spec fn has_taken_reading(was: Store, report: Report, store: Store) -> Bool {
+  reading = store.reading else return false
+  reading.taken_at == report.taken_at
+    and reading.last_number == report.last_number
+    and reading.oldest_on_disk == (report.oldest_on_disk else was.oldest_on_disk())
+    and reading.free_bytes == report.free_bytes
+    and reading.write_bytes_per_second == report.write_bytes_per_second
+    and reading.link_bytes_per_second == report.link_bytes_per_second
+    and if report.link_bytes_per_second <= report.write_bytes_per_second {
+      store.clearing_since is none
+    } else if was.clearing_since is none or was.is_silent(report.taken_at) {
+      store.clearing_since == report.taken_at
+    } else {
+      store.clearing_since == was.clearing_since
+    }
+}
+
 fn apply(edit state: State, id: Str, report: Report, now: Moment) -> Recorded {
   claim if succeeds and (old state).is_valid() { state.is_valid() }
+
+  // A store was last heard from when its latest report was taken, whenever that arrived.
+  claim if succeeds {
+    (old state).stores.row(id) is some(was)
+      and state.stores.row(id) is some(store)
+      and store.heard_at() == max(report.taken_at, was.reading?.taken_at else report.taken_at)
+  }
+
+  // The disk and link figures are those of the latest report.
+  claim if succeeds {
+    (old state).stores.row(id) is some(was)
+      and state.stores.row(id) is some(store)
+      and if was.reading is some(latest)
+          and (report.taken_at < latest.taken_at
+            or (report.taken_at == latest.taken_at and report.last_number < latest.last_number)) {
+              store.reading == was.reading and store.clearing_since == was.clearing_since
+            } else {
+              has_taken_reading(was, report, store)
+            }
+  }
+
+  // Each owed batch that it lists is stored as it was listed.
+  claim if succeeds {
+    (old state).stores.row(id) is some(was) and every batch in report.batches {
+      covers(was.ledger.received, batch.number) or is_stored(state, id, batch)
+    }
+  }
 
   check_alone(report, now)
   var store = error.found(state.stores.get(id))
@@ -138,6 +190,12 @@ fn add_listing(edit state: State, id: Str, ledger: Ledger, listing: [Listed]) {
         and any batch in listing { batch.number == key.1 })
   }
 
+  claim if succeeds {
+    every batch in listing {
+      covers(ledger.received, batch.number) or is_stored(state, id, batch)
+    }
+  }
+
   for batch in listing {
     if not ledger.is_received(batch.number) { add_details(edit state, id, batch) }
   }
@@ -155,6 +213,7 @@ fn add_details(edit state: State, id: Str, batch: Listed) {
 }
 
 fn take_reading(edit store: Store, report: Report) {
+  claim has_taken_reading(old store, report, store)
   claim store.ledger == (old store).ledger
 
   unbroken_since = if store.is_silent(report.taken_at) { none } else { store.clearing_since }

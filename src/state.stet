@@ -74,7 +74,11 @@ pub data Store {
 }
 
 // Nothing is known of what the store has done since this time.
-pub fn Store.heard_at(self) -> Moment { @reading?.taken_at else @registered_at }
+pub fn Store.heard_at(self) -> Moment {
+  claim result == if @reading is some(reading) { reading.taken_at } else { @registered_at }
+
+  @reading?.taken_at else @registered_at
+}
 
 pub fn Store.is_silent(self, now: Moment) -> Bool {
   now - @heard_at() > @settings.silent_after_seconds * 1s
@@ -86,7 +90,11 @@ pub fn Store.spare_speed(self) -> Speed {
   max(reading.link_bytes_per_second - reading.write_bytes_per_second, 0)
 }
 
-pub fn Store.oldest_on_disk(self) -> Number { @reading?.oldest_on_disk else @ledger.first }
+pub fn Store.oldest_on_disk(self) -> Number {
+  claim result == if @reading is some(reading) { reading.oldest_on_disk } else { @ledger.first }
+
+  @reading?.oldest_on_disk else @ledger.first
+}
 
 // This bounds the work for one store, and stops a mistyped number from opening a vast gap.
 const max_owed_batches = 100_000
@@ -216,6 +224,32 @@ pub State is saved_state.Stored {
       )
     kept_only_own = tx.keeps_rule("a store changes only its own rows", only_own)
     proved require kept_only_own
+
+    // A receipt is no sign of life, and nor is a time that's far ahead.
+    truly_heard = stores.all_changes(before.stores, (_, old_store, new_store) => {
+      now = new_store else return true
+      was = old_store else return now.reading is none and now.registered_at == tx.now
+      if now.registered_at != was.registered_at { return false }
+      if now.reading == was.reading { return true }
+
+      tx.role != access.headquarters_role
+        and now.reading is some(reading)
+        and (was.reading?.taken_at else reading.taken_at) <= reading.taken_at <= tx.now + 5m
+    })
+
+    kept_truly_heard = tx.keeps_rule("only a newer reading is a sign of life", truly_heard)
+    proved require kept_truly_heard
+
+    // Settings move deadlines, and can take a store off the visit list.
+    same_settings = stores.all_changes(
+      before.stores,
+      (_, old_store, new_store) => old_store?.settings == new_store?.settings,
+    )
+    kept_settings = tx.keeps_rule(
+      "only staff register a store or change its settings",
+      tx.role == access.staff_role or same_settings,
+    )
+    proved require kept_settings
 
     if not tx.skips_proof {
       proved require if before.is_valid() { after.is_valid() }

@@ -11,6 +11,17 @@ fn ledger_with(highest: Number, received: [Number]) -> Ledger {
 
 fn listed(created_at: Moment) -> Batch { :listed(Details { kind: :sales, bytes: 1, created_at }) }
 
+fn reading_at(taken_at: Moment) -> Reading {
+  Reading {
+    taken_at,
+    last_number: 5,
+    oldest_on_disk: 1,
+    free_bytes: 0,
+    write_bytes_per_second: 0,
+    link_bytes_per_second: 0,
+  }
+}
+
 // Returns whether the rules allow a change to a store that has had batches 1, 2 and 4 of 5
 // confirmed.
 fn allows(role: Int, change: fn(edit State)) -> Bool {
@@ -19,6 +30,7 @@ fn allows(role: Int, change: fn(edit State)) -> Bool {
     settings: Settings { name: "Leeds" },
     registered_at: Moment.epoch(),
     ledger: ledger_with(5, [1, 2, 4]),
+    reading: reading_at(Moment.epoch()),
   })
 
   before.batches.put(("leeds", 3), :unlisted(Moment.epoch()))
@@ -32,10 +44,12 @@ fn allows(role: Int, change: fn(edit State)) -> Bool {
   tx.broken_rule is none
 }
 
+fn allows_edit(role: Int, change: fn(edit Store)) -> Bool {
+  allows(role, state => { _ = state.stores.update("leeds", change) })
+}
+
 fn allows_ledger(role: Int, ledger: Ledger) -> Bool {
-  allows(role, state => {
-    _ = state.stores.update("leeds", store => { store.ledger = ledger })
-  })
+  allows_edit(role, store => { store.ledger = ledger })
 }
 
 test "a store is never removed" {
@@ -73,4 +87,25 @@ test "an owed batch is never dropped or redated" {
 test "a store changes only its own rows" {
   expect not allows_ledger(access.store_role, ledger_with(6, [1, 2, 4]))
   expect not allows(access.store_role, state => state.batches.remove(("leeds", 4)))
+}
+
+fn allows_reading(role: Int, reading: Reading?) -> Bool {
+  allows_edit(role, store => { store.reading = reading })
+}
+
+test "only a newer reading is a sign of life" {
+  now = Moment.epoch()
+  expect allows_reading(access.staff_role, reading_at(now + 5m))
+  expect not allows_reading(access.staff_role, reading_at(now + 5m + 1ms))
+  expect not allows_reading(access.staff_role, reading_at(now - 1ms))
+  expect not allows_reading(access.staff_role, none)
+  expect not allows_reading(access.headquarters_role, reading_at(now + 1m))
+  expect not allows_edit(access.staff_role, store => { store.registered_at = now + 1m })
+}
+
+test "only staff change a store's settings" {
+  for role in [access.headquarters_role, access.staff_role] {
+    expect allows_edit(role, store => { store.settings.is_closed = true })
+      == (role == access.staff_role)
+  }
 }

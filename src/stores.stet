@@ -8,7 +8,7 @@ import server/http { Request, Response, Staff }
 import server/verbs { Verbs }
 import ./access { Viewer }
 import ./ledger { Ledger, Number }
-import ./state { database, Key, Reading, Settings, Store, StoreId }
+import ./state { database, Key, Reading, Settings, State, Store, StoreId }
 
 pub fn add_routes(edit router: http.Router<Text>) {
   router.read("GET /stores", list)
@@ -64,22 +64,34 @@ data Registration is Json { settings: format.Flat<Settings>, first_number: Numbe
 fn register(caller: Staff<Text>, request: Request, id: StoreId, given: Registration) -> Response {
   database.write(request, caller, (state, tx) => {
     access.permit_managing(tx.role)
-    settings = given.settings.value
     is_new = not state.stores.has(id)
-    var store = state.stores.get(id)
-      else Store { settings, registered_at: tx.now, ledger: Ledger(1) }
-    store.settings = settings
-    if given.first_number is some(first) and first != store.ledger.first {
-      if not store.ledger.is_empty() or store.reading is not none {
-        fail error.conflict("the store's numbering has already begun", code: "numbering_begun")
-      }
-
-      store.ledger = Ledger(first)
-    }
-
-    state.stores.put(id, store)
+    store = save_settings(edit state, id, given, tx.now)
     http.json_of(if is_new { 201 } else { 200 }, view(id, store))
   })
+}
+
+fn save_settings(edit state: State, id: Str, given: Registration, now: Moment) -> Store {
+  // Changing a store's settings is no sign of life.
+  claim if succeeds and (old state).stores.row(id) is some(was) {
+    state.stores.row(id) is some(store)
+      and store.heard_at() == was.heard_at()
+      and store.reading == was.reading
+      and store.clearing_since == was.clearing_since
+  }
+
+  settings = given.settings.value
+  var store = state.stores.get(id) else Store { settings, registered_at: now, ledger: Ledger(1) }
+  store.settings = settings
+  if given.first_number is some(first) and first != store.ledger.first {
+    if not store.ledger.is_empty() or store.reading is not none {
+      fail error.conflict("the store's numbering has already begun", code: "numbering_begun")
+    }
+
+    store.ledger = Ledger(first)
+  }
+
+  state.stores.put(id, store)
+  store
 }
 
 // The key is shown only in this reply, and the store's previous key stops working.
