@@ -1,7 +1,7 @@
 // Projects what will become of the batches that a store owes. Nothing here is stored, so deadlines
 // run whether or not the store reports. Times are whole seconds since 1970.
 import ./schedule { Job, Link }
-import ./state { Batch, Kind, Store }
+import ./state { are_in_order, Batch, Kind, Store }
 
 // What becomes of a job if the store follows the sending order.
 pub data Forecast { job: Job, arrives_at: Int?, will_be_late: Bool, will_be_overwritten: Bool }
@@ -26,8 +26,16 @@ spec fn is_waiting(store: Store, number: Int) -> Bool {
 
 spec fn is_job_for(store: Store, row: (Int, Batch), job: Job) -> Bool {
   windows = store.settings.deliver_within_seconds
-  job.number == row.0 and match row.1 {
-    :listed(details) => job.bytes == details.bytes
+  wanted = if store.clearing_since is some(since) and job.deadline < since.seconds() {
+    since.seconds() + 3_600
+  } else {
+    job.deadline
+  }
+
+  job.number == row.0 and job.wanted_by == wanted and match row.1 {
+    :listed(details) => not job.is_estimated
+      and job.kind == details.kind
+      and job.bytes == details.bytes
       and job.deadline
         == details.created_at.seconds() + match details.kind {
           :payment => windows.payment
@@ -35,14 +43,61 @@ spec fn is_job_for(store: Store, row: (Int, Batch), job: Job) -> Bool {
           :sales => windows.sales
         }
     :unlisted(made_after) => job.is_estimated
+      and job.kind == :payment
+      and job.bytes == store.typical_bytes
       and job.deadline
         == made_after.seconds() + min(windows.payment, min(windows.stock, windows.sales))
   }
 }
 
+// What a batch is known to take up on the disk.
+spec fn bytes_on_disk(store: Store, row: (Int, Batch)) -> Int {
+  if row.0 >= store.oldest_on_disk() and row.1 is :listed(details) { details.bytes } else { 0 }
+}
+
+spec fn older_bytes(store: Store, rows: Rows, number: Int) -> Int {
+  rows.sum(row => if row.0 < number { bytes_on_disk(store, row) } else { 0 })
+}
+
+// Whether, by this time, the store will have written more than its free space and these bytes.
+spec fn has_written_past(store: Store, bytes: Int, time: Int) -> Bool {
+  store.reading is some(reading)
+    and reading.write_bytes_per_second * (time - reading.taken_at.seconds())
+      > reading.free_bytes + bytes
+}
+
+// Whether this is the last second before that happens, or none if it never does.
+spec fn is_time_of_overwriting(store: Store, bytes: Int, time: Int?) -> Bool {
+  last = time else return (store.reading?.write_bytes_per_second else 0) == 0
+  not has_written_past(store, bytes, last) and has_written_past(store, bytes, last + 1)
+}
+
+spec fn arrives_by(each: Forecast, limit: Int) -> Bool {
+  each.arrives_at is some(arrival) and arrival <= limit
+}
+
+// Whether this is the true forecast for a job that's complete once the link has carried `sent`.
+spec fn is_forecast_after(each: Forecast, link: Link, sent: Int) -> Bool {
+  is_arrival = match each.arrives_at {
+    none => link.speed == 0
+    some(arrival) =>
+      link.speed * (arrival - 1 - link.now) < sent <= link.speed * (arrival - link.now)
+  }
+
+  is_arrival
+    and each.will_be_late == not arrives_by(each, each.job.deadline)
+    and each.will_be_overwritten
+      == (each.job.overwritten_at is some(limit) and not arrives_by(each, limit))
+}
+
 pub fn project(store: Store, rows: Rows, now: Moment) -> Backlog {
+  proved require are_in_order(rows)
   claim result.is_silent == (now - store.heard_at() > store.settings.silent_after_seconds * 1s)
   claim if result.is_silent { result.is_estimated }
+  claim result.is_estimated
+    == (result.is_silent
+      or store.reading is none
+      or any each in result.order { each.job.is_estimated })
 
   // No hope is put in a silent store's connection.
   claim if result.is_silent {
@@ -60,6 +115,60 @@ pub fn project(store: Store, rows: Rows, now: Moment) -> Backlog {
   }
 
   claim every each in result.order { is_waiting(store, each.job.number) }
+  claim every each in result.order {
+    any row in rows { is_job_for(store, row, each.job) }
+  }
+
+  claim result.order.all_distinct(each => each.job.number)
+
+  // From now on, the backlog gets what new records leave of the link.
+  claim result.link.now == now.seconds()
+  claim result.link.speed
+    == if not result.is_silent and store.reading is some(reading) {
+      max(reading.link_bytes_per_second - reading.write_bytes_per_second, 0)
+    } else {
+      0
+    }
+
+  // Each batch arrives once the link has carried it and those ahead of it, and is shown as late or
+  // overwritten exactly if that's too late.
+  claim every at, each in result.order {
+    is_forecast_after(each, result.link, result.order[..at + 1].sum(ahead => ahead.job.bytes))
+  }
+
+  claim every each in result.order {
+    is_time_of_overwriting(
+      store,
+      older_bytes(store, rows, each.job.number),
+      each.job.overwritten_at,
+    )
+  }
+
+  // A batch that's shown as safe is never written over before it has arrived.
+  claim every each in result.order {
+    every time: Int {
+      if not each.will_be_overwritten
+          and has_written_past(store, older_bytes(store, rows, each.job.number), time) {
+        arrives_by(each, time - 1)
+      }
+    }
+  }
+
+  claim (result.unreported is not none)
+    == (not store.settings.is_closed
+      and (result.is_silent
+        or (store.reading is some(reading)
+          and reading.write_bytes_per_second > reading.link_bytes_per_second)))
+
+  claim if result.unreported is some(records) {
+    records.deadline
+        == store.heard_at().seconds() + store.settings.deliver_within_seconds.shortest()
+      and is_time_of_overwriting(
+        store,
+        rows.sum(row => bytes_on_disk(store, row)),
+        records.overwritten_at,
+      )
+  }
 
   is_silent = store.is_silent(now)
   link = Link { now: now.seconds(), speed: if is_silent { 0 } else { store.spare_speed() } }
@@ -75,6 +184,7 @@ pub fn project(store: Store, rows: Rows, now: Moment) -> Backlog {
 
 // Returns the owed batches that are still on the disk, and the bytes that are known to be there.
 fn jobs_of(store: Store, rows: Rows) -> (List<Job>, Int) {
+  proved require are_in_order(rows)
   claim every row in rows {
     if is_waiting(store, row.0) {
       any job in result.0 { is_job_for(store, row, job) }
@@ -83,8 +193,24 @@ fn jobs_of(store: Store, rows: Rows) -> (List<Job>, Int) {
 
   claim every job in result.0 { is_waiting(store, job.number) }
 
+  claim every job in result.0 {
+    any row in rows { is_job_for(store, row, job) }
+  }
+
+  claim every job in result.0 {
+    is_time_of_overwriting(store, older_bytes(store, rows, job.number), job.overwritten_at)
+  }
+
+  claim result.0.all_distinct(job => job.number)
+  claim result.1 == rows.sum(row => bytes_on_disk(store, row))
+
   var jobs = List<Job>(), listed_bytes = 0
-  for (number, batch) in rows {
+  for at, (number, batch) in rows {
+    invariant listed_bytes == rows[..at].sum(row => bytes_on_disk(store, row))
+    invariant listed_bytes >= 0
+    invariant every job in jobs { at > 0 and job.number <= rows[at - 1].0 }
+
+    proof older_rows_come_first(store, rows, at)
     if number < store.oldest_on_disk() { continue }
     if not store.ledger.is_received(number) {
       jobs.push(job_of(store, number, batch, overwritten_at(store, listed_bytes)))
@@ -95,6 +221,15 @@ fn jobs_of(store: Store, rows: Rows) -> (List<Job>, Int) {
   }
 
   (jobs, listed_bytes)
+}
+
+proof fn older_rows_come_first(store: Store, rows: Rows, at: Int) {
+  require are_in_order(rows), 0 <= at < rows.size
+  claim older_bytes(store, rows, rows[at].0) == rows[..at].sum(row => bytes_on_disk(store, row))
+
+  prove older_bytes(store, rows[at..], rows[at].0) == 0
+  prove older_bytes(store, rows[..at], rows[at].0)
+    == rows[..at].sum(row => bytes_on_disk(store, row))
 }
 
 // An unlisted batch is taken to be of the most important kind, and due as soon as any can be.
@@ -131,10 +266,12 @@ fn wanted_by(deadline: Int, clearing_since: Moment?) -> Int {
 
 // The disk is a ring, so new records reach a batch once they've used the free space and overwritten
 // the older batches.
-fn overwritten_at(store: Store, older_bytes: Int) -> Int? {
+fn overwritten_at(store: Store, older: Int) -> Int? {
+  claim if older >= 0 { is_time_of_overwriting(store, older, result) }
+
   reading = try store.reading
   if reading.write_bytes_per_second == 0 { return none }
-  reading.taken_at.seconds() + (reading.free_bytes + older_bytes) / reading.write_bytes_per_second
+  reading.taken_at.seconds() + (reading.free_bytes + older) / reading.write_bytes_per_second
 }
 
 // Returns none if the store is keeping up with its new records.
@@ -167,6 +304,10 @@ fn forecast(order: [Job], link: Link) -> List<Forecast> {
       and each.will_be_late == not has_time(order, at, link, each.job.deadline)
       and each.will_be_overwritten
         == (each.job.overwritten_at is some(limit) and not has_time(order, at, link, limit))
+  }
+
+  claim every at, each in result {
+    is_forecast_after(each, link, result[..at + 1].sum(ahead => ahead.job.bytes))
   }
 
   var forecasts = List<Forecast>(), sent = 0

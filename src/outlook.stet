@@ -17,7 +17,15 @@ pub fn add_routes(edit router: http.Router<Text>) {
 }
 
 fn backlog_of(state: State, id: Str, store: Store, now: Moment) -> Backlog {
-  backlog.project(store, state.batches.all().under(id).map(row => (row.key().1, row.value())), now)
+  // The order has exactly the owed batches that are still on the disk.
+  claim if state.is_valid() and state.stores.row(id) == some(store) {
+    every number: Int {
+      (any each in result.order { each.job.number == number })
+        == (store.ledger.owes(number) and number >= store.oldest_on_disk())
+    }
+  }
+
+  backlog.project(store, state.rows_of(id), now)
 }
 
 const end_of_year_9999 = 253_402_300_799

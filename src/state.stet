@@ -140,6 +140,43 @@ pub spec fn State.is_valid(self) -> Bool {
 
 pub proof fn new_state_is_valid() { claim State {}.is_valid() }
 
+pub spec fn are_in_order(rows: [(Int, Batch)]) -> Bool {
+  every j in 0..rows.size {
+    every i in 0..j { rows[i].0 < rows[j].0 }
+  }
+}
+
+// Returns all of one store's batches, with their numbers.
+pub fn State.rows_of(self, id: Str) -> List<(Int, Batch)> {
+  claim are_in_order(result)
+  claim every row in result { @batches.row((id, row.0)) == some(row.1) }
+  claim every number: Int {
+    if @batches.row((id, number)) is not none {
+      any row in result { row.0 == number }
+    }
+  }
+
+  var rows = List<(Int, Batch)>()
+  for row in @batches.all().under(id) {
+    invariant are_in_order(rows)
+    invariant every key: (Text, Int) {
+      if _rest.rows_left().has(key) {
+        every done in rows { done.0 < key.1 }
+      }
+    }
+
+    invariant every number: Int {
+      if @batches.row((id, number)) is not none {
+        _rest.rows_left().has((id, number)) or any done in rows { done.0 == number }
+      }
+    }
+
+    rows.push((row.key().1, row.value()))
+  }
+
+  rows
+}
+
 // Adds a row for each owed batch that the ledger has learned of since it ended at `known_through`.
 pub fn State.add_unlisted(
   edit self,
