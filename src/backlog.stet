@@ -72,7 +72,7 @@ spec fn is_time_of_overwriting(store: Store, bytes: Int, time: Int?) -> Bool {
   not has_written_past(store, bytes, last) and has_written_past(store, bytes, last + 1)
 }
 
-spec fn arrives_by(each: Forecast, limit: Int) -> Bool {
+pub spec fn arrives_by(each: Forecast, limit: Int) -> Bool {
   each.arrives_at is some(arrival) and arrival <= limit
 }
 

@@ -15,7 +15,7 @@ pub spec fn covers(ranges: [Range], number: Int) -> Bool {
 }
 
 // The ranges rise, and no two of them overlap or touch.
-spec fn are_apart(ranges: [Range]) -> Bool {
+pub spec fn are_apart(ranges: [Range]) -> Bool {
   every i in 0..ranges.size {
     every j in i + 1..ranges.size { ranges[i].last + 1 < ranges[j].first }
   }

@@ -6,7 +6,7 @@ import server/http { Request, Staff }
 import server/verbs { Verbs }
 import ./access { Viewer }
 import ./backlog { Backlog, Forecast }
-import ./ledger { Number, Range }
+import ./ledger { covers, are_apart, Number, Range }
 import ./state { database, Kind, State, Store }
 import ./visits { Visit }
 
@@ -33,6 +33,9 @@ const end_of_year_9999 = 253_402_300_799
 // A large, slow disk may not fill until after the last date that can be written, which is as good
 // as never.
 fn time_or_never(seconds: Int?) -> Moment? {
+  claim (result is none) == not (seconds is some(time) and time <= end_of_year_9999)
+  claim if result is some(shown) and seconds is some(time) and time >= 0 { shown.seconds() == time }
+
   time = try seconds
   if time > end_of_year_9999 { none } else { Moment.from_seconds(time) }
 }
@@ -82,6 +85,19 @@ data Summary {
 Summary is Json { writes_null = true }
 
 fn summary(id: Str, store: Store, projected: Backlog, now: Moment) -> Summary {
+  claim result.store == id
+  claim result.is_estimated == projected.is_estimated and result.is_silent == projected.is_silent
+  claim (result.will_be_late_batches > 0) == any each in projected.order { each.will_be_late }
+  claim (result.will_be_overwritten_batches > 0)
+    == any each in projected.order { each.will_be_overwritten }
+  claim match visits.needed(projected) {
+    none => result.visit is none
+    some(visit) => result.visit is some(shown)
+      and shown.is_urgent == visit.is_urgent
+      and shown.needed_by == Moment.from_seconds(visit.needed_by)
+      and shown.first_loss_at == time_or_never(visit.first_loss_at)
+  }
+
   order = projected.order
   Summary {
     store: id,
@@ -108,6 +124,12 @@ fn summary(id: Str, store: Store, projected: Backlog, now: Moment) -> Summary {
 
 // The batches that are still owed, but that the store no longer has.
 fn overwritten(store: Store) -> List<Range> {
+  claim every number: Int {
+    covers(result, number) == (store.ledger.owes(number) and number < store.oldest_on_disk())
+  }
+
+  claim are_apart(result)
+
   newest_gone = Number.of(store.oldest_on_disk() - 1) else return []
   store.ledger.missing()
     .filter(range => range.first <= newest_gone)
@@ -187,16 +209,91 @@ data Visits is Json { visits: List<Summary> }
 
 fn list_visits(_: Staff<Text>, request: Request) -> Visits {
   now = Clock.now()
-  database.read(request, state => {
-    var ranked = List<((Int, Int), Summary)>()
-    for row in state.stores.all() {
-      (id, store) = (row.key(), row.value())
-      projected = backlog_of(state, id, store, now)
-      visit = visits.needed(projected) else continue
-      ranked.push((visit.rank(), summary(id, store, projected, now)))
+  database.read(request, state => Visits {
+    visits: ranked_stops(state, now).map(stop => stop.summary),
+  })
+}
+
+data Stop { visit: Visit, summary: Summary }
+
+// Urgent visits come first, by their first loss, and then the rest, by when they're needed. Ties go
+// by id.
+spec fn goes_before(a: Stop, b: Stop) -> Bool {
+  if a.visit.is_urgent != b.visit.is_urgent { return a.visit.is_urgent }
+
+  wins_tie = a.summary.store < b.summary.store
+  if a.visit.is_urgent {
+    a.visit.first_loss_at is some(sooner)
+      and b.visit.first_loss_at is some(later)
+      and (sooner < later or (sooner == later and wins_tie))
+  } else {
+    a.visit.needed_by < b.visit.needed_by or (a.visit.needed_by == b.visit.needed_by and wins_tie)
+  }
+}
+
+// Returns none if the store needs no visit.
+fn stop_at(state: State, id: Str, store: Store, now: Moment) -> Stop? {
+  claim result?.visit == visits.needed(backlog_of(state, id, store, now))
+  claim if result is some(stop) {
+    stop.summary.store == id and (stop.visit.first_loss_at is not none or not stop.visit.is_urgent)
+  }
+
+  projected = backlog_of(state, id, store, now)
+  visit = try visits.needed(projected)
+  Stop { visit, summary: summary(id, store, projected, now) }
+}
+
+fn ranked_stops(state: State, now: Moment) -> List<Stop> {
+  // The list has each store that needs a visit, once, and no other.
+  claim every id: Text {
+    if state.stores.row(id) is some(store) and stop_at(state, id, store, now) is not none {
+      any stop in result { stop.summary.store == id }
+    }
+  }
+
+  claim every stop in result {
+    state.stores.row(stop.summary.store) is some(store)
+      and stop_at(state, stop.summary.store, store, now) == stop
+  }
+
+  claim result.all_distinct(stop => stop.summary.store)
+  claim every j in 0..result.size {
+    every i in 0..j { goes_before(result[i], result[j]) }
+  }
+
+  var stops = List<Stop>()
+  for row in state.stores.all() {
+    invariant every stop in stops {
+      stop.visit.first_loss_at is not none or not stop.visit.is_urgent
     }
 
-    ranked.sort_by(pair => pair.0)  // The sort is stable, so ties stay in the order of their ids.
-    Visits { visits: ranked.map(pair => pair.1) }
-  })
+    invariant every j in 0..stops.size {
+      every i in 0..j { stops[i].summary.store < stops[j].summary.store }
+    }
+
+    invariant every id: Text {
+      if _rest.rows_left().has(id) {
+        every stop in stops { stop.summary.store < id }
+      }
+    }
+
+    invariant every id: Text {
+      if not _rest.rows_left().has(id)
+          and state.stores.row(id) is some(store)
+          and stop_at(state, id, store, now) is not none {
+        any stop in stops { stop.summary.store == id }
+      }
+    }
+
+    invariant every stop in stops {
+      state.stores.row(stop.summary.store) is some(store)
+        and stop_at(state, stop.summary.store, store, now) == stop
+    }
+
+    if stop_at(state, row.key(), row.value(), now) is some(stop) { stops.push(stop) }
+  }
+
+  // The sort is stable, so ties stay in the order of their ids.
+  stops.sort_by(stop => stop.visit.rank())
+  stops
 }

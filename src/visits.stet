@@ -1,5 +1,5 @@
 // Decides which stores need a technician, and in what order. Times are whole seconds since 1970.
-import ./backlog { Backlog, Forecast }
+import ./backlog { arrives_by, Backlog, Forecast }
 
 // Overwriting can't be undone, so a store that's this close to it comes before any that's only
 // late.
@@ -14,6 +14,20 @@ pub data Visit {
 fn is_stuck(forecast: Forecast) -> Bool {
   forecast.will_be_overwritten
     or not (forecast.arrives_at is some(arrival) and arrival <= forecast.job.wanted_by)
+}
+
+// Whether records will be overwritten at this time.
+spec fn is_loss_at(projected: Backlog, time: Int) -> Bool {
+  (projected.unreported is some(records) and records.overwritten_at == time)
+    or any each in projected.order { each.will_be_overwritten and each.job.overwritten_at == time }
+}
+
+// Whether this is the deadline of records that the store can't deliver by itself.
+spec fn is_missed_deadline(projected: Backlog, time: Int) -> Bool {
+  projected.unreported?.deadline == time or any each in projected.order {
+    each.job.deadline == time
+      and (each.will_be_overwritten or not arrives_by(each, each.job.wanted_by))
+  }
 }
 
 // Returns none if the store can deliver everything by itself.
@@ -34,9 +48,34 @@ pub fn needed(projected: Backlog) -> Visit? {
     }
   }
 
+  // Its times are those of the first loss and the first harm, and it's urgent only for a real loss.
+  claim if result is some(visit) {
+    (is_loss_at(projected, visit.needed_by) or is_missed_deadline(projected, visit.needed_by))
+      and match visit.first_loss_at {
+        none => not visit.is_urgent
+        some(loss) =>
+          is_loss_at(projected, loss) and visit.is_urgent == (loss - projected.link.now <= 86_400)
+      }
+  }
+
+  claim every time: Int {
+    if is_loss_at(projected, time) {
+      result is some(visit)
+        and visit.first_loss_at is some(first)
+        and visit.needed_by <= first <= time
+    }
+  }
+
+  claim every time: Int {
+    if is_missed_deadline(projected, time) { result is some(visit) and visit.needed_by <= time }
+  }
+
   var first_lateness: Int? = projected.unreported?.deadline, first_loss: Int? = none
   if projected.unreported is some(records) { first_loss = records.overwritten_at }
   for each in projected.order {
+    invariant if first_lateness is some(time) { is_missed_deadline(projected, time) }
+    invariant if first_loss is some(time) { is_loss_at(projected, time) }
+
     if is_stuck(each) { first_lateness = earlier(first_lateness, each.job.deadline) }
     if each.will_be_overwritten and each.job.overwritten_at is some(loss) {
       first_loss = earlier(first_loss, loss)
