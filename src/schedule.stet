@@ -70,12 +70,18 @@ fn given_up(
   backlog = jobs.sum(job => Int(job.bytes))
   var at_risk = List<AtRisk>()
   for job in jobs {
+    invariant every each in at_risk { each.goal >= 0 and (each.fallback else 0) >= 0 }
+
     goal = link.cutoff(backlog, goal_of(job)) else continue
     at_risk.push(AtRisk { job, goal, fallback: link.cutoff(backlog, fallback_of(job)) })
   }
 
   var timetable =
     Timetable(at_risk.map(each => each.goal) + at_risk.filter_map(each => each.fallback))
+  prove every each in at_risk {
+    timetable.has_limit(each.goal) and timetable.has_limit(each.fallback)
+  }
+
   for each in at_risk { timetable.move(each.job.bytes, none, each.fallback) }
 
   var numbers = Set<Int>()
@@ -93,6 +99,8 @@ fn given_up(
 
 // How many bytes of the backlog are sent by this time, or none if there's time for them all.
 fn Link.cutoff(self, backlog: Int, by: Int?) -> Int? {
+  claim (result else 0) >= 0
+
   time = try by
   if @delivers(backlog, time) { none } else { @speed * max(time - @now, 0) }
 }
