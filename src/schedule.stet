@@ -1,6 +1,8 @@
 // The order in which a store should send its batches. Times here are whole seconds since 1970.
+part proofs/giving_up
+
 import ./state { BatchBytes, Kind, Speed }
-import ./timetable { Timetable }
+import ./timetable { share, Timetable }
 
 // A batch that's waiting to be sent. No two of a store's jobs have the same number.
 pub data Job {
@@ -16,6 +18,25 @@ pub data Job {
 // A job is in time if it arrives by this.
 pub fn Job.due(self) -> Int { min(@wanted_by, @overwritten_at else @wanted_by) }
 
+// What's wanted for a job. One that's on time is saved too.
+type Aim = saved | on_time
+
+// When a job has to arrive to achieve the aim, or none if any time will do.
+fn Job.goal(self, aim: Aim) -> Int? {
+  match aim {
+    :saved => @overwritten_at
+    :on_time => some(@due())
+  }
+}
+
+// When it still has to arrive if that's given up.
+fn Job.fallback(self, aim: Aim) -> Int? {
+  match aim {
+    :saved => none
+    :on_time => @overwritten_at
+  }
+}
+
 // A connection that starts on the backlog at `now`.
 pub data Link { now: Int, speed: Speed }
 
@@ -30,19 +51,29 @@ pub fn Link.delivers(self, bytes: Int, by: Int) -> Bool {
   @arrival(bytes) is some(arrival) and arrival <= by
 }
 
+spec fn Link.capacity(self, by: Int) -> Int { @speed * (by - @now) }
+
+spec fn Link.has_time(self, bytes: Int, by: Int?) -> Bool {
+  if by is some(time) { bytes <= @capacity(time) } else { true }
+}
+
+spec fn bytes_of(jobs: [Job]) -> Int { jobs.sum(job => Int(job.bytes)) }
+
 // A job is lost only if no order saves it along with the saved jobs that are less expendable. A
 // saved job is late only if no order that saves the same jobs has it in time along with the
 // punctual ones that are less expendable. Jobs that are lost come last.
 pub fn sending_order(jobs: [Job], link: Link) -> List<Job> {
+  proved require jobs.all_distinct(job => job.number)
   claim is_permutation(result, jobs)
 
   var order = copy jobs
   order.sort_by(job => (job.due(), Int(job.kind), job.number))
   if link.speed == 0 { return order }
 
-  lost = given_up(order, link, job => job.overwritten_at, _ => none)
+  lost = given_up(order, link, :saved)
   saved = order.filter(job => not lost.has(job.number))
-  late = given_up(saved, link, job => some(job.due()), job => job.overwritten_at)
+  proof saved_jobs_fit(order, link, lost)
+  late = given_up(saved, link, :on_time)
   turns = turns_from_last(saved, late, link)
   order.sort_by(job => if lost.has(job.number) { 1 } else { -turns[job.number] })
   order
@@ -58,48 +89,144 @@ data AtRisk { job: Job, goal: Int, fallback: Int? }
 
 // Returns the numbers of the jobs that have to miss their goals, so that the rest can meet theirs.
 // Those still have to arrive by their fallbacks, which are no sooner, and can all be met together.
-//
-// The least expendable job is tried first, and each is kept if it fits with those kept so far. None
-// is dropped afterwards, so a job is only ever given up for ones that do arrive in time.
-fn given_up(
-  jobs: [Job],
-  link: Link,
-  goal_of: fn(Job) -> Int?,
-  fallback_of: fn(Job) -> Int?,
-) -> Set<Int> {
+fn given_up(jobs: [Job], link: Link, aim: Aim) -> Set<Int> {
+  proved require link.speed > 0 and jobs.all_distinct(job => job.number)
+  proved require fallbacks_fit(jobs, link, aim)
+  claim all_fit(jobs, link, aim, result)
+  claim every job in jobs {
+    if result.has(job.number) { is_crowded_out(job, jobs, link, aim, result) }
+  }
+
+  at_risk = jobs_at_risk(jobs, link, aim)
+  numbers = crowded_out(at_risk)
+  proof bookings_stand_for_jobs(at_risk, jobs, link, aim, numbers)
+  numbers
+}
+
+// The least expendable comes first.
+fn jobs_at_risk(jobs: [Job], link: Link, aim: Aim) -> List<AtRisk> {
+  proved require link.speed > 0 and jobs.all_distinct(job => job.number)
+  claim result.all_distinct(each => each.job.number)
+  claim every each in result {
+    jobs.has(each.job) and has_cutoffs(each, link, aim, bytes_of(jobs))
+  }
+
+  claim stands_for(result, jobs, link, aim, bytes_of(jobs))
+
   backlog = jobs.sum(job => Int(job.bytes))
   var at_risk = List<AtRisk>()
-  for job in jobs {
-    invariant every each in at_risk { each.goal >= 0 and (each.fallback else 0) >= 0 }
+  for at, job in jobs {
+    invariant at_risk.all_distinct(each => each.job.number)
+    invariant every each in at_risk {
+      jobs[..at].has(each.job) and has_cutoffs(each, link, aim, backlog)
+    }
 
-    goal = link.cutoff(backlog, goal_of(job)) else continue
-    at_risk.push(AtRisk { job, goal, fallback: link.cutoff(backlog, fallback_of(job)) })
+    invariant stands_for(at_risk, jobs[..at], link, aim, backlog)
+
+    proof fallback_is_no_sooner(job, link, aim)
+    prove jobs[..at + 1] == jobs[..at] + [job]
+    proof safe_job_needs_no_booking(at_risk, jobs[..at], job, link, aim, backlog)
+    goal = link.cutoff(backlog, job.goal(aim)) else continue
+    each = AtRisk { job, goal, fallback: link.cutoff(backlog, job.fallback(aim)) }
+    proof booking_stands_for_job(at_risk, jobs[..at], each, link, aim, backlog)
+    at_risk.push(each)
+  }
+
+  spec unsorted = at_risk
+  at_risk.sort_by(each => each.job.expendability())
+  proof order_of_bookings_is_ignored(at_risk, unsorted, jobs, link, aim, backlog)
+  at_risk
+}
+
+// Each job is tried in turn, and is kept if it fits with those kept so far. None is dropped
+// afterwards, so a job is only ever given up for ones that do arrive in time.
+fn crowded_out(at_risk: [AtRisk]) -> Set<Int> {
+  proved require at_risk.all_distinct(each => each.job.number)
+  proved require every each in at_risk { 0 <= each.goal <= (each.fallback else each.goal) }
+  proved require every sent: Int {
+    if sent >= 0 { booked_at_fallbacks(at_risk, sent) <= sent }
+  }
+
+  claim every sent: Int {
+    if sent >= 0 { booked(at_risk, result, sent) <= sent }
+  }
+
+  claim every each in at_risk {
+    if result.has(each.job.number) { has_no_room(each, at_risk, result) }
+  }
+
+  claim every number in result {
+    any each in at_risk { each.job.number == number }
   }
 
   var timetable =
     Timetable(at_risk.map(each => each.goal) + at_risk.filter_map(each => each.fallback))
-  prove every each in at_risk {
-    timetable.has_limit(each.goal) and timetable.has_limit(each.fallback)
+  for at, each in at_risk {
+    invariant every other in at_risk {
+      timetable.has_limit(other.goal) and timetable.has_limit(other.fallback)
+    }
+
+    invariant every sent: Int {
+      timetable.booked_by(sent) == booked_at_fallbacks(at_risk[..at], sent)
+    }
+
+    timetable.move(each.job.bytes, none, each.fallback)
   }
 
-  for each in at_risk { timetable.move(each.job.bytes, none, each.fallback) }
-
   var numbers = Set<Int>()
-  at_risk.sort_by(each => each.job.expendability())
-  for each in at_risk {
+  for at, each in at_risk {
+    invariant every other in at_risk {
+      timetable.has_limit(other.goal) and timetable.has_limit(other.fallback)
+    }
+
+    invariant every number in numbers {
+      any other in at_risk { other.job.number == number }
+    }
+
+    invariant every i in at..at_risk.size { not numbers.has(at_risk[i].job.number) }
+    invariant every sent: Int {
+      timetable.booked_by(sent) == booked_so_far(at_risk, at, numbers, sent)
+    }
+
+    invariant every sent: Int {
+      if sent >= 0 { timetable.booked_by(sent) <= sent }
+    }
+
+    invariant every i in 0..at {
+      if numbers.has(at_risk[i].job.number) {
+        overflows(at_risk[i], timetable, bytes_at_risk(at_risk))
+      }
+    }
+
+    spec earlier = timetable
+    spec missed = numbers
     timetable.move(each.job.bytes, each.fallback, each.goal)
     if not timetable.fits() {
+      prove every sent: Int { timetable.booked_by(sent) <= bytes_at_risk(at_risk) } by {
+        books_next(at_risk, at, missed, missed, sent)
+      }
+
+      prove overflows(each, earlier, bytes_at_risk(at_risk))
       timetable.move(each.job.bytes, each.goal, each.fallback)
       numbers.add(each.job.number)
     }
+
+    prove every sent: Int {
+      timetable.booked_by(sent) == booked_so_far(at_risk, at + 1, numbers, sent)
+    } by {
+      books_next(at_risk, at, missed, numbers, sent)
+    }
+
+    proof more_bookings_make_no_room(earlier, timetable, bytes_at_risk(at_risk))
   }
 
+  prove every sent: Int { timetable.booked_by(sent) == booked(at_risk, numbers, sent) }
   numbers
 }
 
 // How many bytes of the backlog are sent by this time, or none if there's time for them all.
 fn Link.cutoff(self, backlog: Int, by: Int?) -> Int? {
-  claim (result else 0) >= 0
+  claim if @speed > 0 { is_cutoff(result, self, backlog, by) }
 
   time = try by
   if @delivers(backlog, time) { none } else { @speed * max(time - @now, 0) }
