@@ -1,5 +1,5 @@
 // The order in which a store should send its batches. Times here are whole seconds since 1970.
-part proofs/giving_up
+part proofs/giving_up, proofs/turns
 
 import ./state { BatchBytes, Kind, Speed }
 import ./timetable { share, Timetable }
@@ -238,30 +238,88 @@ fn Link.cutoff(self, backlog: Int, by: Int?) -> Int? {
 // It chooses from the end, as Lawler's algorithm does: last is a job that can afford to wait for
 // all the others. So a job that's late anyway goes as early as it can without making another late.
 fn turns_from_last(jobs: [Job], late: Set<Int>, link: Link) -> Map<Int, Int> {
-  var turns = Map<Int, Int>(), unsent = jobs.sum(job => Int(job.bytes)), can_wait = Heap<Job>()
-  var punctual = jobs.filter(job => not late.has(job.number))
-  var by_overwrite = jobs.filter(job => late.has(job.number))
-  by_overwrite.sort_by_int(job => job.overwritten_at else Int.max_value())
+  proved require link.speed > 0 and jobs.all_distinct(job => job.number)
+  proved require jobs.sorted((a, b) => a.due() < b.due()) and all_fit(jobs, link, :on_time, late)
+  claim every job in jobs { has_timely_turn(job, jobs, link, late, result) }
+
+  var turns = Map<Int, Int>(), unsent = jobs.sum(job => Int(job.bytes))
+  var unplaced = Unplaced(jobs, late)
   for turn in 0..jobs.size {
-    while by_overwrite.last() is some(job) and survives(job, unsent, link) {
-      can_wait.push(job, is_more_expendable)
-      _ = by_overwrite.pop()
-    }
+    invariant unplaced.is_rest_of(jobs, turns) and unplaced.size() == jobs.size - turn
+    invariant unplaced.is_sorted(late) and unplaced.can_all_wait(link, unsent)
+    invariant every _, taken in turns { taken < turn }
+    invariant unsent == bytes_through_turn(jobs, turns, turn)
+    invariant are_timely_so_far(jobs, link, late, turns)
 
-    next = if punctual.last() is some(job) and link.delivers(unsent, job.due()) {
-      punctual.pop()
-    } else {
-      can_wait.pop(is_more_expendable)
-    }
-
+    proof some_unplaced_job_can_go_last(unplaced, jobs, link, late, turns, turn, unsent)
+    spec (rest, earlier) = (unplaced, turns)
+    next = unplaced.take_last(unsent, link, proof_only(late))
+    prove next is not none  // So the panic below can't be reached.
     last = next else panic("the jobs can all be saved, with only the late ones late")
     turns[last.number] = turn
+    proof leaves_the_rest(rest, unplaced, jobs, earlier, turns, last)
+    proof takes_its_turn(jobs, earlier, turns, turn, last)
+    proof stays_timely(jobs, link, late, earlier, turns, turn, last)
     unsent -= last.bytes
   }
 
   turns
 }
 
+// The jobs that have no turn yet. A late one moves to `can_wait` once it would survive going last.
+type Unplaced { punctual: List<Job>, by_overwrite: List<Job>, can_wait: Heap<Job> }
+
+fn Unplaced.new(jobs: [Job], late: Set<Int>) -> Unplaced {
+  proved require jobs.sorted((a, b) => a.due() < b.due()) and jobs.all_distinct(job => job.number)
+  claim result.is_sorted(late) and result.can_wait.size == 0 and result.size() == jobs.size
+  claim every job: Job {
+    result.count_of(job) == if jobs.has(job) { 1 } else { 0 }
+  } by {
+    splits_in_two(jobs, late, job)
+  }
+
+  proof sizes_add_up(jobs, late)
+  var by_overwrite = jobs.filter(job => late.has(job.number))
+  by_overwrite.sort_by_int(job => job.last_chance())
+  Unplaced {
+    punctual: jobs.filter(job => not late.has(job.number)),
+    by_overwrite,
+    can_wait: Heap(),
+  }
+}
+
+// Removes a job that can afford to go last, when these bytes are still to be placed.
+fn Unplaced.take_last(edit self, unsent: Int, link: Link, late: ProofOnly<Set<Int>>) -> Job? {
+  proved require link.speed > 0 and @is_sorted(late) and @can_all_wait(link, unsent)
+  claim @is_sorted(late) and @can_all_wait(link, unsent)
+  claim if result is some(last) {
+    @is_without(old self, last) and link.has_time(unsent, limit_of(last, :on_time, late))
+  }
+
+  claim if result is none { not (old self).has_one_to_go_last(link, late, unsent) }
+
+  spec all = self
+  while @by_overwrite.last() is some(job) and survives(job, unsent, link) {
+    invariant @is_sorted(late) and @can_all_wait(link, unsent) and @size() == all.size()
+    invariant every other: Job { @count_of(other) == all.count_of(other) }
+
+    @can_wait.push(job, is_more_expendable)
+    _ = @by_overwrite.pop()
+  }
+
+  proof the_last_is_the_best_hope(self, link, late, unsent)
+  if @punctual.last() is some(job) and link.delivers(unsent, job.due()) {
+    @punctual.pop()
+  } else {
+    @can_wait.pop(is_more_expendable)
+  }
+}
+
+fn Job.last_chance(self) -> Int { @overwritten_at else Int.max_value() }
+
 fn survives(job: Job, bytes: Int, link: Link) -> Bool {
+  claim if link.speed > 0 { result == link.has_time(bytes, job.overwritten_at) }
+  claim if link.speed > 0 and job.last_chance() == Int.max_value() { result }
+
   link.delivers(bytes, job.overwritten_at else return true)
 }
