@@ -121,6 +121,10 @@ pub fn project(store: Store, rows: Rows, now: Moment) -> Backlog {
 
   claim result.order.all_distinct(each => each.job.number)
 
+  claim if result.link.speed > 0 {
+    schedule.is_unbeaten(result.order.map(each => each.job), result.link)
+  }
+
   // From now on, the backlog gets what new records leave of the link.
   claim result.link.now == now.seconds()
   claim result.link.speed
@@ -298,7 +302,7 @@ spec fn has_time(order: [Job], at: Int, link: Link, limit: Int) -> Bool {
 }
 
 fn forecast(order: [Job], link: Link) -> List<Forecast> {
-  claim result.size == order.size
+  claim result.size == order.size and result.map(each => each.job) == order
   claim every at, each in result {
     each.job == order[at]
       and each.will_be_late == not has_time(order, at, link, each.job.deadline)

@@ -1,5 +1,5 @@
 // The order in which a store should send its batches. Times here are whole seconds since 1970.
-part proofs/giving_up, proofs/turns
+part proofs/giving_up, proofs/turns, proofs/best_order
 
 import ./state { BatchBytes, Kind, Speed }
 import ./timetable { share, Timetable }
@@ -59,12 +59,67 @@ spec fn Link.has_time(self, bytes: Int, by: Int?) -> Bool {
 
 spec fn bytes_of(jobs: [Job]) -> Int { jobs.sum(job => Int(job.bytes)) }
 
+spec fn arrives_by(order: [Job], job: Job, link: Link, by: Int?) -> Bool {
+  every at in 0..order.size {
+    if order[at] == job { link.has_time(bytes_of(order[..at + 1]), by) }
+  }
+}
+
+spec fn is_saved(order: [Job], job: Job, link: Link) -> Bool {
+  arrives_by(order, job, link, job.overwritten_at)
+}
+
+spec fn is_on_time(order: [Job], job: Job, link: Link) -> Bool {
+  is_saved(order, job, link) and arrives_by(order, job, link, job.wanted_by)
+}
+
+spec fn saves_as_much(order: [Job], other: [Job], link: Link) -> Bool {
+  every job in other {
+    if is_saved(other, job, link) { is_saved(order, job, link) }
+  }
+}
+
+spec fn is_as_punctual(order: [Job], other: [Job], link: Link) -> Bool {
+  every job in other {
+    if is_on_time(other, job, link) { is_on_time(order, job, link) }
+  }
+}
+
+// One order beats another if it saves a further job and loses none. It also does if it saves the
+// same jobs, and has a further one on time while making none late.
+spec fn beats(order: [Job], other: [Job], link: Link) -> Bool {
+  saves_as_much(order, other, link)
+    and (not saves_as_much(other, order, link)
+      or (is_as_punctual(order, other, link) and not is_as_punctual(other, order, link)))
+}
+
+pub spec fn is_unbeaten(order: [Job], link: Link) -> Bool {
+  every other: List<Job> {
+    if is_permutation(other, order) { not beats(other, order, link) }
+  }
+}
+
+// If some order loses nothing, or has everything on time, so does one that's unbeaten.
+pub proof fn unbeaten_order_avoids_needless_harm(order: [Job], other: List<Job>, link: Link) {
+  require is_unbeaten(order, link), is_permutation(other, order), other.size <= 1 << 48
+  claim if every job in order { is_saved(other, job, link) } {
+    every job in order { is_saved(order, job, link) }
+  }
+
+  claim if every job in order { is_on_time(other, job, link) } {
+    every job in order { is_on_time(order, job, link) }
+  }
+}
+
 // A job is lost only if no order saves it along with the saved jobs that are less expendable. A
 // saved job is late only if no order that saves the same jobs has it in time along with the
 // punctual ones that are less expendable. Jobs that are lost come last.
 pub fn sending_order(jobs: [Job], link: Link) -> List<Job> {
   proved require jobs.all_distinct(job => job.number)
   claim is_permutation(result, jobs)
+
+  // No job is given up for nothing. With no speed, nothing arrives in any order.
+  claim if link.speed > 0 { is_unbeaten(result, link) }
 
   var order = copy jobs
   order.sort_by(job => (job.due(), Int(job.kind), job.number))
@@ -75,7 +130,14 @@ pub fn sending_order(jobs: [Job], link: Link) -> List<Job> {
   proof saved_jobs_fit(order, link, lost)
   late = given_up(saved, link, :on_time)
   turns = turns_from_last(saved, late, link)
+  spec by_due = order
+
+  // So the lookup below can't panic.
+  prove every job in order { lost.has(job.number) or turns.has(job.number) }
   order.sort_by(job => if lost.has(job.number) { 1 } else { -turns[job.number] })
+  proof permutation_filter(order, by_due, job => not lost.has(job.number))
+  proof order_keeps_turns(order, saved, link, lost, late, turns)
+  proof order_is_unbeaten(order, by_due, saved, link, lost, late)
   order
 }
 
@@ -93,9 +155,7 @@ fn given_up(jobs: [Job], link: Link, aim: Aim) -> Set<Int> {
   proved require link.speed > 0 and jobs.all_distinct(job => job.number)
   proved require fallbacks_fit(jobs, link, aim)
   claim all_fit(jobs, link, aim, result)
-  claim every job in jobs {
-    if result.has(job.number) { is_crowded_out(job, jobs, link, aim, result) }
-  }
+  claim has_only_crowded_out(result, jobs, link, aim)
 
   at_risk = jobs_at_risk(jobs, link, aim)
   numbers = crowded_out(at_risk)
