@@ -48,6 +48,10 @@ pub fn may_reach(caller_id: Str, role: Int, id: Str) -> Bool {
   role > store_role or caller_id == store_caller(id)
 }
 
+pub fn permit_viewing(caller_id: Str, role: Int, id: Str) {
+  if not may_reach(caller_id, role, id) { fail error.not_found() }
+}
+
 // A route's caller is checked before its body is read. Its change asks again, of the user that the
 // store has been given, since that's who the rules in `State.rules` are proved about.
 pub fn permit_confirming(role: Int) {
@@ -55,7 +59,7 @@ pub fn permit_confirming(role: Int) {
 }
 
 pub fn permit_reporting(caller_id: Str, role: Int, id: Str) {
-  if not may_reach(caller_id, role, id) { fail error.not_found() }
+  permit_viewing(caller_id, role, id)
   if role == headquarters_role {
     fail error.forbidden("headquarters can't report for a store")
   }
@@ -74,7 +78,7 @@ pub Viewer is verbs.Caller<Text> {
   checks = ["own store"]
   may_write = false
   fn admit(take by: SignedIn<Text>, given: InStore, edit _tx: NoDatabase) -> Viewer {
-    if not may_reach(by.id, by.role, given.id) { fail error.not_found() }
+    permit_viewing(by.id, by.role, given.id)
     Viewer { store_id: given.id }
   }
 }

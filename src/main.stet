@@ -9,6 +9,7 @@ import server/http
 import server/saved_state
 import ./access
 import ./outlook
+import ./privacy
 import ./receipts
 import ./reports
 import ./state { database }

@@ -4,6 +4,7 @@ import tasks
 import server/access_test { Customer }
 import server/request_search
 import server/scenarios { Reply, TestClient, anonymous, as_user, kill, start, wait }
+import server/two_worlds
 
 with scenarios
 
@@ -704,4 +705,52 @@ test "each route keeps stores apart" {
 test "no sequence of requests breaks a rule" (seed: request_search.Seed) {
   set_time_limit(5m)
   request_search.run(with_server, seed, set_up_store)
+}
+
+// Leeds sends its own reports, which repeat York's numbers, and tries every route on York.
+fn pry(leeds: TestClient) {
+  for id in ["leeds", "york"] {
+    for sent in [
+      SentReport { last_number: 3, batches: [SentBatch { number: 1, bytes: 7 }] },
+      SentReport { last_number: 3, batches: one_of_each() },
+      SentReport { taken_at: at(1), last_number: 2 },
+      SentReport { taken_at: at(1), last_number: 100_001 },
+    ] {
+      _ = leeds.post("/stores/{id}/reports", json.encode(sent))
+    }
+
+    for page in ["", "/ranges", "/backlog", "/sending-order"] {
+      _ = leeds.get("/stores/{id}{page}")
+    }
+  }
+}
+
+test "a store can't tell whether another exists" {
+  set_time_limit(5m)
+  two_worlds.run(with_server, worlds => {
+    register("leeds")
+    leeds = server_of("leeds")
+    _ = worlds.secretly(owner: staff(), outsiders: [leeds, anonymous()], () => {
+      _ = set_up_store("york")
+      confirm("york", [5])
+    })
+
+    pry(leeds)
+  })
+}
+
+test "a store can't tell what another has reported" {
+  set_time_limit(5m)
+  two_worlds.run(with_server, worlds => {
+    for id in ["leeds", "york"] { register(id) }
+    leeds = server_of("leeds")
+    _ = worlds.secretly_either(
+      owner: staff(),
+      outsiders: [leeds, anonymous()],
+      () => report("york", nearly_full(one_of_each())),
+      () => report("york", SentReport { taken_at: at(-60), last_number: 0 }),
+    )
+
+    pry(leeds)
+  })
 }

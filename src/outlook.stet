@@ -40,11 +40,11 @@ fn time_or_never(seconds: Int?) -> Moment? {
   if time > end_of_year_9999 { none } else { Moment.from_seconds(time) }
 }
 
-data UnreportedView { estimated_bytes: Int, deadline: Moment, overwritten_at: Moment? }
+pub data UnreportedView { estimated_bytes: Int, deadline: Moment, overwritten_at: Moment? }
 UnreportedView is Json { writes_null = true }
 
-type Cause = silent | link_down | link_too_slow
-data VisitView { cause: Cause, needed_by: Moment, first_loss_at: Moment?, is_urgent: Bool }
+pub type Cause = silent | link_down | link_too_slow
+pub data VisitView { cause: Cause, needed_by: Moment, first_loss_at: Moment?, is_urgent: Bool }
 VisitView is Json { writes_null = true }
 
 fn visit_view(visit: Visit, store: Store, projected: Backlog) -> VisitView {
@@ -64,7 +64,7 @@ fn visit_view(visit: Visit, store: Store, projected: Backlog) -> VisitView {
   }
 }
 
-data Summary {
+pub data Summary {
   store: Text,
   name: Text,
   as_of: Moment,
@@ -136,21 +136,22 @@ fn overwritten(store: Store) -> List<Range> {
     .map(range => Range { first: range.first, last: min(range.last, newest_gone) })
 }
 
-data BacklogView is Json { summary: format.Flat<Summary>, overwritten: List<Range> }
+pub data BacklogView is Json { summary: format.Flat<Summary>, overwritten: List<Range> }
 
 fn show_backlog(viewer: Viewer, request: Request) -> BacklogView {
-  (id, now) = (viewer.store_id, Clock.now())
-  database.read(request, state => {
-    store = error.found(state.stores.get(id))
-    projected = backlog_of(state, id, store, now)
-    BacklogView {
-      summary: format.Flat(summary(id, store, projected, now)),
-      overwritten: overwritten(store),
-    }
-  })
+  now = Clock.now()
+  database.read(request, state => backlog_view(state, viewer.store_id, now))
 }
 
-data Entry {
+pub fn backlog_view(state: State, id: Str, now: Moment) -> BacklogView {
+  store = error.found(state.stores.get(id))
+  BacklogView {
+    summary: format.Flat(summary(id, store, backlog_of(state, id, store, now), now)),
+    overwritten: overwritten(store),
+  }
+}
+
+pub data Entry {
   number: Int,
   kind: Kind?,
   bytes: Int,
@@ -180,10 +181,10 @@ fn entry(forecast: Forecast) -> Entry {
 }
 
 // The order changes with every receipt, so it has no later pages. A caller asks for its head.
-type HeadSize = Int where 1 <= it <= 100_000
+pub type HeadSize = Int where 1 <= it <= 100_000
 data Head is http.Query { limit: HeadSize = 1_000 }
 
-data Order is Json {
+pub data Order is Json {
   store: Text,
   as_of: Moment,
   is_estimated: Bool,
@@ -192,17 +193,19 @@ data Order is Json {
 }
 
 fn show_order(viewer: Viewer, request: Request, head: Head) -> Order {
-  (id, now) = (viewer.store_id, Clock.now())
-  database.read(request, state => {
-    projected = backlog_of(state, id, error.found(state.stores.get(id)), now)
-    Order {
-      store: id,
-      as_of: now,
-      is_estimated: projected.is_estimated,
-      waiting_batches: projected.order.size,
-      batches: projected.order.first_items(head.limit).map(entry),
-    }
-  })
+  now = Clock.now()
+  database.read(request, state => order_view(state, viewer.store_id, head.limit, now))
+}
+
+pub fn order_view(state: State, id: Str, limit: HeadSize, now: Moment) -> Order {
+  projected = backlog_of(state, id, error.found(state.stores.get(id)), now)
+  Order {
+    store: id,
+    as_of: now,
+    is_estimated: projected.is_estimated,
+    waiting_batches: projected.order.size,
+    batches: projected.order.first_items(limit).map(entry),
+  }
 }
 
 data Visits is Json { visits: List<Summary> }

@@ -4,7 +4,7 @@ import json { Json }
 import server/http { Request, Response }
 import server/verbs { Verbs }
 import ./access { Headquarters, Viewer }
-import ./ledger { covers, Ledger, Number, Range }
+import ./ledger { are_apart, covers, Number, Range }
 import ./state { database, State, StoreId }
 
 pub fn add_routes(edit router: http.Router<Text>) {
@@ -61,10 +61,23 @@ fn apply(edit state: State, id: Str, numbers: [Number]) -> Recorded {
   Recorded { owed_batches }
 }
 
-data Ranges { known: Range?, received: List<Range>, missing: List<Range> }
+pub data Ranges { known: Range?, received: List<Range>, missing: List<Range> }
 Ranges is Json { writes_null = true }
 
-fn ranges_of(ledger: Ledger) -> Ranges {
+pub fn ranges_view(state: State, id: Str) -> Ranges {
+  // Each known number is shown as either received or missing, and no other number is shown.
+  claim if state.stores.row(id) is some(store) {
+    succeeds
+      and result.received == store.ledger.received
+      and are_apart(result.missing)
+      and every number: Int {
+        covers(result.missing, number) == store.ledger.owes(number)
+          and (result.known is some(all) and all.first <= number <= all.last)
+            == (covers(result.received, number) != covers(result.missing, number))
+      }
+  }
+
+  ledger = error.found(state.stores.get(id)).ledger
   known: Range? = if ledger.is_empty() {
     none
   } else {
@@ -75,5 +88,5 @@ fn ranges_of(ledger: Ledger) -> Ranges {
 }
 
 fn show_ranges(viewer: Viewer, request: Request) -> Ranges {
-  database.read(request, state => ranges_of(error.found(state.stores.get(viewer.store_id)).ledger))
+  database.read(request, state => ranges_view(state, viewer.store_id))
 }

@@ -17,7 +17,7 @@ pub fn add_routes(edit router: http.Router<Text>) {
   router.write("POST /stores/:id/key", issue_key)
 }
 
-data StoreView {
+pub data StoreView {
   id: Text,
   settings: Settings,
   first_number: Number,
@@ -51,10 +51,11 @@ fn list(_: Staff<Text>, request: Request, wanted: Wanted) -> Stores {
 }
 
 fn show(viewer: Viewer, request: Request) -> StoreView {
-  database.read(
-    request,
-    state => view(viewer.store_id, error.found(state.stores.get(viewer.store_id))),
-  )
+  database.read(request, state => store_view(state, viewer.store_id))
+}
+
+pub fn store_view(state: State, id: Str) -> StoreView {
+  view(id, error.found(state.stores.get(id)))
 }
 
 // A store that was trading before it was registered needn't start at batch 1.
