@@ -2,6 +2,7 @@
 // the stores for a technician's visit. NOTES.md lists the rules that must always hold.
 
 import cores
+import semaphore
 import settings
 import system
 import server/config
@@ -12,6 +13,7 @@ import ./outlook
 import ./privacy
 import ./receipts
 import ./reports
+import ./rounds { Rounds, Turns }
 import ./state { database }
 import ./stores
 
@@ -42,7 +44,9 @@ fn main() {
   // Check the settings first, since opening the data may upgrade it, and that can't be undone.
   http_config.validate(host)
   tokens = access.tokens_from_settings()
-  with saved_state.Store = database.open() {
+  with saved_state.Store = database.open(),
+      Rounds = rounds.Latest(),
+      Turns = semaphore.Semaphore.new(1) {
     cores.each(config.core_count(port), _ => {
       http.serve(
         host,

@@ -2,18 +2,22 @@
 import error
 import format
 import json { Json }
-import server/http { Request, Staff }
+import server/http { Request, Response, Staff }
 import server/verbs { Verbs }
 import ./access { Viewer }
 import ./backlog { Backlog, Forecast }
 import ./ledger { covers, are_apart, Number, Range }
+import ./rounds
 import ./state { database, Kind, State, Store }
 import ./visits { Visit }
 
 pub fn add_routes(edit router: http.Router<Text>) {
   router.read("GET /stores/:id/backlog", show_backlog)
   router.read("GET /stores/:id/sending-order", show_order)
-  router.read("GET /visits", list_visits)
+
+  // On a large chain the list takes more than the default CPU time. With a time limit of its own it
+  // may, and those who wait for it don't take the slots that reports need.
+  router.with(http.Options { time_limit: 30s }, group => group.read("GET /visits", list_visits))
 }
 
 fn backlog_of(state: State, id: Str, store: Store, now: Moment) -> Backlog {
@@ -210,11 +214,15 @@ pub fn order_view(state: State, id: Str, limit: HeadSize, now: Moment) -> Order 
 
 data Visits is Json { visits: List<Summary> }
 
-fn list_visits(_: Staff<Text>, request: Request) -> Visits {
-  now = Clock.now()
-  database.read(request, state => Visits {
-    visits: ranked_stops(state, now).map(stop => stop.summary),
+fn list_visits(_: Staff<Text>, request: Request) -> Response {
+  reply = rounds.share(() => {
+    now = Clock.now()
+    database.read(request, state => {
+      Frozen.of(json.encode(Visits { visits: ranked_stops(state, now).map(stop => stop.summary) }))
+    })
   })
+
+  http.json(200, reply)
 }
 
 data Stop { visit: Visit, summary: Summary }

@@ -7,12 +7,14 @@ import random
 import socket
 import subprocess
 import time
+from concurrent.futures import ThreadPoolExecutor
 from datetime import datetime, timedelta, timezone
 
 PORT = int(os.environ["PORT"])
 STAFF, HEADQUARTERS = "token-of-sam-for-tests", "token-of-hq-for-tests"
 MAX_OWED, MAX_LISTED = 100_000, 1_000
-CHAIN_SIZE = int(os.environ.get("CHAIN_SIZE", 300))
+CHAIN_SIZE = int(os.environ.get("CHAIN_SIZE", 1_500))  # enough for the list to take over 250 ms
+CROWD = 600  # more than the 512 requests that the server runs at once
 NOW = datetime.now(timezone.utc)
 slowest = {}
 
@@ -29,7 +31,7 @@ def start():
     raise AssertionError("the server didn't start")
 
 
-def call(method, path, body=None, token=STAFF, status=200):
+def call(method, path, body=None, token=STAFF, status=200, read=json.loads):
     headers = {"Content-Type": "application/json", "Authorization": f"Bearer {token}"}
     connection = http.client.HTTPConnection("127.0.0.1", PORT, timeout=60)
     began = time.monotonic()
@@ -40,7 +42,7 @@ def call(method, path, body=None, token=STAFF, status=200):
     route = method + " " + ("store" if method == "PUT" else path.split("?")[0].split("/")[-1])
     slowest[route] = max(slowest.get(route, 0), time.monotonic() - began)
     assert response.status == status, (method, path, response.status, text[:300])
-    return json.loads(text)
+    return read(text)
 
 
 def register(store, first_number=1):
@@ -168,12 +170,44 @@ def whole_chain():
     assert len(call("GET", "/visits")["visits"]) == CHAIN_SIZE + 2
 
 
+def crowd_of_staff():
+    """A crowd asks for the list at once, while stores report and headquarters confirms."""
+
+    def count_visits():
+        return call("GET", "/visits", read=lambda text: text.count(b'"needed_by"'))
+
+    def trade(store):
+        for number in range(MAX_LISTED + 1, MAX_OWED):
+            assert report(store, number, [number])["owed_batches"] == MAX_LISTED + 1
+            assert confirm(store, [number])["owed_batches"] == MAX_LISTED
+            check_order(store, range(1, MAX_LISTED + 1))
+            if all(asked.done() for asked in lists):
+                return
+
+    with ThreadPoolExecutor(CROWD + 4) as pool:
+        lists = [pool.submit(count_visits) for _ in range(CROWD)]
+        stores = [pool.submit(trade, f"store-{index}") for index in range(4)]
+
+        # A list that's shared with others still has what was acknowledged before it was asked for.
+        for number in range(1, 4):
+            confirm("store-4", [number])
+            listed = {each["store"]: each for each in call("GET", "/visits")["visits"]}
+            assert listed["store-4"]["owed_batches"] == MAX_LISTED - number
+
+        assert {asked.result() for asked in lists} == {CHAIN_SIZE + 2}
+        for store in stores:
+            store.result()
+
+    assert max(slowest["POST reports"], slowest["POST receipts"]) < 10
+
+
 random.seed(1)
 server = start()
 try:
     full_numbers = fullest_store()
     most_ranges()
     whole_chain()
+    crowd_of_staff()
 
     server.kill()
     server.wait()
