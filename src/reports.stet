@@ -125,8 +125,23 @@ fn apply(edit state: State, id: Str, report: Report, now: Moment) -> Recorded {
             or (report.taken_at == latest.taken_at and report.last_number < latest.last_number)) {
               store.reading == was.reading and store.clearing_since == was.clearing_since
             } else {
-              has_taken_reading(was, report, store)
+              result.is_latest and has_taken_reading(was, report, store)
             }
+  }
+
+  // The room that confirmed batches took isn't counted again beside the new free space.
+  claim if succeeds and result.is_latest and state.stores.row(id) is some(store) {
+    every number: Int {
+      if covers(store.ledger.received, number) { state.batches.row((id, number)) is none }
+    }
+  }
+
+  // Every number up to its last is now known.
+  claim if succeeds {
+    (old state).stores.row(id) is some(was)
+      and state.stores.row(id) is some(store)
+      and store.ledger.first == was.ledger.first
+      and store.ledger.highest == max(was.ledger.highest, report.last_number)
   }
 
   // Each owed batch that it lists is stored as it was listed.
@@ -175,7 +190,16 @@ fn remove_received(edit state: State, id: Str, ledger: Ledger) {
       or (key.0 == id and covers(ledger.received, key.1) and state.batches.row(key) is none)
   }
 
-  for key in state.batches.all().under(id).keys() {
+  claim every number: Int {
+    if covers(ledger.received, number) { state.batches.row((id, number)) is none }
+  }
+
+  keys = state.batches.all().under(id).keys()
+  for done, key in keys {
+    invariant every i in 0..done {
+      if covers(ledger.received, keys[i].1) { state.batches.row(keys[i]) is none }
+    }
+
     if ledger.is_received(key.1) { state.batches.remove(key) }
   }
 }
