@@ -1,5 +1,6 @@
 // These tests run the real server on a simulated network, disk and clock.
 import json { Json }
+import random
 import tasks
 import server/access_test { Customer }
 import server/request_search
@@ -752,5 +753,245 @@ test "a store can't tell what another has reported" {
     )
 
     pry(leeds)
+  })
+}
+
+// A plain model of one store, written from NOTES.md. Times are seconds since 1970.
+data ModelBatch {
+  number: Int,
+  kind: Text?,
+  bytes: Int,
+  made_at: Int,
+  is_received: Bool = false,
+  takes_room: Bool = true,
+}
+
+data ModelStore {
+  id: Text,
+  latest: SentReport,
+  batches: List<ModelBatch> = [],
+  typical_bytes: Int = 1_000_000,
+  link_back_at: Int? = none,
+}
+
+const model_settings =
+  `{"name":"Model","deliver_within_seconds":{"payment":900,"stock":600,"sales":5000}}`
+
+fn ModelStore.heard_at(self) -> Int { @latest.taken_at.seconds() }
+
+fn ModelStore.learn_of(edit self, number: Int) {
+  while @batches.size < number {
+    @batches.push(ModelBatch {
+      number: @batches.size + 1,
+      kind: none,
+      bytes: 0,
+      made_at: @heard_at(),
+    })
+  }
+}
+
+// Sends a drawn report, which lists some of the batches that haven't been listed yet.
+fn ModelStore.send_report(edit self, edit rng: random.Rng, taken_at: Moment) {
+  (last_number, now) = (@latest.last_number + rng.below(4), taken_at.seconds())
+  @learn_of(last_number)
+  var listing = List<SentBatch>()
+  for edit batch in @batches {
+    if batch.is_received { batch.takes_room = false }
+    if batch.number > last_number or batch.kind is not none or rng.below(4) == 0 { continue }
+
+    kind = ["payment", "stock", "sales"][rng.below(3)]
+    batch = ModelBatch {
+      ..batch,
+      kind,
+      bytes: 1 + rng.below(5_000),
+      made_at: now - rng.below(1_000),
+    }
+
+    listing.push(SentBatch {
+      number: batch.number,
+      kind,
+      bytes: batch.bytes,
+      created_at: Moment.from_seconds(batch.made_at),
+    })
+  }
+
+  sent = SentReport {
+    taken_at,
+    last_number,
+    oldest_on_disk: min((@latest.oldest_on_disk else 1) + rng.below(2), last_number + 1),
+    free_bytes: rng.below(20_000),
+    write_bytes_per_second: 5 * rng.below(3),
+    link_bytes_per_second: 5 * rng.below(6),
+    batches: listing,
+  }
+
+  expect report(@id, sent).int_at("owed_batches") == @batches.count(batch => not batch.is_received)
+  if now - @heard_at() > 900 { @link_back_at = none }
+  @link_back_at = if sent.link_bytes_per_second > sent.write_bytes_per_second {
+    @link_back_at else now
+  } else {
+    none
+  }
+
+  if not listing.is_empty() {
+    @typical_bytes = listing.sum(batch => batch.bytes).ceil_div(listing.size)
+  }
+
+  @latest = sent
+}
+
+fn ModelStore.send_receipt(edit self, edit rng: random.Rng) {
+  number = 1 + rng.below(@batches.size + 2)
+  @learn_of(number)
+  @batches[number - 1].is_received = true
+  expect confirm(@id, [number]).int_at("owed_batches")
+    == @batches.count(batch => not batch.is_received)
+}
+
+fn ModelStore.on_disk(self) -> List<ModelBatch> {
+  @batches.filter(batch => batch.takes_room and batch.number >= (@latest.oldest_on_disk else 1))
+}
+
+fn ModelStore.overwritten_at(self, number: Int) -> Int? {
+  if @latest.write_bytes_per_second == 0 { return none }
+
+  older = @on_disk().filter(batch => batch.number < number).sum(batch => batch.bytes)
+  @heard_at() + (@latest.free_bytes + older) / @latest.write_bytes_per_second
+}
+
+fn ModelStore.is_silent(self, now: Moment) -> Bool { now - @latest.taken_at > 15m }
+
+data ModelForecast {
+  batch: ModelBatch,
+  bytes: Int,
+  deadline: Int,
+  overwritten_at: Int?,
+  arrives_at: Int?,
+}
+
+fn ModelForecast.misses(self, limit: Int?) -> Bool {
+  limit is some(time) and not (@arrives_at is some(arrival) and arrival <= time)
+}
+
+// What becomes of the batches if they're sent in this order. Choosing it is left to the server.
+fn ModelStore.forecasts(self, order: [Int], now: Moment) -> List<ModelForecast> {
+  spare = @latest.link_bytes_per_second - @latest.write_bytes_per_second
+  var all = List<ModelForecast>(), sent = 0
+  for number in order {
+    batch = @batches[number - 1]
+    bytes = if batch.kind is none { @typical_bytes } else { batch.bytes }
+    window = if batch.kind == "payment" { 900 } else if batch.kind == "sales" { 5_000 } else { 600 }
+    sent += bytes
+    arrives_at: Int? = if spare <= 0 or @is_silent(now) {
+      none
+    } else {
+      now.seconds() + sent.ceil_div(spare)
+    }
+
+    all.push(ModelForecast {
+      batch,
+      bytes,
+      deadline: batch.made_at + window,
+      overwritten_at: @overwritten_at(number),
+      arrives_at,
+    })
+  }
+
+  all
+}
+
+fn moment_at(reply: Reply, path: Str) -> Moment { json.decode<Moment>(reply.json_at(path)) }
+
+fn seconds_at(reply: Reply, path: Str) -> Int? {
+  if reply.json_at(path) == "null" { none } else { moment_at(reply, path).seconds() }
+}
+
+fn is_true_at(reply: Reply, path: Str) -> Bool { json.decode<Bool>(reply.json_at(path)) }
+
+fn ModelStore.check_order(self) -> List<Int> {
+  reply = staff().get("/stores/{@id}/sending-order")
+  order = List.filled_by(reply.int_at("batches.size"), i => reply.int_at("batches.{i}.number"))
+  expect order.sorted()
+    == @on_disk().filter(batch => not batch.is_received).map(batch => batch.number)
+  for i, each in @forecasts(order, moment_at(reply, "as_of")) {
+    expect json.decode<Text?>(reply.json_at("batches.{i}.kind")) == each.batch.kind
+    expect reply.int_at("batches.{i}.bytes") == each.bytes
+    expect seconds_at(reply, "batches.{i}.deadline") == each.deadline
+    expect seconds_at(reply, "batches.{i}.overwritten_at") == each.overwritten_at
+    expect seconds_at(reply, "batches.{i}.arrives_at") == each.arrives_at
+    expect is_true_at(reply, "batches.{i}.is_estimated") == (each.batch.kind is none)
+    expect is_true_at(reply, "batches.{i}.will_be_late") == each.misses(each.deadline)
+    expect is_true_at(reply, "batches.{i}.will_be_overwritten") == each.misses(each.overwritten_at)
+  }
+
+  order
+}
+
+fn ModelStore.check_backlog(self, order: [Int]) {
+  reply = staff().get("/stores/{@id}/backlog")
+  now = moment_at(reply, "as_of")
+  (all, is_silent) = (@forecasts(order, now), @is_silent(now))
+  expect is_true_at(reply, "is_silent") == is_silent
+  expect is_true_at(reply, "is_estimated")
+    == (is_silent or all.any(each => each.batch.kind is none))
+  expect seconds_at(reply, "last_report_at") == @heard_at()
+  expect reply.int_at("owed_batches") == @batches.count(batch => not batch.is_received)
+  expect reply.int_at("waiting_batches") == all.size
+  expect reply.int_at("waiting_bytes") == all.sum(each => each.bytes)
+  expect reply.int_at("overdue_batches") == all.count(each => each.deadline < now.seconds())
+  expect reply.int_at("will_be_late_batches") == all.count(each => each.misses(each.deadline))
+  expect reply.int_at("will_be_overwritten_batches")
+    == all.count(each => each.misses(each.overwritten_at))
+  expect seconds_at(reply, "clears_at") == all.last()?.arrives_at
+
+  link = if is_silent { 0 } else { @latest.link_bytes_per_second }
+  piles_up = is_silent or @latest.write_bytes_per_second > link
+  expect (reply.json_at("unreported") != "null") == piles_up
+  if piles_up {
+    expect reply.int_at("unreported.estimated_bytes")
+      == (@latest.write_bytes_per_second - link) * (now.seconds() - @heard_at())
+    expect seconds_at(reply, "unreported.deadline") == @heard_at() + 600
+    expect seconds_at(reply, "unreported.overwritten_at") == @overwritten_at(@batches.size + 1)
+  }
+
+  needs_visit = piles_up or all.any(each => {
+    wanted_by = if @link_back_at is some(back) and each.deadline < back {
+      back + 3_600
+    } else {
+      each.deadline
+    }
+
+    each.misses(wanted_by) or each.misses(each.overwritten_at)
+  })
+
+  cause = if is_silent { "silent" } else if link == 0 { "link_down" } else { "link_too_slow" }
+  expected: List<Text> = if needs_visit { ["{@id} {cause}"] } else { [] }
+  expect visit_list().filter(line => line.starts_with("{@id} ")) == expected
+  expect (reply.json_at("visit") != "null") == needs_visit
+}
+
+test "valid reports and receipts are taken, and the replies agree with a plain model" (seed: u32) {
+  set_time_limit(5m)
+  with_server(() => {
+    var rng = random.new(seed), chain = List<ModelStore>()
+    for id in ["leeds", "leeds-2"] {
+      expect staff().put("/stores/{id}", model_settings).status() == 201
+      expect report(id, SentReport { last_number: 0 }).status() == 200
+      chain.push(ModelStore { id, latest: SentReport { last_number: 0 } })
+    }
+
+    for _ in 0..30 {
+      // Each step starts on a whole second, so that its replies are all projected from that one.
+      now = Moment.from_seconds(Clock.now().seconds() + 1 + rng.below(400))
+      wait(now - Clock.now())
+      edit store = chain[rng.below(2)]
+      if rng.below(2) == 0 {
+        store.send_report(edit rng, now)
+      } else {
+        store.send_receipt(edit rng)
+      }
+
+      store.check_backlog(store.check_order())
+    }
   })
 }
