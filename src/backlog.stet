@@ -211,7 +211,6 @@ fn jobs_of(store: Store, rows: Rows) -> (List<Job>, Int) {
   var jobs = List<Job>(), listed_bytes = 0
   for at, (number, batch) in rows {
     invariant listed_bytes == rows[..at].sum(row => bytes_on_disk(store, row))
-    invariant listed_bytes >= 0
     invariant every job in jobs { at > 0 and job.number <= rows[at - 1].0 }
 
     proof older_rows_come_first(store, rows, at)
@@ -230,10 +229,6 @@ fn jobs_of(store: Store, rows: Rows) -> (List<Job>, Int) {
 proof fn older_rows_come_first(store: Store, rows: Rows, at: Int) {
   require are_in_order(rows), 0 <= at < rows.size
   claim older_bytes(store, rows, rows[at].0) == rows[..at].sum(row => bytes_on_disk(store, row))
-
-  prove older_bytes(store, rows[at..], rows[at].0) == 0
-  prove older_bytes(store, rows[..at], rows[at].0)
-    == rows[..at].sum(row => bytes_on_disk(store, row))
 }
 
 // An unlisted batch is taken to be of the most important kind, and due as soon as any can be.

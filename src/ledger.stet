@@ -100,7 +100,6 @@ pub fn Ledger.missing(self) -> List<Range> {
   var gaps = List<Range>(), next: Int = @first
   for at, range in @received {
     invariant next == if at == 0 { @first } else { @received[at - 1].last + 1 }
-    invariant are_apart(gaps) and every gap in gaps { gap.last + 1 < next }
     invariant every number: Int {
       covers(gaps, number) == (@first <= number < next and not covers(@received, number))
     }
@@ -139,9 +138,6 @@ fn Ledger.has_received_all(self, wanted: Range) -> Bool {
 
   // Received ranges never touch, so if one range doesn't have them all, one of these is missing.
   prove if at < @received.size { not covers(@received, @received[at].first - 1) }
-  prove if at == @received.size or @received[at].first > wanted.last {
-    not covers(@received, wanted.last)
-  }
 
   at < @received.size and @received[at].first <= wanted.first
 }

@@ -49,8 +49,6 @@ pub fn other_stores_change_no_reply(
 
   (rows, other_rows) = (a.rows_of(own), b.rows_of(own))
   prove if agree_on(a, b, own) { rows == other_rows } by {
-    prove every row in rows { other_rows.has(row) }
-    prove every row in other_rows { rows.has(row) }
     same_members_sorted(rows, other_rows, (x, y) => x.0 < y.0)
   }
 

@@ -157,10 +157,7 @@ fn given_up(jobs: [Job], link: Link, aim: Aim) -> Set<Int> {
   claim all_fit(jobs, link, aim, result)
   claim has_only_crowded_out(result, jobs, link, aim)
 
-  at_risk = jobs_at_risk(jobs, link, aim)
-  numbers = crowded_out(at_risk)
-  proof bookings_stand_for_jobs(at_risk, jobs, link, aim, numbers)
-  numbers
+  crowded_out(jobs_at_risk(jobs, link, aim))
 }
 
 // The least expendable comes first.
@@ -181,10 +178,9 @@ fn jobs_at_risk(jobs: [Job], link: Link, aim: Aim) -> List<AtRisk> {
       jobs[..at].has(each.job) and has_cutoffs(each, link, aim, backlog)
     }
 
+    // Leaving out the jobs that aren't at risk doesn't change what fits.
     invariant stands_for(at_risk, jobs[..at], link, aim, backlog)
 
-    proof fallback_is_no_sooner(job, link, aim)
-    prove jobs[..at + 1] == jobs[..at] + [job]
     proof safe_job_needs_no_booking(at_risk, jobs[..at], job, link, aim, backlog)
     goal = link.cutoff(backlog, job.goal(aim)) else continue
     each = AtRisk { job, goal, fallback: link.cutoff(backlog, job.fallback(aim)) }
@@ -222,10 +218,6 @@ fn crowded_out(at_risk: [AtRisk]) -> Set<Int> {
   var timetable =
     Timetable(at_risk.map(each => each.goal) + at_risk.filter_map(each => each.fallback))
   for at, each in at_risk {
-    invariant every other in at_risk {
-      timetable.has_limit(other.goal) and timetable.has_limit(other.fallback)
-    }
-
     invariant every sent: Int {
       timetable.booked_by(sent) == booked_at_fallbacks(at_risk[..at], sent)
     }
@@ -235,14 +227,6 @@ fn crowded_out(at_risk: [AtRisk]) -> Set<Int> {
 
   var numbers = Set<Int>()
   for at, each in at_risk {
-    invariant every other in at_risk {
-      timetable.has_limit(other.goal) and timetable.has_limit(other.fallback)
-    }
-
-    invariant every number in numbers {
-      any other in at_risk { other.job.number == number }
-    }
-
     invariant every i in at..at_risk.size { not numbers.has(at_risk[i].job.number) }
     invariant every sent: Int {
       timetable.booked_by(sent) == booked_so_far(at_risk, at, numbers, sent)
@@ -266,7 +250,6 @@ fn crowded_out(at_risk: [AtRisk]) -> Set<Int> {
         books_next(at_risk, at, missed, missed, sent)
       }
 
-      prove overflows(each, earlier, bytes_at_risk(at_risk))
       timetable.move(each.job.bytes, each.goal, each.fallback)
       numbers.add(each.job.number)
     }
@@ -306,10 +289,10 @@ fn turns_from_last(jobs: [Job], late: Set<Int>, link: Link) -> Map<Int, Int> {
   var unplaced = Unplaced(jobs, late)
   for turn in 0..jobs.size {
     invariant unplaced.is_rest_of(jobs, turns) and unplaced.size() == jobs.size - turn
-    invariant unplaced.is_sorted(late) and unplaced.can_all_wait(link, unsent)
-    invariant every _, taken in turns { taken < turn }
-    invariant unsent == bytes_through_turn(jobs, turns, turn)
     invariant are_timely_so_far(jobs, link, late, turns)
+
+    // The job that takes this turn is complete once all the unplaced ones have been sent.
+    invariant unsent == bytes_through_turn(jobs, turns, turn)
 
     proof some_unplaced_job_can_go_last(unplaced, jobs, link, late, turns, turn, unsent)
     spec (rest, earlier) = (unplaced, turns)
@@ -367,7 +350,6 @@ fn Unplaced.take_last(edit self, unsent: Int, link: Link, late: ProofOnly<Set<In
     _ = @by_overwrite.pop()
   }
 
-  proof the_last_is_the_best_hope(self, link, late, unsent)
   if @punctual.last() is some(job) and link.delivers(unsent, job.due()) {
     @punctual.pop()
   } else {

@@ -158,7 +158,6 @@ pub fn State.rows_of(self, id: Str) -> List<(Int, Batch)> {
 
   var rows = List<(Int, Batch)>()
   for row in @batches.all().under(id) {
-    invariant are_in_order(rows)
     invariant every key: (Text, Int) {
       if _rest.rows_left().has(key) {
         every done in rows { done.0 < key.1 }

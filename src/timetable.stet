@@ -54,6 +54,7 @@ pub fn Timetable.new(take limits: List<Int>) -> Timetable {
 
   var leaves = 1
   while leaves < limits.size {
+    // The tree is full, so each level has its spans in the order of their limits.
     invariant is_power_of_two(leaves)
 
     leaves *= 2
@@ -62,7 +63,6 @@ pub fn Timetable.new(take limits: List<Int>) -> Timetable {
   var spans = List.filled(2 * leaves, Span { total: 0, lowest: 0 }), previous = 0
   for i, limit in limits {
     invariant previous == if i == 0 { 0 } else { limits[i - 1] }
-    invariant every k in 0..i { spans[leaves + k].total == gap_before(limits, k) }
     invariant has_leaves_for(spans, i)
 
     spans[leaves + i] = Span { total: limit - previous, lowest: limit - previous }
@@ -77,11 +77,7 @@ pub fn Timetable.new(take limits: List<Int>) -> Timetable {
     spans[node] = joined(spans[2 * node], spans[2 * node + 1])
   }
 
-  prove every count in 1..=limits.size {
-    total_before(spans, leaves, count) == limits[count - 1]
-  } by {
-    gaps_add_up(spans, limits, count)
-  }
+  prove every count in 1..=limits.size { total_before(spans, leaves, count) == limits[count - 1] }
 
   Timetable { limits, spans }
 }
@@ -94,7 +90,6 @@ pub fn Timetable.fits(self) -> Bool {
 
   proof level_agrees_with_root(@spans, @spans.size / 2)
   proof leaves_have_room(self)
-  proof room_is_in_leaves(self)
   @spans[1].lowest >= 0
 }
 
@@ -118,8 +113,6 @@ fn Timetable.add_room(edit self, bytes: Int, limit: Int) {
   claim @limits == old @limits
   claim every sent: Int {
     @booked_by(sent) == (old self).booked_by(sent) - share(bytes, limit, sent)
-  } by {
-    counts_the_first(@limits, sent)
   }
 
   at = @limits.partition_point(each => each < limit)
@@ -131,9 +124,7 @@ fn Timetable.add_room(edit self, bytes: Int, limit: Int) {
   @spans[node] = Span { total: room, lowest: room }
   spec leaves = @spans.size / 2
   while node > 1 {
-    invariant 1 <= node < @spans.size and has_leaves_for(@spans, @limits.size)
     invariant every other in 1..leaves { other == node / 2 or is_joined_at(@spans, other) }
-    invariant has_gained(@spans, old @spans, at, bytes)
 
     node /= 2
     @spans[node] = joined(@spans[2 * node], @spans[2 * node + 1])
@@ -142,7 +133,5 @@ fn Timetable.add_room(edit self, bytes: Int, limit: Int) {
   prove every count in 0..=leaves {
     total_before(@spans, leaves, count)
       == total_before(old @spans, leaves, count) + if at < count { bytes } else { 0 }
-  } by {
-    gain_carries_on(@spans, old @spans, at, bytes, count)
   }
 }

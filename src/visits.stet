@@ -73,6 +73,7 @@ pub fn needed(projected: Backlog) -> Visit? {
   var first_lateness: Int? = projected.unreported?.deadline, first_loss: Int? = none
   if projected.unreported is some(records) { first_loss = records.overwritten_at }
   for each in projected.order {
+    // Each time found so far is that of a real harm.
     invariant if first_lateness is some(time) { is_missed_deadline(projected, time) }
     invariant if first_loss is some(time) { is_loss_at(projected, time) }
 

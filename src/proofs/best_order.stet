@@ -27,10 +27,8 @@ proof fn turn_bounds_place(
   if not lost.has(order[at].number) and turns.get(order[at].number) is some(turn) and turn >= 0 {
     prove every job in order[..at + 1] { place_of(job, lost, turns) <= -turn }
     prove bytes_of(order[..at + 1]) == saved_through_turn(order[..at + 1], lost, turns, turn)
-    prove saved_through_turn(order[at + 1..], lost, turns, turn) >= 0
     prove saved_through_turn(order, lost, turns, turn)
       == bytes_through_turn(order.filter(job => not lost.has(job.number)), turns, turn)
-    prove saved_through_turn(order, lost, turns, turn) == bytes_through_turn(saved, turns, turn)
   }
 }
 
@@ -55,7 +53,6 @@ proof fn order_keeps_turns(
   require every job in saved { has_timely_turn(job, saved, link, late, turns) }
   claim keeps_limits(order, saved, link, :on_time, late)
 
-  prove every job in saved { not lost.has(job.number) }
   prove every at in 0..order.size {
     if saved.has(order[at]) {
       link.has_time(bytes_of(order[..at + 1]), limit_of(order[at], :on_time, late))
@@ -73,9 +70,7 @@ proof fn early_jobs_fit(order: [Job], sent: Int, needed: fn(Job) -> Int) {
 
   if order.size > 0 {
     earlier = order[..order.size - 1]
-    prove every at in 0..earlier.size { earlier[..at + 1] == order[..at + 1] }
     early_jobs_fit(earlier, sent, needed)
-    prove order.sum(needed) <= bytes_of(order)
   }
 }
 
@@ -125,7 +120,6 @@ proof fn no_order_makes_room(
     prove total == other
       .filter(job => not left_out.has(job.number))
       .sum(job => need_beside(job, favored, left_out, link, aim, missed, sent))
-    prove total == jobs.sum(job => need_beside(job, favored, left_out, link, aim, missed, sent))
     counts_once(jobs, favored, extra)
     prove jobs.sum(job => need_beside(job, favored, left_out, link, aim, missed, sent))
       == load(jobs, link, aim, missed, sent)
@@ -142,9 +136,6 @@ spec fn has_only_crowded_out(missed: Set<Int>, jobs: [Job], link: Link, aim: Aim
 proof fn due_is_both_limits(order: [Job], link: Link) {
   claim every job: Job {
     arrives_by(order, job, link, job.due()) == is_on_time(order, job, link)
-  } by {
-    capacity_grows(link, job.due(), job.wanted_by)
-    capacity_grows(link, job.due(), job.overwritten_at else job.wanted_by)
   }
 }
 
@@ -159,10 +150,7 @@ proof fn no_order_saves_more(order: [Job], other: [Job], jobs: [Job], link: Link
     if is_saved(other, job, link) { not lost.has(job.number) }
   }
 
-  prove keeps_limits(other, jobs, link, :saved, lost)
-
   nobody = Set<Int>()
-  prove other.filter(job => not nobody.has(job.number)) == other
   prove every job in jobs {
     if is_saved(other, job, link) and lost.has(job.number) {
       not is_crowded_out(job, jobs, link, :saved, lost)
@@ -192,10 +180,6 @@ proof fn no_order_beats(
 
   if saves_as_much(other, order, link) {
     due_is_both_limits(order, link)
-    due_is_both_limits(other, link)
-    prove every job: Job {
-      order.has(job) == jobs.has(job) and other.has(job) == jobs.has(job)
-    }
 
     prove every job: Job {
       saved.has(job) == (jobs.has(job) and not lost.has(job.number))

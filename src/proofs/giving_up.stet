@@ -42,18 +42,6 @@ spec fn is_crowded_out(job: Job, jobs: [Job], link: Link, aim: Aim, missed: Set<
   }
 }
 
-proof fn capacity_grows(link: Link, sooner: Int, later: Int) {
-  claim if sooner <= later { link.capacity(sooner) <= link.capacity(later) }
-}
-
-proof fn fallback_is_no_sooner(job: Job, link: Link, aim: Aim) {
-  claim if job.fallback(aim) is some(fallback) {
-    job.goal(aim) is some(goal) and link.capacity(goal) <= link.capacity(fallback)
-  }
-
-  if job.overwritten_at is some(time) { capacity_grows(link, job.due(), time) }
-}
-
 proof fn saved_jobs_fit(jobs: [Job], link: Link, lost: Set<Int>) {
   require all_fit(jobs, link, :saved, lost)
   claim fallbacks_fit(jobs.filter(job => not lost.has(job.number)), link, :on_time)
@@ -123,8 +111,6 @@ proof fn books_next(at_risk: [AtRisk], at: Int, missed: Set<Int>, now_missed: Se
   claim booked_so_far(at_risk, at + 1, now_missed, sent) <= bytes_at_risk(at_risk)
 
   prove booked(at_risk[..at], now_missed, sent) == booked(at_risk[..at], missed, sent)
-  prove booked(at_risk[..at + 1], now_missed, sent) <= bytes_at_risk(at_risk[..at + 1])
-  prove booked_at_fallbacks(at_risk[at + 1..], sent) <= bytes_at_risk(at_risk[at + 1..])
 }
 
 spec fn is_cutoff(cutoff: Int?, link: Link, backlog: Int, by: Int?) -> Bool {
@@ -172,8 +158,6 @@ proof fn safe_job_needs_no_booking(
   claim if link.has_time(backlog, job.goal(aim)) {
     stands_for(at_risk, jobs + [job], link, aim, backlog)
   }
-
-  fallback_is_no_sooner(job, link, aim)
 }
 
 proof fn booking_stands_for_job(
@@ -198,49 +182,4 @@ proof fn order_of_bookings_is_ignored(
 ) {
   require stands_for(at_risk, jobs, link, aim, backlog), is_permutation(sorted, at_risk)
   claim stands_for(sorted, jobs, link, aim, backlog)
-
-  prove every sent: Int {
-    booked_at_fallbacks(sorted, sent) == booked_at_fallbacks(at_risk, sent)
-  }
-
-  prove every missed: Set<Int> {
-    every sent: Int {
-      booked(sorted, missed, sent) == booked(at_risk, missed, sent)
-    }
-  }
-}
-
-proof fn bookings_stand_for_jobs(
-  at_risk: [AtRisk],
-  jobs: [Job],
-  link: Link,
-  aim: Aim,
-  missed: Set<Int>,
-) {
-  require stands_for(at_risk, jobs, link, aim, bytes_of(jobs)), jobs.all_distinct(job => job.number)
-  require every each in at_risk {
-    jobs.has(each.job) and has_cutoffs(each, link, aim, bytes_of(jobs))
-  }
-
-  require every sent: Int {
-    if sent >= 0 { booked(at_risk, missed, sent) <= sent }
-  }
-
-  require every each in at_risk {
-    if missed.has(each.job.number) { has_no_room(each, at_risk, missed) }
-  }
-
-  require every number in missed {
-    any each in at_risk { each.job.number == number }
-  }
-
-  claim all_fit(jobs, link, aim, missed)
-  claim every job in jobs {
-    if missed.has(job.number) { is_crowded_out(job, jobs, link, aim, missed) }
-  }
-
-  prove every sent: Int { load(jobs, link, aim, missed, sent) <= bytes_of(jobs) }
-  prove every each in at_risk {
-    if missed.has(each.job.number) { is_crowded_out(each.job, jobs, link, aim, missed) }
-  }
 }

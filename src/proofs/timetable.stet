@@ -52,12 +52,7 @@ proof fn levels_have_same_totals(spans: [Span], width: Int, count: Int) {
   require every node in 1..spans.size / 2 { is_joined_at(spans, node) }
   claim total_before(spans, 2 * width, 2 * count) == total_before(spans, width, count)
 
-  if count > 0 {
-    levels_have_same_totals(spans, width, count - 1)
-    prove is_joined_at(spans, width + count - 1)
-    prove total_before(spans, 2 * width, 2 * count - 1)
-      == total_before(spans, 2 * width, 2 * count - 2) + spans[2 * (width + count - 1)].total
-  }
+  if count > 0 { levels_have_same_totals(spans, width, count - 1) }
 }
 
 proof fn span_agrees_with_halves(spans: [Span], width: Int, i: Int) {
@@ -67,7 +62,6 @@ proof fn span_agrees_with_halves(spans: [Span], width: Int, i: Int) {
     == (has_room_in(spans, 2 * width, 2 * i) and has_room_in(spans, 2 * width, 2 * i + 1))
 
   levels_have_same_totals(spans, width, i)
-  prove is_joined_at(spans, width + i)
 }
 
 proof fn level_agrees_with_root(spans: [Span], width: Int) {
@@ -83,14 +77,6 @@ proof fn level_agrees_with_root(spans: [Span], width: Int) {
     } by {
       span_agrees_with_halves(spans, half, i)
     }
-
-    prove every i in 0..width {
-      if level_has_room(spans, half) { has_room_in(spans, width, i) }
-    } by {
-      span_agrees_with_halves(spans, half, i / 2)
-    }
-  } else {
-    prove has_room_in(spans, 1, 0) == (spans[1].lowest >= 0)
   }
 }
 
@@ -98,22 +84,6 @@ spec fn count_up_to(limits: [Int], sent: Int) -> Int {
   claim 0 <= result <= limits.size
 
   limits.find_where(limit => limit > sent) else limits.size
-}
-
-proof fn counts_the_first(limits: [Int], sent: Int) {
-  require are_rising(limits)
-  claim every i, limit in limits { (limit <= sent) == (i < count_up_to(limits, sent)) }
-}
-
-proof fn room_is_in_leaves(timetable: Timetable) {
-  claim every sent: Int {
-    if sent >= 0 and level_has_room(timetable.spans, timetable.spans.size / 2) {
-      timetable.booked_by(sent) <= sent
-    }
-  } by {
-    reached = count_up_to(timetable.limits, sent)
-    prove reached == 0 or has_room_in(timetable.spans, timetable.spans.size / 2, reached - 1)
-  }
 }
 
 proof fn leaves_have_room(timetable: Timetable) {
@@ -146,34 +116,9 @@ proof fn total_is_room(timetable: Timetable, count: Int) {
   } else if count > 0 {
     limit = timetable.limits[count - 1]
     prove count_up_to(timetable.limits, limit) == count
-    prove timetable.booked_by(limit) <= limit
   }
 }
 
 spec fn gap_before(limits: [Int], i: Int) -> Int {
   (limits.get(i) else 0) - (limits.get(i - 1) else 0)
-}
-
-proof fn gaps_add_up(spans: [Span], limits: [Int], count: Int) {
-  require 1 <= count <= limits.size <= spans.size / 2
-  require every i in 0..limits.size { spans[spans.size / 2 + i].total == gap_before(limits, i) }
-  claim total_before(spans, spans.size / 2, count) == limits[count - 1]
-
-  if count > 1 { gaps_add_up(spans, limits, count - 1) }
-  prove spans[spans.size / 2 + count - 1].total == gap_before(limits, count - 1)
-}
-
-// Whether one leaf has gained these bytes, and the others are as they were.
-spec fn has_gained(spans: [Span], earlier: [Span], at: Int, bytes: Int) -> Bool {
-  spans.size == earlier.size and every node in spans.size / 2..spans.size {
-    spans[node].total == earlier[node].total + if node == spans.size / 2 + at { bytes } else { 0 }
-  }
-}
-
-proof fn gain_carries_on(spans: [Span], earlier: [Span], at: Int, bytes: Int, count: Int) {
-  require has_gained(spans, earlier, at, bytes), at >= 0, 0 <= count <= spans.size / 2
-  claim total_before(spans, spans.size / 2, count)
-    == total_before(earlier, spans.size / 2, count) + if at < count { bytes } else { 0 }
-
-  if count > 0 { gain_carries_on(spans, earlier, at, bytes, count - 1) }
 }

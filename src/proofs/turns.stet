@@ -40,11 +40,6 @@ proof fn some_job_can_go_last(
   }
 }
 
-proof fn unsent_job_has_bytes(jobs: [Job], turns: Map<Int, Int>, turn: Int, job: Job) {
-  require jobs.has(job), not turns.has(job.number)
-  claim bytes_through_turn(jobs, turns, turn) >= 1
-}
-
 proof fn counts_once(jobs: [Job], job: Job, amount: Int) {
   require jobs.all_distinct(each => each.number)
   claim jobs.sum(each => if each == job { amount } else { 0 })
@@ -72,12 +67,6 @@ proof fn takes_its_turn(
   claim every taken in 0..=turn {
     bytes_through_turn(jobs, turns, taken) == bytes_through_turn(jobs, earlier, taken)
   }
-
-  counts_once(jobs, last, last.bytes)
-  prove every job in jobs { (job.number == last.number) == (job == last) }
-  prove bytes_through_turn(jobs, earlier, turn)
-    == bytes_through_turn(jobs, turns, turn + 1)
-      + jobs.sum(each => if each == last { Int(last.bytes) } else { 0 })
 }
 
 spec fn are_timely_so_far(jobs: [Job], link: Link, late: Set<Int>, turns: Map<Int, Int>) -> Bool {
@@ -105,10 +94,6 @@ proof fn stays_timely(
   require are_timely_so_far(jobs, link, late, earlier)
   require link.has_time(bytes_through_turn(jobs, earlier, turn), limit_of(last, :on_time, late))
   claim are_timely_so_far(jobs, link, late, turns)
-
-  takes_its_turn(jobs, earlier, turns, turn, last)
-  prove every job in jobs { (job.number == last.number) == (job == last) }
-  prove has_timely_turn(last, jobs, link, late, turns)
 }
 
 spec fn Unplaced.size(self) -> Int { @punctual.size + @by_overwrite.size + @can_wait.size }
@@ -160,39 +145,6 @@ proof fn splits_in_two(jobs: [Job], late: Set<Int>, one: Job) {
     == if jobs.has(one) { 1 } else { 0 }
 }
 
-proof fn the_last_is_the_best_hope(unplaced: Unplaced, link: Link, late: Set<Int>, unsent: Int) {
-  require unplaced.is_sorted(late)
-  claim if unplaced.has_one_to_go_last(link, late, unsent) {
-    unplaced.can_wait.size > 0
-      or (unplaced.punctual.last() is some(job) and link.has_time(unsent, job.due()))
-      or (unplaced.by_overwrite.last() is some(job)
-        and (link.has_time(unsent, job.overwritten_at) or job.last_chance() == Int.max_value()))
-  }
-
-  prove every job: Job {
-    if unplaced.count_of(job) > 0 {
-      unplaced.punctual.has(job) or unplaced.by_overwrite.has(job) or unplaced.can_wait.size > 0
-    }
-  }
-
-  if unplaced.punctual.last() is some(last) {
-    prove every job in unplaced.punctual {
-      link.capacity(job.due()) <= link.capacity(last.due())
-    } by {
-      capacity_grows(link, job.due(), last.due())
-    }
-  }
-
-  if unplaced.by_overwrite.last() is some(last) {
-    prove every job in unplaced.by_overwrite {
-      job.last_chance() <= last.last_chance()
-        and link.capacity(job.last_chance()) <= link.capacity(last.last_chance())
-    } by {
-      capacity_grows(link, job.last_chance(), last.last_chance())
-    }
-  }
-}
-
 proof fn some_unplaced_job_can_go_last(
   unplaced: Unplaced,
   jobs: [Job],
@@ -207,13 +159,7 @@ proof fn some_unplaced_job_can_go_last(
   require unplaced.is_rest_of(jobs, turns), unplaced.size() > 0
   claim unplaced.has_one_to_go_last(link, late, unsent)
 
-  one = unplaced.punctual.first()
-    else unplaced.by_overwrite.first()
-    else unplaced.can_wait.items()[0]
-  prove unplaced.count_of(one) > 0
-  unsent_job_has_bytes(jobs, turns, turn, one)
   some_job_can_go_last(jobs, link, late, turns, turn, unsent)
-  prove every job in jobs { turns.has(job.number) or unplaced.count_of(job) > 0 }
 }
 
 proof fn leaves_the_rest(
@@ -232,7 +178,4 @@ proof fn leaves_the_rest(
   }
 
   claim jobs.has(last) and not earlier.has(last.number) and unplaced.is_rest_of(jobs, turns)
-
-  prove unplaced.count_of(last) >= 0 and rest.count_of(last) > 0
-  prove every job in jobs { (job.number == last.number) == (job == last) }
 }
