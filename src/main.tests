@@ -507,6 +507,24 @@ test "sales that fit beside a payment are saved, though the stock between them i
   })
 }
 
+test "repeating a report after a receipt doesn't hasten the overwriting" {
+  with_server(() => {
+    // Batch 2 takes 1,200 seconds to send, and is only safe because batch 1 is overwritten first.
+    sent = nearly_full([
+      SentBatch { number: 1, bytes: 400_000 },
+      SentBatch { number: 2, bytes: 600_000 },
+    ])
+    add_store("leeds", sent)
+    expect confirm("leeds", [1]).status() == 200 and visit_list().is_empty()
+    expect report("leeds", sent).status() == 200
+    expect forecast_as("leeds", "will_be_overwritten").is_empty() and visit_list().is_empty()
+
+    // A new measurement of the free space already allows for batch 1.
+    expect report("leeds", SentReport { ..sent, taken_at: at(1) }).status() == 200
+    expect forecast_as("leeds", "will_be_overwritten") == [2]
+  })
+}
+
 test "thirty small batches aren't given up for one that's lost anyway" {
   with_server(() => {
     var batches = List.filled_by(30, i => SentBatch { number: i + 1, bytes: 8_000 })

@@ -129,10 +129,17 @@ fn apply(edit state: State, id: Str, report: Report, now: Moment) -> Recorded {
             }
   }
 
-  // The room that confirmed batches took isn't counted again beside the new free space.
-  claim if succeeds and result.is_latest and state.stores.row(id) is some(store) {
+  // The room that confirmed batches took isn't counted again beside a new free space. A repeated or
+  // delayed report measures nothing new, so it takes none of that room away.
+  claim if succeeds
+      and (old state).stores.row(id) is some(was)
+      and state.stores.row(id) is some(store) {
     every number: Int {
-      if covers(store.ledger.received, number) { state.batches.row((id, number)) is none }
+      if store.reading == was.reading {
+        (old state).batches.row((id, number)) is none or state.batches.row((id, number)) is not none
+      } else {
+        not covers(store.ledger.received, number) or state.batches.row((id, number)) is none
+      }
     }
   }
 
@@ -164,10 +171,11 @@ fn apply(edit state: State, id: Str, report: Report, now: Moment) -> Recorded {
 
   replaces_reading = is_latest(report, store.reading)
   if replaces_reading {
+    previous = store.reading
     take_reading(edit store, report)
 
-    // The new free space accounts for the batches that have been confirmed.
-    remove_received(edit state, id, store.ledger)
+    // The new free space accounts for the batches that have been confirmed. A repeat's doesn't.
+    if store.reading != previous { remove_received(edit state, id, store.ledger) }
   }
 
   state.stores.put(id, store)

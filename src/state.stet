@@ -117,7 +117,7 @@ pub type State {
   pub stores: store.Table<Text, Store> = store.Table(),
   pub keys: store.Table<Text, Key, store.InMemory, KeyIndexes> = store.Table(),  // by store
   // Every owed batch, by store and number. A listed one stays after its receipt until the store's
-  // next report, since it still counts toward the room on the disk.
+  // next reading, since it still counts toward the room on the disk.
   pub batches: store.Table<(Text, Int), Batch> = store.Table(),
 }
 

@@ -215,10 +215,10 @@ try:
     check_order("full", full_numbers)
     check_most_ranges()
 
-    # The report that follows the receipts clears all of the store's rows in one change.
+    # The new reading that follows the receipts clears all of the store's rows in one change.
     for part in in_requests(full_numbers):
         confirm("full", part)
-    assert report("full", full_numbers[-1], link=10_000)["owed_batches"] == 0
+    assert report("full", full_numbers[-1], link=10_001)["owed_batches"] == 0
     assert call("GET", "/stores/full/backlog")["visit"] is None
 finally:
     server.kill()
