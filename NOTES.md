@@ -1,7 +1,7 @@
 # Notes
 
 ## Open questions about the spec
-None.
+- Should a closed store's last write speed still count? It's expected to make no new records, yet its projection still takes that speed off the link and fills the disk at that rate, until it reports a speed of 0. That can call for a needless visit, but never hides a loss, so it's kept.
 
 ## Rules that must always hold
 1. A batch stays owed until headquarters confirms that exact batch, whatever later ones arrive. Nobody else can confirm it.
@@ -13,6 +13,10 @@ None.
 7. A batch is shown as overwritten only if no order saves it along with all the batches that the sending order saves.
 8. A saved batch misses its deadline only if meeting it would lose another saved batch, or make an on-time one late, in every order. For a batch that was already late when the link came back, the end of its hour to catch up serves as that deadline.
 9. A report or a receipt that was acknowledged is never lost, and a store can't read or change another's data.
+10. Every owed number has a stored batch.
+11. A store was last heard from when its latest report was taken. A receipt or a change of settings is no sign of life.
+12. Only staff register a store, change its settings or issue its key.
+13. Staff who ask for the visit list at the same time all get it, and don't keep reports or receipts out. Each one's list has all that was acknowledged before they asked.
 
 ## Other rules
 ### Settled by the owner
@@ -35,11 +39,13 @@ None.
 ### Visits
 - A store needs a visit if a batch on its disk will be late or overwritten, if it writes faster than its link can send, or if it's silent, even when it owed nothing.
 - When a link comes back with speed to spare, batches that were already late need no visit if they'll arrive within an hour of that report.
+- Staff who wait for the visit list together are sent the same one, with the same `as_of`. A call that takes over 30 seconds gets 503 or 504.
 - A closed store is expected to make no new records, so it needs a visit only for batches on its disk. Stores can't be deleted.
 
 ### Reports and receipts
 - Silence is counted from the latest `taken_at`, so a delayed or repeated report is no sign of life. A `taken_at` over 5 minutes ahead gets 400, as does a time before 1970.
 - An older report adds its batches, but leaves the disk and link figures alone.
+- A listed batch that's confirmed still counts as room on the disk until the next report with new figures or a new time. Repeating a report doesn't end that.
 - A request is taken whole or not at all. It gets 409 if it lists an owed batch with other details than before (`batch_differs`), makes `last_number` fall over time (`numbering_went_back`), names a number below the store's first (`before_first_number`), or would leave over 100,000 batches owed (`too_many_owed`).
 - `first_number` is kept if a `PUT` leaves it out, and is fixed once the store has a report or a receipt (`numbering_begun`). Other settings that are left out go back to their defaults.
 - Another store's id gets 404 for a store's key. The server won't start if staff and headquarters share a name or a token.

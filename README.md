@@ -63,14 +63,34 @@ The sending order gives up no batch for nothing. One is overwritten only if it c
 It doesn't promise to give up the fewest possible batches. One payment may be kept at the cost of many sales batches, and even within a kind, another order may have fewer late.
 
 ## What's proved, and what isn't
-**Proved:**
-- Confirming a batch marks that number as received, and no other.
-- A ledger's missing ranges have exactly the known numbers that aren't received, and no ranges overlap.
-- A silent store's backlog is marked as estimated, and none of its batches is forecast to arrive in time. Keeping track of when it was last heard from is only tested.
-- A projection has each stored batch that's unconfirmed and still on the disk, with its own size and deadline whatever the time is, and has none that's confirmed. Ordering the batches neither drops nor repeats one. That it's given a stored batch for each owed number, and the right start of the disk, is only tested.
-- A batch is forecast to miss its deadline or its overwriting exactly when the spare speed can't carry it, and those ahead of it, by then. Working out that speed and the time of overwriting is only tested.
-- Given a projection, a visit is called for exactly when records are piling up unreported, or a batch would be overwritten or miss the time that it's wanted by. It's due no later than any batch's forecast overwriting.
+The proofs cover calls that return, and take it that Stet's store keeps rows as it says. They stop at a reply's values, before those are written as JSON.
 
-**Checked on every write:** only headquarters confirms a batch, no receipt or known number is forgotten, an owed batch is never dropped or redated, only staff issue keys, and a store changes only its own rows.
+**Proved for every route, and also checked on every write** (`State.rules` in src/state.stet):
+- Only headquarters confirms a batch. No store, receipt or known number is forgotten, an owed batch is never dropped, and a listed one is never redated.
+- Only staff register a store, change its settings or issue its key, and a store changes only its own rows.
+- The time of a store's latest report never goes back or gets over 5 minutes ahead, and headquarters can't move it.
 
-**Only tested:** that no other sending order would avoid a loss or a visit (against every order of 20,000 small backlogs), that no batch is lost or late for nothing or for a less important kind (the same way, and on 1,000 backlogs of up to 100), the ranking of visits, the hour to catch up, the estimates, taking in reports, the JSON of the replies, who may read what, and that acknowledged writes survive races, crashes and disk faults. test/largest.py runs the largest requests through the built program. A store that owes 100,000 batches got its order in 0.2 s. With 3,000 stores that each owe 1,000 batches, the visit list took 0.8 s.
+**Proved for every route, with no check as it runs:** each owed number has a stored batch. That's true of an empty data folder, and every change keeps it true. Data that's already saved isn't examined.
+
+**Proved of the code that works each one out:**
+- A receipt that's taken confirms exactly the numbers that it names.
+- A report that's taken makes its numbers known, and stores each owed batch as it was listed. The disk and link figures are those of the report with the latest `taken_at`, and that's when the store was last heard from. Changing its settings doesn't move that time.
+- Each known number is either received or missing, and no ranges overlap. The `overwritten` ranges have exactly the owed numbers that are no longer on the disk.
+- The sending order has exactly the owed batches that are still on the disk, once each, with their own sizes and deadlines whatever the time is.
+- No other order saves a further batch without losing one, or has a further one on time without losing one or making one late. So if some order loses nothing, or has everything on time, this one does. Which kind is given up first is only tested.
+- A batch is forecast to arrive when the link, less what new records take, has carried it and those ahead of it. It's overwritten when new records have used the free space and the room of the older, listed batches. It's forecast to be late or lost exactly if it doesn't arrive by its deadline or by then.
+- A silent store's backlog is marked as estimated, and none of its batches is forecast to arrive.
+- A visit is called for exactly when records are piling up unreported, or a batch would be overwritten or miss its deadline or its hour to catch up. It's due at the first such loss or deadline.
+- The visit list has each store that needs a visit once, and no other. Those that lose data within 24 hours come first, soonest first, then the rest by when they're due, and ties go by id.
+- What a store's key gets from the four `GET /stores/:id…` routes, refusals included, is the same whatever other stores there are (src/privacy.stet). That trusts sign-in and each handler to pass on the real caller, and says nothing of timing.
+- The two `panic` lines in the scheduler can't be reached. That its arithmetic doesn't overflow is checked at run time, and tested at the extremes.
+
+**Only tested:**
+- That valid requests are taken, and which refusal a bad one gets.
+- The guessed dates and sizes of unlisted batches, the estimate of unreported bytes, the counts, a visit's `cause`, and that replies show the forecasts faithfully. The whole server is compared with a plain model for these.
+- That a less important kind is given up first, against every order of 20,000 small backlogs, and on 1,000 backlogs of up to 100.
+- Sign-in and who may call each route, and that a store learns nothing of another from the replies to its writes. For that, one scene is played with and without the other's data.
+- That acknowledged writes survive races, crashes and disk faults.
+- That staff who ask for the visit list at once all get it, with nothing stale in it, while reports and receipts are still taken.
+
+test/largest.py runs the largest requests through the built program, and 600 calls for the visit list at once. A store that owes 100,000 batches got its order in 0.2 s. With 3,000 stores that each owe 1,000 batches, the visit list took 0.4 to 0.8 s, and 600 calls at once were all answered within 2 s.
