@@ -525,6 +525,31 @@ test "repeating a report after a receipt doesn't hasten the overwriting" {
   })
 }
 
+test "a delayed report still tells which batches are gone, if no newer one has" {
+  with_server(() => {
+    // Batch 2 would be safe if batch 1 were still there to be overwritten first.
+    sent = SentReport {
+      ..nearly_full([
+        SentBatch { number: 1, bytes: 900_000, created_at: at(-2) },
+        SentBatch { number: 2, bytes: 2_400_000, created_at: at(-2) },
+      ]),
+      link_bytes_per_second: 3_000,
+    }
+
+    add_store("leeds", sent)
+    delayed = SentReport { ..sent, taken_at: at(-1), oldest_on_disk: 2 }
+    expect report("leeds", delayed).json_at("is_latest") == "false"
+    expect backlog_at("leeds", "overwritten") == `[{"first":1,"last":1}]`
+    expect forecast_as("leeds", "will_be_overwritten") == [2]
+    expect visit_list() == ["leeds link_too_slow"]
+
+    // A newer report corrects it, and a repeat doesn't undo that.
+    expect report("leeds", SentReport { ..sent, oldest_on_disk: 1 }).status() == 200
+    expect report("leeds", delayed).status() == 200
+    expect sending_order("leeds") == [1, 2]
+  })
+}
+
 test "thirty small batches aren't given up for one that's lost anyway" {
   with_server(() => {
     var batches = List.filled_by(30, i => SentBatch { number: i + 1, bytes: 8_000 })
