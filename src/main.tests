@@ -1038,3 +1038,49 @@ test "valid reports and receipts are taken, and the replies agree with a plain m
     }
   })
 }
+
+// Returns a store's reports, oldest first. Some were taken in the same second.
+fn draw_reports(edit rng: random.Rng) -> List<SentReport> {
+  var all = List<SentReport>(), minutes = -rng.below(12), last_number = rng.below(2)
+  for _ in 0..1 + rng.below(5) {
+    all.push(SentReport {
+      taken_at: at(minutes),
+      last_number,
+      oldest_on_disk: if rng.below(2) == 0 { none } else { 1 + rng.below(last_number + 1) },
+      free_bytes: rng.below(1_000),
+    })
+
+    minutes += rng.below(2)
+    last_number += 1 + rng.below(3)
+  }
+
+  all
+}
+
+// Sends each report once or twice, and a few receipts, all in a drawn order.
+fn send_jumbled(id: Str, sent: [SentReport], edit rng: random.Rng) {
+  var turns = List.filled_by(sent.size + rng.below(3), i => i)
+  for _ in 0..rng.below(3) { turns.push(rng.below(sent.size)) }
+  rng.shuffle(edit turns)
+  for turn in turns {
+    reply = if turn < sent.size { report(id, sent[turn]) } else { confirm(id, [1 + rng.below(9)]) }
+    expect reply.status() == 200
+  }
+}
+
+test "what reports tell of a store holds in whatever order they arrive" (seed: u32) {
+  set_time_limit(5m)
+  with_server(() => {
+    var rng = random.new(seed)
+    for index in 0..20 {
+      (id, sent) = ("store-{index}", draw_reports(edit rng))
+      register(id)
+      send_jumbled(id, sent, edit rng)
+
+      store = staff().get("/stores/{id}")
+      expect store.int_at("last_report.free_bytes") == sent.last()?.free_bytes
+      expect store.int_at("last_report.oldest_on_disk")
+        == (sent.filter_map(each => each.oldest_on_disk).last() else 1)
+    }
+  })
+}
