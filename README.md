@@ -74,7 +74,7 @@ The proofs cover calls that return, and take it that Stet's store keeps rows as 
 
 **Proved of the code that works each one out:**
 - A receipt that's taken confirms exactly the numbers that it names.
-- A report that's taken makes its numbers known, and stores each owed batch as it was listed. The disk and link figures are those of the report with the latest `taken_at`, and that's when the store was last heard from. Changing its settings doesn't move that time.
+- A report that's taken makes its numbers known, and stores each owed batch as it was listed. The free space and the speeds are those of the report with the latest `taken_at`, and that's when the store was last heard from. Changing its settings doesn't move that time. A delayed report's `oldest_on_disk` is taken if it's newer than the report that last gave one.
 - Each known number is either received or missing, and no ranges overlap. The `overwritten` ranges have exactly the owed numbers that are no longer on the disk.
 - The sending order has exactly the owed batches that are still on the disk, once each, with their own sizes and deadlines whatever the time is.
 - No other order saves a further batch without losing one, or has a further one on time without losing one or making one late. So if some order loses nothing, or has everything on time, this one does. Which kind is given up first is only tested.

@@ -6,7 +6,7 @@ import server/verbs { Verbs }
 import ./access { Reporter }
 import ./ledger { covers, Ledger, Number }
 import ./state {
-  database, BatchBytes, Details, DiskBytes, Kind, LastNumber, Reading, Speed, State, Store,
+  database, BatchBytes, Details, DiskBytes, Kind, LastNumber, Reading, Speed, Stamp, State, Store,
   WriteSpeed,
 }
 
@@ -29,6 +29,8 @@ data Report is Json {
   link_bytes_per_second: Speed,
   batches: Listing = [],
 }
+
+fn Report.stamp(self) -> Stamp { Stamp { taken_at: @taken_at, last_number: @last_number } }
 
 data Recorded is Json { is_latest: Bool, owed_batches: Int }
 
@@ -116,21 +118,39 @@ fn apply(edit state: State, id: Str, report: Report, now: Moment) -> Recorded {
       and store.heard_at() == max(report.taken_at, was.reading?.taken_at else report.taken_at)
   }
 
-  // The disk and link figures are those of the latest report.
+  // The free space and the speeds are those of the latest report.
   claim if succeeds {
     (old state).stores.row(id) is some(was)
       and state.stores.row(id) is some(store)
       and if was.reading is some(latest)
           and (report.taken_at < latest.taken_at
             or (report.taken_at == latest.taken_at and report.last_number < latest.last_number)) {
-              store.reading == was.reading and store.clearing_since == was.clearing_since
+              store.reading == Reading { ..latest, oldest_on_disk: store.oldest_on_disk() }
+                and store.clearing_since == was.clearing_since
             } else {
               result.is_latest and has_taken_reading(was, report, store)
             }
   }
 
-  // The room that confirmed batches took isn't counted again beside a new free space. A repeated or
-  // delayed report measures nothing new, so it takes none of that room away.
+  // What's still on the disk is as the latest report that told of it says, whenever that arrived.
+  claim if succeeds
+      and (old state).stores.row(id) is some(was)
+      and state.stores.row(id) is some(store) {
+    if report.oldest_on_disk is some(oldest)
+        and (result.is_latest or match was.oldest_given_by {
+          some(stamp) =>
+            (report.taken_at, report.last_number) >= (stamp.taken_at, stamp.last_number)
+          none => oldest >= was.oldest_on_disk()
+        }) {
+      store.oldest_on_disk() == oldest and store.oldest_given_by == report.stamp()
+    } else {
+      store.oldest_on_disk() == was.oldest_on_disk()
+        and store.oldest_given_by == was.oldest_given_by
+    }
+  }
+
+  // The room that confirmed batches took isn't counted again beside a new free space. A report that
+  // changes no figure takes none of that room away.
   claim if succeeds
       and (old state).stores.row(id) is some(was)
       and state.stores.row(id) is some(store) {
@@ -169,14 +189,13 @@ fn apply(edit state: State, id: Str, report: Report, now: Moment) -> Recorded {
   state.add_unlisted(id, store.ledger, known_through, unlisted_since(store, report))
   add_listing(edit state, id, store.ledger, report.batches)
 
-  replaces_reading = is_latest(report, store.reading)
-  if replaces_reading {
-    previous = store.reading
-    take_reading(edit store, report)
+  previous = store.reading
+  replaces_reading = is_latest(report, previous)
+  if replaces_reading { take_reading(edit store, report) }
+  take_oldest_on_disk(edit store, report)
 
-    // The new free space accounts for the batches that have been confirmed. A repeat's doesn't.
-    if store.reading != previous { remove_received(edit state, id, store.ledger) }
-  }
+  // The new free space accounts for the batches that have been confirmed. A repeat's doesn't.
+  if store.reading != previous { remove_received(edit state, id, store.ledger) }
 
   state.stores.put(id, store)
   Recorded { is_latest: replaces_reading, owed_batches: store.ledger.owed_count() }
@@ -267,5 +286,20 @@ fn take_reading(edit store: Store, report: Report) {
   if not report.batches.is_empty() {
     store.typical_bytes =
       report.batches.sum(batch => Int(batch.bytes)).ceil_div(report.batches.size)
+  }
+}
+
+// Later reports may leave `oldest_on_disk` out, so a delayed one can have the last word on it.
+fn take_oldest_on_disk(edit store: Store, report: Report) {
+  oldest = report.oldest_on_disk else return
+  is_news = is_latest(report, store.reading) or match store.oldest_given_by {
+    some(stamp) => report.stamp() >= stamp
+    // Data from an earlier release has no stamp, and mustn't get its lost batches back.
+    none => oldest >= store.oldest_on_disk()
+  }
+
+  if is_news and edit store.reading is some(reading) {
+    reading.oldest_on_disk = oldest
+    store.oldest_given_by = report.stamp()
   }
 }

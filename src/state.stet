@@ -54,7 +54,11 @@ pub data Details { kind: Kind, bytes: BatchBytes, created_at: Moment }
 // can have been made.
 pub type Batch = listed(Details) | unlisted(Moment)
 
-// A store's disk and connection, as its latest report gave them.
+// A report's place among a store's others, whenever it arrives.
+pub data Stamp { taken_at: Moment, last_number: LastNumber }
+pub Stamp is Ordered
+
+// A store's disk and connection. Each figure is from the latest report that gave it.
 pub data Reading is Json {
   taken_at: Moment,
   last_number: LastNumber,
@@ -71,6 +75,7 @@ pub data Store {
   reading: Reading? = none,
   clearing_since: Moment? = none,         // since when its reports have all shown speed to spare
   typical_bytes: BatchBytes = 1_000_000,  // the size to assume for an unlisted batch
+  oldest_given_by: Stamp? = none,         // the report that `oldest_on_disk` is from
 }
 
 // Nothing is known of what the store has done since this time.
@@ -267,10 +272,11 @@ pub State is saved_state.Stored {
       was = old_store else return now.reading is none and now.registered_at == tx.now
       if now.registered_at != was.registered_at { return false }
       if now.reading == was.reading { return true }
+      if tx.role == access.headquarters_role { return false }
 
-      tx.role != access.headquarters_role
-        and now.reading is some(reading)
-        and (was.reading?.taken_at else reading.taken_at) <= reading.taken_at <= tx.now + 5m
+      taken_at = now.reading?.taken_at else return false
+      was.reading?.taken_at == taken_at
+        or (was.reading?.taken_at else taken_at) <= taken_at <= tx.now + 5m
     })
 
     kept_truly_heard = tx.keeps_rule("only a newer reading is a sign of life", truly_heard)
