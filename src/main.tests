@@ -550,6 +550,18 @@ test "a delayed report still tells which batches are gone, if no newer one has" 
   })
 }
 
+test "a delayed report sizes the unlisted batches, if no newer one has listed any" {
+  with_server(() => {
+    sent = SentReport { last_number: 2, link_bytes_per_second: 1_010 }
+    add_store("leeds", sent)
+    large = SentBatch { number: 1, bytes: 50_000_000, created_at: at(-1) }
+    delayed = SentReport { ..sent, taken_at: at(-1), last_number: 1, batches: [large] }
+    expect report("leeds", delayed).status() == 200
+    expect backlog_at("leeds", "waiting_bytes") == "100000000"
+    expect forecast_as("leeds", "will_be_late") == [2] and visit_list() == ["leeds link_too_slow"]
+  })
+}
+
 test "thirty small batches aren't given up for one that's lost anyway" {
   with_server(() => {
     var batches = List.filled_by(30, i => SentBatch { number: i + 1, bytes: 8_000 })
