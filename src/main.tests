@@ -1051,22 +1051,44 @@ test "valid reports and receipts are taken, and the replies agree with a plain m
   })
 }
 
-// Returns a store's reports, oldest first. Some were taken in the same second.
+// Returns a store's reports, oldest first. Some were taken in the same second, and some are
+// repeated to list further batches.
 fn draw_reports(edit rng: random.Rng) -> List<SentReport> {
-  var all = List<SentReport>(), minutes = -rng.below(12), last_number = rng.below(2)
+  var all = List<SentReport>(), minutes = -rng.below(12), last_number = rng.below(2), next = 1
   for _ in 0..1 + rng.below(5) {
-    all.push(SentReport {
+    sent = SentReport {
       taken_at: at(minutes),
       last_number,
       oldest_on_disk: if rng.below(2) == 0 { none } else { 1 + rng.below(last_number + 1) },
       free_bytes: rng.below(1_000),
-    })
+    }
+
+    for _ in 0..1 + rng.below(2) {
+      var batches = List<SentBatch>()
+      while next <= last_number and rng.below(2) == 0 {
+        created_at = at(minutes - rng.below(60))
+        batches.push(SentBatch { number: next, bytes: 1 + rng.below(5_000), created_at })
+        next += 1 + rng.below(2)
+      }
+
+      all.push(SentReport { ..sent, batches })
+    }
 
     minutes += rng.below(2)
     last_number += 1 + rng.below(3)
   }
 
   all
+}
+
+// The average size in the latest report that listed any, or the largest such average of its parts.
+fn guessed_bytes(sent: [SentReport]) -> Int {
+  listings = sent.filter(each => not each.batches.is_empty())
+  listings
+      .filter(each => each.last_number == listings.last()?.last_number)
+      .map(each => each.batches.sum(batch => batch.bytes).ceil_div(each.batches.size))
+      .max()
+    else 1_000_000
 }
 
 // Sends each report once or twice, and a few receipts, all in a drawn order.
@@ -1093,6 +1115,12 @@ test "what reports tell of a store holds in whatever order they arrive" (seed: u
       expect store.int_at("last_report.free_bytes") == sent.last()?.free_bytes
       expect store.int_at("last_report.oldest_on_disk")
         == (sent.filter_map(each => each.oldest_on_disk).last() else 1)
+
+      order = staff().get("/stores/{id}/sending-order")
+      for i in 0..order.int_at("batches.size") {
+        if not is_true_at(order, "batches.{i}.is_estimated") { continue }
+        expect order.int_at("batches.{i}.bytes") == guessed_bytes(sent)
+      }
     }
   })
 }
