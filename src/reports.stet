@@ -193,6 +193,7 @@ fn apply(edit state: State, id: Str, report: Report, now: Moment) -> Recorded {
   replaces_reading = is_latest(report, previous)
   if replaces_reading { take_reading(edit store, report) }
   take_oldest_on_disk(edit store, report)
+  take_typical_bytes(edit store, report)
 
   // The new free space accounts for the batches that have been confirmed. A repeat's doesn't.
   if store.reading != previous { remove_received(edit state, id, store.ledger) }
@@ -282,11 +283,6 @@ fn take_reading(edit store: Store, report: Report) {
   } else {
     none
   }
-
-  if not report.batches.is_empty() {
-    store.typical_bytes =
-      report.batches.sum(batch => Int(batch.bytes)).ceil_div(report.batches.size)
-  }
 }
 
 // Later reports may leave `oldest_on_disk` out, so a delayed one can have the last word on it.
@@ -302,4 +298,18 @@ fn take_oldest_on_disk(edit store: Store, report: Report) {
     reading.oldest_on_disk = oldest
     store.oldest_given_by = report.stamp()
   }
+}
+
+// If a report comes in several parts, the largest average wins, so their order doesn't matter.
+fn take_typical_bytes(edit store: Store, report: Report) {
+  if report.batches.is_empty() { return }
+
+  average = report.batches.sum(batch => Int(batch.bytes)).ceil_div(report.batches.size)
+  if store.sized_by is some(stamp)
+      and (report.stamp(), average) < (stamp, Int(store.typical_bytes)) {
+    return
+  }
+
+  store.typical_bytes = average
+  store.sized_by = report.stamp()
 }

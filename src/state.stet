@@ -76,6 +76,7 @@ pub data Store {
   clearing_since: Moment? = none,         // since when its reports have all shown speed to spare
   typical_bytes: BatchBytes = 1_000_000,  // the size to assume for an unlisted batch
   oldest_given_by: Stamp? = none,         // the report that `oldest_on_disk` is from
+  sized_by: Stamp? = none,                // the report that `typical_bytes` is from
 }
 
 // Nothing is known of what the store has done since this time.
