@@ -338,6 +338,19 @@ test "what a first report leaves unlisted is dated and sized by what it lists" {
   })
 }
 
+test "a receipt that overtakes the first report doesn't put off a deadline" {
+  with_server(() => {
+    register("leeds")
+    expect confirm("leeds", [3]).status() == 200
+    listed = SentBatch { number: 2, bytes: 50_000, created_at: at(-180) }
+    sent = SentReport { last_number: 3, link_bytes_per_second: 20, batches: [listed] }
+    expect report("leeds", sent).status() == 200
+    order = staff().get("/stores/leeds/sending-order")
+    expect order.text_at("batches.0.deadline") == "2027-03-01T10:00:00.000Z"
+    expect forecast_as("leeds", "will_be_late") == [1] and visit_list() == ["leeds link_too_slow"]
+  })
+}
+
 test "an overwritten batch can't be sent, but is still owed" {
   with_server(() => {
     register("leeds")
