@@ -1104,6 +1104,18 @@ fn guessed_bytes(sent: [SentReport]) -> Int {
     else 1_000_000
 }
 
+// When an unlisted batch is taken to have been made, if the reports come in order: at the last one
+// that didn't know of it, or else at the earliest time in the first.
+fn guessed_date(sent: [SentReport], number: Int) -> Moment {
+  if sent.last_where(each => each.last_number < number) is some(before) { return before.taken_at }
+
+  sent
+      .filter(each => each.last_number == sent[0].last_number)
+      .flat_map(each => each.batches.map(batch => batch.created_at))
+      .min()
+    else sent[0].taken_at
+}
+
 // Sends each report once or twice, and a few receipts, all in a drawn order.
 fn send_jumbled(id: Str, sent: [SentReport], edit rng: random.Rng) {
   var turns = List.filled_by(sent.size + rng.below(3), i => i)
@@ -1133,6 +1145,10 @@ test "what reports tell of a store holds in whatever order they arrive" (seed: u
       for i in 0..order.int_at("batches.size") {
         if not is_true_at(order, "batches.{i}.is_estimated") { continue }
         expect order.int_at("batches.{i}.bytes") == guessed_bytes(sent)
+
+        // A delay can leave the server knowing less, but never puts off a deadline.
+        expect moment_at(order, "batches.{i}.deadline")
+          <= guessed_date(sent, order.int_at("batches.{i}.number")) + 4h
       }
     }
   })
