@@ -32,7 +32,7 @@
 - A batch that arrives in the very second of its deadline or its overwriting is in time. Projections drop fractions of a second.
 - Batches go in the order that they're due, which is the earlier of the deadline and the overwriting. If they can't all be in time, preventing a loss comes before meeting a deadline, and sales are given up before stock, and stock before payments. Within a kind, the largest is given up first, and then the highest number. A late batch goes as early as it can without making another late, and batches that can't be saved come last.
 - A number that's known but was never listed is treated as a payment with the store's shortest window. Its deadline runs from the last report before it was known, and its size is the average in the latest report that listed any, or 1 MB. If that report came in parts, it's the largest of their averages. It makes the backlog an estimate, and its `kind` is null.
-- Before a store's first report, such a deadline runs from its registration, or from the earliest time in that first report if that's sooner. Until then its backlog is an estimate too.
+- If no report had arrived before the number was known, its deadline runs from the store's registration, or from the earliest time in any of its reports if that's sooner. Until a store's first report, its backlog is an estimate too.
 - A batch that the store no longer has is left out of the sending order and of the `waiting`, `overdue` and `will_be` counts, but not `owed_batches`.
 - Changing a store's windows moves the deadlines of the batches that it already owes.
 

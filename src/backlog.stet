@@ -45,8 +45,14 @@ spec fn is_job_for(store: Store, row: (Int, Batch), job: Job) -> Bool {
     :unlisted(made_after) => job.is_estimated
       and job.kind == :payment
       and job.bytes == store.typical_bytes
-      and job.deadline
-        == made_after.seconds() + min(windows.payment, min(windows.stock, windows.sales))
+      and job.deadline - min(windows.payment, min(windows.stock, windows.sales))
+        == if store.trading_since is some(since)
+            and since < made_after
+            and made_after == store.registered_at {
+              since.seconds()
+            } else {
+              made_after.seconds()
+            }
   }
 }
 
@@ -239,8 +245,11 @@ fn job_of(store: Store, number: Int, batch: Batch, overwritten_at: Int?) -> Job 
   (kind, bytes, deadline) = match batch {
     :listed(details) =>
       (details.kind, details.bytes, details.created_at.seconds() + windows.for_kind(details.kind))
-    :unlisted(made_after) =>
-      (Kind.payment, store.typical_bytes, made_after.seconds() + windows.shortest())
+    :unlisted(made_after) => (
+      Kind.payment,
+      store.typical_bytes,
+      guessed_date(store, made_after).seconds() + windows.shortest(),
+    )
   }
 
   Job {
@@ -252,6 +261,13 @@ fn job_of(store: Store, number: Int, batch: Batch, overwritten_at: Int?) -> Job 
     overwritten_at,
     is_estimated: batch is :unlisted(_),
   }
+}
+
+// A batch that no report came before is dated from the registration, unless reports have since
+// shown that the store was trading earlier.
+fn guessed_date(store: Store, made_after: Moment) -> Moment {
+  if made_after != store.registered_at { return made_after }
+  min(made_after, store.trading_since else made_after)
 }
 
 const catch_up_seconds = 3_600

@@ -186,7 +186,7 @@ fn apply(edit state: State, id: Str, report: Report, now: Moment) -> Recorded {
   if Number.of(report.last_number) is some(last) { store.ledger.learn_of(last) }
   prove every batch in report.batches { store.ledger.first <= batch.number <= store.ledger.highest }
   store.check_quota()
-  state.add_unlisted(id, store.ledger, known_through, unlisted_since(store, report))
+  state.add_unlisted(id, store.ledger, known_through, store.heard_at())
   add_listing(edit state, id, store.ledger, report.batches)
 
   previous = store.reading
@@ -194,21 +194,13 @@ fn apply(edit state: State, id: Str, report: Report, now: Moment) -> Recorded {
   if replaces_reading { take_reading(edit store, report) }
   take_oldest_on_disk(edit store, report)
   take_typical_bytes(edit store, report)
+  take_earliest_time(edit store, report)
 
   // The new free space accounts for the batches that have been confirmed. A repeat's doesn't.
   if store.reading != previous { remove_received(edit state, id, store.ledger) }
 
   state.stores.put(id, store)
   Recorded { is_latest: replaces_reading, owed_batches: store.ledger.owed_count() }
-}
-
-// When the batches that this report is the first to tell of may have been made. A store's first
-// report can show that it was trading before it was registered.
-fn unlisted_since(store: Store, report: Report) -> Moment {
-  if store.reading is not none { return store.heard_at() }
-
-  earliest = report.batches.map(batch => batch.created_at).min() else report.taken_at
-  min(store.registered_at, earliest)
 }
 
 fn remove_received(edit state: State, id: Str, ledger: Ledger) {
@@ -312,4 +304,9 @@ fn take_typical_bytes(edit store: Store, report: Report) {
 
   store.typical_bytes = average
   store.sized_by = report.stamp()
+}
+
+fn take_earliest_time(edit store: Store, report: Report) {
+  earliest = report.batches.map(batch => batch.created_at).min() else report.taken_at
+  store.trading_since = min(store.trading_since else earliest, earliest)
 }

@@ -50,8 +50,8 @@ pub type LastNumber = Int where 0 <= it <= 1_000_000_000_000_000  // 0 before th
 
 pub data Details { kind: Kind, bytes: BatchBytes, created_at: Moment }
 
-// An unlisted batch is known only because a later number is. It has the earliest time at which it
-// can have been made.
+// An unlisted batch is known only because a later number is. It has the time when the store was
+// last heard from before that, which is its registration if it hadn't yet reported.
 pub type Batch = listed(Details) | unlisted(Moment)
 
 // A report's place among a store's others, whenever it arrives.
@@ -77,6 +77,7 @@ pub data Store {
   typical_bytes: BatchBytes = 1_000_000,  // the size to assume for an unlisted batch
   oldest_given_by: Stamp? = none,         // the report that `oldest_on_disk` is from
   sized_by: Stamp? = none,                // the report that `typical_bytes` is from
+  trading_since: Moment? = none,          // the earliest time in any of its reports
 }
 
 // Nothing is known of what the store has done since this time.
