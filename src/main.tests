@@ -538,6 +538,25 @@ test "repeating a report after a receipt doesn't hasten the overwriting" {
   })
 }
 
+test "a confirmed batch behind an owed one still has its room after the next report" {
+  with_server(() => {
+    sent = nearly_full([
+      SentBatch { number: 1, bytes: 50_000 },
+      SentBatch { number: 2, kind: "payment", bytes: 400_000 },
+      SentBatch { number: 3, bytes: 600_000 },
+      SentBatch { number: 4, bytes: 300_000 },
+    ])
+    add_store("leeds", sent)
+    expect confirm("leeds", [2]).status() == 200 and visit_list().is_empty()
+
+    // The free space ends at batch 1, so it has gained nothing from batch 2.
+    next = SentReport { ..sent, taken_at: at(0) + 1s, free_bytes: 999_000, batches: [] }
+    expect report("leeds", next).status() == 200
+    expect sending_order("leeds") == [1, 3, 4]
+    expect forecast_as("leeds", "will_be_overwritten").is_empty() and visit_list().is_empty()
+  })
+}
+
 test "a delayed report still tells which batches are gone, if no newer one has" {
   with_server(() => {
     // Batch 2 would be safe if batch 1 were still there to be overwritten first.
