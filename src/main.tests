@@ -1172,3 +1172,38 @@ test "what reports tell of a store holds in whatever order they arrive" (seed: u
     }
   })
 }
+
+// This follows a real ring, and not NOTES.md. It has 100,000 empty bytes at 09:00, followed by the
+// batches, and is written over at 10 bytes a second. Nothing that's sent changes that.
+test "a batch is overwritten when the ring reaches it, whichever are confirmed" (seed: u32) {
+  set_time_limit(5m)
+  with_server(() => {
+    register("leeds")
+    var rng = random.new(seed), owed = List.filled_by(8, i => i + 1), is_listed = false
+    batches = owed.map(number => SentBatch { number, bytes: 1 + rng.below(5_000) })
+    starts = List.filled_by(8, i => 100_000 + batches[..i].sum(batch => batch.bytes))
+    for minutes in 0..7 {
+      expect confirm("leeds", [owed.remove(rng.below(owed.size))]).status() == 200
+      if rng.below(2) == 0 {
+        sent = SentReport {
+          taken_at: at(minutes),
+          last_number: 8,
+          free_bytes: starts[owed[0] - 1] - 600 * minutes,
+          batches: if is_listed and rng.below(2) == 0 { [] } else { batches },
+        }
+
+        for _ in 0..1 + rng.below(2) { expect report("leeds", sent).status() == 200 }
+        is_listed = true
+      }
+
+      wait(1m)
+      if not is_listed { continue }
+
+      order = staff().get("/stores/leeds/sending-order")
+      for i in 0..owed.size {
+        expect seconds_at(order, "batches.{i}.overwritten_at")
+          == at(0).seconds() + starts[order.int_at("batches.{i}.number") - 1] / 10
+      }
+    }
+  })
+}
