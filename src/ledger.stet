@@ -52,6 +52,19 @@ pub fn Ledger.is_received(self, number: Int) -> Bool {
   at < @received.size and @received[at].first <= number
 }
 
+// Returns the lowest owed number from this one on.
+pub fn Ledger.first_owed_from(self, start: Int) -> Int? {
+  claim if result is some(lowest) { lowest >= start and @owes(lowest) }
+  claim every number: Int {
+    if number >= start and @owes(number) { result is some(lowest) and lowest <= number }
+  }
+
+  var next = max(start, @first)
+  at = @received.partition_point(range => range.last < next)
+  if at < @received.size and @received[at].first <= next { next = @received[at].last + 1 }
+  if next <= @highest { next } else { none }
+}
+
 // Records that this batch exists, and so do all those before it.
 pub fn Ledger.learn_of(edit self, number: Number) {
   claim @first == old @first and @highest == max(old @highest, number)

@@ -883,7 +883,6 @@ fn ModelStore.send_report(edit self, edit rng: random.Rng, taken_at: Moment) {
   @learn_of(last_number)
   var listing = List<SentBatch>()
   for edit batch in @batches {
-    if batch.is_received { batch.takes_room = false }
     if batch.number > last_number or batch.kind is not none or rng.below(4) == 0 { continue }
 
     kind = ["payment", "stock", "sales"][rng.below(3)]
@@ -922,6 +921,11 @@ fn ModelStore.send_report(edit self, edit rng: random.Rng, taken_at: Moment) {
 
   if not listing.is_empty() {
     @typical_bytes = listing.sum(batch => batch.bytes).ceil_div(listing.size)
+  }
+
+  for edit batch in @batches {
+    if not batch.is_received and batch.number >= (sent.oldest_on_disk else 1) { break }
+    batch.takes_room = false
   }
 
   @latest = sent

@@ -4,7 +4,7 @@ import json { Json }
 import server/http { Request, Response }
 import server/verbs { Verbs }
 import ./access { Reporter }
-import ./ledger { covers, Ledger, Number }
+import ./ledger { covers, Number }
 import ./state {
   database, BatchBytes, Details, DiskBytes, Kind, LastNumber, Reading, Speed, Stamp, State, Store,
   WriteSpeed,
@@ -149,13 +149,13 @@ fn apply(edit state: State, id: Str, report: Report, now: Moment) -> Recorded {
     }
   }
 
-  // The room that confirmed batches took isn't counted again beside a new free space. A report that
-  // changes no figure takes none of that room away.
+  // A confirmed batch's room isn't counted again beside a new free space that includes it. One that
+  // is behind an owed batch keeps its room, and so do all if the report changes no figure.
   claim if succeeds
       and (old state).stores.row(id) is some(was)
       and state.stores.row(id) is some(store) {
     every number: Int {
-      if store.reading == was.reading {
+      if store.reading == was.reading or store.is_behind_owed(number) {
         (old state).batches.row((id, number)) is none or state.batches.row((id, number)) is not none
       } else {
         not covers(store.ledger.received, number) or state.batches.row((id, number)) is none
@@ -187,7 +187,6 @@ fn apply(edit state: State, id: Str, report: Report, now: Moment) -> Recorded {
   prove every batch in report.batches { store.ledger.first <= batch.number <= store.ledger.highest }
   store.check_quota()
   state.add_unlisted(id, store.ledger, known_through, store.heard_at())
-  add_listing(edit state, id, store.ledger, report.batches)
 
   previous = store.reading
   replaces_reading = is_latest(report, previous)
@@ -195,36 +194,44 @@ fn apply(edit state: State, id: Str, report: Report, now: Moment) -> Recorded {
   take_oldest_on_disk(edit store, report)
   take_typical_bytes(edit store, report)
   take_earliest_time(edit store, report)
+  add_listing(edit state, id, store, report.batches)
 
-  // The new free space accounts for the batches that have been confirmed. A repeat's doesn't.
-  if store.reading != previous { remove_received(edit state, id, store.ledger) }
+  // A repeat's free space doesn't include the batches that have been confirmed since.
+  if store.reading != previous { remove_freed(edit state, id, store) }
 
   state.stores.put(id, store)
   Recorded { is_latest: replaces_reading, owed_batches: store.ledger.owed_count() }
 }
 
-fn remove_received(edit state: State, id: Str, ledger: Ledger) {
+spec fn is_freed(store: Store, number: Int) -> Bool {
+  covers(store.ledger.received, number) and not store.is_behind_owed(number)
+}
+
+// Removes the confirmed batches whose room is now part of the store's free space.
+fn remove_freed(edit state: State, id: Str, store: Store) {
   claim identical(state.stores, (old state).stores) and identical(state.keys, (old state).keys)
   claim every key: (Text, Int) {
     state.batches.row(key) == (old state).batches.row(key)
-      or (key.0 == id and covers(ledger.received, key.1) and state.batches.row(key) is none)
+      or (key.0 == id and is_freed(store, key.1) and state.batches.row(key) is none)
   }
 
   claim every number: Int {
-    if covers(ledger.received, number) { state.batches.row((id, number)) is none }
+    if is_freed(store, number) { state.batches.row((id, number)) is none }
   }
 
   keys = state.batches.all().under(id).keys()
   for done, key in keys {
     invariant every i in 0..done {
-      if covers(ledger.received, keys[i].1) { state.batches.row(keys[i]) is none }
+      if is_freed(store, keys[i].1) { state.batches.row(keys[i]) is none }
     }
 
-    if ledger.is_received(key.1) { state.batches.remove(key) }
+    if store.ledger.is_received(key.1) and not store.is_behind_owed(key.1) {
+      state.batches.remove(key)
+    }
   }
 }
 
-fn add_listing(edit state: State, id: Str, ledger: Ledger, listing: [Listed]) {
+fn add_listing(edit state: State, id: Str, store: Store, listing: [Listed]) {
   claim identical(state.stores, (old state).stores) and identical(state.keys, (old state).keys)
   claim every key: (Text, Int) {
     state.batches.row(key) == (old state).batches.row(key)
@@ -236,12 +243,15 @@ fn add_listing(edit state: State, id: Str, ledger: Ledger, listing: [Listed]) {
 
   claim if succeeds {
     every batch in listing {
-      covers(ledger.received, batch.number) or is_stored(state, id, batch)
+      covers(store.ledger.received, batch.number) or is_stored(state, id, batch)
     }
   }
 
   for batch in listing {
-    if not ledger.is_received(batch.number) { add_details(edit state, id, batch) }
+    is_new_room = store.is_behind_owed(batch.number) and not state.batches.has((id, batch.number))
+    if not store.ledger.is_received(batch.number) or is_new_room {
+      add_details(edit state, id, batch)
+    }
   }
 }
 

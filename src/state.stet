@@ -112,6 +112,17 @@ pub fn Store.check_quota(self) {
   }
 }
 
+// A store's free space ends at the oldest owed batch on its disk, so it leaves out the room of the
+// confirmed batches behind that. The limit bounds the rows that one stuck batch can keep.
+pub fn Store.is_behind_owed(self, number: Int) -> Bool {
+  claim result
+    == ((any older in @oldest_on_disk()..number { @ledger.owes(older) })
+      and not (any older in @oldest_on_disk()..number - 100_000 { @ledger.owes(older) }))
+
+  @ledger.first_owed_from(@oldest_on_disk()) is some(oldest)
+    and oldest < number <= oldest + max_owed_batches
+}
+
 // The hash of the key that a store's server signs in with.
 pub data Key { hash: Text }
 pub data KeyIndexes { hash: store.Index<Text> }
@@ -123,8 +134,8 @@ KeyIndexes is store.Indexes<Text, Key> {
 pub type State {
   pub stores: store.Table<Text, Store> = store.Table(),
   pub keys: store.Table<Text, Key, store.InMemory, KeyIndexes> = store.Table(),  // by store
-  // Every owed batch, by store and number. A listed one stays after its receipt until the store's
-  // next reading, since it still counts toward the room on the disk.
+  // Every owed batch, by store and number. A listed one that's confirmed is here too, for the room
+  // that it takes on the disk, until the store's free space includes that.
   pub batches: store.Table<(Text, Int), Batch> = store.Table(),
 }
 

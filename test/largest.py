@@ -50,12 +50,12 @@ def register(store, first_number=1):
     call("PUT", f"/stores/{store}", settings, status=201)
 
 
-def report(store, last_number, numbers=(), link=0, status=200):
+def report(store, last_number, numbers=(), link=0, size=None, status=200):
     batches = [
         {
             "number": number,
             "kind": ["payment", "stock", "sales"][number % 3],
-            "bytes": random.randint(1, 10_000),
+            "bytes": size or random.randint(1, 10_000),
             "created_at": (NOW - timedelta(seconds=(last_number - number) // 2)).isoformat(),
         }
         for number in numbers
@@ -162,12 +162,25 @@ def check_most_ranges():
     check_order("holes", evens)
 
 
+def stuck_batch():
+    """Batch 1 is never confirmed. The room behind it counts, but only so many rows are kept."""
+    register("stuck")
+    for part in in_requests(range(1, MAX_OWED + 2 * MAX_LISTED + 1)):
+        report("stuck", part[-1], part, size=6_000)
+        confirm("stuck", [number for number in part if number != 1])
+    last = part[-1] + MAX_OWED - 1
+    assert report("stuck", last)["owed_batches"] == MAX_OWED
+    order = check_order("stuck", [1, *range(part[-1] + 1, last + 1)])
+    losses = {batch["number"]: seconds(batch["overwritten_at"]) for batch in order}
+    assert losses[last] - losses[1] == 1 + MAX_OWED  # Each batch takes a second to write over.
+
+
 def whole_chain():
     """Each store of a chain has a thousand batches waiting."""
     for index in range(CHAIN_SIZE):
         register(f"store-{index}")
         report(f"store-{index}", MAX_LISTED, range(1, MAX_LISTED + 1), link=6_000 + index % 2)
-    assert len(call("GET", "/visits")["visits"]) == CHAIN_SIZE + 2
+    assert len(call("GET", "/visits")["visits"]) == CHAIN_SIZE + 3
 
 
 def crowd_of_staff():
@@ -194,7 +207,7 @@ def crowd_of_staff():
             listed = {each["store"]: each for each in call("GET", "/visits")["visits"]}
             assert listed["store-4"]["owed_batches"] == MAX_LISTED - number
 
-        assert {asked.result() for asked in lists} == {CHAIN_SIZE + 2}
+        assert {asked.result() for asked in lists} == {CHAIN_SIZE + 3}
         for store in stores:
             store.result()
 
@@ -206,6 +219,7 @@ server = start()
 try:
     full_numbers = fullest_store()
     most_ranges()
+    stuck_batch()
     whole_chain()
     crowd_of_staff()
 
