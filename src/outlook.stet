@@ -20,6 +20,10 @@ pub fn add_routes(edit router: http.Router<Text>) {
   router.with(http.Options { time_limit: 30s }, group => group.read("GET /visits", list_visits))
 }
 
+spec fn has_gone_quiet(store: Store, now: Moment) -> Bool {
+  now - store.heard_at() > store.settings.silent_after_seconds * 1s
+}
+
 fn backlog_of(state: State, id: Str, store: Store, now: Moment) -> Backlog {
   // The order has exactly the owed batches that are still on the disk.
   claim if state.is_valid() and state.stores.row(id) == some(store) {
@@ -28,6 +32,9 @@ fn backlog_of(state: State, id: Str, store: Store, now: Moment) -> Backlog {
         == (store.ledger.owes(number) and number >= store.oldest_on_disk())
     }
   }
+
+  // Time runs on, however long ago the store reported.
+  claim result.link.now == now.seconds() and result.is_silent == has_gone_quiet(store, now)
 
   backlog.project(store, state.rows_of(id), now)
 }
@@ -148,6 +155,10 @@ fn show_backlog(viewer: Viewer, request: Request) -> BacklogView {
 }
 
 pub fn backlog_view(state: State, id: Str, now: Moment) -> BacklogView {
+  claim if state.stores.row(id) is some(known) and has_gone_quiet(known, now) {
+    succeeds and result.summary.value.is_estimated
+  }
+
   store = error.found(state.stores.get(id))
   BacklogView {
     summary: format.Flat(summary(id, store, backlog_of(state, id, store, now), now)),
@@ -202,6 +213,10 @@ fn show_order(viewer: Viewer, request: Request, head: Head) -> Order {
 }
 
 pub fn order_view(state: State, id: Str, limit: HeadSize, now: Moment) -> Order {
+  claim if state.stores.row(id) is some(known) and has_gone_quiet(known, now) {
+    succeeds and result.is_estimated
+  }
+
   projected = backlog_of(state, id, error.found(state.stores.get(id)), now)
   Order {
     store: id,

@@ -35,6 +35,15 @@ fn apply(edit state: State, id: Str, numbers: [Number]) -> Recorded {
       }
   }
 
+  // It makes no number known beyond those, since one that's made up would be owed for good.
+  claim if succeeds {
+    (old state).stores.row(id) is some(was)
+      and state.stores.row(id) is some(now)
+      and now.ledger.first == was.ledger.first
+      and (now.ledger.highest == was.ledger.highest
+        or any named in numbers { named == now.ledger.highest })
+  }
+
   claim if succeeds and (old state).is_valid() { state.is_valid() }
 
   var store = error.found(state.stores.get(id))
