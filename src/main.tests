@@ -179,6 +179,24 @@ test "a store's key opens only that store, and only until it's replaced" {
   })
 }
 
+test "a report that's under way saves nothing once its key has been replaced" {
+  with_server(() => {
+    register("leeds")
+    leeds = server_of("leeds")
+    seen = simulate(only: [], () => tasks.map_index(2, caller => {
+      if caller == 0 {
+        _ = server_of("leeds")
+      } else {
+        _ = leeds.post("/stores/leeds/reports", json.encode(SentReport { last_number: 1 }))
+      }
+
+      ranges("leeds", "missing")
+    }))
+
+    expect seen[0] == ranges("leeds", "missing")
+  })
+}
+
 test "a report makes numbers known, and never brings back a received one" {
   with_server(() => {
     register("leeds")
