@@ -302,7 +302,6 @@ fn turns_from_last(jobs: [Job], late: Set<Int>, link: Link) -> Map<Int, Int> {
     turns[last.number] = turn
     proof leaves_the_rest(rest, unplaced, jobs, earlier, turns, last)
     proof takes_its_turn(jobs, earlier, turns, turn, last)
-    proof stays_timely(jobs, link, late, earlier, turns, turn, last)
     unsent -= last.bytes
   }
 

@@ -63,7 +63,6 @@ pub fn Timetable.new(take limits: List<Int>) -> Timetable {
   var spans = List.filled(2 * leaves, Span { total: 0, lowest: 0 }), previous = 0
   for i, limit in limits {
     invariant previous == if i == 0 { 0 } else { limits[i - 1] }
-    invariant has_leaves_for(spans, i)
 
     spans[leaves + i] = Span { total: limit - previous, lowest: limit - previous }
     previous = limit

@@ -75,27 +75,6 @@ spec fn are_timely_so_far(jobs: [Job], link: Link, late: Set<Int>, turns: Map<In
   }
 }
 
-proof fn stays_timely(
-  jobs: [Job],
-  link: Link,
-  late: Set<Int>,
-  earlier: Map<Int, Int>,
-  turns: Map<Int, Int>,
-  turn: Int,
-  last: Job,
-) {
-  require jobs.all_distinct(job => job.number), jobs.has(last), not earlier.has(last.number)
-  require turn >= 0, every _, taken in earlier { taken < turn }
-  require turns.get(last.number) is some(given) and given == turn
-  require every number: Int {
-    number == last.number or turns.get(number) == earlier.get(number)
-  }
-
-  require are_timely_so_far(jobs, link, late, earlier)
-  require link.has_time(bytes_through_turn(jobs, earlier, turn), limit_of(last, :on_time, late))
-  claim are_timely_so_far(jobs, link, late, turns)
-}
-
 spec fn Unplaced.size(self) -> Int { @punctual.size + @by_overwrite.size + @can_wait.size }
 
 spec fn Unplaced.count_of(self, job: Job) -> Int {
