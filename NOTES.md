@@ -1,7 +1,10 @@
 # Notes
 
 ## Open questions about the spec
-- Should a closed store's last write speed still count? It's expected to make no new records, yet its projection still takes that speed off the link and fills the disk at that rate, until it reports a speed of 0. That can call for a needless visit, but never hides a loss, so it's kept.
+- Should a closed store's last write speed still count? It's expected to make no new records, yet its projection still takes that speed off the link and fills the disk at that rate, until it reports a speed of 0. That hides no loss if it's really still writing. If it isn't, it can head the visit list ahead of a real loss, and its sending order can make a payment late to save a batch that's in no danger. The alternative is to take a closed store's speed as 0.
+- Should overwritten batches count toward the 100,000 that a store may owe? They do, and they're owed for good. So once a store has lost that many, its new batches are refused until they're confirmed, and it looks silent. An outage that piles up more than 100,000 stops its reports too. The alternatives are to count only what's on the disk, or to let staff write batches off.
+- Do the stores' servers measure `free_bytes` as README.md defines it? If one counts a batch as delivered before headquarters' receipt gets here, frees newer batches ahead of an older one, or overwrites some without sending `oldest_on_disk`, that room is counted twice, and a loss can be hidden. The alternative is to count no room beyond `free_bytes`, which would give up batches that could be saved.
+- Should a store's clock be corrected? Its times are taken as given, so one that's up to 5 minutes fast has its deadlines and overwriting shown that much too late. The alternative is to move them back by as much as its report was ahead when it arrived.
 
 ## Rules that must always hold
 1. A batch stays owed until headquarters confirms that exact batch, whatever later ones arrive. Nobody else can confirm it.
@@ -16,7 +19,7 @@
 10. Every owed number has a stored batch.
 11. A store was last heard from when its latest report was taken. A receipt or a change of settings is no sign of life.
 12. Only staff register a store, change its settings or issue its key.
-13. Staff who ask for the visit list at the same time all get it, and don't keep reports or receipts out. Each one's list has all that was acknowledged before they asked.
+13. Staff who ask for the visit list at the same time all get it, as long as the unread replies fit in a quarter of the server's memory, and don't keep reports or receipts out. Each one's list has all that was acknowledged before they asked.
 
 ## Other rules
 ### Settled by the owner
@@ -31,7 +34,7 @@
 - New records take their share of the link, so the backlog gets its speed less the write speed. If that leaves nothing, the backlog never clears.
 - A batch that arrives in the very second of its deadline or its overwriting is in time. Projections drop fractions of a second.
 - Batches go in the order that they're due, which is the earlier of the deadline and the overwriting. If they can't all be in time, preventing a loss comes before meeting a deadline, and sales are given up before stock, and stock before payments. Within a kind, the largest is given up first, and then the highest number. A late batch goes as early as it can without making another late, and batches that can't be saved come last.
-- A number that's known but was never listed is treated as a payment with the store's shortest window. Its deadline runs from the last report before it was known, and its size is the average in the latest report that listed any, or 1 MB. If that report came in parts, it's the largest of their averages. It makes the backlog an estimate, and its `kind` is null.
+- A number that's known but was never listed is treated as a payment with the store's shortest window. Its deadline runs from the last report before it was known, and its size is the average in the latest report that listed any, or 1 MB. If that report came in parts, it's the largest of their averages. It makes the backlog an estimate, and its `kind` is null. It counts as no room on the disk.
 - If no report had arrived before the number was known, its deadline runs from the store's registration, or from the earliest time in any of its reports if that's sooner. Until a store's first report, its backlog is an estimate too.
 - A batch that the store no longer has is left out of the sending order and of the `waiting`, `overdue` and `will_be` counts, but not `owed_batches`.
 - Changing a store's windows moves the deadlines of the batches that it already owes.
@@ -39,13 +42,13 @@
 ### Visits
 - A store needs a visit if a batch on its disk will be late or overwritten, if it writes faster than its link can send, or if it's silent, even when it owed nothing.
 - When a link comes back with speed to spare, batches that were already late need no visit if they'll arrive within an hour of that report.
-- Staff who wait for the visit list together are sent the same one, with the same `as_of`. A call that takes over 30 seconds gets 503 or 504.
+- Staff who wait for the visit list together are sent the same one, with the same `as_of`. A call that takes over 30 seconds gets 503 or 504. If unread replies fill their share of the memory, further calls get 503, and large reports wait a few seconds while the slow readers are cut off.
 - A closed store is expected to make no new records, so it needs a visit only for batches on its disk. Stores can't be deleted.
 
 ### Reports and receipts
 - Silence is counted from the latest `taken_at`, so a delayed or repeated report is no sign of life. A `taken_at` over 5 minutes ahead gets 400, as does a time before 1970.
 - An older report adds its batches, but leaves the free space, the speeds and the hour to catch up alone. `oldest_on_disk` is from the latest report that gave it, whenever that arrived, so a newer one can correct it either way.
 - A listed batch that's confirmed still counts as room on the disk while an older one there is owed, and then until the next report with new figures or a new time. Repeating a report doesn't end that. Only the 100,000 numbers after the oldest owed batch are held this way, so later ones may be forecast to be overwritten too soon.
-- A request is taken whole or not at all. It gets 409 if it lists an owed batch with other details than before (`batch_differs`), makes `last_number` fall over time (`numbering_went_back`), names a number below the store's first (`before_first_number`), or would leave over 100,000 batches owed (`too_many_owed`).
+- A request is taken whole or not at all. It gets 409 if it lists an owed batch with other details than before (`batch_differs`), makes `last_number` fall over time (`numbering_went_back`), lists or confirms a number below the store's first, or has a `last_number` over one below it (`before_first_number`), or would leave over 100,000 batches owed (`too_many_owed`).
 - `first_number` is kept if a `PUT` leaves it out, and is fixed once the store has a report or a receipt (`numbering_begun`). Other settings that are left out go back to their defaults.
 - Another store's id gets 404 for a store's key. The server won't start if staff and headquarters share a name or a token.

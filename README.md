@@ -6,7 +6,7 @@ Build it with `stet build`, and give it `name:token` pairs, separated by commas,
 
     STAFF_TOKENS=sam:[REDACTED] HEADQUARTERS_TOKENS=hq:[REDACTED] tmp/main
 
-It listens on `HOST` (127.0.0.1) and `PORT` (8080), and keeps its data in the folder `DATA` (data). Before other machines can call it, set `HOSTS` to its names and put TLS in front of it.
+It listens on `HOST` (127.0.0.1) and `PORT` (8080), and keeps its data in the folder `DATA` (data). Before other machines can call it, set `HOSTS` to its names and put TLS in front of it. Replies that are being read share a quarter of its memory (`STET_MEMORY`), and each reader of the visit list takes about 600 bytes for each store on it.
 
     url=http://127.0.0.1:8080 now=$(date -u +%FT%TZ)
     staff='Authorization: Bearer [REDACTED]'
@@ -73,12 +73,12 @@ The proofs cover calls that return, and take it that Stet's store keeps rows as 
 **Proved for every route, with no check as it runs:** each owed number has a stored batch. That's true of an empty data folder, and every change keeps it true. Data that's already saved isn't examined.
 
 **Proved of the code that works each one out:**
-- A receipt that's taken confirms exactly the numbers that it names.
+- A receipt that's taken confirms exactly the numbers that it names, and makes no higher one known.
 - A report that's taken makes its numbers known, and stores each owed batch as it was listed. The free space and the speeds are those of the report with the latest `taken_at`, and that's when the store was last heard from. Changing its settings doesn't move that time. A delayed report's `oldest_on_disk` is taken if it's newer than the report that last gave one.
 - Each known number is either received or missing, and no ranges overlap. The `overwritten` ranges have exactly the owed numbers that are no longer on the disk.
 - The sending order has exactly the owed batches that are still on the disk, once each, with their own sizes and deadlines whatever the time is.
-- No other order saves a further batch without losing one, or has a further one on time without losing one or making one late. So if some order loses nothing, or has everything on time, this one does. Which kind is given up first is only tested.
-- A batch is forecast to arrive when the link, less what new records take, has carried it and those ahead of it. It's overwritten when new records have used the free space and the room of the older, listed batches. It's forecast to be late or lost exactly if it doesn't arrive by its deadline or by then.
+- No other order saves a further batch without losing one, or has a further one on time without losing one or making one late. So if some order loses nothing, or has everything on time, this one does. Here a batch with an hour to catch up is on time within that hour. Which kind is given up first is only tested.
+- A batch is forecast to arrive when the link, less what new records take, has carried it and those ahead of it. It's overwritten when new records have used the free space and the room of the older, listed batches that are stored. A report with new figures drops the confirmed ones, except those up to 100,000 behind the oldest owed batch on the disk. A batch is forecast to be late or lost exactly if it doesn't arrive by its deadline or by then.
 - A silent store's backlog is marked as estimated, and none of its batches is forecast to arrive.
 - A visit is called for exactly when records are piling up unreported, or a batch would be overwritten or miss its deadline or its hour to catch up. It's due at the first such loss or deadline.
 - The visit list has each store that needs a visit once, and no other. Those that lose data within 24 hours come first, soonest first, then the rest by when they're due, and ties go by id.
@@ -88,8 +88,10 @@ The proofs cover calls that return, and take it that Stet's store keeps rows as 
 **Only tested:**
 - That valid requests are taken, and which refusal a bad one gets.
 - The guessed dates and sizes of unlisted batches, the estimate of unreported bytes, the counts, a visit's `cause`, and that replies show the forecasts faithfully. The whole server is compared with a plain model for these.
+- That drawn reports give the same figures and guessed sizes, and no later a guessed deadline, when they're shuffled, repeated and mixed with receipts.
+- That the times of overwriting match a real ring's, whichever batches are confirmed.
 - That a less important kind is given up first, against every order of 20,000 small backlogs, and on 1,000 backlogs of up to 100.
-- Sign-in and who may call each route, and that a store learns nothing of another from the replies to its writes. For that, one scene is played with and without the other's data.
+- Sign-in, who may call each route, that a replaced key stops a report that's under way, and that a store learns nothing of another from the replies to its writes. For that, one scene is played with and without the other's data.
 - That acknowledged writes survive races, crashes and disk faults.
 - That staff who ask for the visit list at once all get it, with nothing stale in it, while reports and receipts are still taken.
 
