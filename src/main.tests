@@ -706,6 +706,123 @@ test "when not all can be on time, an overdue payment's hour to catch up is its 
   })
 }
 
+// Registers the store if it's new.
+fn set_closed(id: Str, is_closed: Bool) {
+  body = json.object().put("name", id).put("is_closed", is_closed).finish()
+  expect is_true_at(staff().put("/stores/{id}", body), "settings.is_closed") == is_closed
+}
+
+// Returns one of each batch's times, in the order that they're sent, as seconds after 09:00.
+fn forecast_times(id: Str, field: Str) -> List<Int?> {
+  reply = staff().get("/stores/{id}/sending-order")
+  List.filled_by(reply.int_at("batches.size"), i => {
+    seconds_at(reply, "batches.{i}.{field}").map(time => time - at(0).seconds())
+  })
+}
+
+// The store writes faster than its link can send, and owes one payment.
+fn outpaced(bytes: Int, taken_at: Moment = at(0), created_at: Moment = at(0)) -> SentReport {
+  SentReport {
+    taken_at,
+    last_number: 1,
+    write_bytes_per_second: 200,
+    link_bytes_per_second: 150,
+    batches: [SentBatch { number: 1, kind: "payment", bytes, created_at }],
+  }
+}
+
+test "a closed store's backlog gets the whole link and isn't overwritten, until it reopens" {
+  with_server(() => {
+    set_closed("leeds", true)
+    expect report("leeds", SentReport { ..outpaced(10_000), free_bytes: 100_000 }).status() == 200
+    expect forecast_times("leeds", "arrives_at") == [67]
+    expect forecast_times("leeds", "overwritten_at") == [none] and visit_list().is_empty()
+    expect staff().get("/stores/leeds").int_at("last_report.write_bytes_per_second") == 200
+
+    set_closed("leeds", false)
+    expect forecast_times("leeds", "arrives_at") == [none]
+    expect backlog_at("leeds", "visit.is_urgent") == "true"
+    expect backlog_at("leeds", "visit.first_loss_at") == json.encode(at(0) + 500s)
+  })
+}
+
+test "a closed store's payment isn't made late for a batch that's in no danger" {
+  with_server(() => {
+    set_closed("leeds", true)
+    sent = nearly_full([
+      SentBatch { number: 1, bytes: 900_000, created_at: at(-240) },
+      SentBatch { number: 2, kind: "payment", bytes: 400_000, created_at: at(-230) },
+    ])
+    expect report("leeds", SentReport { ..sent, link_bytes_per_second: 2_000 }).status() == 200
+    expect sending_order("leeds") == [2, 1] and forecast_times("leeds", "arrives_at") == [200, 650]
+    expect forecast_as("leeds", "will_be_late").is_empty() and visit_list().is_empty()
+  })
+}
+
+test "a store that closed long ago is visited after one that's about to lose a payment" {
+  with_server(() => {
+    set_closed("shut", true)
+    long_ago = at(0) - 9 * 24h
+    last = SentReport {
+      taken_at: long_ago,
+      last_number: 1,
+      free_bytes: 1_000_000,
+      write_bytes_per_second: 200,
+      batches: [SentBatch { number: 1, bytes: 10_000, created_at: long_ago }],
+    }
+
+    expect report("shut", last).status() == 200
+    add_store("busy", SentReport {
+      ..outpaced(10_000),
+      free_bytes: 720_000,
+      link_bytes_per_second: 0,
+    })
+
+    expect visit_list() == ["busy link_down", "shut silent"]
+    expect backlog_at("shut", "visit.is_urgent") == "false"
+    expect backlog_at("shut", "visit.first_loss_at") == "null"
+    expect backlog_at("shut", "visit.needed_by") == json.encode(at(0) - 8 * 24h)
+  })
+}
+
+test "if closing gives a link speed to spare, its hour runs from the latest report" {
+  (bytes, seconds, needs_visit) = each(
+    (300_000, 2_000, false),
+    (450_000, 3_000, false),
+    (450_001, 3_001, true),
+    (480_000, 3_200, true),
+  )
+  with_server(() => {
+    add_store("leeds", outpaced(bytes, taken_at: at(-10), created_at: at(-310)))
+    set_closed("leeds", true)
+    expect forecast_times("leeds", "arrives_at") == [seconds]
+    expect forecast_as("leeds", "will_be_late") == [1]
+    expect visit_list().is_empty() == not needs_visit
+    if needs_visit { expect backlog_at("leeds", "visit.is_urgent") == "false" }
+  })
+}
+
+test "closing doesn't restart an hour that's running, but reopening can end one" {
+  (write, ends) = each((100, false), (200, true))
+  with_server(() => {
+    // With the whole link, the payment takes 55 minutes, and its hour has 50 left.
+    sent = SentReport {
+      ..outpaced(495_000, taken_at: at(-10), created_at: at(-310)),
+      write_bytes_per_second: write,
+    }
+
+    add_store("leeds", sent)
+    set_closed("leeds", true)
+    expect report("leeds", SentReport { ..sent, taken_at: at(0) }).status() == 200
+    set_closed("leeds", true)
+    expect forecast_times("leeds", "arrives_at") == [3_300]
+    expect visit_list() == ["leeds link_too_slow"]
+
+    for is_closed in [false, true] { set_closed("leeds", is_closed) }
+    expect visit_list().is_empty() == ends
+  })
+}
+
 // Sends one of three writes that overlap in the batches that they name.
 fn overlapping_write(which: Int) -> Reply {
   match which {
