@@ -24,10 +24,23 @@ spec fn is_waiting(store: Store, number: Int) -> Bool {
   number >= store.oldest_on_disk() and not store.ledger.is_received(number)
 }
 
+spec fn write_rate(store: Store) -> Int {
+  if store.reading is some(reading) and not store.settings.is_closed {
+    reading.write_bytes_per_second
+  } else {
+    0
+  }
+}
+
+pub spec fn has_speed_to_spare(store: Store) -> Bool {
+  store.reading is some(reading) and reading.link_bytes_per_second > write_rate(store)
+}
+
 spec fn is_job_for(store: Store, row: (Int, Batch), job: Job) -> Bool {
   windows = store.settings.deliver_within_seconds
-  wanted = if store.clearing_since is some(since) and job.deadline < since.seconds() {
-    since.seconds() + 3_600
+  back_at = store.clearing_since else store.heard_at()
+  wanted = if has_speed_to_spare(store) and job.deadline < back_at.seconds() {
+    back_at.seconds() + 3_600
   } else {
     job.deadline
   }
@@ -68,13 +81,12 @@ spec fn older_bytes(store: Store, rows: Rows, number: Int) -> Int {
 // Whether, by this time, the store will have written more than its free space and these bytes.
 spec fn has_written_past(store: Store, bytes: Int, time: Int) -> Bool {
   store.reading is some(reading)
-    and reading.write_bytes_per_second * (time - reading.taken_at.seconds())
-      > reading.free_bytes + bytes
+    and write_rate(store) * (time - reading.taken_at.seconds()) > reading.free_bytes + bytes
 }
 
 // Whether this is the last second before that happens, or none if it never does.
 spec fn is_time_of_overwriting(store: Store, bytes: Int, time: Int?) -> Bool {
-  last = time else return (store.reading?.write_bytes_per_second else 0) == 0
+  last = time else return write_rate(store) == 0
   not has_written_past(store, bytes, last) and has_written_past(store, bytes, last + 1)
 }
 
@@ -113,6 +125,13 @@ pub fn project(store: Store, rows: Rows, now: Moment) -> Backlog {
   // A store that's trading isn't taken to have stopped just because it has gone quiet.
   claim if result.is_silent and not store.settings.is_closed { result.unreported is not none }
 
+  // Nothing on a closed store's disk is in danger.
+  claim if store.settings.is_closed {
+    every each in result.order {
+      each.job.overwritten_at is none and not each.will_be_overwritten
+    }
+  }
+
   // However long the silence, no waiting batch is left out, and its deadline stays where it was.
   claim every row in rows {
     if is_waiting(store, row.0) {
@@ -135,7 +154,7 @@ pub fn project(store: Store, rows: Rows, now: Moment) -> Backlog {
   claim result.link.now == now.seconds()
   claim result.link.speed
     == if not result.is_silent and store.reading is some(reading) {
-      max(reading.link_bytes_per_second - reading.write_bytes_per_second, 0)
+      max(reading.link_bytes_per_second - write_rate(store), 0)
     } else {
       0
     }

@@ -994,12 +994,36 @@ data ModelStore {
   batches: List<ModelBatch> = [],
   typical_bytes: Int = 1_000_000,
   link_back_at: Int? = none,
+  is_closed: Bool = false,
 }
 
-const model_settings =
-  `{"name":"Model","deliver_within_seconds":{"payment":900,"stock":600,"sales":5000}}`
+fn model_settings(is_closed: Bool) -> Text {
+  windows = json.object().put("payment", 900).put("stock", 600).put("sales", 5_000)
+  json.object()
+    .put("name", "Model")
+    .put("is_closed", is_closed)
+    .object("deliver_within_seconds", windows)
+    .finish()
+}
 
 fn ModelStore.heard_at(self) -> Int { @latest.taken_at.seconds() }
+
+fn ModelStore.write_speed(self) -> Int {
+  if @is_closed { 0 } else { @latest.write_bytes_per_second }
+}
+
+fn ModelStore.spare_speed(self) -> Int { @latest.link_bytes_per_second - @write_speed() }
+
+fn ModelStore.send_settings(edit self, is_closed: Bool) {
+  expect staff().put("/stores/{@id}", model_settings(is_closed)).status() == 200
+  had_spare = @spare_speed() > 0
+  @is_closed = is_closed
+  if @spare_speed() <= 0 {
+    @link_back_at = none
+  } else if not had_spare {
+    @link_back_at = @heard_at()
+  }
+}
 
 fn ModelStore.learn_of(edit self, number: Int) {
   while @batches.size < number {
@@ -1048,11 +1072,8 @@ fn ModelStore.send_report(edit self, edit rng: random.Rng, taken_at: Moment) {
 
   expect report(@id, sent).int_at("owed_batches") == @batches.count(batch => not batch.is_received)
   if now - @heard_at() > 900 { @link_back_at = none }
-  @link_back_at = if sent.link_bytes_per_second > sent.write_bytes_per_second {
-    @link_back_at else now
-  } else {
-    none
-  }
+  @latest = sent
+  @link_back_at = if @spare_speed() > 0 { @link_back_at else now } else { none }
 
   if not listing.is_empty() {
     @typical_bytes = listing.sum(batch => batch.bytes).ceil_div(listing.size)
@@ -1062,8 +1083,6 @@ fn ModelStore.send_report(edit self, edit rng: random.Rng, taken_at: Moment) {
     if not batch.is_received and batch.number >= (sent.oldest_on_disk else 1) { break }
     batch.takes_room = false
   }
-
-  @latest = sent
 }
 
 fn ModelStore.send_receipt(edit self, edit rng: random.Rng) {
@@ -1079,10 +1098,10 @@ fn ModelStore.on_disk(self) -> List<ModelBatch> {
 }
 
 fn ModelStore.overwritten_at(self, number: Int) -> Int? {
-  if @latest.write_bytes_per_second == 0 { return none }
+  if @write_speed() == 0 { return none }
 
   older = @on_disk().filter(batch => batch.number < number).sum(batch => batch.bytes)
-  @heard_at() + (@latest.free_bytes + older) / @latest.write_bytes_per_second
+  @heard_at() + (@latest.free_bytes + older) / @write_speed()
 }
 
 fn ModelStore.is_silent(self, now: Moment) -> Bool { now - @latest.taken_at > 15m }
@@ -1101,7 +1120,7 @@ fn ModelForecast.misses(self, limit: Int?) -> Bool {
 
 // What becomes of the batches if they're sent in this order. Choosing it is left to the server.
 fn ModelStore.forecasts(self, order: [Int], now: Moment) -> List<ModelForecast> {
-  spare = @latest.link_bytes_per_second - @latest.write_bytes_per_second
+  spare = @spare_speed()
   var all = List<ModelForecast>(), sent = 0
   for number in order {
     batch = @batches[number - 1]
@@ -1171,7 +1190,7 @@ fn ModelStore.check_backlog(self, order: [Int]) {
   expect seconds_at(reply, "clears_at") == all.last()?.arrives_at
 
   link = if is_silent { 0 } else { @latest.link_bytes_per_second }
-  piles_up = is_silent or @latest.write_bytes_per_second > link
+  piles_up = not @is_closed and (is_silent or @latest.write_bytes_per_second > link)
   expect (reply.json_at("unreported") != "null") == piles_up
   if piles_up {
     expect reply.int_at("unreported.estimated_bytes")
@@ -1201,7 +1220,7 @@ test "valid reports and receipts are taken, and the replies agree with a plain m
   with_server(() => {
     var rng = random.new(seed), chain = List<ModelStore>()
     for id in ["leeds", "leeds-2"] {
-      expect staff().put("/stores/{id}", model_settings).status() == 201
+      expect staff().put("/stores/{id}", model_settings(is_closed: false)).status() == 201
       expect report(id, SentReport { last_number: 0 }).status() == 200
       chain.push(ModelStore { id, latest: SentReport { last_number: 0 } })
     }
@@ -1218,6 +1237,10 @@ test "valid reports and receipts are taken, and the replies agree with a plain m
       }
 
       store.check_backlog(store.check_order())
+      if rng.below(4) == 0 {
+        store.send_settings(is_closed: rng.below(2) == 0)
+        store.check_backlog(store.check_order())
+      }
     }
   })
 }

@@ -264,6 +264,11 @@ fn stop_at(state: State, id: Str, store: Store, now: Moment) -> Stop? {
     stop.summary.store == id and (stop.visit.first_loss_at is not none or not stop.visit.is_urgent)
   }
 
+  // A closed store never takes a technician from one that's about to lose data.
+  claim if store.settings.is_closed and result is some(stop) {
+    not stop.visit.is_urgent and stop.visit.first_loss_at is none
+  }
+
   projected = backlog_of(state, id, store, now)
   visit = try visits.needed(projected)
   Stop { visit, summary: summary(id, store, projected, now) }

@@ -4,6 +4,7 @@ import json { Json }
 import server/http { Request, Response }
 import server/verbs { Verbs }
 import ./access { Reporter }
+import ./backlog { has_speed_to_spare }
 import ./ledger { covers, Number }
 import ./state {
   database, BatchBytes, Details, DiskBytes, Kind, LastNumber, Reading, Speed, Stamp, State, Store,
@@ -90,7 +91,7 @@ spec fn is_stored(state: State, id: Str, batch: Listed) -> Bool {
     and details.created_at == batch.created_at
 }
 
-// The hour to catch up starts again only after a silence, or a report with no speed to spare.
+// The hour to catch up starts again only after a silence, or a time with no speed to spare.
 spec fn has_taken_reading(was: Store, report: Report, store: Store) -> Bool {
   reading = store.reading else return false
   reading.taken_at == report.taken_at
@@ -99,12 +100,12 @@ spec fn has_taken_reading(was: Store, report: Report, store: Store) -> Bool {
     and reading.free_bytes == report.free_bytes
     and reading.write_bytes_per_second == report.write_bytes_per_second
     and reading.link_bytes_per_second == report.link_bytes_per_second
-    and if report.link_bytes_per_second <= report.write_bytes_per_second {
+    and if not has_speed_to_spare(store) {
       store.clearing_since is none
-    } else if was.clearing_since is none or was.is_silent(report.taken_at) {
+    } else if not has_speed_to_spare(was) or was.is_silent(report.taken_at) {
       store.clearing_since == report.taken_at
     } else {
-      store.clearing_since == was.clearing_since
+      store.clearing_since == (was.clearing_since else was.heard_at())
     }
 }
 

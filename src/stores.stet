@@ -7,6 +7,7 @@ import server/auth
 import server/http { Request, Response, Staff }
 import server/verbs { Verbs }
 import ./access { Viewer }
+import ./backlog { has_speed_to_spare }
 import ./ledger { Ledger, Number }
 import ./state { database, Key, Reading, Settings, State, Store, StoreId }
 
@@ -77,7 +78,17 @@ fn save_settings(edit state: State, id: Str, given: Registration, now: Moment) -
     state.stores.row(id) is some(store)
       and store.heard_at() == was.heard_at()
       and store.reading == was.reading
-      and store.clearing_since == was.clearing_since
+  }
+
+  // An hour to catch up runs only while there's speed to spare, and isn't restarted meanwhile.
+  claim if succeeds
+      and (old state).stores.row(id) is some(was)
+      and state.stores.row(id) is some(store) {
+    if has_speed_to_spare(store) {
+      store.clearing_since == (was.clearing_since else was.heard_at())
+    } else {
+      store.clearing_since is none
+    }
   }
 
   settings = given.settings.value
