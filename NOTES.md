@@ -1,7 +1,6 @@
 # Notes
 
 ## Open questions about the spec
-- Should a closed store's last write speed still count? It's expected to make no new records, yet its projection still takes that speed off the link and fills the disk at that rate, until it reports a speed of 0. That hides no loss if it's really still writing. If it isn't, it can head the visit list ahead of a real loss, and its sending order can make a payment late to save a batch that's in no danger. The alternative is to take a closed store's speed as 0.
 - Should overwritten batches count toward the 100,000 that a store may owe? They do, and they're owed for good. So once a store has lost that many, its new batches are refused until they're confirmed, and it looks silent. An outage that piles up more than 100,000 stops its reports too. The alternatives are to count only what's on the disk, or to let staff write batches off.
 - Do the stores' servers measure `free_bytes` as README.md defines it? If one counts a batch as delivered before headquarters' receipt gets here, frees newer batches ahead of an older one, or overwrites some without sending `oldest_on_disk`, that room is counted twice, and a loss can be hidden. The alternative is to count no room beyond `free_bytes`, which would give up batches that could be saved.
 - Should a store's clock be corrected? Its times are taken as given, so one that's up to 5 minutes fast has its deadlines and overwriting shown that much too late. The alternative is to move them back by as much as its report was ahead when it arrived.
@@ -20,11 +19,14 @@
 11. A store was last heard from when its latest report was taken. A receipt or a change of settings is no sign of life.
 12. Only staff register a store, change its settings or issue its key.
 13. Staff who ask for the visit list at the same time all get it, as long as the unread replies fit in a quarter of the server's memory, and don't keep reports or receipts out. Each one's list has all that was acknowledged before they asked.
+14. No batch on a closed store's disk is forecast to be overwritten, so a closed store's visit is never urgent.
 
 ## Other rules
 ### Settled by the owner
 - Unless staff set others for a store, a payment batch is due 4 hours after it was made, a stock batch 12 hours, and a sales batch 24 hours. A store is silent after 15 minutes without a report.
 - A full disk overwrites as a ring: oldest batch first, at the store's reported rate of writing. Sending a newer batch is taken to buy no time for an older one.
+- While a store is closed, its write speed is taken as 0, though its latest report still shows the speed that it gave. Its deadlines and silence run as usual, and what's overwritten stays so. Closing and reopening take effect at once.
+- If closing is what gives a link speed to spare, the hour to catch up runs from the store's latest report. An hour that's already running isn't restarted.
 - A silent store's connection is taken to be down until the store reports again, even if receipts keep arriving.
 - The kinds share their numbers. A store has one sequence, with no holes, and never uses a number twice. A server that starts counting again has to be registered as a new store.
 - An overwritten batch stays missing for good, though it's no reason for a visit. A wrong receipt, a wrong listing or a `last_number` that's too high can't be undone either.
@@ -41,7 +43,7 @@
 
 ### Visits
 - A store needs a visit if a batch on its disk will be late or overwritten, if it writes faster than its link can send, or if it's silent, even when it owed nothing.
-- When a link comes back with speed to spare, batches that were already late need no visit if they'll arrive within an hour of that report.
+- When a link comes back with speed to spare, batches that were already late need no visit if they'll arrive within an hour of that report. Reopening a store ends its hour if it leaves no speed to spare, so closing it again starts a new one.
 - Staff who wait for the visit list together are sent the same one, with the same `as_of`. A call that takes over 30 seconds gets 503 or 504. If unread replies fill their share of the memory, further calls get 503, and large reports wait a few seconds while the slow readers are cut off.
 - A closed store is expected to make no new records, so it needs a visit only for batches on its disk. Stores can't be deleted.
 

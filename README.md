@@ -45,6 +45,8 @@ It listens on `HOST` (127.0.0.1) and `PORT` (8080), and keeps its data in the fo
 
 A store's id has lower-case letters, digits and hyphens. Its settings are `name` and, with their defaults, `deliver_within_seconds` (`{"payment": 14400, "stock": 43200, "sales": 86400}`), `silent_after_seconds` (900), `is_closed` (false) and `first_number` (1).
 
+A closed store's write speed is taken as 0, so its backlog gets the whole link, and nothing more on its disk is forecast to be overwritten. **Marking a store as closed while it's still trading can hide a loss.**
+
 | A report's field | Meaning |
 |-|-|
 | `taken_at` | When the store measured all this |
@@ -79,6 +81,7 @@ The proofs cover calls that return, and take it that Stet's store keeps rows as 
 - The sending order has exactly the owed batches that are still on the disk, once each, with their own sizes and deadlines whatever the time is.
 - No other order saves a further batch without losing one, or has a further one on time without losing one or making one late. So if some order loses nothing, or has everything on time, this one does. Here a batch with an hour to catch up is on time within that hour. Which kind is given up first is only tested.
 - A batch is forecast to arrive when the link, less what new records take, has carried it and those ahead of it. It's overwritten when new records have used the free space and the room of the older, listed batches that are stored. A report with new figures drops the confirmed ones, except those up to 100,000 behind the oldest owed batch on the disk. A batch is forecast to be late or lost exactly if it doesn't arrive by its deadline or by then.
+- No batch on a closed store's disk is forecast to be overwritten, and its visit is never urgent. Closing or reopening a store leaves an hour to catch up running if there's still speed to spare, and one that closing starts runs from the latest report.
 - A silent store's backlog is marked as estimated, and none of its batches is forecast to arrive.
 - A visit is called for exactly when records are piling up unreported, or a batch would be overwritten or miss its deadline or its hour to catch up. It's due at the first such loss or deadline.
 - The visit list has each store that needs a visit once, and no other. Those that lose data within 24 hours come first, soonest first, then the rest by when they're due, and ties go by id.

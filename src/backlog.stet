@@ -276,7 +276,7 @@ fn job_of(store: Store, number: Int, batch: Batch, overwritten_at: Int?) -> Job 
     kind,
     bytes,
     deadline,
-    wanted_by: wanted_by(deadline, store.clearing_since),
+    wanted_by: wanted_by(deadline, store.catching_up_since()),
     overwritten_at,
     is_estimated: batch is :unlisted(_),
   }
@@ -293,8 +293,8 @@ const catch_up_seconds = 3_600
 
 // A connection that has come back gets an hour for what was already late, which is sooner than a
 // technician would help. The hour doesn't run from now, or a batch could stay unconfirmed for ever.
-fn wanted_by(deadline: Int, clearing_since: Moment?) -> Int {
-  since = (clearing_since else return deadline).seconds()
+fn wanted_by(deadline: Int, catching_up_since: Moment?) -> Int {
+  since = (catching_up_since else return deadline).seconds()
   if deadline < since { since + catch_up_seconds } else { deadline }
 }
 
@@ -304,8 +304,8 @@ fn overwritten_at(store: Store, older: Int) -> Int? {
   claim if older >= 0 { is_time_of_overwriting(store, older, result) }
 
   reading = try store.reading
-  if reading.write_bytes_per_second == 0 { return none }
-  reading.taken_at.seconds() + (reading.free_bytes + older) / reading.write_bytes_per_second
+  if store.write_speed() == 0 { return none }
+  reading.taken_at.seconds() + (reading.free_bytes + older) / store.write_speed()
 }
 
 // Returns none if the store is keeping up with its new records.

@@ -94,3 +94,11 @@ test "records pile up behind a link that's slower than they're written" {
   expect project(store_with(link: 4), [], at(900)).unreported?.bytes == 0
   expect project(store_with(link: 10), [], at(1_100)).unreported is none
 }
+
+test "a store that was closed under an earlier release has its hour, though none was saved" {
+  var store = store_with(link: 5)
+  store.settings.is_closed = true
+  store.settings.deliver_within_seconds.payment = 1
+  expect store.clearing_since is none
+  expect project(store, [(3, listed(:payment, 450))], at(1_100)).order[0].job.wanted_by == 4_600
+}

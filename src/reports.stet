@@ -271,7 +271,7 @@ fn take_reading(edit store: Store, report: Report) {
   claim has_taken_reading(old store, report, store)
   claim store.ledger == (old store).ledger
 
-  unbroken_since = if store.is_silent(report.taken_at) { none } else { store.clearing_since }
+  unbroken_since = if store.is_silent(report.taken_at) { none } else { store.catching_up_since() }
   store.reading = Reading {
     taken_at: report.taken_at,
     last_number: report.last_number,

@@ -73,7 +73,7 @@ pub data Store {
   registered_at: Moment,
   ledger: Ledger,
   reading: Reading? = none,
-  clearing_since: Moment? = none,         // since when its reports have all shown speed to spare
+  clearing_since: Moment? = none,         // since when its link has had speed to spare
   typical_bytes: BatchBytes = 1_000_000,  // the size to assume for an unlisted batch
   oldest_given_by: Stamp? = none,         // the report that `oldest_on_disk` is from
   sized_by: Stamp? = none,                // the report that `typical_bytes` is from
@@ -91,10 +91,21 @@ pub fn Store.is_silent(self, now: Moment) -> Bool {
   now - @heard_at() > @settings.silent_after_seconds * 1s
 }
 
+// A closed store makes no new records, whatever speed it reported.
+pub fn Store.write_speed(self) -> WriteSpeed {
+  if @settings.is_closed { 0 } else { @reading?.write_bytes_per_second else 0 }
+}
+
 // What's left of the link for the backlog, once it has carried the store's new records.
 pub fn Store.spare_speed(self) -> Speed {
   reading = @reading else return 0
-  max(reading.link_bytes_per_second - reading.write_bytes_per_second, 0)
+  max(reading.link_bytes_per_second - @write_speed(), 0)
+}
+
+// When the hour to catch up began, or none if the link has no speed to spare. If that speed comes
+// from closing the store, it's the time of the latest report.
+pub fn Store.catching_up_since(self) -> Moment? {
+  if @spare_speed() > 0 { @clearing_since else @heard_at() } else { none }
 }
 
 pub fn Store.oldest_on_disk(self) -> Number {

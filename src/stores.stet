@@ -94,6 +94,7 @@ fn save_settings(edit state: State, id: Str, given: Registration, now: Moment) -
   settings = given.settings.value
   var store = state.stores.get(id) else Store { settings, registered_at: now, ledger: Ledger(1) }
   store.settings = settings
+  store.clearing_since = store.catching_up_since()  // Closing can start it, and reopening end it.
   if given.first_number is some(first) and first != store.ledger.first {
     if not store.ledger.is_empty() or store.reading is not none {
       fail error.conflict("the store's numbering has already begun", code: "numbering_begun")
