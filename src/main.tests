@@ -385,6 +385,59 @@ test "an overwritten batch can't be sent, but is still owed" {
   })
 }
 
+test "a store that has lost 100,000 batches still has room for as many on its disk" {
+  set_time_limit(5m)
+  with_server(() => {
+    add_store("leeds", SentReport {
+      taken_at: at(-1),
+      last_number: 100_000,
+      oldest_on_disk: 100_001,
+    })
+
+    next = SentReport { last_number: 100_001, batches: [SentBatch { number: 100_001 }] }
+    expect report("leeds", next).status() == 200
+    expect backlog_at("leeds", "owed_batches") == "100001"
+    expect ranges("leeds", "missing") == "1-100001" and sending_order("leeds") == [100_001]
+    expect backlog_at("leeds", "overwritten") == `[{"first":1,"last":100000}]`
+
+    full = SentReport { taken_at: at(1), last_number: 200_000 }
+    expect is_over_limit(report("leeds", SentReport { ..full, last_number: 200_001 }))
+    expect report("leeds", full).int_at("owed_batches") == 200_000
+
+    // A correction would put one too many back on the disk, whether or not it's the latest report.
+    before = staff().get("/stores/leeds").body
+    expect is_over_limit(report("leeds", SentReport {
+      ..full,
+      taken_at: at(2),
+      oldest_on_disk: 100_000,
+    }))
+
+    expect is_over_limit(report("leeds", SentReport { ..next, oldest_on_disk: 100_000 }))
+    expect is_over_limit(confirm("leeds", [1, 200_002]))
+    expect staff().get("/stores/leeds").body == before and ranges("leeds", "missing") == "1-200000"
+
+    // This one is too old to move `oldest_on_disk`.
+    stale = SentReport { taken_at: at(-2), last_number: 5, oldest_on_disk: 1 }
+    expect report("leeds", stale).int_at("owed_batches") == 200_000
+    expect confirm("leeds", [100_001, 200_002]).int_at("owed_batches") == 200_000
+  })
+}
+
+fn is_over_limit(reply: Reply) -> Bool {
+  reply.status() == 409 and reply.text_at("error") == "too_many_owed"
+}
+
+test "a wrong number can't open a vast gap, even of overwritten batches" {
+  with_server(() => {
+    register("leeds")
+    for (last_number, oldest_on_disk) in [(250_000, 249_001), (100_001, 100_002)] {
+      expect is_over_limit(report("leeds", SentReport { last_number, oldest_on_disk }))
+    }
+
+    expect ranges("leeds", "missing") == ""
+  })
+}
+
 test "the extremes of time, space and speed can be shown" {
   with_server(() => {
     register("leeds")
