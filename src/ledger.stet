@@ -45,6 +45,16 @@ pub spec fn Ledger.owes(self, number: Int) -> Bool {
   @first <= number <= @highest and not covers(@received, number)
 }
 
+// How many of the numbers in `start..end` are owed, counted one by one.
+pub spec fn Ledger.owed_between(self, start: Int, end: Int) -> Int {
+  if end <= start { return 0 }
+  @owed_between(start, end - 1) + if @owes(end - 1) { 1 } else { 0 }
+}
+
+pub spec fn Ledger.owed_from(self, start: Int) -> Int { @owed_between(start, @highest + 1) }
+
+pub spec fn Ledger.owed_in_all(self) -> Int { @owed_from(@first) }
+
 pub fn Ledger.is_received(self, number: Int) -> Bool {
   claim result == covers(@received, number)
 

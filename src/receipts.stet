@@ -44,10 +44,16 @@ fn apply(edit state: State, id: Str, numbers: [Number]) -> Recorded {
         or any named in numbers { named == now.ledger.highest })
   }
 
+  claim if succeeds {
+    (old state).stores.row(id) is some(was)
+      and state.stores.row(id) is some(now)
+      and now.is_within_quota(was.ledger.owed_in_all())
+  }
+
   claim if succeeds and (old state).is_valid() { state.is_valid() }
 
   var store = error.found(state.stores.get(id))
-  known_through = store.ledger.highest
+  (known_through, owed_before) = (store.ledger.highest, store.ledger.owed_count())
   for number in numbers {
     invariant store.ledger.highest >= known_through
     invariant every key: (Text, Int) {
@@ -63,7 +69,7 @@ fn apply(edit state: State, id: Str, numbers: [Number]) -> Recorded {
     if state.batches.get((id, number)) is some(:unlisted(_)) { state.batches.remove((id, number)) }
   }
 
-  store.check_quota()
+  store.check_quota(owed_before)
   state.add_unlisted(id, store.ledger, known_through, store.heard_at())
   owed_batches = store.ledger.owed_count()
   state.stores.put(id, store)

@@ -179,14 +179,20 @@ fn apply(edit state: State, id: Str, report: Report, now: Moment) -> Recorded {
     }
   }
 
+  claim if succeeds {
+    (old state).stores.row(id) is some(was)
+      and state.stores.row(id) is some(store)
+      and store.is_within_quota(was.ledger.owed_in_all())
+  }
+
   check_alone(report, now)
   var store = error.found(state.stores.get(id))
   check_numbering(store, report)
 
-  known_through = store.ledger.highest
+  (known_through, owed_before) = (store.ledger.highest, store.ledger.owed_count())
   if Number.of(report.last_number) is some(last) { store.ledger.learn_of(last) }
   prove every batch in report.batches { store.ledger.first <= batch.number <= store.ledger.highest }
-  store.check_quota()
+  store.check_quota(owed_before)
   state.add_unlisted(id, store.ledger, known_through, store.heard_at())
 
   previous = store.reading

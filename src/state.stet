@@ -117,7 +117,17 @@ pub fn Store.oldest_on_disk(self) -> Number {
 // This bounds the work for one store, and stops a mistyped number from opening a vast gap.
 const max_owed_batches = 100_000
 
-pub fn Store.check_quota(self) {
+// Whether a request may leave the store like this. An overwritten batch uses none of the allowance
+// for those on the disk.
+pub spec fn Store.is_within_quota(self, owed_before: Int) -> Bool {
+  @ledger.owed_from(@oldest_on_disk()) <= 100_000
+    and @ledger.owed_in_all() <= owed_before + 100_000
+    and @ledger.owed_in_all() <= 1_000_000
+}
+
+pub fn Store.check_quota(self, owed_before: Int) {
+  claim succeeds == @is_within_quota(owed_before)
+
   if @ledger.owed_count() > max_owed_batches {
     fail error.conflict("the store would owe over 100,000 batches", code: "too_many_owed")
   }
