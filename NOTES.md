@@ -1,7 +1,6 @@
 # Notes
 
 ## Open questions about the spec
-- Should overwritten batches count toward the 100,000 that a store may owe? They do, and they're owed for good. So once a store has lost that many, its new batches are refused until they're confirmed, and it looks silent. An outage that piles up more than 100,000 stops its reports too. The alternatives are to count only what's on the disk, or to let staff write batches off.
 - Do the stores' servers measure `free_bytes` as README.md defines it? If one counts a batch as delivered before headquarters' receipt gets here, frees newer batches ahead of an older one, or overwrites some without sending `oldest_on_disk`, that room is counted twice, and a loss can be hidden. The alternative is to count no room beyond `free_bytes`, which would give up batches that could be saved.
 - Should a store's clock be corrected? Its times are taken as given, so one that's up to 5 minutes fast has its deadlines and overwriting shown that much too late. The alternative is to move them back by as much as its report was ahead when it arrived.
 
@@ -20,6 +19,7 @@
 12. Only staff register a store, change its settings or issue its key.
 13. Staff who ask for the visit list at the same time all get it, as long as the unread replies fit in a quarter of the server's memory, and don't keep reports or receipts out. Each one's list has all that was acknowledged before they asked.
 14. No batch on a closed store's disk is forecast to be overwritten, so a closed store's visit is never urgent.
+15. An overwritten batch stays owed until headquarters confirms it, and uses none of the allowance for batches on the disk.
 
 ## Other rules
 ### Settled by the owner
@@ -51,6 +51,6 @@
 - Silence is counted from the latest `taken_at`, so a delayed or repeated report is no sign of life. A `taken_at` over 5 minutes ahead gets 400, as does a time before 1970.
 - An older report adds its batches, but leaves the free space, the speeds and the hour to catch up alone. `oldest_on_disk` is from the latest report that gave it, whenever that arrived, so a newer one can correct it either way.
 - A listed batch that's confirmed still counts as room on the disk while an older one there is owed, and then until the next report with new figures or a new time. Repeating a report doesn't end that. Only the 100,000 numbers after the oldest owed batch are held this way, so later ones may be forecast to be overwritten too soon.
-- A request is taken whole or not at all. It gets 409 if it lists an owed batch with other details than before (`batch_differs`), makes `last_number` fall over time (`numbering_went_back`), lists or confirms a number below the store's first, or has a `last_number` over one below it (`before_first_number`), or would leave over 100,000 batches owed (`too_many_owed`).
+- A request is taken whole or not at all. It gets 409 if it lists an owed batch with other details than before (`batch_differs`), makes `last_number` fall over time (`numbering_went_back`), lists or confirms a number below the store's first, or has a `last_number` over one below it (`before_first_number`), or would pass one of README.md's three limits on owed batches (`too_many_owed`).
 - `first_number` is kept if a `PUT` leaves it out, and is fixed once the store has a report or a receipt (`numbering_begun`). Other settings that are left out go back to their defaults.
 - Another store's id gets 404 for a store's key. The server won't start if staff and headquarters share a name or a token.

@@ -59,6 +59,12 @@ A closed store's write speed is taken as 0, so its backlog gets the whole link, 
 
 Reports and receipts are safe to repeat, and can come in any order. Times are RFC 3339, and a projected time of `null` means never. A refusal looks like `{"error": "batch_differs", "message": "…"}`. [NOTES.md](NOTES.md) has the rules behind the projections.
 
+## Limits
+A report or a receipt gets 409 `too_many_owed`, and changes nothing, if it would do any of these to a store:
+- leave over 100,000 owed batches on its disk, going by `oldest_on_disk` as it would stand afterwards. Overwritten batches stay owed, but don't count here;
+- raise the number that it owes by over 100,000 at once;
+- leave it owing over 1,000,000 in all.
+
 ## When a link can't save everything
 The sending order gives up no batch for nothing. One is overwritten only if it can't be saved along with those that are, and a saved one is late only if being on time would lose another or make another late. Preventing a loss comes before meeting a deadline, and sales are given up before stock, and stock before payments.
 
@@ -77,6 +83,7 @@ The proofs cover calls that return, and take it that Stet's store keeps rows as 
 **Proved of the code that works each one out:**
 - A receipt that's taken confirms exactly the numbers that it names, and makes no higher one known.
 - A report that's taken makes its numbers known, and stores each owed batch as it was listed. The free space and the speeds are those of the report with the latest `taken_at`, and that's when the store was last heard from. Changing its settings doesn't move that time. A delayed report's `oldest_on_disk` is taken if it's newer than the report that last gave one.
+- A report or a receipt that's taken leaves its store within the three limits on owed batches, and the check of those limits refuses nothing that's within them.
 - Each known number is either received or missing, and no ranges overlap. The `overwritten` ranges have exactly the owed numbers that are no longer on the disk.
 - The sending order has exactly the owed batches that are still on the disk, once each, with their own sizes and deadlines whatever the time is.
 - No other order saves a further batch without losing one, or has a further one on time without losing one or making one late. So if some order loses nothing, or has everything on time, this one does. Here a batch with an hour to catch up is on time within that hour. Which kind is given up first is only tested.

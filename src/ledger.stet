@@ -8,8 +8,6 @@ pub type Number = Int where 1 <= it <= 1_000_000_000_000_000
 // The numbers from `first` to `last`, both included.
 pub data Range is Json { first: Number, last: Number } where first <= last
 
-pub fn Range.size(self) -> Int { @last - @first + 1 }
-
 pub spec fn covers(ranges: [Range], number: Int) -> Bool {
   any range in ranges { range.first <= number <= range.last }
 }
@@ -47,6 +45,8 @@ pub spec fn Ledger.owes(self, number: Int) -> Bool {
 
 // How many of the numbers in `start..end` are owed, counted one by one.
 pub spec fn Ledger.owed_between(self, start: Int, end: Int) -> Int {
+  decreases max(end - start, 0)
+
   if end <= start { return 0 }
   @owed_between(start, end - 1) + if @owes(end - 1) { 1 } else { 0 }
 }
@@ -135,7 +135,39 @@ pub fn Ledger.missing(self) -> List<Range> {
   gaps
 }
 
-pub fn Ledger.owed_count(self) -> Int { @missing().sum(range => range.size()) }
+pub fn Ledger.owed_count(self) -> Int { @owed_count_from(@first) }
+
+pub fn Ledger.owed_count_from(self, start: Number) -> Int {
+  claim result == @owed_from(start)
+
+  var count = 0, next: Int = max(start, @first)
+  proof count_run(self, start, start, next, are_owed: false)
+  for at, range in @received {
+    invariant next == max(start, if at == 0 { @first } else { @received[at - 1].last + 1 })
+    invariant count == @owed_between(start, next)
+
+    if range.last < next { continue }
+
+    gap_end = max(next, range.first)
+    proof count_run(self, start, next, gap_end, are_owed: true)
+    proof count_run(self, start, gap_end, range.last + 1, are_owed: false)
+    count += gap_end - next
+    next = range.last + 1
+  }
+
+  end = max(next, @highest + 1)
+  proof count_run(self, start, next, end, are_owed: true)
+  count + (end - next)
+}
+
+proof fn count_run(ledger: Ledger, start: Int, from: Int, end: Int, are_owed: Bool) {
+  require start <= from <= end, every number in from..end { ledger.owes(number) == are_owed }
+  claim ledger.owed_between(start, end)
+    == ledger.owed_between(start, from) + if are_owed { end - from } else { 0 }
+  decreases end - from
+
+  if from < end { count_run(ledger, start, from, end - 1, are_owed) }
+}
 
 pub fn Ledger.is_empty(self) -> Bool { @highest < @first }
 

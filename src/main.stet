@@ -21,7 +21,7 @@ fn add_routes(edit router: http.Router<Text>) {
   stores.add_routes(edit router)
 
   // One report or receipt can add or clear a row for each of the 100,000 batches that a store may
-  // owe. That takes about a quarter of a second, which is the default limit.
+  // owe on its disk. That takes about a quarter of a second, which is the default limit.
   router.with(http.Options { cpu: 10s }, group => {
     reports.add_routes(edit group)
     receipts.add_routes(edit group)

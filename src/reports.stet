@@ -192,15 +192,16 @@ fn apply(edit state: State, id: Str, report: Report, now: Moment) -> Recorded {
   (known_through, owed_before) = (store.ledger.highest, store.ledger.owed_count())
   if Number.of(report.last_number) is some(last) { store.ledger.learn_of(last) }
   prove every batch in report.batches { store.ledger.first <= batch.number <= store.ledger.highest }
-  store.check_quota(owed_before)
-  state.add_unlisted(id, store.ledger, known_through, store.heard_at())
 
-  previous = store.reading
+  (previous, last_heard_at) = (store.reading, store.heard_at())
   replaces_reading = is_latest(report, previous)
   if replaces_reading { take_reading(edit store, report) }
   take_oldest_on_disk(edit store, report)
   take_typical_bytes(edit store, report)
   take_earliest_time(edit store, report)
+  store.check_quota(owed_before)
+
+  state.add_unlisted(id, store.ledger, known_through, last_heard_at)
   add_listing(edit state, id, store, report.batches)
 
   // A repeat's free space doesn't include the batches that have been confirmed since.

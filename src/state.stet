@@ -114,8 +114,9 @@ pub fn Store.oldest_on_disk(self) -> Number {
   @reading?.oldest_on_disk else @ledger.first
 }
 
-// This bounds the work for one store, and stops a mistyped number from opening a vast gap.
-const max_owed_batches = 100_000
+const max_owed_on_disk = 100_000   // This bounds the work of a projection.
+const max_newly_owed = 100_000     // A wrong number can't open a vast gap.
+const max_owed_in_all = 1_000_000  // One faulty server can't fill the service.
 
 // Whether a request may leave the store like this. An overwritten batch uses none of the allowance
 // for those on the disk.
@@ -128,8 +129,23 @@ pub spec fn Store.is_within_quota(self, owed_before: Int) -> Bool {
 pub fn Store.check_quota(self, owed_before: Int) {
   claim succeeds == @is_within_quota(owed_before)
 
-  if @ledger.owed_count() > max_owed_batches {
-    fail error.conflict("the store would owe over 100,000 batches", code: "too_many_owed")
+  if @ledger.owed_count_from(@oldest_on_disk()) > max_owed_on_disk {
+    fail error.conflict(
+      "the store would owe over 100,000 batches on its disk",
+      code: "too_many_owed",
+    )
+  }
+
+  owed = @ledger.owed_count()
+  if owed - owed_before > max_newly_owed {
+    fail error.conflict(
+      "the store would owe over 100,000 more batches at once",
+      code: "too_many_owed",
+    )
+  }
+
+  if owed > max_owed_in_all {
+    fail error.conflict("the store would owe over 1,000,000 batches in all", code: "too_many_owed")
   }
 }
 
@@ -141,7 +157,7 @@ pub fn Store.is_behind_owed(self, number: Int) -> Bool {
       and not (any older in @oldest_on_disk()..number - 100_000 { @ledger.owes(older) }))
 
   @ledger.first_owed_from(@oldest_on_disk()) is some(oldest)
-    and oldest < number <= oldest + max_owed_batches
+    and oldest < number <= oldest + max_owed_on_disk
 }
 
 // The hash of the key that a store's server signs in with.

@@ -12,7 +12,7 @@ from datetime import datetime, timedelta, timezone
 
 PORT = int(os.environ["PORT"])
 STAFF, HEADQUARTERS = "token-of-sam-for-tests", "token-of-hq-for-tests"
-MAX_OWED, MAX_LISTED = 100_000, 1_000
+MAX_OWED, MAX_IN_ALL, MAX_LISTED = 100_000, 1_000_000, 1_000
 CHAIN_SIZE = int(os.environ.get("CHAIN_SIZE", 1_500))  # enough for the list to take over 250 ms
 CROWD = 600  # more than the 512 requests that the server runs at once
 NOW = datetime.now(timezone.utc)
@@ -50,7 +50,7 @@ def register(store, first_number=1):
     call("PUT", f"/stores/{store}", settings, status=201)
 
 
-def report(store, last_number, numbers=(), link=0, size=None, status=200):
+def report(store, last_number, numbers=(), link=0, size=None, status=200, oldest=None, later=0):
     batches = [
         {
             "number": number,
@@ -61,8 +61,9 @@ def report(store, last_number, numbers=(), link=0, size=None, status=200):
         for number in numbers
     ]
     body = {
-        "taken_at": NOW.isoformat(),
+        "taken_at": (NOW + timedelta(seconds=later)).isoformat(),
         "last_number": last_number,
+        "oldest_on_disk": oldest,
         "free_bytes": 1_000_000,
         "write_bytes_per_second": 6_000,
         "link_bytes_per_second": link,
@@ -71,8 +72,8 @@ def report(store, last_number, numbers=(), link=0, size=None, status=200):
     return call("POST", f"/stores/{store}/reports", body, status=status)
 
 
-def confirm(store, numbers):
-    return call("POST", f"/stores/{store}/receipts", {"numbers": numbers}, HEADQUARTERS)
+def confirm(store, numbers, status=200):
+    return call("POST", f"/stores/{store}/receipts", {"numbers": numbers}, HEADQUARTERS, status)
 
 
 def in_requests(numbers):
@@ -175,12 +176,30 @@ def stuck_batch():
     assert losses[last] - losses[1] == 1 + MAX_OWED  # Each batch takes a second to write over.
 
 
+def most_lost():
+    """Ten outages each lose all that a disk may hold."""
+    register("lost")
+    assert report("lost", 250_000, oldest=249_001, status=409)["error"] == "too_many_owed"
+    for later, last in enumerate(range(MAX_OWED, MAX_IN_ALL + 1, MAX_OWED)):
+        assert report("lost", last, oldest=last + 1, later=later)["owed_batches"] == last
+    assert report("lost", MAX_IN_ALL + 1, later=10, status=409)["error"] == "too_many_owed"
+    assert confirm("lost", [MAX_IN_ALL + 2], status=409)["error"] == "too_many_owed"
+    assert confirm("lost", [MAX_IN_ALL + 1])["owed_batches"] == MAX_IN_ALL
+
+
+def check_most_lost():
+    backlog = call("GET", "/stores/lost/backlog")
+    assert backlog["overwritten"] == [{"first": 1, "last": MAX_IN_ALL}]
+    assert backlog["owed_batches"] == MAX_IN_ALL
+    check_order("lost", [])
+
+
 def whole_chain():
     """Each store of a chain has a thousand batches waiting."""
     for index in range(CHAIN_SIZE):
         register(f"store-{index}")
         report(f"store-{index}", MAX_LISTED, range(1, MAX_LISTED + 1), link=6_000 + index % 2)
-    assert len(call("GET", "/visits")["visits"]) == CHAIN_SIZE + 3
+    assert len(call("GET", "/visits")["visits"]) == CHAIN_SIZE + 4
 
 
 def crowd_of_staff():
@@ -207,7 +226,7 @@ def crowd_of_staff():
             listed = {each["store"]: each for each in call("GET", "/visits")["visits"]}
             assert listed["store-4"]["owed_batches"] == MAX_LISTED - number
 
-        assert {asked.result() for asked in lists} == {CHAIN_SIZE + 3}
+        assert {asked.result() for asked in lists} == {CHAIN_SIZE + 4}
         for store in stores:
             store.result()
 
@@ -220,6 +239,7 @@ try:
     full_numbers = fullest_store()
     most_ranges()
     stuck_batch()
+    most_lost()
     whole_chain()
     crowd_of_staff()
 
@@ -228,6 +248,7 @@ try:
     server = start()
     check_order("full", full_numbers)
     check_most_ranges()
+    check_most_lost()
 
     # The new reading that follows the receipts clears all of the store's rows in one change.
     for part in in_requests(full_numbers):
