@@ -12,7 +12,11 @@ import ./state { database, Kind, State, Store }
 import ./visits { Visit }
 
 pub fn add_routes(edit router: http.Router<Text>) {
-  router.read("GET /stores/:id/backlog", show_backlog)
+  // Writing a million overwritten ranges takes nearly all of the default CPU time.
+  router.with(
+    http.Options { cpu: 10s },
+    group => group.read("GET /stores/:id/backlog", show_backlog),
+  )
   router.read("GET /stores/:id/sending-order", show_order)
 
   // On a large chain the list takes more than the default CPU time. With a time limit of its own it
@@ -36,7 +40,7 @@ fn backlog_of(state: State, id: Str, store: Store, now: Moment) -> Backlog {
   // Time runs on, however long ago the store reported.
   claim result.link.now == now.seconds() and result.is_silent == has_gone_quiet(store, now)
 
-  backlog.project(store, state.rows_of(id), now)
+  backlog.project(store, state.rows_of(id, store.oldest_on_disk()), now)
 }
 
 const end_of_year_9999 = 253_402_300_799

@@ -47,7 +47,8 @@ pub fn other_stores_change_no_reply(
 ) -> ProofOnly<Bool> fails nothing {
   claim result
 
-  (rows, other_rows) = (a.rows_of(own), b.rows_of(own))
+  oldest = a.stores.get(own)?.oldest_on_disk() else 1
+  (rows, other_rows) = (a.rows_of(own, oldest), b.rows_of(own, oldest))
   prove if agree_on(a, b, own) { rows == other_rows } by {
     same_members_sorted(rows, other_rows, (x, y) => x.0 < y.0)
   }

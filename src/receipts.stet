@@ -66,7 +66,9 @@ fn apply(edit state: State, id: Str, numbers: [Number]) -> Recorded {
     }
 
     store.ledger.confirm(number)
-    if state.batches.get((id, number)) is some(:unlisted(_)) { state.batches.remove((id, number)) }
+    if store.is_long_gone(number) or state.batches.get((id, number)) is some(:unlisted(_)) {
+      state.batches.remove((id, number))
+    }
   }
 
   store.check_quota(owed_before)

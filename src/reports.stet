@@ -227,14 +227,14 @@ fn remove_freed(edit state: State, id: Str, store: Store) {
     if is_freed(store, number) { state.batches.row((id, number)) is none }
   }
 
-  keys = state.batches.all().under(id).keys()
-  for done, key in keys {
+  rows = state.rows_of(id, store.ledger.first)
+  for done, (number, _) in rows {
     invariant every i in 0..done {
-      if is_freed(store, keys[i].1) { state.batches.row(keys[i]) is none }
+      if is_freed(store, rows[i].0) { state.batches.row((id, rows[i].0)) is none }
     }
 
-    if store.ledger.is_received(key.1) and not store.is_behind_owed(key.1) {
-      state.batches.remove(key)
+    if store.ledger.is_received(number) and not store.is_behind_owed(number) {
+      state.batches.remove((id, number))
     }
   }
 }

@@ -160,6 +160,12 @@ pub fn Store.is_behind_owed(self, number: Int) -> Bool {
     and oldest < number <= oldest + max_owed_on_disk
 }
 
+// A confirmed batch that was only just overwritten keeps its row until the next report, which may
+// correct `oldest_on_disk`. If older ones did too, that report could have a million rows to remove.
+pub fn Store.is_long_gone(self, number: Int) -> Bool {
+  number < @oldest_on_disk() - max_owed_on_disk
+}
+
 // The hash of the key that a store's server signs in with.
 pub data Key { hash: Text }
 pub data KeyIndexes { hash: store.Index<Text> }
@@ -201,18 +207,18 @@ pub spec fn are_in_order(rows: [(Int, Batch)]) -> Bool {
   }
 }
 
-// Returns all of one store's batches, with their numbers.
-pub fn State.rows_of(self, id: Str) -> List<(Int, Batch)> {
+// Returns one store's batches from `oldest` on, with their numbers.
+pub fn State.rows_of(self, id: Str, oldest: Int) -> List<(Int, Batch)> {
   claim are_in_order(result)
-  claim every row in result { @batches.row((id, row.0)) == some(row.1) }
+  claim every row in result { row.0 >= oldest and @batches.row((id, row.0)) == some(row.1) }
   claim every number: Int {
-    if @batches.row((id, number)) is not none {
+    if number >= oldest and @batches.row((id, number)) is not none {
       any row in result { row.0 == number }
     }
   }
 
   var rows = List<(Int, Batch)>()
-  for row in @batches.all().under(id) {
+  for row in @batches.all().under(id).from((id, oldest)) {
     invariant every key: (Text, Int) {
       if _rest.rows_left().has(key) {
         every done in rows { done.0 < key.1 }
@@ -220,7 +226,7 @@ pub fn State.rows_of(self, id: Str) -> List<(Int, Batch)> {
     }
 
     invariant every number: Int {
-      if @batches.row((id, number)) is not none {
+      if number >= oldest and @batches.row((id, number)) is not none {
         _rest.rows_left().has((id, number)) or any done in rows { done.0 == number }
       }
     }
