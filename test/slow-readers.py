@@ -1,0 +1,64 @@
+#!/usr/bin/env python3
+# Staff read a long visit list slowly, from a server whose memory can't hold a copy for each.
+import os
+import random
+import socket
+import time
+from concurrent.futures import ThreadPoolExecutor
+from http.client import HTTPConnection
+
+from service import MAX_LISTED, PORT, STAFF, confirm, register, report, slowest, start
+
+CHAIN_SIZE, CROWD = 3_000, 600
+
+
+def ask():
+    """Returns once the reply has begun. Little of it fits in the connection until it's read."""
+    connection = HTTPConnection("127.0.0.1", PORT)
+    connection.sock = socket.socket()
+    connection.sock.setsockopt(socket.SOL_SOCKET, socket.SO_RCVBUF, 65_536)
+    connection.sock.settimeout(60)
+    connection.sock.connect(("127.0.0.1", PORT))
+    headers = {"Authorization": f"Bearer {STAFF}", "Connection": "close"}
+    connection.request("GET", "/visits", headers=headers)
+    return connection.getresponse()
+
+
+def outcome(reply):
+    return reply.status, reply.read().count(b'"needed_by"')
+
+
+def read_after(seconds):
+    reply = ask()
+    time.sleep(seconds)
+    return outcome(reply)
+
+
+def check_writes_get_in(store):
+    numbers = list(range(3, MAX_LISTED + 3))
+    for write in lambda: report(store, numbers[-1], numbers), lambda: confirm(store, numbers):
+        began = time.monotonic()
+        write()
+        assert time.monotonic() - began < 1.5
+
+
+def all_at_once():
+    with ThreadPoolExecutor(CROWD) as pool:
+        lists = pool.map(read_after, [4] * CROWD)
+        time.sleep(1)
+        check_writes_get_in("store-0")
+        assert set(lists) == {(200, CHAIN_SIZE)}
+
+
+random.seed(1)
+os.environ["STET_MEMORY"] = "1G"
+server = start()
+try:
+    for index in range(CHAIN_SIZE):
+        register(f"store-{index}", first_number=2)
+        report(f"store-{index}", 2, [2])  # a payment
+    all_at_once()
+finally:
+    server.kill()
+    server.wait()
+    print({route: f"{seconds:.2f}s" for route, seconds in slowest.items()})
