@@ -2,8 +2,10 @@
 # Staff read a long visit list slowly, from a server whose memory can't hold a copy for each.
 import os
 import random
+import re
 import socket
 import time
+from collections import Counter
 from concurrent.futures import ThreadPoolExecutor
 from http.client import HTTPConnection
 
@@ -50,6 +52,24 @@ def all_at_once():
         assert set(lists) == {(200, CHAIN_SIZE)}
 
 
+def one_after_another():
+    """The list changes between callers, so no two share it. They read in a drawn order."""
+    replies = []
+    for last_number in range(3, CROWD + 3):
+        replies.append((report("store-1", last_number)["owed_batches"], ask()))
+        if random.random() < 0.1:
+            ask().close()  # This one gives up.
+
+    statuses = Counter(reply.status for _, reply in replies)
+    assert statuses == {200: CROWD}, statuses
+    check_writes_get_in("store-2")
+    random.shuffle(replies)
+    for owed, reply in replies:
+        text = reply.read()
+        assert text.count(b'"needed_by"') == CHAIN_SIZE
+        assert int(re.search(rb'"store":"store-1".*?"owed_batches":(\d+)', text)[1]) == owed
+
+
 random.seed(1)
 os.environ["STET_MEMORY"] = "1G"
 server = start()
@@ -57,7 +77,13 @@ try:
     for index in range(CHAIN_SIZE):
         register(f"store-{index}", first_number=2)
         report(f"store-{index}", 2, [2])  # a payment
-    all_at_once()
+
+    # The 30 seconds that a call may take don't include reading its reply.
+    with ThreadPoolExecutor(1) as pool:
+        slowest_reader = pool.submit(read_after, 33)
+        all_at_once()
+        one_after_another()
+        assert slowest_reader.result() == (200, CHAIN_SIZE)
 finally:
     server.kill()
     server.wait()
