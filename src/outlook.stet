@@ -2,11 +2,12 @@
 import error
 import format
 import json { Json }
-import server/http { Request, Response, Staff }
+import server/http { Request, Staff }
 import server/verbs { Verbs }
 import ./access { Viewer }
 import ./backlog { Backlog, Forecast }
 import ./ledger { covers, are_apart, Number, Range }
+import ./packed { Packed }
 import ./rounds
 import ./state { database, Kind, State, Store }
 import ./visits { Visit }
@@ -19,9 +20,9 @@ pub fn add_routes(edit router: http.Router<Text>) {
   )
   router.read("GET /stores/:id/sending-order", show_order)
 
-  // On a large chain the list takes more than the default CPU time. With a time limit of its own it
-  // may, and those who wait for it don't take the slots that reports need.
-  router.with(http.Options { time_limit: 30s }, group => group.read("GET /visits", list_visits))
+  // As a stream, the list takes neither the slots nor the memory for bodies that reports need. A
+  // `time_limit` here would cut slow readers off, so `rounds.share` limits the time to make it.
+  router.with(http.Options { cpu: 60s }, group => group.stream("GET /visits", list_visits))
 }
 
 spec fn has_gone_quiet(store: Store, now: Moment) -> Bool {
@@ -233,15 +234,16 @@ pub fn order_view(state: State, id: Str, limit: HeadSize, now: Moment) -> Order 
 
 data Visits is Json { visits: List<Summary> }
 
-fn list_visits(_: Staff<Text>, request: Request) -> Response {
+fn list_visits(_: Staff<Text>, edit out: http.Stream, request: Request) {
   reply = rounds.share(() => {
     now = Clock.now()
     database.read(request, state => {
-      Frozen.of(json.encode(Visits { visits: ranked_stops(state, now).map(stop => stop.summary) }))
+      list = Visits { visits: ranked_stops(state, now).map(stop => stop.summary) }
+      Frozen.of(Packed(json.encode(list)))
     })
   })
 
-  http.json(200, reply)
+  reply.send(edit out)
 }
 
 data Stop { visit: Visit, summary: Summary }

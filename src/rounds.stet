@@ -4,18 +4,19 @@
 import error
 import semaphore
 import tasks
+import ./packed { Packed }
 
-pub type Latest { begun: Int = 0, finished: Int = 0, reply: Frozen<Text> }
+pub type Latest { begun: Int = 0, finished: Int = 0, reply: Frozen<Packed> }
 
-pub fn Latest.new() -> Latest { Latest { reply: Frozen.of("") } }
+pub fn Latest.new() -> Latest { Latest { reply: Frozen.of(Packed("")) } }
 
 fn Latest.next_round(self) -> Int { @begun + 1 }
 
 fn Latest.begin(edit self) { @begun += 1 }
 
-fn Latest.finish(edit self, take reply: Frozen<Text>) { (@finished, @reply) = (@begun, reply) }
+fn Latest.finish(edit self, take reply: Frozen<Packed>) { (@finished, @reply) = (@begun, reply) }
 
-fn Latest.reply_since(self, round: Int) -> Frozen<Text>? {
+fn Latest.reply_since(self, round: Int) -> Frozen<Packed>? {
   if @finished >= round { @reply } else { none }
 }
 
@@ -24,8 +25,22 @@ pub locked port Rounds = Latest { next_round, begin, finish, reply_since }
 // Its one permit is held for the length of a round.
 pub locked port Turns = semaphore.Semaphore
 
+const time_limit = 30s
+
+pub fn share(make: fn() -> Frozen<Packed> fails error.Error) -> Frozen<Packed> {
+  tasks.limit_waits(time_limit, () => {
+    join_round(make) catch e {
+      if tasks.cancel_reason() == :timed_out {
+        fail error.new(504, "the request took too long", code: "unavailable")
+      }
+
+      fail e
+    }
+  })
+}
+
 // If `make` fails or is canceled, the next caller in line begins another round.
-pub fn share(make: fn() -> Frozen<Text> fails error.Error) -> Frozen<Text> {
+fn join_round(make: fn() -> Frozen<Packed> fails error.Error) -> Frozen<Packed> {
   wanted = Rounds.next_round()
   semaphore.with_permit(Turns, () => {
     if Rounds.reply_since(wanted) is some(reply) { return reply }

@@ -16,15 +16,15 @@ shared port Chain = Tally { report, list }
 
 with Chain = Tally {}, Rounds = Latest(), Turns = semaphore.Semaphore.new(1)
 
-// A list takes a second to make, and says how many reports there were when it was begun.
+// A list takes a second to make, and its size is how many reports there were when it was begun.
 fn reports_in_list() -> Int {
   reply = share(() => {
     reports = Chain.list()
     _ = Timer.sleep(1s)
-    Frozen.of("{reports}")
+    Frozen.of(Packed("r".repeat(reports)))
   })
 
-  reply.to_int() else panic("the reply is a number")
+  reply.size
 }
 
 test "callers who ask during one round all share the next" {
@@ -55,4 +55,16 @@ test "those who waited for a round that failed don't get an older list" {
   })
 
   expect seen == [1, 0, 3]
+}
+
+test "a caller gets 504 after 30 seconds, whether making the list or waiting for it" {
+  began = Clock.monotonic()
+  tasks.each_index(2, _ => {
+    expect share(() => {
+      _ = Timer.sleep(1m)
+      fail error.unavailable()
+    }) fails error.Error { status: 504, .. }
+  })
+
+  expect Clock.monotonic() - began == 30s
 }
