@@ -17,7 +17,7 @@
 10. Every owed number has a stored batch.
 11. A store was last heard from when its latest report was taken. A receipt or a change of settings is no sign of life.
 12. Only staff register a store, change its settings or issue its key.
-13. Staff who ask for the visit list at the same time all get it, as long as the unread replies fit in a quarter of the server's memory, and don't keep reports or receipts out. Each one's list has all that was acknowledged before they asked.
+13. Staff who ask for the visit list at the same time all get it, and don't keep reports or receipts out. Each one's list has all that was acknowledged before they asked.
 14. No batch on a closed store's disk is forecast to be overwritten, so a closed store's visit is never urgent.
 15. An overwritten batch stays owed until headquarters confirms it, and uses none of the allowance for batches on the disk.
 
@@ -44,7 +44,7 @@
 ### Visits
 - A store needs a visit if a batch on its disk will be late or overwritten, if it writes faster than its link can send, or if it's silent, even when it owed nothing.
 - When a link comes back with speed to spare, batches that were already late need no visit if they'll arrive within an hour of that report. Reopening a store ends its hour if it leaves no speed to spare, so closing it again starts a new one.
-- Staff who wait for the visit list together are sent the same one, with the same `as_of`. A call that takes over 30 seconds gets 503 or 504. If unread replies fill their share of the memory, further calls get 503, and large reports wait a few seconds while the slow readers are cut off.
+- Staff who wait for the visit list together are sent the same one, with the same `as_of`. A call gets 503 or 504 if its list isn't ready in 30 seconds. Reading it may take any time, but a reader who takes nothing for 60 seconds is cut off.
 - A closed store is expected to make no new records, so it needs a visit only for batches on its disk. Stores can't be deleted.
 
 ### Reports and receipts

@@ -6,7 +6,7 @@ Build it with `stet build`, and give it `name:token` pairs, separated by commas,
 
     STAFF_TOKENS=sam:[REDACTED] HEADQUARTERS_TOKENS=hq:[REDACTED] tmp/main
 
-It listens on `HOST` (127.0.0.1) and `PORT` (8080), and keeps its data in the folder `DATA` (data). Before other machines can call it, set `HOSTS` to its names and put TLS in front of it. Replies that are being read share a quarter of its memory (`STET_MEMORY`), and each reader of the visit list takes about 600 bytes for each store on it.
+It listens on `HOST` (127.0.0.1) and `PORT` (8080), and keeps its data in the folder `DATA` (data). Before other machines can call it, set `HOSTS` to its names and put TLS in front of it. `STET_MEMORY` limits its memory.
 
     url=http://127.0.0.1:8080 now=$(date -u +%FT%TZ)
     staff='Authorization: Bearer [REDACTED]'
@@ -64,6 +64,8 @@ A report or a receipt gets 409 `too_many_owed`, and changes nothing, if it would
 - leave over 100,000 owed batches on its disk, going by `oldest_on_disk` as it would stand afterwards. Overwritten batches stay owed, but don't count here;
 - raise the number that it owes by over 100,000 at once;
 - leave it owing over 1,000,000 in all.
+
+Staff who ask for the visit list together share one compressed copy, and each reader takes about 100 KB more, however long the list is. Those who ask later get a newer copy. If the copies that are still being read ever fill a fifth of the memory, the next callers wait for room, within their 30 seconds, so that reports and receipts are still taken.
 
 ## When a link can't save everything
 The sending order gives up no batch for nothing. One is overwritten only if it can't be saved along with those that are, and a saved one is late only if being on time would lose another or make another late. Preventing a loss comes before meeting a deadline, and sales are given up before stock, and stock before payments.

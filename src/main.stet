@@ -2,6 +2,7 @@
 // the stores for a technician's visit. NOTES.md lists the rules that must always hold.
 
 import cores
+import runtime
 import semaphore
 import settings
 import system
@@ -44,8 +45,11 @@ fn main() {
   // Check the settings first, since opening the data may upgrade it, and that can't be undone.
   http_config.validate(host)
   tokens = access.tokens_from_settings()
+
+  // The data may take half of the memory, and writes are refused at three quarters.
+  max_unread_bytes = (runtime.read(:memory_limit) else system.no_limit) / 5
   with saved_state.Store = database.open(),
-      Rounds = rounds.Latest(),
+      Rounds = rounds.Latest(max_unread_bytes),
       Turns = semaphore.Semaphore.new(1) {
     cores.each(config.core_count(port), _ => {
       http.serve(

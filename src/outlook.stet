@@ -235,15 +235,21 @@ pub fn order_view(state: State, id: Str, limit: HeadSize, now: Moment) -> Order 
 data Visits is Json { visits: List<Summary> }
 
 fn list_visits(_: Staff<Text>, edit out: http.Stream, request: Request) {
-  reply = rounds.share(() => {
-    now = Clock.now()
-    database.read(request, state => {
-      list = Visits { visits: ranked_stops(state, now).map(stop => stop.summary) }
-      Frozen.of(Packed(json.encode(list)))
-    })
-  })
+  rounds.share(
+    () => make_list(request),
+    list => list.send(edit out),
+  ) catch error.Error { status: 504, .. } {
+    // The library's words for a handler's 504 are about a write that may have been done.
+    out.send(http.json(504, `{"error":"unavailable","message":"the request took too long"}`))
+  }
+}
 
-  reply.send(edit out)
+fn make_list(request: Request) -> Frozen<Packed> {
+  now = Clock.now()
+  database.read(request, state => {
+    list = Visits { visits: ranked_stops(state, now).map(stop => stop.summary) }
+    Frozen.of(Packed(json.encode(list)))
+  })
 }
 
 data Stop { visit: Visit, summary: Summary }

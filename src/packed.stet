@@ -15,6 +15,8 @@ pub fn Packed.new(text: Str) -> Packed {
   }
 }
 
+pub fn Packed.packed_bytes(self) -> Int { @pieces.sum(piece => piece.size) }
+
 fn unpack(piece: [u8]) -> List<u8> {
   gzip.decompress(piece, max_output: piece_bytes) catch _ { panic("Packed.new compressed it") }
 }

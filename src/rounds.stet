@@ -1,54 +1,86 @@
-// Lets callers who want the visit list at the same time share the work of making it. It's made in
-// rounds, one at a time. A caller only gets the list of a round that began after they asked, so it
-// has every report and receipt that was acknowledged by then.
+// Lets callers who want the visit list at the same time share the work of making it, and its
+// memory. It's made in rounds, one at a time. A caller only gets the list of a round that began
+// after they asked, so it has every report and receipt that was acknowledged by then.
 import error
 import semaphore
 import tasks
 import ./packed { Packed }
 
-pub type Latest { begun: Int = 0, finished: Int = 0, reply: Frozen<Packed> }
+const time_limit = 30s
 
-pub fn Latest.new() -> Latest { Latest { reply: Frozen.of(Packed("")) } }
+// A caller has one from when they ask until they've been sent the list, however that ends.
+pub unique type Ticket { id: Int, wanted_round: Int } cleanup Rounds.leave(id)
 
-fn Latest.next_round(self) -> Int { @begun + 1 }
+data Unread { round: Int, bytes: Int }
 
-fn Latest.begin(edit self) { @begun += 1 }
+pub type Latest {
+  max_unread_bytes: Int,
+  begun: Int = 0,
+  finished: Int = 0,
+  reply: Frozen<Packed>,
+  tickets: Int = 0,
+  unread: Map<Int, Unread> = Map(),  // by ticket
+}
+
+pub fn Latest.new(max_unread_bytes: Int) -> Latest {
+  Latest { max_unread_bytes, reply: Frozen.of(Packed("")) }
+}
+
+fn Latest.join(edit self) -> Ticket {
+  @tickets += 1
+  Ticket { id: @tickets, wanted_round: @begun + 1 }
+}
+
+fn Latest.leave(edit self, id: Int) { _ = @unread.swap_remove(id) }
+
+// Returns false if the lists that are still being read leave no room for another.
+fn Latest.begin(edit self) -> Bool {
+  by_round = Map.of(@unread.values(), list => (list.round, list.bytes))
+  if by_round.values().sum() > @max_unread_bytes { return false }
+
+  @begun += 1
+  true
+}
 
 fn Latest.finish(edit self, take reply: Frozen<Packed>) { (@finished, @reply) = (@begun, reply) }
 
-fn Latest.reply_since(self, round: Int) -> Frozen<Packed>? {
-  if @finished >= round { @reply } else { none }
+fn Latest.hand_out(edit self, ticket: Ticket) -> Frozen<Packed>? {
+  if @finished < ticket.wanted_round { return none }
+
+  @unread[ticket.id] = Unread { round: @finished, bytes: @reply.packed_bytes() }
+  @reply
 }
 
-pub locked port Rounds = Latest { next_round, begin, finish, reply_since }
+pub locked port Rounds = Latest { join, leave, begin, finish, hand_out }
 
 // Its one permit is held for the length of a round.
 pub locked port Turns = semaphore.Semaphore
 
-const time_limit = 30s
-
-pub fn share(make: fn() -> Frozen<Packed> fails error.Error) -> Frozen<Packed> {
-  tasks.limit_waits(time_limit, () => {
-    join_round(make) catch e {
-      if tasks.cancel_reason() == :timed_out {
-        fail error.new(504, "the request took too long", code: "unavailable")
-      }
-
+// The time limit is on getting the list, and `send` takes as long as its reader does.
+pub fn share(make: fn() -> Frozen<Packed> fails error.Error, send: fn(Packed)) {
+  ticket = Rounds.join()
+  reply = tasks.limit_waits(time_limit, () => {
+    reply_for(ticket, make) catch e {
+      if tasks.cancel_reason() == :timed_out { fail error.new(504) }
       fail e
     }
   })
+
+  send(reply)
 }
 
 // If `make` fails or is canceled, the next caller in line begins another round.
-fn join_round(make: fn() -> Frozen<Packed> fails error.Error) -> Frozen<Packed> {
-  wanted = Rounds.next_round()
+fn reply_for(ticket: Ticket, make: fn() -> Frozen<Packed> fails error.Error) -> Frozen<Packed> {
   semaphore.with_permit(Turns, () => {
-    if Rounds.reply_since(wanted) is some(reply) { return reply }
+    loop {
+      if Rounds.hand_out(ticket) is some(reply) { return reply }
 
-    Rounds.begin()
-    reply = make()
-    Rounds.finish(reply)
-    reply
+      if Rounds.begin() {
+        Rounds.finish(make())
+      } else if tasks.sleep(50ms) is not :woke {
+        fail error.new(503, code: "unavailable")
+      }
+    }
   }) catch tasks.CancelReason(_) {
     fail error.new(503, code: "unavailable")
   }

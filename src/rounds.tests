@@ -1,3 +1,4 @@
+import sim
 import tasks
 
 shared type Tally { reports: Int = 0, lists: Int = 0 }
@@ -14,17 +15,26 @@ fn Tally.list(edit self) -> Int {
 
 shared port Chain = Tally { report, list }
 
-with Chain = Tally {}, Rounds = Latest(), Turns = semaphore.Semaphore.new(1)
+// A round may begin while one list is unread, but not two.
+with Chain = Tally {},
+  Rounds = Latest(Packed("r").packed_bytes() * 3 / 2),
+  Turns = semaphore.Semaphore.new(1)
 
 // A list takes a second to make, and its size is how many reports there were when it was begun.
-fn reports_in_list() -> Int {
-  reply = share(() => {
-    reports = Chain.list()
-    _ = Timer.sleep(1s)
-    Frozen.of(Packed("r".repeat(reports)))
+fn make_list() -> Frozen<Packed> {
+  reports = Chain.list()
+  _ = Timer.sleep(1s)
+  Frozen.of(Packed("r".repeat(reports)))
+}
+
+fn reports_in_list(reading_time: Duration = 0s) -> Int {
+  var reports = -1
+  share(make_list, list => {
+    _ = Timer.sleep(reading_time)
+    reports = list.size
   })
 
-  reply.size
+  reports
 }
 
 test "callers who ask during one round all share the next" {
@@ -46,7 +56,7 @@ test "those who waited for a round that failed don't get an older list" {
     _ = Chain.report()
     if caller != 1 { return reports_in_list() }
 
-    expect share(() => fail error.new(503, code: "unavailable")) fails error.Error {
+    expect share(() => fail error.new(503, code: "unavailable"), _ => {}) fails error.Error {
       status: 503,
       ..,
     }
@@ -60,11 +70,53 @@ test "those who waited for a round that failed don't get an older list" {
 test "a caller gets 504 after 30 seconds, whether making the list or waiting for it" {
   began = Clock.monotonic()
   tasks.each_index(2, _ => {
-    expect share(() => {
-      _ = Timer.sleep(1m)
-      fail error.unavailable()
-    }) fails error.Error { status: 504, .. }
+    expect share(
+      () => {
+        _ = Timer.sleep(1m)
+        fail error.unavailable()
+      },
+      _ => {},
+    ) fails error.Error { status: 504, .. }
   })
 
   expect Clock.monotonic() - began == 30s
+}
+
+test "a list counts once, however many are still reading it" {
+  _ = Chain.report()
+  began = Clock.monotonic()
+  tasks.each_index(20, caller => {
+    _ = reports_in_list(reading_time: caller * 1m)
+    if caller == 0 {
+      _ = Timer.sleep(5s)
+      expect reports_in_list() == 1 and Clock.monotonic() - began < 8s
+    }
+  })
+}
+
+test "once unread lists fill their memory, callers wait for room, and share the next" {
+  began = Clock.monotonic()
+  tasks.each_index(6, caller => {
+    _ = Timer.sleep(caller * 2s)
+    _ = Chain.report()
+    if caller < 2 {
+      expect reports_in_list(reading_time: 20s) == caller + 1
+    } else {
+      expect reports_in_list() == 6 and 22s <= Clock.monotonic() - began < 23s
+    }
+  })
+
+  expect Chain.lists == 3
+}
+
+test "a caller that's stopped while it's being sent the list gives back its room" {
+  sim.allow_panics(3)
+  _ = Chain.report()
+  for _ in 0..3 {
+    expect tasks.isolated(() => share(make_list, _ => panic("stopped"))) fails tasks.StopReport {
+      ..,
+    }
+  }
+
+  expect reports_in_list() == 1
 }
