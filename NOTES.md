@@ -1,8 +1,7 @@
 # Notes
 
 ## Open questions about the spec
-- Do the stores' servers measure `free_bytes` as README.md defines it? If one counts a batch as delivered before headquarters' receipt gets here, frees newer batches ahead of an older one, or overwrites some without sending `oldest_on_disk`, that room is counted twice, and a loss can be hidden. The alternative is to count no room beyond `free_bytes`, which would give up batches that could be saved.
-- Should a store's clock be corrected? Its times are taken as given, so one that's up to 5 minutes fast has its deadlines and overwriting shown that much too late. The alternative is to move them back by as much as its report was ahead when it arrived.
+- Who should give way if the memory for unread visit lists does fill? That takes very many staff who each asked at a different time and are all still reading. For now none of them is cut off, so a new caller waits for one to finish, and gets 504 after 30 seconds. The alternative is to cut off the oldest reader.
 
 ## Rules that must always hold
 1. A batch stays owed until headquarters confirms that exact batch, whatever later ones arrive. Nobody else can confirm it.
@@ -24,12 +23,14 @@
 ## Other rules
 ### Settled by the owner
 - Unless staff set others for a store, a payment batch is due 4 hours after it was made, a stock batch 12 hours, and a sales batch 24 hours. A store is silent after 15 minutes without a report.
-- A full disk overwrites as a ring: oldest batch first, at the store's reported rate of writing. Sending a newer batch is taken to buy no time for an older one.
+- A full disk overwrites as a ring: oldest batch first, at an open store's reported rate of writing. Sending a newer batch is taken to buy no time for an older one.
 - While a store is closed, its write speed is taken as 0, though its latest report still shows the speed that it gave. Its deadlines and silence run as usual, and what's overwritten stays so. Closing and reopening take effect at once.
 - If closing is what gives a link speed to spare, the hour to catch up runs from the store's latest report. An hour that's already running isn't restarted.
 - A silent store's connection is taken to be down until the store reports again, even if receipts keep arriving.
 - The kinds share their numbers. A store has one sequence, with no holes, and never uses a number twice. A server that starts counting again has to be registered as a new store.
 - An overwritten batch stays missing for good, though it's no reason for a visit. A wrong receipt, a wrong listing or a `last_number` that's too high can't be undone either.
+- Stores' servers must measure `free_bytes` as README.md defines it, and send `oldest_on_disk` when they overwrite. If one doesn't, a loss can be hidden.
+- A store's times are taken as given. A clock that's up to 5 minutes fast makes its deadlines and overwriting look that much later.
 - The first visits go to stores that will overwrite unsent records within 24 hours, soonest first, since that can't be undone. The rest follow by their first missed deadline or loss, whatever the kind, and ties go by id. Travel isn't considered.
 
 ### Projections

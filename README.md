@@ -67,6 +67,10 @@ A report or a receipt gets 409 `too_many_owed`, and changes nothing, if it would
 
 Staff who ask for the visit list together share one compressed copy, and each reader takes about 100 KB more, however long the list is. Those who ask later get a newer copy. If the copies that are still being read ever fill a fifth of the memory, the next callers wait for room, within their 30 seconds, so that reports and receipts are still taken.
 
+The forecasts are only as good as the reports:
+- Stores' servers must measure `free_bytes` as it's defined above, and send `oldest_on_disk` when they overwrite. If one doesn't, a loss can be hidden.
+- A store's times are taken as given. A clock that's up to 5 minutes fast makes its deadlines and overwriting look that much later.
+
 ## When a link can't save everything
 The sending order gives up no batch for nothing. One is overwritten only if it can't be saved along with those that are, and a saved one is late only if being on time would lose another or make another late. Preventing a loss comes before meeting a deadline, and sales are given up before stock, and stock before payments.
 
@@ -89,7 +93,7 @@ The proofs cover calls that return, and take it that Stet's store keeps rows as 
 - Each known number is either received or missing, and no ranges overlap. The `overwritten` ranges have exactly the owed numbers that are no longer on the disk.
 - The sending order has exactly the owed batches that are still on the disk, once each, with their own sizes and deadlines whatever the time is.
 - No other order saves a further batch without losing one, or has a further one on time without losing one or making one late. So if some order loses nothing, or has everything on time, this one does. Here a batch with an hour to catch up is on time within that hour. Which kind is given up first is only tested.
-- A batch is forecast to arrive when the link, less what new records take, has carried it and those ahead of it. It's overwritten when new records have used the free space and the room of the older, listed batches that are stored. A report with new figures drops the confirmed ones, except those up to 100,000 behind the oldest owed batch on the disk. A batch is forecast to be late or lost exactly if it doesn't arrive by its deadline or by then.
+- A batch is forecast to arrive when the link, less what new records take, has carried it and those ahead of it. It's overwritten when new records have used the free space and the room of the older, listed batches that are stored. A report with new figures drops the confirmed ones, except those up to 100,000 behind the oldest owed batch on the disk. Which ones a receipt drops sooner is only tested. A batch is forecast to be late or lost exactly if it doesn't arrive by its deadline or by then.
 - No batch on a closed store's disk is forecast to be overwritten, and its visit is never urgent. Closing or reopening a store leaves an hour to catch up running if there's still speed to spare, and one that closing starts runs from the latest report.
 - A silent store's backlog is marked as estimated, and none of its batches is forecast to arrive.
 - A visit is called for exactly when records are piling up unreported, or a batch would be overwritten or miss its deadline or its hour to catch up. It's due at the first such loss or deadline.
@@ -105,6 +109,10 @@ The proofs cover calls that return, and take it that Stet's store keeps rows as 
 - That a less important kind is given up first, against every order of 20,000 small backlogs, and on 1,000 backlogs of up to 100.
 - Sign-in, who may call each route, that a replaced key stops a report that's under way, and that a store learns nothing of another from the replies to its writes. For that, one scene is played with and without the other's data.
 - That acknowledged writes survive races, crashes and disk faults.
-- That staff who ask for the visit list at once all get it, with nothing stale in it, while reports and receipts are still taken.
+- That staff who ask for the visit list at once all get it, with nothing stale in it, even if they read slowly, while reports and receipts are still taken.
 
 test/largest.py runs the largest requests through the built program, and 600 calls for the visit list at once. A store that owes 100,000 batches got its order in 0.2 s. With 3,000 stores that each owe 1,000 batches, the visit list took 0.4 to 0.8 s, and 600 calls at once were all answered within 2 s.
+
+test/slow-readers.py has 600 slow readers of 3,000 visits, on a server with 1 GB, first all at once and then each with a list of their own. All got the whole list, the server used under 150 MB, and a report of 1,000 batches took 0.01 s meanwhile.
+
+slow/most-lost.py, which is run by hand, has the costliest stores that owe 1,000,000 batches. Reads took up to 0.5 s, and receipts up to 0.9 s. The slowest report, which clears 300,000 confirmed batches and adds 100,000, took 1.7 s.
