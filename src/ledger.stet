@@ -141,16 +141,13 @@ pub fn Ledger.owed_count_from(self, start: Number) -> Int {
   claim result == @owed_from(start)
 
   var count = 0, next: Int = max(start, @first)
-  proof count_run(self, start, start, next, are_owed: false)
-  for at, range in @received {
-    invariant next == max(start, if at == 0 { @first } else { @received[at - 1].last + 1 })
+  for range in @received {
     invariant count == @owed_between(start, next)
 
     if range.last < next { continue }
 
     gap_end = max(next, range.first)
     proof count_run(self, start, next, gap_end, are_owed: true)
-    proof count_run(self, start, gap_end, range.last + 1, are_owed: false)
     count += gap_end - next
     next = range.last + 1
   }

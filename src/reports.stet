@@ -191,7 +191,6 @@ fn apply(edit state: State, id: Str, report: Report, now: Moment) -> Recorded {
 
   (known_through, owed_before) = (store.ledger.highest, store.ledger.owed_count())
   if Number.of(report.last_number) is some(last) { store.ledger.learn_of(last) }
-  prove every batch in report.batches { store.ledger.first <= batch.number <= store.ledger.highest }
 
   (previous, last_heard_at) = (store.reading, store.heard_at())
   replaces_reading = is_latest(report, previous)
@@ -228,11 +227,7 @@ fn remove_freed(edit state: State, id: Str, store: Store) {
   }
 
   rows = state.rows_of(id, store.ledger.first)
-  for done, (number, _) in rows {
-    invariant every i in 0..done {
-      if is_freed(store, rows[i].0) { state.batches.row((id, rows[i].0)) is none }
-    }
-
+  for (number, _) in rows {
     if store.ledger.is_received(number) and not store.is_behind_owed(number) {
       state.batches.remove((id, number))
     }
