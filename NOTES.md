@@ -1,7 +1,7 @@
 # Notes
 
 ## Open questions about the spec
-- Who should give way if the memory for unread visit lists does fill? That takes very many staff who each asked at a different time and are all still reading. For now none of them is cut off, so a new caller waits for one to finish, and gets 504 after 30 seconds. The alternative is to cut off the oldest reader.
+- Should a booking that comes after a missed deadline count as too late? For now only overwriting does, as the ticket says. So a store with plenty of disk that's booked for three weeks' time is `booked`, and off the unattended list, while its payments run late. Its `cost` does show them.
 
 ## Rules that must always hold
 1. A batch stays owed until headquarters confirms that exact batch, whatever later ones arrive. Nobody else can confirm it.
@@ -16,9 +16,13 @@
 10. Every owed number has a stored batch.
 11. A store was last heard from when its latest report was taken. A receipt or a change of settings is no sign of life.
 12. Only staff register a store, change its settings or issue its key.
-13. Staff who ask for the visit list at the same time all get it, and don't keep reports or receipts out. Each one's list has all that was acknowledged before they asked.
+13. Staff who ask for either visit list at the same time all get it, and don't keep reports, receipts or bookings out. Each one's list has all that was acknowledged before they asked.
 14. No batch on a closed store's disk is forecast to be overwritten, so a closed store's visit is never urgent.
 15. An overwritten batch stays owed until headquarters confirms it, and uses none of the allowance for batches on the disk.
+16. A store has at most one open booking, and a technician's open bookings never overlap.
+17. No booking or outcome changes what's owed, any forecast, or the stores on the full visit list and their order.
+18. An acknowledged booking is never lost, and an ended one never changes.
+19. Only staff make, change or see a booking, or see the cost of waiting.
 
 ## Other rules
 ### Settled by the owner
@@ -32,6 +36,7 @@
 - Stores' servers must measure `free_bytes` as README.md defines it, and send `oldest_on_disk` when they overwrite. If one doesn't, a loss can be hidden.
 - A store's times are taken as given. A clock that's up to 5 minutes fast makes its deadlines and overwriting look that much later.
 - The first visits go to stores that will overwrite unsent records within 24 hours, soonest first, since that can't be undone. The rest follow by their first missed deadline or loss, whatever the kind, and ties go by id. Travel isn't considered.
+- If the memory for unread visit lists fills, no reader is cut off. New callers wait.
 
 ### Projections
 - New records take their share of the link, so the backlog gets its speed less the write speed. If that leaves nothing, the backlog never clears.
@@ -45,7 +50,7 @@
 ### Visits
 - A store needs a visit if a batch on its disk will be late or overwritten, if it writes faster than its link can send, or if it's silent, even when it owed nothing.
 - When a link comes back with speed to spare, batches that were already late need no visit if they'll arrive within an hour of that report. Reopening a store ends its hour if it leaves no speed to spare, so closing it again starts a new one.
-- Staff who wait for the visit list together are sent the same one, with the same `as_of`. A call gets 503 or 504 if its list isn't ready in 30 seconds. Reading it may take any time, but a reader who takes nothing for 60 seconds is cut off.
+- Staff who wait together for either visit list are sent lists with the same `as_of`. A call gets 503 or 504 if its list isn't ready in 30 seconds. Reading it may take any time, but a reader who takes nothing for 60 seconds is cut off.
 - A closed store is expected to make no new records, so it needs a visit only for batches on its disk. Stores can't be deleted.
 
 ### Reports and receipts
@@ -55,3 +60,10 @@
 - A request is taken whole or not at all. It gets 409 if it lists an owed batch with other details than before (`batch_differs`), makes `last_number` fall over time (`numbering_went_back`), lists or confirms a number below the store's first, or has a `last_number` over one below it (`before_first_number`), or would pass one of README.md's three limits on owed batches (`too_many_owed`).
 - `first_number` is kept if a `PUT` leaves it out, and is fixed once the store has a report or a receipt (`numbering_begun`). Other settings that are left out go back to their defaults.
 - Another store's id gets 404 for a store's key. The server won't start if staff and headquarters share a name or a token.
+
+### Bookings
+- A bad request gets 400 before an unknown store or booking gets 404, and that comes before any 409. Times are checked once their fractions are dropped, and a move is checked as a new booking is.
+- Only ending a booking frees its store and its time. One whose `leaves_at` has passed, or whose store needs no visit, still holds both.
+- A store's last booking is the last one made. So one that's made and cancelled after a fix ends `awaiting_report`.
+- `ended_at` keeps its milliseconds, and a report is after it only if its `taken_at` is later. A booking is `overdue` as soon as `leaves_at` has passed, and its arrival is no longer ahead from `arrives_at` on.
+- A cost is counted in whole seconds, though its `until` is shown with any fraction. It goes by the forecast as it stands now, so a store that's reporting isn't taken to fall silent before `until`. It leaves out batches that are already gone from the disk.
