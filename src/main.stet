@@ -10,6 +10,7 @@ import server/config
 import server/http
 import server/saved_state
 import ./access
+import ./bookings
 import ./outlook
 import ./privacy
 import ./receipts
@@ -29,6 +30,7 @@ fn add_routes(edit router: http.Router<Text>) {
   })
 
   outlook.add_routes(edit router)
+  bookings.add_routes(edit router)
   router.health("/healthz", () => true)
 }
 

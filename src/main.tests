@@ -964,11 +964,13 @@ fn set_up_store(name: Str) -> Customer {
   sent = SentReport { last_number: 3, oldest_on_disk: 1, batches: one_of_each() }
   expect server.post("/stores/{name}/reports", json.encode(sent)).status() == 200
   expect confirm(name, [2]).status() == 200
+  expect book(name, "for-{name}", 60, 120).status() == 201
   Customer {
     people: [server],
     staff: [staff(), headquarters()],
     staff_only: [
       "GET /stores", "PUT /stores/:id", "/stores/:id/key", "/stores/:id/receipts", "/visits",
+      "/stores/:id/bookings",
     ],
   }
 }
@@ -1420,5 +1422,89 @@ test "a batch is overwritten when the ring reaches it, whichever are confirmed" 
           == at(0).seconds() + starts[order.int_at("batches.{i}.number") - 1] / 10
       }
     }
+  })
+}
+
+fn slot(technician: Str, arrives_at: Moment, leaves_at: Moment) -> Text {
+  json.object()
+    .put("technician", technician)
+    .put("arrives_at", arrives_at)
+    .put("leaves_at", leaves_at)
+    .finish()
+}
+
+// The times are minutes after 09:00.
+fn book(id: Str, technician: Str, arrival: Int, leaving: Int) -> Reply {
+  staff().post("/stores/{id}/bookings", slot(technician, at(arrival), at(leaving)))
+}
+
+fn is_clash(reply: Reply, code: Str) -> Bool {
+  reply.status() == 409 and reply.text_at("error") == code
+}
+
+// Returns one field of each booking in a list.
+fn listed_bookings(path: Str, field: Str) -> List<Text> {
+  reply = staff().get(path)
+  List.filled_by(reply.int_at("bookings.size"), i => reply.text_at("bookings.{i}.{field}"))
+}
+
+test "a booking is kept with its times in whole seconds, and with who made it" {
+  with_server(() => {
+    register("leeds")
+    booked = staff().post("/stores/leeds/bookings", slot("ann", at(60) + 999ms, at(120) + 1ms))
+    expect booked.status() == 201
+    expect booked.body
+      == `{"id":`
+        + booked.json_at("id")
+        + `,"store":"leeds","technician":"ann",`
+        + `"arrives_at":"2027-03-01T10:00:00.000Z","leaves_at":"2027-03-01T11:00:00.000Z",`
+        + `"booked_by":"sam","outcome":null,"note":null,"ended_at":null}`
+
+    kill()
+    start([])
+    expect staff().get("/stores/leeds/bookings").body
+      == `{"bookings":[` + booked.body + `],"next":null}`
+    expect book("york", "bob", 60, 120).status() == 404
+    expect staff().get("/stores/york/bookings").status() == 404
+  })
+}
+
+test "a booking's technician and times have to be possible" {
+  month = 30 * 24h
+  (technician, arrival, leaving, status) = each(
+    ("ann", 1h, 1h, 400),
+    ("ann", 1h, 1h + 999ms, 400),
+    ("ann", 1h + 999ms, 1h + 1s, 201),
+    ("ann", 2h, 1h, 400),
+    ("ann", 1h, 25h + 999ms, 201),
+    ("ann", 1h, 25h + 1s, 400),
+    ("ann", -23h, 1s, 201),
+    ("ann", -1h, 999ms, 400),
+    ("ann", month + 999ms, month + 1h, 201),
+    ("ann", month + 1s, month + 1h, 400),
+    ("Ann", 1h, 2h, 400),
+    ("", 1h, 2h, 400),
+  )
+  with_server(() => {
+    register("leeds")
+    body = slot(technician, at(0) + arrival, at(0) + leaving)
+    expect staff().post("/stores/leeds/bookings", body).status() == status
+  })
+}
+
+test "a store takes one booking, and a technician's may touch but not overlap" {
+  with_server(() => {
+    for id in ["leeds", "york", "bath", "hull"] { register(id) }
+    expect book("leeds", "ann", 60, 120).status() == 201
+    expect is_clash(book("leeds", "bob", 1_440, 1_500), "store_booked")
+    expect is_clash(book("leeds", "ann", 60, 120), "store_booked")
+    for (arrival, leaving) in [(119, 180), (0, 61), (70, 80), (0, 180)] {
+      expect is_clash(book("york", "ann", arrival, leaving), "technician_busy")
+    }
+
+    expect listed_bookings("/stores/york/bookings", "id").is_empty()
+    expect book("york", "ann", 120, 180).status() == 201
+    expect book("bath", "ann", 0, 60).status() == 201
+    expect book("hull", "an", 60, 120).status() == 201
   })
 }

@@ -216,7 +216,7 @@ spec fn is_freed(store: Store, number: Int) -> Bool {
 
 // Removes the confirmed batches whose room is now part of the store's free space.
 fn remove_freed(edit state: State, id: Str, store: Store) {
-  claim identical(state.stores, (old state).stores) and identical(state.keys, (old state).keys)
+  claim identical(state, State { ..old state, batches: state.batches })
   claim every key: (Text, Int) {
     state.batches.row(key) == (old state).batches.row(key)
       or (key.0 == id and is_freed(store, key.1) and state.batches.row(key) is none)
@@ -235,7 +235,7 @@ fn remove_freed(edit state: State, id: Str, store: Store) {
 }
 
 fn add_listing(edit state: State, id: Str, store: Store, listing: [Listed]) {
-  claim identical(state.stores, (old state).stores) and identical(state.keys, (old state).keys)
+  claim identical(state, State { ..old state, batches: state.batches })
   claim every key: (Text, Int) {
     state.batches.row(key) == (old state).batches.row(key)
       or (key.0 == id

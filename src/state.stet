@@ -174,12 +174,47 @@ KeyIndexes is store.Indexes<Text, Key> {
   fn add_keys(edit self, _id: Text, key: Key) { @hash.add_unique(key.hash) }
 }
 
+// A technician isn't registered, and is spelled as a store's id is.
+pub type Technician = StoreId
+
+pub data Slot is Json { technician: Technician, arrives_at: Moment, leaves_at: Moment }
+
+// Times that only touch don't overlap.
+pub fn Slot.overlaps(self, other: Slot) -> Bool {
+  @arrives_at < other.leaves_at and other.arrives_at < @leaves_at
+}
+
+pub type Outcome = fixed | not_fixed | cancelled
+pub type Note = Text where it.size <= 500
+pub data Ending { outcome: Outcome, note: Note?, ended_at: Moment }
+
+// A booking is open until it has an ending.
+pub data Booking { store: Text, slot: Slot, booked_by: Text, ending: Ending? = none }
+
+pub data BookingIndexes {
+  store: store.Index<Text>,
+  open_at: store.Index<Text>,
+  open_for: store.Index<(Text, Moment, Text)>,  // by technician, arrival and store
+}
+
+BookingIndexes is store.Indexes<Text, Booking> {
+  fn add_keys(edit self, _id: Text, booking: Booking) {
+    @store.add(booking.store)
+    if booking.ending is none {
+      @open_at.add_unique(booking.store)
+      @open_for.add((booking.slot.technician, booking.slot.arrives_at, booking.store))
+    }
+  }
+}
+
 pub type State {
   pub stores: store.Table<Text, Store> = store.Table(),
   pub keys: store.Table<Text, Key, store.InMemory, KeyIndexes> = store.Table(),  // by store
   // Every owed batch, by store and number. A listed one that's confirmed is here too, for the room
   // that it takes on the disk, until the store's free space includes that.
   pub batches: store.Table<(Text, Int), Batch> = store.Table(),
+  // By id, which is the order that they were made in.
+  pub bookings: store.Table<Text, Booking, store.InMemory, BookingIndexes> = store.Table(),
 }
 
 pub State is store.Tables
@@ -199,7 +234,30 @@ pub spec fn State.is_valid(self) -> Bool {
   }
 }
 
-pub proof fn new_state_is_valid() { claim State {}.is_valid() }
+spec fn holds_technician_at(booking: Booking, time: Moment) -> Bool {
+  booking.slot.arrives_at <= time < booking.slot.leaves_at
+}
+
+// No two technicians are sent to one store, and none has to be in two places at once.
+pub spec fn State.has_no_clash(self) -> Bool {
+  every id: Text {
+    every other_id: Text {
+      if id != other_id
+          and @bookings.row(id) is some(one)
+          and @bookings.row(other_id) is some(other)
+          and one.ending is none
+          and other.ending is none {
+        one.store != other.store and every time: Moment {
+          if holds_technician_at(one, time) and holds_technician_at(other, time) {
+            one.slot.technician != other.slot.technician
+          }
+        }
+      }
+    }
+  }
+}
+
+pub proof fn new_state_is_valid() { claim State {}.is_valid() and State {}.has_no_clash() }
 
 pub spec fn are_in_order(rows: [(Int, Batch)]) -> Bool {
   every j in 0..rows.size {
@@ -245,7 +303,7 @@ pub fn State.add_unlisted(
   known_through: Int,
   made_after: Moment,
 ) {
-  claim identical(@stores, old @stores) and identical(@keys, old @keys)
+  claim identical(self, State { ..old self, batches: @batches })
   claim every key: (Text, Int) {
     if key.0 == id and known_through < key.1 <= ledger.highest and not ledger.is_received(key.1) {
       (old @batches).row(key) is none and @batches.row(key) == some(Batch.unlisted(made_after))
@@ -269,7 +327,8 @@ pub State is saved_state.Stored {
   }
 
   fn rules(before: State, after: State, edit tx: Tx) {
-    State { stores, keys, batches } = after  // A new table won't compile until it's listed here.
+    // A new table won't compile until it's listed here.
+    State { stores, keys, batches, bookings } = after
 
     // Removing a store would drop all that it owes.
     none_removed = stores.all_changes(before.stores, (_, _, new_store) => new_store is not none)
@@ -349,8 +408,31 @@ pub State is saved_state.Stored {
     )
     proved require kept_settings
 
+    same_bookings = bookings.all_changes(before.bookings, (_, was, now) => was == now)
+    kept_booking =
+      tx.keeps_rule("only staff change bookings", tx.role == access.staff_role or same_bookings)
+    proved require kept_booking
+
+    history_kept = bookings.all_changes(before.bookings, (_, old_booking, new_booking) => {
+      was = old_booking else return true
+      now = new_booking else return false
+      now == was
+        or (was.ending is none and now.store == was.store and now.booked_by == was.booked_by)
+    })
+
+    kept_history =
+      tx.keeps_rule("a booking is never lost, and an ended one never changes", history_kept)
+    proved require kept_history
+
+    // Forecasts are made from these two tables alone.
+    same_backlogs = stores.all_changes(before.stores, (_, was, now) => was == now)
+      and batches.all_changes(before.batches, (_, was, now) => was == now)
+    kept_backlogs = tx.keeps_rule("a booking changes no backlog", same_bookings or same_backlogs)
+    proved require kept_backlogs
+
     if not tx.skips_proof {
       proved require if before.is_valid() { after.is_valid() }
+      proved require if before.has_no_clash() { after.has_no_clash() }
     }
   }
 }

@@ -22,8 +22,17 @@ fn reading_at(taken_at: Moment) -> Reading {
   }
 }
 
+fn booking(ending: Ending? = none) -> Booking {
+  slot = Slot { technician: "ann", arrives_at: Moment.epoch(), leaves_at: Moment.epoch() + 1h }
+  Booking { store: "leeds", slot, booked_by: "sam", ending }
+}
+
+fn fixed() -> Ending {
+  Ending { outcome: :fixed, note: none, ended_at: Moment.epoch() }
+}
+
 // Returns whether the rules allow a change to a store that has had batches 1, 2 and 4 of 5
-// confirmed.
+// confirmed, and has an ended booking and an open one.
 fn allows(role: Int, change: fn(edit State)) -> Bool {
   var before = State {}
   before.stores.put("leeds", Store {
@@ -37,6 +46,9 @@ fn allows(role: Int, change: fn(edit State)) -> Bool {
   for number in [4, 5] {
     before.batches.put(("leeds", number), listed(Moment.epoch()))
   }
+
+  before.bookings.put("ended", booking(fixed()))
+  before.bookings.put("open", booking())
 
   var after = copy before, tx = saved_state.fake_tx("someone", Moment.epoch(), role: role)
   change(edit after)
@@ -108,4 +120,39 @@ test "only staff change a store's settings" {
     expect allows_edit(role, store => { store.settings.is_closed = true })
       == (role == access.staff_role)
   }
+}
+
+fn allows_booking(role: Int, id: Str, change: fn(edit Booking)) -> Bool {
+  allows(role, state => { _ = state.bookings.update(id, change) })
+}
+
+test "only staff change bookings" {
+  for role in [access.store_role, access.headquarters_role, access.staff_role] {
+    expect allows_booking(role, "open", row => { row.ending = fixed() })
+      == (role == access.staff_role)
+  }
+}
+
+test "a booking is never lost, and an ended one never changes" {
+  staff = access.staff_role
+  for id in ["open", "ended"] {
+    expect allows_booking(staff, id, row => { row.slot.technician = "bob" }) == (id == "open")
+    expect not allows_booking(staff, id, row => { row.store = "york" })
+    expect not allows_booking(staff, id, row => { row.booked_by = "sue" })
+    expect not allows(staff, state => state.bookings.remove(id))
+  }
+
+  expect not allows_booking(staff, "ended", row => { row.ending = Ending { ..fixed(), note: "x" } })
+}
+
+test "a booking changes no backlog" {
+  changes_store = each(true, false)
+  expect not allows(access.staff_role, state => {
+    state.bookings.put("open", booking(fixed()))
+    if changes_store {
+      _ = state.stores.update("leeds", store => { store.settings.is_closed = true })
+    } else {
+      state.batches.remove(("leeds", 4))
+    }
+  })
 }

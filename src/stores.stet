@@ -38,8 +38,8 @@ fn view(id: Str, store: Store) -> StoreView {
   }
 }
 
-type PageSize = Int where 1 <= it <= 1_000
-data Wanted is http.Query { from: Text = "", limit: PageSize = 100 }
+pub type PageSize = Int where 1 <= it <= 1_000
+pub data Wanted is http.Query { from: Text = "", limit: PageSize = 100 }
 
 data Stores { stores: List<StoreView>, next: Text? }
 Stores is Json { writes_null = true }

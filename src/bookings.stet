@@ -1,0 +1,113 @@
+// The routes by which staff book technicians.
+import error
+import format
+import json { Json }
+import server/http { Request, Response, Staff }
+import server/verbs { Verbs }
+import ./access
+import ./state { database, Booking, Outcome, Slot, State, StoreId }
+import ./stores { Wanted }
+
+pub fn add_routes(edit router: http.Router<Text>) {
+  router.write("POST /stores/:id/bookings", book)
+  router.read("GET /stores/:id/bookings", list_history)
+}
+
+pub data BookingView {
+  id: Text,
+  store: Text,
+  slot: format.Flat<Slot>,
+  booked_by: Text,
+  outcome: Outcome?,
+  note: Text?,
+  ended_at: Moment?,
+}
+
+BookingView is Json { writes_null = true }
+
+pub fn view(id: Str, booking: Booking) -> BookingView {
+  BookingView {
+    id,
+    store: booking.store,
+    slot: format.Flat(booking.slot),
+    booked_by: booking.booked_by,
+    outcome: booking.ending?.outcome,
+    note: booking.ending?.note,
+    ended_at: booking.ending?.ended_at,
+  }
+}
+
+const max_notice = 30 * 24h
+const max_stay = 24h
+
+// Drops the fractions of a second, and refuses times that can't be booked.
+fn checked(given: Slot, now: Moment) -> Slot {
+  spec arrival = given.arrives_at.seconds()
+  spec leaving = given.leaves_at.seconds()
+  claim succeeds
+    == (arrival <= now.seconds() + 2_592_000
+      and leaving > now.seconds()
+      and arrival < leaving <= arrival + 86_400)
+
+  (arrives_at, leaves_at) = (given.arrives_at.round_down(1s), given.leaves_at.round_down(1s))
+  if arrives_at - now > max_notice { fail error.bad_request("arrives_at is over 30 days ahead") }
+  if leaves_at <= now { fail error.bad_request("leaves_at isn't in the future") }
+  if leaves_at <= arrives_at or leaves_at - arrives_at > max_stay {
+    fail error.bad_request("leaves_at must be after arrives_at, and within 24 hours of it")
+  }
+
+  Slot { technician: given.technician, arrives_at, leaves_at }
+}
+
+// Whether an open booking with another id has the store, or has the technician for some of the
+// time.
+spec fn is_in_the_way(state: State, id: Str, wanted: Booking) -> Bool {
+  any other_id: Text {
+    other_id != id
+      and state.bookings.row(other_id) is some(other)
+      and other.ending is none
+      and (other.store == wanted.store
+        or (other.slot.technician == wanted.slot.technician
+          and other.slot.arrives_at < wanted.slot.leaves_at
+          and wanted.slot.arrives_at < other.slot.leaves_at))
+  }
+}
+
+fn check_free(state: State, id: Str, wanted: Booking) {
+  claim fails == is_in_the_way(state, id, wanted)
+
+  if state.bookings.all_with_key(it => it.open_at, wanted.store).keys().any(other => other != id) {
+    fail error.conflict("the store has another open booking", code: "store_booked")
+  }
+
+  diary = state.bookings.all_by(it => it.open_for).under(wanted.slot.technician).to_list()
+  if diary.any(((other_id, other)) => other_id != id and other.slot.overlaps(wanted.slot)) {
+    fail error.conflict("the technician is booked for some of that time", code: "technician_busy")
+  }
+}
+
+fn book(caller: Staff<Text>, request: Request, id: StoreId, given: Slot) -> Response {
+  database.write(request, caller, (state, tx) => {
+    access.permit_managing(tx.role)
+    booking = Booking { store: id, slot: checked(given, tx.now), booked_by: tx.user_id }
+    if not state.stores.has(id) { fail error.not_found() }
+
+    booking_id = tx.new_id()
+    check_free(state, booking_id, booking)
+    state.bookings.insert(booking_id, booking)
+    http.json_of(201, view(booking_id, booking))
+  })
+}
+
+data History { bookings: List<BookingView>, next: Text? }
+History is Json { writes_null = true }
+
+fn list_history(_: Staff<Text>, request: Request, id: StoreId, wanted: Wanted) -> History {
+  database.read(request, state => {
+    if not state.stores.has(id) { fail error.not_found() }
+
+    newest_first = state.bookings.all_with_key(it => it.store, id).reversed()
+    page = newest_first.page(wanted.from, wanted.limit, (key, booking) => some(view(key, booking)))
+    History { bookings: page.items, next: page.next }
+  })
+}
