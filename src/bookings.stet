@@ -5,12 +5,14 @@ import json { Json }
 import server/http { Request, Response, Staff }
 import server/verbs { Verbs }
 import ./access
-import ./state { database, Booking, Outcome, Slot, State, StoreId }
+import ./state { database, Booking, Ending, Note, Outcome, Slot, State, StoreId }
 import ./stores { Wanted }
 
 pub fn add_routes(edit router: http.Router<Text>) {
   router.write("POST /stores/:id/bookings", book)
   router.read("GET /stores/:id/bookings", list_history)
+  router.write("PUT /bookings/:id", move)
+  router.write("POST /bookings/:id/end", end)
 }
 
 pub data BookingView {
@@ -96,6 +98,38 @@ fn book(caller: Staff<Text>, request: Request, id: StoreId, given: Slot) -> Resp
     check_free(state, booking_id, booking)
     state.bookings.insert(booking_id, booking)
     http.json_of(201, view(booking_id, booking))
+  })
+}
+
+fn still_open(state: State, id: Str) -> Booking {
+  booking = error.found(state.bookings.get(id))
+  if booking.ending is not none {
+    fail error.conflict("the booking has ended", code: "booking_ended")
+  }
+
+  booking
+}
+
+fn move(caller: Staff<Text>, request: Request, id: Str, given: Slot) -> Response {
+  database.write(request, caller, (state, tx) => {
+    access.permit_managing(tx.role)
+    slot = checked(given, tx.now)
+    booking = Booking { ..still_open(state, id), slot }
+    check_free(state, id, booking)
+    state.bookings.put(id, booking)
+    http.json_of(200, view(id, booking))
+  })
+}
+
+data GivenEnding is Json { outcome: Outcome, note: Note? }
+
+fn end(caller: Staff<Text>, request: Request, id: Str, given: GivenEnding) -> Response {
+  database.write(request, caller, (state, tx) => {
+    access.permit_managing(tx.role)
+    ending = Ending { outcome: given.outcome, note: given.note, ended_at: tx.now }
+    booking = Booking { ..still_open(state, id), ending }
+    state.bookings.put(id, booking)
+    http.json_of(200, view(id, booking))
   })
 }
 

@@ -11,7 +11,8 @@ with scenarios
 
 fn with_server(scene: fn()) {
   tokens: List<Text> = [
-    "STAFF_TOKENS=sam:token-of-sam-for-tests", "HEADQUARTERS_TOKENS=hq:token-of-hq-for-tests",
+    "STAFF_TOKENS=sam:token-of-sam-for-tests,sue:token-of-sue-for-tests",
+    "HEADQUARTERS_TOKENS=hq:token-of-hq-for-tests",
   ]
   scenarios.run(main, settings: tokens, scene)
 }
@@ -964,13 +965,16 @@ fn set_up_store(name: Str) -> Customer {
   sent = SentReport { last_number: 3, oldest_on_disk: 1, batches: one_of_each() }
   expect server.post("/stores/{name}/reports", json.encode(sent)).status() == 200
   expect confirm(name, [2]).status() == 200
+  booking = book(name, "for-{name}", 60, 120).text_at("id")
+  expect move_booking(booking, "for-{name}", 30, 90).status() == 200
+  expect end_booking(booking, "fixed").status() == 200
   expect book(name, "for-{name}", 60, 120).status() == 201
   Customer {
     people: [server],
     staff: [staff(), headquarters()],
     staff_only: [
       "GET /stores", "PUT /stores/:id", "/stores/:id/key", "/stores/:id/receipts", "/visits",
-      "/stores/:id/bookings",
+      "/stores/:id/bookings", "/bookings/*",
     ],
   }
 }
@@ -1438,6 +1442,15 @@ fn book(id: Str, technician: Str, arrival: Int, leaving: Int) -> Reply {
   staff().post("/stores/{id}/bookings", slot(technician, at(arrival), at(leaving)))
 }
 
+fn move_booking(id: Str, technician: Str, arrival: Int, leaving: Int) -> Reply {
+  staff().put("/bookings/{id}", slot(technician, at(arrival), at(leaving)))
+}
+
+fn end_booking(id: Str, outcome: Str, note: Text? = none) -> Reply {
+  staff()
+    .post("/bookings/{id}/end", json.object().put("outcome", outcome).put("note", note).finish())
+}
+
 fn is_clash(reply: Reply, code: Str) -> Bool {
   reply.status() == 409 and reply.text_at("error") == code
 }
@@ -1506,5 +1519,80 @@ test "a store takes one booking, and a technician's may touch but not overlap" {
     expect book("york", "ann", 120, 180).status() == 201
     expect book("bath", "ann", 0, 60).status() == 201
     expect book("hull", "an", 60, 120).status() == 201
+  })
+}
+
+test "a booking can be moved over its own time, or one that an ending has freed" {
+  with_server(() => {
+    for id in ["leeds", "york"] { register(id) }
+    leeds = book("leeds", "ann", 60, 120).text_at("id")
+    york = book("york", "ann", 120, 180).text_at("id")
+    before = staff().get("/stores/york/bookings").body
+    expect is_clash(move_booking(york, "ann", 90, 150), "technician_busy")
+    expect move_booking(york, "ann", 150, 150).status() == 400
+    expect staff().get("/stores/york/bookings").body == before
+
+    moved = move_booking(leeds, "ann", 30, 90)
+    expect moved.status() == 200 and moved.text_at("id") == leeds
+    expect moment_at(moved, "arrives_at") == at(30) and moment_at(moved, "leaves_at") == at(90)
+
+    expect end_booking(leeds, "cancelled").status() == 200
+    expect move_booking(york, "ann", 30, 90).status() == 200
+
+    sue = with_token("sue", "token-of-sue-for-tests")
+    handed_over = sue.put("/bookings/{york}", slot("bob", at(30), at(90)))
+    expect handed_over.text_at("technician") == "bob" and handed_over.text_at("booked_by") == "sam"
+    expect book("leeds", "ann", 30, 90).status() == 201
+  })
+}
+
+test "an ended booking stays as it is, and a store's are listed with the last made first" {
+  with_server(() => {
+    for id in ["hull", "hull-2"] { register(id) }
+    expect book("hull-2", "bob", 60, 120).status() == 201
+    first = book("hull", "ann", 60, 120).text_at("id")
+    expect end_booking(first, "mended").status() == 400
+    expect end_booking(first, "fixed", "é".repeat(250) + "x").status() == 400
+    for unknown in ["0", "f".repeat(4_000)] {
+      expect end_booking(unknown, "fixed").status() == 404
+      expect move_booking(unknown, "ann", 60, 120).status() == 404
+    }
+
+    wait(5m)
+    ended = end_booking(first, "fixed", "é".repeat(250))
+    expect ended.status() == 200 and ended.text_at("outcome") == "fixed"
+    expect ended.text_at("note") == "é".repeat(250)
+    expect seconds_at(ended, "ended_at") == at(5).seconds()
+
+    second = book("hull", "ann", 30, 90).text_at("id")
+    expect is_clash(end_booking(first, "cancelled"), "booking_ended")
+    expect is_clash(move_booking(first, "bob", 60, 120), "booking_ended")
+    expect end_booking(second, "not_fixed").json_at("note") == "null"
+
+    kill()
+    start([])
+    expect listed_bookings("/stores/hull/bookings", "id") == [second, first]
+    next = staff().get("/stores/hull/bookings?limit=1").text_at("next")
+    rest = staff().get("/stores/hull/bookings?limit=1&from={next}")
+    expect rest.json_at("bookings.0") == ended.body and rest.json_at("next") == "null"
+  })
+}
+
+test "of those who move and end a booking at once, the one who ends it has the last word" {
+  with_server(() => {
+    register("leeds")
+    id = book("leeds", "ann", 60, 120).text_at("id")
+    replies = simulate(() => tasks.map_index(3, caller => match caller {
+      0 => end_booking(id, "fixed")
+      1 => end_booking(id, "cancelled")
+      else => move_booking(id, "bob", 30, 90)
+    }))
+
+    kept = staff().get("/stores/leeds/bookings")
+    for ended in replies[..2] {
+      if ended.end is :status(200) { expect kept.json_at("bookings.0") == ended.body }
+    }
+
+    if replies[2].end is :status(200) { expect kept.text_at("bookings.0.technician") == "bob" }
   })
 }
