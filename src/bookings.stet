@@ -5,14 +5,18 @@ import json { Json }
 import server/http { Request, Response, Staff }
 import server/verbs { Verbs }
 import ./access
-import ./state { database, Booking, Ending, Note, Outcome, Slot, State, StoreId }
-import ./stores { Wanted }
+import ./outlook
+import ./state { database, Booking, Ending, Note, Outcome, Slot, State, StoreId, Technician }
+import ./stores { PageSize, Wanted }
 
 pub fn add_routes(edit router: http.Router<Text>) {
   router.write("POST /stores/:id/bookings", book)
   router.read("GET /stores/:id/bookings", list_history)
   router.write("PUT /bookings/:id", move)
   router.write("POST /bookings/:id/end", end)
+
+  // A page projects up to a thousand stores, so it gets as long as the visit list does.
+  router.with(http.Options { cpu: 60s }, group => group.read("GET /bookings", list_open))
 }
 
 pub data BookingView {
@@ -143,5 +147,34 @@ fn list_history(_: Staff<Text>, request: Request, id: StoreId, wanted: Wanted) -
     newest_first = state.bookings.all_with_key(it => it.store, id).reversed()
     page = newest_first.page(wanted.from, wanted.limit, (key, booking) => some(view(key, booking)))
     History { bookings: page.items, next: page.next }
+  })
+}
+
+data WantedOpen is http.Query { technician: Technician?, from: Text = "", limit: PageSize = 100 }
+data OpenBooking is Json { booking: format.Flat<BookingView>, is_needed: Bool }
+data OpenBookings { bookings: List<OpenBooking>, next: Text? }
+OpenBookings is Json { writes_null = true }
+
+fn open_view(state: State, id: Str, booking: Booking, now: Moment) -> OpenBooking {
+  OpenBooking {
+    booking: format.Flat(view(id, booking)),
+    is_needed: outlook.is_on_visit_list(state, booking.store, now),
+  }
+}
+
+fn list_open(_: Staff<Text>, request: Request, wanted: WantedOpen) -> OpenBookings {
+  now = Clock.now()
+  database.read(request, state => {
+    page = match wanted.technician {
+      none => state.bookings
+        .all_by(it => it.open)
+        .page(wanted.from, wanted.limit, (id, booking) => some(open_view(state, id, booking, now)))
+      some(technician) => state.bookings
+        .all_by(it => it.open_for)
+        .under(technician)
+        .page(wanted.from, wanted.limit, (id, booking) => some(open_view(state, id, booking, now)))
+    }
+
+    OpenBookings { bookings: page.items, next: page.next }
   })
 }

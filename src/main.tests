@@ -1535,6 +1535,7 @@ test "a booking can be moved over its own time, or one that an ending has freed"
     moved = move_booking(leeds, "ann", 30, 90)
     expect moved.status() == 200 and moved.text_at("id") == leeds
     expect moment_at(moved, "arrives_at") == at(30) and moment_at(moved, "leaves_at") == at(90)
+    expect listed_bookings("/bookings?technician=ann", "store") == ["leeds", "york"]
 
     expect end_booking(leeds, "cancelled").status() == 200
     expect move_booking(york, "ann", 30, 90).status() == 200
@@ -1594,5 +1595,87 @@ test "of those who move and end a booking at once, the one who ends it has the l
     }
 
     if replies[2].end is :status(200) { expect kept.text_at("bookings.0.technician") == "bob" }
+  })
+}
+
+test "open bookings are listed by arrival and then store, a page at a time" {
+  with_server(() => {
+    for id in ["york", "bath", "leeds", "hull", "ely"] { register(id) }
+    expect end_booking(book("ely", "ann", 0, 30).text_at("id"), "fixed").status() == 200
+    expect book("york", "ann", 60, 120).status() == 201
+    expect book("leeds", "ann-2", 60, 120).status() == 201
+    expect book("bath", "ann", 120, 180).status() == 201
+    expect move_booking(book("hull", "bob", 200, 260).text_at("id"), "ann", -10, 60).status() == 200
+
+    expect listed_bookings("/bookings", "store") == ["hull", "leeds", "york", "bath"]
+    expect listed_bookings("/bookings?technician=ann", "store") == ["hull", "york", "bath"]
+    expect staff().get("/bookings?technician=bob").body == `{"bookings":[],"next":null}`
+    expect staff().get("/bookings?technician=Ann").status() == 400
+    expect staff().get("/bookings?limit=1001").status() == 400
+    for first_page in ["/bookings?limit=3", "/bookings?technician=ann&limit=2"] {
+      next = staff().get(first_page).text_at("next")
+      expect listed_bookings("{first_page}&from={next}", "store") == ["bath"]
+    }
+  })
+}
+
+// Batches 1 and 3 are due in 30 minutes, and the three are overwritten in 60, 90 and 120. Its
+// unreported records are due in 4 hours, and overwritten from 2.
+fn filling_up() -> SentReport {
+  SentReport {
+    last_number: 3,
+    free_bytes: 360_000,
+    write_bytes_per_second: 100,
+    batches: [
+      SentBatch { number: 1, kind: "payment", bytes: 180_000, created_at: at(-210) },
+      SentBatch { number: 2, bytes: 180_000, created_at: at(-210) },
+    ],
+  }
+}
+
+test "a booking stays open when its store recovers, but is no longer needed" {
+  with_server(() => {
+    add_store("leeds", filling_up())
+    booked = book("leeds", "ann", 60, 120).body.trim_suffix("}")
+    expect staff().get("/bookings").json_at("bookings.0") == booked + `,"is_needed":true}`
+
+    back = SentReport { ..filling_up(), taken_at: at(1), link_bytes_per_second: 1_000_000 }
+    expect report("leeds", back).status() == 200 and visit_list().is_empty()
+    expect staff().get("/bookings").json_at("bookings.0") == booked + `,"is_needed":false}`
+  })
+}
+
+test "of fifty who want one technician or one store at once, one gets it and keeps it" {
+  set_time_limit(120s)
+  with_server(() => {
+    for index in 0..=50 { register("store-{index}") }
+    for_ann = tasks.map_index(50, index => book("store-{index}", "ann", 60, 120))
+    for_store = tasks.map_index(50, index => book("store-50", "other-{index}", 60, 120))
+    expect for_ann.count(reply => is_clash(reply, "technician_busy")) == 49
+    expect for_store.count(reply => is_clash(reply, "store_booked")) == 49
+
+    scenarios.power_loss()
+    start([])
+    won = (for_ann + for_store).filter(reply => reply.status() == 201)
+    expect won.size == 2
+    expect listed_bookings("/bookings", "id").sorted() == won.map(reply => reply.text_at("id"))
+  })
+}
+
+test "whatever fails, an acknowledged booking is kept, and none that clashes with it" {
+  with_server(() => {
+    for id in ["leeds", "york"] { register(id) }
+    wanted = [("leeds", "ann"), ("york", "ann"), ("leeds", "bob")]
+    replies = simulate(() => tasks.map_index(3, i => book(wanted[i].0, wanted[i].1, 60, 120)))
+    for reply in replies {
+      if reply.end is :status(201) {
+        expect listed_bookings("/bookings", "id").has(reply.text_at("id"))
+      }
+    }
+
+    for field in ["store", "technician"] {
+      taken = listed_bookings("/bookings", field)
+      expect Set.of(taken).size == taken.size
+    }
   })
 }

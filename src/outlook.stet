@@ -286,6 +286,14 @@ fn stop_at(state: State, id: Str, store: Store, now: Moment) -> Stop? {
   Stop { visit, summary: summary(id, store, projected, now) }
 }
 
+pub fn is_on_visit_list(state: State, id: Str, now: Moment) -> Bool {
+  claim result
+    == (state.stores.row(id) is some(store) and stop_at(state, id, store, now) is not none)
+
+  state.stores.get(id) is some(store)
+    and visits.needed(backlog_of(state, id, store, now)) is not none
+}
+
 fn ranked_stops(state: State, now: Moment) -> List<Stop> {
   // The list has each store that needs a visit, once, and no other.
   claim every id: Text {

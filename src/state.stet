@@ -194,6 +194,7 @@ pub data Booking { store: Text, slot: Slot, booked_by: Text, ending: Ending? = n
 pub data BookingIndexes {
   store: store.Index<Text>,
   open_at: store.Index<Text>,
+  open: store.Index<(Moment, Text)>,            // by arrival and store
   open_for: store.Index<(Text, Moment, Text)>,  // by technician, arrival and store
 }
 
@@ -202,6 +203,7 @@ BookingIndexes is store.Indexes<Text, Booking> {
     @store.add(booking.store)
     if booking.ending is none {
       @open_at.add_unique(booking.store)
+      @open.add((booking.slot.arrives_at, booking.store))
       @open_for.add((booking.slot.technician, booking.slot.arrives_at, booking.store))
     }
   }
