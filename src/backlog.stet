@@ -6,8 +6,9 @@ import ./state { are_in_order, Batch, Kind, Store }
 // What becomes of a job if the store follows the sending order.
 pub data Forecast { job: Job, arrives_at: Int?, will_be_late: Bool, will_be_overwritten: Bool }
 
-// Records that have piled up since the store was last heard from, and have no numbers yet.
-pub data Unreported { bytes: Int, deadline: Int, overwritten_at: Int? }
+// Records that have piled up since the store was last heard from, and have no numbers yet. They
+// grow by `speed` bytes a second.
+pub data Unreported { bytes: Int, speed: Int, deadline: Int, overwritten_at: Int? }
 
 pub data Backlog {
   is_silent: Bool,
@@ -199,6 +200,17 @@ pub fn project(store: Store, rows: Rows, now: Moment) -> Backlog {
       )
   }
 
+  // They pile up as fast as they're written, less what a link that's known to work can send.
+  claim if result.unreported is some(records) {
+    records.speed
+      == write_rate(store)
+        - if not result.is_silent and store.reading is some(reading) {
+          reading.link_bytes_per_second
+        } else {
+          0
+        }
+  }
+
   is_silent = store.is_silent(now)
   link = Link { now: now.seconds(), speed: if is_silent { 0 } else { store.spare_speed() } }
   (jobs, listed_bytes) = jobs_of(store, rows)
@@ -320,6 +332,7 @@ fn unreported(store: Store, listed_bytes: Int, now: Moment) -> Unreported? {
   since = store.heard_at().seconds()
   Unreported {
     bytes: (written - sent) * max(now.seconds() - since, 0),  // A store's clock may be ahead.
+    speed: written - sent,
     deadline: since + store.settings.deliver_within_seconds.shortest(),
     overwritten_at: overwritten_at(store, listed_bytes),
   }

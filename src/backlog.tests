@@ -86,7 +86,8 @@ test "a store goes silent after 15 minutes, and keeps writing" {
   backlog = project(store, three_batches(), at(1_901))
   expect backlog.is_silent and backlog.is_estimated
   expect backlog.order.map(each => each.job.deadline) == [14_900, 43_700, 86_900]
-  expect backlog.unreported == Unreported { bytes: 9_010, deadline: 15_400, overwritten_at: 51_345 }
+  expect backlog.unreported
+    == Unreported { bytes: 9_010, speed: 10, deadline: 15_400, overwritten_at: 51_345 }
 }
 
 test "records pile up behind a link that's slower than they're written" {

@@ -974,7 +974,7 @@ fn set_up_store(name: Str) -> Customer {
     staff: [staff(), headquarters()],
     staff_only: [
       "GET /stores", "PUT /stores/:id", "/stores/:id/key", "/stores/:id/receipts", "/visits",
-      "/stores/:id/bookings", "/bookings/*",
+      "/stores/:id/bookings", "/bookings/*", "/stores/:id/cost",
     ],
   }
 }
@@ -1274,6 +1274,43 @@ fn ModelStore.check_backlog(self, order: [Int]) {
   expect (reply.json_at("visit") != "null") == needs_visit
 }
 
+// What's harmed before `until`, given each batch's limit and that of the unreported records.
+fn model_harm(
+  all: [ModelForecast],
+  limit: fn(ModelForecast) -> Int?,
+  pile_speed: Int,
+  pile_limit: Int?,
+  until: Int,
+) -> Harm {
+  kinds = all
+    .filter(each => each.misses(limit(each)) and (limit(each) else until) < until)
+    .map(each => each.batch.kind else "unlisted")
+  Harm {
+    payment: kinds.count(kind => kind == "payment"),
+    stock: kinds.count(kind => kind == "stock"),
+    sales: kinds.count(kind => kind == "sales"),
+    unlisted: kinds.count(kind => kind == "unlisted"),
+    unreported_bytes: pile_speed * max(until - (pile_limit else until), 0),
+  }
+}
+
+fn ModelStore.check_cost(self, order: [Int], asked: Moment) {
+  now = Clock.now()
+  (shown, all) = (cost_until(@id, asked), @forecasts(order, now))
+  until = max(asked, now).seconds()
+  speed = max(@write_speed() - if @is_silent(now) { 0 } else { @latest.link_bytes_per_second }, 0)
+  expect shown.until.seconds() == until
+  expect shown.is_estimated == (@is_silent(now) or all.any(each => each.batch.kind is none))
+  expect shown.late == model_harm(all, each => some(each.deadline), speed, @heard_at() + 600, until)
+  expect shown.overwritten == model_harm(
+    all,
+    each => each.overwritten_at,
+    speed,
+    @overwritten_at(@batches.size + 1),
+    until,
+  )
+}
+
 test "valid reports and receipts are taken, and the replies agree with a plain model" (seed: u32) {
   set_time_limit(5m)
   with_server(() => {
@@ -1300,6 +1337,8 @@ test "valid reports and receipts are taken, and the replies agree with a plain m
         store.send_settings(is_closed: rng.below(2) == 0)
         store.check_backlog(store.check_order())
       }
+
+      store.check_cost(sending_order(store.id), now + (rng.below(6_000) - 500) * 1s)
     }
   })
 }
@@ -1676,6 +1715,83 @@ test "whatever fails, an acknowledged booking is kept, and none that clashes wit
     for field in ["store", "technician"] {
       taken = listed_bookings("/bookings", field)
       expect Set.of(taken).size == taken.size
+    }
+  })
+}
+
+data Harm is Json {
+  payment: Int = 0,
+  stock: Int = 0,
+  sales: Int = 0,
+  unlisted: Int = 0,
+  unreported_bytes: Int = 0,
+}
+
+data ShownCost is Json { until: Moment, is_estimated: Bool, late: Harm, overwritten: Harm }
+
+fn cost_until(id: Str, until: Moment) -> ShownCost {
+  json.decode_strict<ShownCost>(staff().get("/stores/{id}/cost?until={until}").body)
+}
+
+test "the cost of waiting counts what's late or overwritten in a second before then" {
+  with_server(() => {
+    add_store("leeds", filling_up())
+    nothing = `{"payment":0,"stock":0,"sales":0,"unlisted":0,"unreported_bytes":0}`
+    expect staff().get("/stores/leeds/cost?until=2027-03-01T09:30:00Z").body
+      == `{"until":"2027-03-01T09:30:00.000Z","is_estimated":true,"late":`
+        + nothing
+        + `,"overwritten":`
+        + nothing
+        + "}"
+    expect cost_until("leeds", at(30) + 999ms).late == Harm {}
+
+    late = Harm { payment: 1, unlisted: 1 }
+    expect cost_until("leeds", at(30) + 1s).late == late
+    expect cost_until("leeds", at(60))
+      == ShownCost { until: at(60), is_estimated: true, late, overwritten: Harm {} }
+
+    in_five_hours = cost_until("leeds", at(300))
+    expect in_five_hours.late == Harm { ..late, unreported_bytes: 360_000 }
+    expect in_five_hours.overwritten == Harm { ..late, sales: 1, unreported_bytes: 1_080_000 }
+
+    set_closed("leeds", true)
+    expect cost_until("leeds", at(300)) == ShownCost { ..in_five_hours, late, overwritten: Harm {} }
+  })
+}
+
+test "a cost needs a time within 30 days, and a past one counts as now" {
+  with_server(() => {
+    add_store("leeds", filling_up())
+    for query in ["", "?until=", "?until=soon", "?until={at(30 * 1_440) + 1s}"] {
+      expect staff().get("/stores/leeds/cost{query}").status() == 400
+    }
+
+    expect cost_until("leeds", at(30 * 1_440)).late.sales == 1
+    expect staff().get("/stores/york/cost?until={at(60)}").status() == 404
+
+    wait(45m)
+    for past in [at(0), Moment.from_seconds(-1)] {
+      shown = cost_until("leeds", past)
+      expect shown.until.seconds() == at(45).seconds() and shown.late.payment == 1
+    }
+  })
+}
+
+test "headquarters and a store's own key are refused by every route for bookings and costs" {
+  with_server(() => {
+    add_store("leeds", filling_up())
+    (id, body) = (book("leeds", "ann", 60, 120).text_at("id"), slot("bob", at(30), at(90)))
+    for caller in [headquarters(), server_of("leeds")] {
+      for reply in [
+        caller.post("/stores/leeds/bookings", body),
+        caller.put("/bookings/{id}", body),
+        caller.post("/bookings/{id}/end", `{"outcome":"fixed"}`),
+        caller.get("/bookings"),
+        caller.get("/stores/leeds/bookings"),
+        caller.get("/stores/leeds/cost?until={at(60)}"),
+      ] {
+        expect reply.status() == 403
+      }
     }
   })
 }

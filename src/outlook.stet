@@ -6,10 +6,11 @@ import server/http { Request, Staff }
 import server/verbs { Verbs }
 import ./access { Viewer }
 import ./backlog { Backlog, Forecast }
+import ./cost { Cost }
 import ./ledger { covers, are_apart, Number, Range }
 import ./packed { Packed }
 import ./rounds
-import ./state { database, Kind, State, Store }
+import ./state { database, Kind, State, Store, StoreId }
 import ./visits { Visit }
 
 pub fn add_routes(edit router: http.Router<Text>) {
@@ -19,6 +20,7 @@ pub fn add_routes(edit router: http.Router<Text>) {
     group => group.read("GET /stores/:id/backlog", show_backlog),
   )
   router.read("GET /stores/:id/sending-order", show_order)
+  router.read("GET /stores/:id/cost", show_cost)
 
   // As a stream, the list takes neither the slots nor the memory for bodies that reports need. A
   // `time_limit` here would cut slow readers off, so `rounds.share` limits the time to make it.
@@ -230,6 +232,19 @@ pub fn order_view(state: State, id: Str, limit: HeadSize, now: Moment) -> Order 
     waiting_batches: projected.order.size,
     batches: projected.order.first_items(limit).map(entry),
   }
+}
+
+const max_wait = 30 * 24h
+
+data Wait is http.Query { until: Moment }
+
+fn show_cost(_: Staff<Text>, request: Request, id: StoreId, wait: Wait) -> Cost {
+  now = Clock.now()
+  if wait.until - now > max_wait { fail error.bad_request("until is over 30 days ahead") }
+
+  database.read(request, state => {
+    cost.of_waiting(backlog_of(state, id, error.found(state.stores.get(id)), now), wait.until, now)
+  })
 }
 
 data Visits is Json { visits: List<Summary> }
