@@ -6,12 +6,13 @@ import server/http { Request, Staff }
 import server/verbs { Verbs }
 import ./access { Viewer }
 import ./backlog { Backlog, Forecast }
+import ./bookings { BookingView }
 import ./cost { Cost }
 import ./ledger { covers, are_apart, Number, Range }
 import ./packed { Packed }
 import ./rounds
 import ./state { database, Kind, State, Store, StoreId }
-import ./visits { Visit }
+import ./visits { Dispatch, Visit }
 
 pub fn add_routes(edit router: http.Router<Text>) {
   // Writing a million overwritten ranges takes nearly all of the default CPU time.
@@ -247,7 +248,46 @@ fn show_cost(_: Staff<Text>, request: Request, id: StoreId, wait: Wait) -> Cost 
   })
 }
 
-data Visits is Json { visits: List<Summary> }
+// Who's going to a store, and what it loses before they come.
+data Plan { booking: BookingView?, cost: Cost, dispatch: Dispatch }
+Plan is Json { writes_null = true }
+
+const unbooked_wait = 24h
+
+fn plan(
+  state: State,
+  id: Str,
+  store: Store,
+  projected: Backlog,
+  visit: Visit,
+  now: Moment,
+) -> Plan {
+  claim result.cost
+    == cost.of_waiting(projected, result.booking?.slot.value.arrives_at else (now + 24h), now)
+
+  // A store that's shown as booked loses nothing while its technician is still to come.
+  claim if visits.needed(projected) == visit
+      and result.dispatch is :booked
+      and result.cost.until > now {
+    lost = result.cost.overwritten
+    lost.payment == 0
+      and lost.stock == 0
+      and lost.sales == 0
+      and lost.unlisted == 0
+      and lost.unreported_bytes == 0
+  }
+
+  open = state.open_booking(id)
+  slot = open.map(((_, booking)) => booking.slot)
+  Plan {
+    booking: open.map(((key, booking)) => bookings.view(key, booking)),
+    cost: cost.of_waiting(projected, slot?.arrives_at else (now + unbooked_wait), now),
+    dispatch: visit.dispatch(store, slot, state.last_booking(id)?.ending, now),
+  }
+}
+
+data StopView is Json { summary: format.Flat<Summary>, plan: format.Flat<Plan> }
+data Visits is Json { visits: List<StopView> }
 
 fn list_visits(_: Staff<Text>, edit out: http.Stream, request: Request) {
   rounds.share(
@@ -262,12 +302,16 @@ fn list_visits(_: Staff<Text>, edit out: http.Stream, request: Request) {
 fn make_list(request: Request) -> Frozen<Packed> {
   now = Clock.now()
   database.read(request, state => {
-    list = Visits { visits: ranked_stops(state, now).map(stop => stop.summary) }
+    list = Visits { visits: ranked_stops(state, now).map(stop => stop.view()) }
     Frozen.of(Packed(json.encode(list)))
   })
 }
 
-data Stop { visit: Visit, summary: Summary }
+data Stop { visit: Visit, summary: Summary, plan: Plan }
+
+fn Stop.view(self) -> StopView {
+  StopView { summary: format.Flat(@summary), plan: format.Flat(@plan) }
+}
 
 // Urgent visits come first, by their first loss, and then the rest, by when they're needed. Ties go
 // by id.
@@ -298,7 +342,11 @@ fn stop_at(state: State, id: Str, store: Store, now: Moment) -> Stop? {
 
   projected = backlog_of(state, id, store, now)
   visit = try visits.needed(projected)
-  Stop { visit, summary: summary(id, store, projected, now) }
+  Stop {
+    visit,
+    summary: summary(id, store, projected, now),
+    plan: plan(state, id, store, projected, visit, now),
+  }
 }
 
 pub fn is_on_visit_list(state: State, id: Str, now: Moment) -> Bool {

@@ -319,6 +319,23 @@ pub fn State.add_unlisted(
   }
 }
 
+// Returns a store's open booking, with its id.
+pub fn State.open_booking(self, id: Str) -> (Text, Booking)? {
+  claim match result {
+    some((key, booking)) =>
+      @bookings.row(key) == some(booking) and booking.store == id and booking.ending is none
+    none => every key: Text {
+      if @bookings.row(key) is some(booking) { booking.store != id or booking.ending is not none }
+    }
+  }
+
+  @bookings.find(it => it.open_at, id)
+}
+
+pub fn State.last_booking(self, id: Str) -> Booking? {
+  @bookings.all_with_key(it => it.store, id).reversed().limit(1).values().first()
+}
+
 pub const database = saved_state.Database<State>.new()
 
 pub State is saved_state.Stored {

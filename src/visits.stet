@@ -1,5 +1,6 @@
 // Decides which stores need a technician, and in what order. Times are whole seconds since 1970.
 import ./backlog { arrives_by, Backlog, Forecast }
+import ./state { Ending, Slot, Store }
 
 // Overwriting can't be undone, so a store that's this close to it comes before any that's only
 // late.
@@ -96,4 +97,40 @@ fn earlier(so_far: Int?, time: Int) -> Int { min(so_far else time, time) }
 // when they're needed.
 pub fn Visit.rank(self) -> (Int, Int) {
   if @is_urgent and @first_loss_at is some(loss) { (0, loss) } else { (1, @needed_by) }
+}
+
+pub type Dispatch = overdue | booked_too_late | booked | awaiting_report | unbooked
+
+// `open` is the store's open booking, and `last` is how its last booking ended.
+pub fn Visit.dispatch(self, store: Store, open: Slot?, last: Ending?, now: Moment) -> Dispatch {
+  claim (result is :overdue) == (open is some(slot) and slot.leaves_at < now)
+  claim (result is :booked_too_late)
+    == (open is some(slot)
+      and now <= slot.leaves_at
+      and now < slot.arrives_at
+      and @first_loss_at is some(loss)
+      and loss < slot.arrives_at.seconds())
+  claim (result is :awaiting_report | :unbooked) == (open is none)
+  claim (result is :awaiting_report)
+    == (open is none
+      and last is some(ending)
+      and ending.outcome is :fixed
+      and now - ending.ended_at <= store.settings.silent_after_seconds * 1s
+      and not (store.reading is some(reading) and reading.taken_at > ending.ended_at))
+
+  if open is some(slot) {
+    if now > slot.leaves_at { return :overdue }
+
+    misses_loss = @first_loss_at is some(loss) and slot.arrives_at.seconds() > loss
+    return if slot.arrives_at > now and misses_loss { :booked_too_late } else { :booked }
+  }
+
+  ending = last else return :unbooked
+  is_recent = now - ending.ended_at <= store.settings.silent_after_seconds * 1s
+  has_reported = store.reading is some(reading) and reading.taken_at > ending.ended_at
+  if ending.outcome is :fixed and is_recent and not has_reported {
+    :awaiting_report
+  } else {
+    :unbooked
+  }
 }
