@@ -459,8 +459,8 @@ test "the extremes of time, space and speed can be shown" {
 }
 
 // Returns each store on the visit list, with why it's there.
-fn visit_list() -> List<Text> {
-  reply = staff().get("/visits")
+fn visit_list(query: Str = "") -> List<Text> {
+  reply = staff().get("/visits{query}")
   List.filled_by(reply.int_at("visits.size"), i => {
     "{reply.text_at("visits.{i}.store")} {reply.text_at("visits.{i}.visit.cause")}"
   })
@@ -1679,7 +1679,8 @@ test "a booking stays open when its store recovers, but is no longer needed" {
     expect staff().get("/bookings").json_at("bookings.0") == booked + `,"is_needed":true}`
 
     back = SentReport { ..filling_up(), taken_at: at(1), link_bytes_per_second: 1_000_000 }
-    expect report("leeds", back).status() == 200 and visit_list().is_empty()
+    expect report("leeds", back).status() == 200
+    expect visit_list().is_empty() and visit_list("?unattended=true").is_empty()
     expect staff().get("/bookings").json_at("bookings.0") == booked + `,"is_needed":false}`
   })
 }
@@ -1787,6 +1788,7 @@ test "headquarters and a store's own key are refused by every route for bookings
         caller.put("/bookings/{id}", body),
         caller.post("/bookings/{id}/end", `{"outcome":"fixed"}`),
         caller.get("/bookings"),
+        caller.get("/visits?unattended=true"),
         caller.get("/stores/leeds/bookings"),
         caller.get("/stores/leeds/cost?until={at(60)}"),
       ] {
@@ -1796,11 +1798,14 @@ test "headquarters and a store's own key are refused by every route for bookings
   })
 }
 
-// Returns the `dispatch` of the only store that needs a visit.
+// Returns the `dispatch` of the only store that needs a visit, and checks which lists it's on.
 fn dispatch() -> Text {
   list = staff().get("/visits")
   expect list.int_at("visits.size") == 1
-  list.text_at("visits.0.dispatch")
+  shown = list.text_at("visits.0.dispatch")
+  is_unattended = shown is "overdue" | "booked_too_late" | "unbooked"
+  expect visit_list("?unattended=true") == visit_list().filter(_ => is_unattended)
+  shown
 }
 
 fn listed_cost(list: Reply) -> ShownCost {
@@ -1902,5 +1907,41 @@ test "a store that was fixed is waited for only as long as it may be silent" {
     expect dispatch() == "awaiting_report"
     wait(200ms)
     expect dispatch() == "unbooked"
+  })
+}
+
+test "bookings leave the full list as it was, and the unattended one keeps its order" {
+  with_server(() => {
+    // They lose data in this order, the first in an hour.
+    for i, id in ["york", "hull", "leeds", "ely", "bath"] {
+      add_store(id, SentReport { ..filling_up(), free_bytes: 360_000 + 100 * i })
+    }
+
+    all = visit_list()
+    expect visit_list("?unattended=true") == all
+    expect book("york", "ann", -60, 1).status() == 201
+    expect book("hull", "ann", 30, 60).status() == 201
+    expect end_booking(book("leeds", "bob", 0, 60).text_at("id"), "fixed").status() == 200
+    expect book("bath", "ann", 90, 120).status() == 201
+
+    wait(2m)
+    expect visit_list() == all and visit_list("?unattended=false") == all
+    expect visit_list("?unattended=true") == ["york link_down", "ely link_down", "bath link_down"]
+    expect staff().get("/visits?unattended=maybe").status() == 400
+  })
+}
+
+test "staff who book and look at once each see their own booking, on either list" {
+  with_server(() => {
+    ids = ["bath", "hull", "leeds", "york"]
+    for id in ids { add_store(id, filling_up()) }
+    _ = simulate(only: [], () => tasks.map_index(4, caller => {
+      booked = book(ids[caller], "for-{ids[caller]}", 30, 60)
+      if caller % 2 == 0 {
+        expect staff().get("/visits").json_at("visits.{caller}.booking") == booked.body
+      } else {
+        expect not visit_list("?unattended=true").has("{ids[caller]} link_down")
+      }
+    }))
   })
 }

@@ -10,7 +10,7 @@ import ./bookings { BookingView }
 import ./cost { Cost }
 import ./ledger { covers, are_apart, Number, Range }
 import ./packed { Packed }
-import ./rounds
+import ./rounds { Lists }
 import ./state { database, Kind, State, Store, StoreId }
 import ./visits { Dispatch, Visit }
 
@@ -289,9 +289,12 @@ fn plan(
 data StopView is Json { summary: format.Flat<Summary>, plan: format.Flat<Plan> }
 data Visits is Json { visits: List<StopView> }
 
-fn list_visits(_: Staff<Text>, edit out: http.Stream, request: Request) {
+data Filter is http.Query { unattended: Bool = false }
+
+fn list_visits(_: Staff<Text>, edit out: http.Stream, request: Request, filter: Filter) {
   rounds.share(
-    () => make_list(request),
+    if filter.unattended { :unattended } else { :full },
+    () => make_lists(request),
     list => list.send(edit out),
   ) catch error.Error { status: 504, .. } {
     // The library's words for a handler's 504 are about a write that may have been done.
@@ -299,12 +302,23 @@ fn list_visits(_: Staff<Text>, edit out: http.Stream, request: Request) {
   }
 }
 
-fn make_list(request: Request) -> Frozen<Packed> {
+fn make_lists(request: Request) -> Lists {
   now = Clock.now()
   database.read(request, state => {
-    list = Visits { visits: ranked_stops(state, now).map(stop => stop.view()) }
-    Frozen.of(Packed(json.encode(list)))
+    stops = ranked_stops(state, now)
+    Lists { full: pack(stops), unattended: pack(unattended(stops)) }
   })
+}
+
+fn pack(stops: [Stop]) -> Frozen<Packed> {
+  Frozen.of(Packed(json.encode(Visits { visits: stops.map(stop => stop.view()) })))
+}
+
+fn unattended(stops: [Stop]) -> List<Stop> {
+  claim result
+    == stops.filter(stop => stop.plan.dispatch is :overdue | :booked_too_late | :unbooked)
+
+  stops.filter(stop => stop.plan.dispatch.is_unattended)
 }
 
 data Stop { visit: Visit, summary: Summary, plan: Plan }

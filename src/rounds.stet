@@ -1,6 +1,6 @@
-// Lets callers who want the visit list at the same time share the work of making it, and its
-// memory. It's made in rounds, one at a time. A caller only gets the list of a round that began
-// after they asked, so it has every report and receipt that was acknowledged by then.
+// Lets callers who want a visit list at the same time share the work of making it, and its memory.
+// Both lists are made together, in rounds, one at a time. A caller only gets a list from a round
+// that began after they asked, so it has everything that was acknowledged by then.
 import error
 import semaphore
 import tasks
@@ -8,47 +8,58 @@ import ./packed { Packed }
 
 const time_limit = 30s
 
-// A caller has one from when they ask until they've been sent the list, however that ends.
-pub unique type Ticket { id: Int, wanted_round: Int } cleanup Rounds.leave(id)
+pub type Which = full | unattended
 
-data Unread { round: Int, bytes: Int }
+// They're frozen apart, so that a slow reader of one doesn't keep the other in memory.
+pub data Lists { full: Frozen<Packed>, unattended: Frozen<Packed> }
+
+// A caller has one from when they ask until they've been sent the list, however that ends.
+pub unique type Ticket { id: Int, which: Which, wanted_round: Int } cleanup Rounds.leave(id)
+
+data Unread { round: Int, which: Which, bytes: Int }
 
 pub type Latest {
   max_unread_bytes: Int,
   begun: Int = 0,
   finished: Int = 0,
-  reply: Frozen<Packed>,
+  lists: Lists,
   tickets: Int = 0,
   unread: Map<Int, Unread> = Map(),  // by ticket
 }
 
 pub fn Latest.new(max_unread_bytes: Int) -> Latest {
-  Latest { max_unread_bytes, reply: Frozen.of(Packed("")) }
+  empty = Frozen.of(Packed(""))
+  Latest { max_unread_bytes, lists: Lists { full: empty, unattended: empty } }
 }
 
-fn Latest.join(edit self) -> Ticket {
+fn Latest.join(edit self, which: Which) -> Ticket {
   @tickets += 1
-  Ticket { id: @tickets, wanted_round: @begun + 1 }
+  Ticket { id: @tickets, which, wanted_round: @begun + 1 }
 }
 
 fn Latest.leave(edit self, id: Int) { _ = @unread.swap_remove(id) }
 
 // Returns false if the lists that are still being read leave no room for another.
 fn Latest.begin(edit self) -> Bool {
-  by_round = Map.of(@unread.values(), list => (list.round, list.bytes))
-  if by_round.values().sum() > @max_unread_bytes { return false }
+  sizes = Map.of(@unread.values(), list => ((list.round, list.which), list.bytes))
+  if sizes.values().sum() > @max_unread_bytes { return false }
 
   @begun += 1
   true
 }
 
-fn Latest.finish(edit self, take reply: Frozen<Packed>) { (@finished, @reply) = (@begun, reply) }
+fn Latest.finish(edit self, take lists: Lists) { (@finished, @lists) = (@begun, lists) }
 
 fn Latest.hand_out(edit self, ticket: Ticket) -> Frozen<Packed>? {
   if @finished < ticket.wanted_round { return none }
 
-  @unread[ticket.id] = Unread { round: @finished, bytes: @reply.packed_bytes() }
-  @reply
+  reply = match ticket.which {
+    :full => @lists.full
+    :unattended => @lists.unattended
+  }
+
+  @unread[ticket.id] = Unread { round: @finished, which: ticket.which, bytes: reply.packed_bytes() }
+  reply
 }
 
 pub locked port Rounds = Latest { join, leave, begin, finish, hand_out }
@@ -57,8 +68,8 @@ pub locked port Rounds = Latest { join, leave, begin, finish, hand_out }
 pub locked port Turns = semaphore.Semaphore
 
 // The time limit is on getting the list, and `send` takes as long as its reader does.
-pub fn share(make: fn() -> Frozen<Packed> fails error.Error, send: fn(Packed)) {
-  ticket = Rounds.join()
+pub fn share(which: Which, make: fn() -> Lists fails error.Error, send: fn(Packed)) {
+  ticket = Rounds.join(which)
   reply = tasks.limit_waits(time_limit, () => {
     reply_for(ticket, make) catch e {
       if tasks.cancel_reason() == :timed_out { fail error.new(504) }
@@ -70,7 +81,7 @@ pub fn share(make: fn() -> Frozen<Packed> fails error.Error, send: fn(Packed)) {
 }
 
 // If `make` fails or is canceled, the next caller in line begins another round.
-fn reply_for(ticket: Ticket, make: fn() -> Frozen<Packed> fails error.Error) -> Frozen<Packed> {
+fn reply_for(ticket: Ticket, make: fn() -> Lists fails error.Error) -> Frozen<Packed> {
   semaphore.with_permit(Turns, () => {
     loop {
       if Rounds.hand_out(ticket) is some(reply) { return reply }

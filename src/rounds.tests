@@ -20,25 +20,30 @@ with Chain = Tally {},
   Rounds = Latest(Packed("r").packed_bytes() * 3 / 2),
   Turns = semaphore.Semaphore.new(1)
 
-// A list takes a second to make, and its size is how many reports there were when it was begun.
-fn make_list() -> Frozen<Packed> {
+// A round takes a second, and the full list's size is how many reports there were when it began.
+// The unattended list's is twice that.
+fn make_lists() -> Lists {
   reports = Chain.list()
   _ = Timer.sleep(1s)
-  Frozen.of(Packed("r".repeat(reports)))
+  Lists {
+    full: Frozen.of(Packed("r".repeat(reports))),
+    unattended: Frozen.of(Packed("ru".repeat(reports))),
+  }
 }
 
-fn reports_in_list(reading_time: Duration = 0s) -> Int {
+fn reports_in_list(reading_time: Duration = 0s, which: Which = :full) -> Int {
   var reports = -1
-  share(make_list, list => {
+  share(which, make_lists, list => {
     _ = Timer.sleep(reading_time)
-    reports = list.size
+    reports = if which is :full { list.size } else { list.size / 2 }
   })
 
   reports
 }
 
-test "callers who ask during one round all share the next" {
-  _ = tasks.map_index(20, _ => reports_in_list())
+test "callers who ask during one round all share the next, whichever list they want" {
+  _ = Chain.report()
+  tasks.each_index(20, caller => { expect reports_in_list(which: Which.all[caller % 2]) == 1 })
   expect Chain.lists == 2
 }
 
@@ -46,7 +51,7 @@ test "a caller's list has every report that came before they asked" {
   _ = simulate(only: [], () => tasks.map_index(8, caller => {
     _ = Timer.sleep(caller / 2 * 500ms)
     reports = Chain.report()
-    expect reports_in_list() >= reports
+    expect reports_in_list(which: Which.all[caller % 2]) >= reports
   }))
 }
 
@@ -56,7 +61,7 @@ test "those who waited for a round that failed don't get an older list" {
     _ = Chain.report()
     if caller != 1 { return reports_in_list() }
 
-    expect share(() => fail error.new(503, code: "unavailable"), _ => {}) fails error.Error {
+    expect share(:full, () => fail error.new(503, code: "unavailable"), _ => {}) fails error.Error {
       status: 503,
       ..,
     }
@@ -71,6 +76,7 @@ test "a caller gets 504 after 30 seconds, whether making the list or waiting for
   began = Clock.monotonic()
   tasks.each_index(2, _ => {
     expect share(
+      :full,
       () => {
         _ = Timer.sleep(1m)
         fail error.unavailable()
@@ -109,13 +115,24 @@ test "once unread lists fill their memory, callers wait for room, and share the 
   expect Chain.lists == 3
 }
 
+test "the two lists of one round each take their own room" {
+  _ = Chain.report()
+  began = Clock.monotonic()
+  tasks.each_index(4, caller => {
+    // The first caller's round is under way when the next two ask, so they share the second.
+    _ = Timer.sleep([0s, 500ms, 500ms, 5s][caller])
+    _ = reports_in_list(reading_time: [0s, 10s, 20s, 0s][caller], which: Which.all[caller % 2])
+    if caller == 3 { expect 13s <= Clock.monotonic() - began < 14s }
+  })
+}
+
 test "a caller that's stopped while it's being sent the list gives back its room" {
   sim.allow_panics(3)
   _ = Chain.report()
   for _ in 0..3 {
-    expect tasks.isolated(() => share(make_list, _ => panic("stopped"))) fails tasks.StopReport {
-      ..,
-    }
+    expect tasks.isolated(
+      () => share(:full, make_lists, _ => panic("stopped"))
+    ) fails tasks.StopReport { .. }
   }
 
   expect reports_in_list() == 1

@@ -99,7 +99,13 @@ pub fn Visit.rank(self) -> (Int, Int) {
   if @is_urgent and @first_loss_at is some(loss) { (0, loss) } else { (1, @needed_by) }
 }
 
-pub type Dispatch = overdue | booked_too_late | booked | awaiting_report | unbooked
+pub table Dispatch | is_unattended: Bool {
+  overdue          | true
+  booked_too_late  | true
+  booked           | false
+  awaiting_report  | false
+  unbooked         | true
+}
 
 // `open` is the store's open booking, and `last` is how its last booking ended.
 pub fn Visit.dispatch(self, store: Store, open: Slot?, last: Ending?, now: Moment) -> Dispatch {
