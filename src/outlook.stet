@@ -10,7 +10,7 @@ import ./bookings { BookingView }
 import ./cost { Cost }
 import ./ledger { covers, are_apart, Number, Range }
 import ./packed { Packed }
-import ./rounds { Lists }
+import ./rounds { Lists, Which }
 import ./state { database, Kind, State, Store, StoreId }
 import ./visits { Dispatch, Visit }
 
@@ -294,7 +294,7 @@ data Filter is http.Query { unattended: Bool = false }
 fn list_visits(_: Staff<Text>, edit out: http.Stream, request: Request, filter: Filter) {
   rounds.share(
     if filter.unattended { :unattended } else { :full },
-    () => make_lists(request),
+    wanted => make_lists(request, wanted),
     list => list.send(edit out),
   ) catch error.Error { status: 504, .. } {
     // The library's words for a handler's 504 are about a write that may have been done.
@@ -302,11 +302,14 @@ fn list_visits(_: Staff<Text>, edit out: http.Stream, request: Request, filter: 
   }
 }
 
-fn make_lists(request: Request) -> Lists {
+fn make_lists(request: Request, wanted: [Which]) -> Lists {
   now = Clock.now()
   database.read(request, state => {
     stops = ranked_stops(state, now)
-    Lists { full: pack(stops), unattended: pack(unattended(stops)) }
+    Map.of(wanted, which => match which {
+      :full => (which, pack(stops))
+      :unattended => (which, pack(unattended(stops)))
+    })
   })
 }
 

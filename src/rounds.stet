@@ -1,6 +1,6 @@
 // Lets callers who want a visit list at the same time share the work of making it, and its memory.
-// Both lists are made together, in rounds, one at a time. A caller only gets a list from a round
-// that began after they asked, so it has everything that was acknowledged by then.
+// They're made in rounds, one at a time, each of the lists that callers are waiting for. A caller
+// only gets a list from a round that began after they asked, so it has all that was acknowledged.
 import error
 import semaphore
 import tasks
@@ -11,7 +11,7 @@ const time_limit = 30s
 pub type Which = full | unattended
 
 // They're frozen apart, so that a slow reader of one doesn't keep the other in memory.
-pub data Lists { full: Frozen<Packed>, unattended: Frozen<Packed> }
+pub type Lists = Map<Which, Frozen<Packed>>
 
 // A caller has one from when they ask until they've been sent the list, however that ends.
 pub unique type Ticket { id: Int, which: Which, wanted_round: Int } cleanup Rounds.leave(id)
@@ -22,30 +22,32 @@ pub type Latest {
   max_unread_bytes: Int,
   begun: Int = 0,
   finished: Int = 0,
-  lists: Lists,
+  lists: Lists = Map(),
   tickets: Int = 0,
+  waiting: Map<Int, Which> = Map(),  // by ticket
   unread: Map<Int, Unread> = Map(),  // by ticket
 }
 
-pub fn Latest.new(max_unread_bytes: Int) -> Latest {
-  empty = Frozen.of(Packed(""))
-  Latest { max_unread_bytes, lists: Lists { full: empty, unattended: empty } }
-}
+pub fn Latest.new(max_unread_bytes: Int) -> Latest { Latest { max_unread_bytes } }
 
 fn Latest.join(edit self, which: Which) -> Ticket {
   @tickets += 1
+  @waiting[@tickets] = which
   Ticket { id: @tickets, which, wanted_round: @begun + 1 }
 }
 
-fn Latest.leave(edit self, id: Int) { _ = @unread.swap_remove(id) }
+fn Latest.leave(edit self, id: Int) {
+  _ = @waiting.swap_remove(id)
+  _ = @unread.swap_remove(id)
+}
 
-// Returns false if the lists that are still being read leave no room for another.
-fn Latest.begin(edit self) -> Bool {
+// Returns the lists to make, or none if those that are still being read leave no room for more.
+fn Latest.begin(edit self) -> List<Which>? {
   sizes = Map.of(@unread.values(), list => ((list.round, list.which), list.bytes))
-  if sizes.values().sum() > @max_unread_bytes { return false }
+  if sizes.values().sum() > @max_unread_bytes { return none }
 
   @begun += 1
-  true
+  Set.of(@waiting.values()).keys()
 }
 
 fn Latest.finish(edit self, take lists: Lists) { (@finished, @lists) = (@begun, lists) }
@@ -53,11 +55,8 @@ fn Latest.finish(edit self, take lists: Lists) { (@finished, @lists) = (@begun, 
 fn Latest.hand_out(edit self, ticket: Ticket) -> Frozen<Packed>? {
   if @finished < ticket.wanted_round { return none }
 
-  reply = match ticket.which {
-    :full => @lists.full
-    :unattended => @lists.unattended
-  }
-
+  reply = try @lists.get(ticket.which)
+  _ = @waiting.swap_remove(ticket.id)
   @unread[ticket.id] = Unread { round: @finished, which: ticket.which, bytes: reply.packed_bytes() }
   reply
 }
@@ -68,7 +67,7 @@ pub locked port Rounds = Latest { join, leave, begin, finish, hand_out }
 pub locked port Turns = semaphore.Semaphore
 
 // The time limit is on getting the list, and `send` takes as long as its reader does.
-pub fn share(which: Which, make: fn() -> Lists fails error.Error, send: fn(Packed)) {
+pub fn share(which: Which, make: fn([Which]) -> Lists fails error.Error, send: fn(Packed)) {
   ticket = Rounds.join(which)
   reply = tasks.limit_waits(time_limit, () => {
     reply_for(ticket, make) catch e {
@@ -81,13 +80,13 @@ pub fn share(which: Which, make: fn() -> Lists fails error.Error, send: fn(Packe
 }
 
 // If `make` fails or is canceled, the next caller in line begins another round.
-fn reply_for(ticket: Ticket, make: fn() -> Lists fails error.Error) -> Frozen<Packed> {
+fn reply_for(ticket: Ticket, make: fn([Which]) -> Lists fails error.Error) -> Frozen<Packed> {
   semaphore.with_permit(Turns, () => {
     loop {
       if Rounds.hand_out(ticket) is some(reply) { return reply }
 
-      if Rounds.begin() {
-        Rounds.finish(make())
+      if Rounds.begin() is some(wanted) {
+        Rounds.finish(make(wanted))
       } else if tasks.sleep(50ms) is not :woke {
         fail error.new(503, code: "unavailable")
       }

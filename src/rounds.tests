@@ -22,13 +22,13 @@ with Chain = Tally {},
 
 // A round takes a second, and the full list's size is how many reports there were when it began.
 // The unattended list's is twice that.
-fn make_lists() -> Lists {
+fn make_lists(wanted: [Which]) -> Lists {
   reports = Chain.list()
   _ = Timer.sleep(1s)
-  Lists {
-    full: Frozen.of(Packed("r".repeat(reports))),
-    unattended: Frozen.of(Packed("ru".repeat(reports))),
-  }
+  Map.of(wanted, which => {
+    per_report = if which is :full { "r" } else { "ru" }
+    (which, Frozen.of(Packed(per_report.repeat(reports))))
+  })
 }
 
 fn reports_in_list(reading_time: Duration = 0s, which: Which = :full) -> Int {
@@ -47,6 +47,21 @@ test "callers who ask during one round all share the next, whichever list they w
   expect Chain.lists == 2
 }
 
+test "a round makes no list that nobody is waiting for" {
+  tasks.each_index(2, caller => {
+    _ = Timer.sleep(caller * 5s)
+    which = Which.all[caller]
+    share(
+      which,
+      wanted => {
+        expect wanted == [which]
+        make_lists(wanted)
+      },
+      _ => { _ = Timer.sleep(1m) },
+    )
+  })
+}
+
 test "a caller's list has every report that came before they asked" {
   _ = simulate(only: [], () => tasks.map_index(8, caller => {
     _ = Timer.sleep(caller / 2 * 500ms)
@@ -61,7 +76,7 @@ test "those who waited for a round that failed don't get an older list" {
     _ = Chain.report()
     if caller != 1 { return reports_in_list() }
 
-    expect share(:full, () => fail error.new(503, code: "unavailable"), _ => {}) fails error.Error {
+    expect share(:full, _ => fail error.new(503, code: "unavailable"), _ => {}) fails error.Error {
       status: 503,
       ..,
     }
@@ -77,7 +92,7 @@ test "a caller gets 504 after 30 seconds, whether making the list or waiting for
   tasks.each_index(2, _ => {
     expect share(
       :full,
-      () => {
+      _ => {
         _ = Timer.sleep(1m)
         fail error.unavailable()
       },
