@@ -35,9 +35,11 @@ def call(method, path, body=None, token=STAFF, status=200, read=json.loads):
     response = connection.getresponse()
     text = response.read()
     connection.close()
-    route = method + " " + ("store" if method == "PUT" else path.split("?")[0].split("/")[-1])
+    parts = path.split("?")[0].split("/")
+    route = method + " " + (parts[1] if method == "PUT" else parts[-1])
     slowest[route] = max(slowest.get(route, 0), time.monotonic() - began)
-    assert response.status == status, (method, path, response.status, text[:300])
+    allowed = status if isinstance(status, tuple) else (status,)
+    assert response.status in allowed, (method, path, response.status, text[:300])
     return read(text)
 
 
@@ -46,7 +48,9 @@ def register(store, first_number=1):
     call("PUT", f"/stores/{store}", settings, status=201)
 
 
-def report(store, last_number, numbers=(), link=0, size=None, status=200, oldest=None, later=0):
+def report(
+    store, last_number, numbers=(), link=0, size=None, status=200, oldest=None, later=0, free=10**6
+):
     batches = [
         {
             "number": number,
@@ -60,7 +64,7 @@ def report(store, last_number, numbers=(), link=0, size=None, status=200, oldest
         "taken_at": (NOW + timedelta(seconds=later)).isoformat(),
         "last_number": last_number,
         "oldest_on_disk": oldest,
-        "free_bytes": 1_000_000,
+        "free_bytes": free,
         "write_bytes_per_second": 6_000,
         "link_bytes_per_second": link,
         "batches": batches,
@@ -70,6 +74,29 @@ def report(store, last_number, numbers=(), link=0, size=None, status=200, oldest
 
 def confirm(store, numbers, status=200):
     return call("POST", f"/stores/{store}/receipts", {"numbers": numbers}, HEADQUARTERS, status)
+
+
+def slot(technician, minutes):
+    """One minute, that many from now."""
+    arrival, leaving = (NOW + timedelta(minutes=minutes + m) for m in (0, 1))
+    return {
+        "technician": technician,
+        "arrives_at": arrival.isoformat(),
+        "leaves_at": leaving.isoformat(),
+    }
+
+
+def book(store, technician, minutes, status=201):
+    return call("POST", f"/stores/{store}/bookings", slot(technician, minutes), status=status)
+
+
+def all_pages(path):
+    """Returns all of a list of bookings. The path ends in ? or &."""
+    bookings, cursor = [], ""
+    while cursor is not None:
+        page = call("GET", f"{path}limit=1000&from={cursor}")
+        bookings, cursor = bookings + page["bookings"], page["next"]
+    return bookings
 
 
 def in_requests(numbers):

@@ -9,12 +9,13 @@ from collections import Counter
 from concurrent.futures import ThreadPoolExecutor
 from http.client import HTTPConnection
 
-from service import MAX_LISTED, PORT, STAFF, confirm, register, report, slowest, start
+from service import MAX_LISTED, PORT, STAFF, book, call, confirm, register, report, slowest, start
 
-CHAIN_SIZE, CROWD = 3_000, 600
+CHAIN_SIZE, BOOKED, CROWD = 3_000, 1_000, 600
+FULL, UNATTENDED = "/visits", "/visits?unattended=true"
 
 
-def ask():
+def ask(path=FULL):
     """Returns once the reply has begun. Little of it fits in the connection until it's read."""
     connection = HTTPConnection("127.0.0.1", PORT)
     connection.sock = socket.socket()
@@ -22,7 +23,7 @@ def ask():
     connection.sock.settimeout(60)
     connection.sock.connect(("127.0.0.1", PORT))
     headers = {"Authorization": f"Bearer {STAFF}", "Connection": "close"}
-    connection.request("GET", "/visits", headers=headers)
+    connection.request("GET", path, headers=headers)
     return connection.getresponse()
 
 
@@ -30,14 +31,14 @@ def outcome(reply):
     return reply.status, reply.read().count(b'"needed_by"')
 
 
-def read_after(seconds):
-    reply = ask()
+def read_after(seconds, path=FULL):
+    reply = ask(path)
     time.sleep(seconds)
     return outcome(reply)
 
 
 def check_writes_get_in(store):
-    numbers = list(range(3, MAX_LISTED + 3))
+    numbers = list(range(4, MAX_LISTED + 4))
     for write in lambda: report(store, numbers[-1], numbers), lambda: confirm(store, numbers):
         began = time.monotonic()
         write()
@@ -52,10 +53,27 @@ def all_at_once():
         assert set(lists) == {(200, CHAIN_SIZE)}
 
 
+def half_for_each_list():
+    # These come before the disks are full, in 46 hours.
+    for index in range(CHAIN_SIZE - BOOKED, CHAIN_SIZE):
+        book(f"store-{index}", f"technician-{index}", minutes=60)
+
+    with ThreadPoolExecutor(CROWD) as pool:
+        lists = pool.map(read_after, [4] * CROWD, [FULL, UNATTENDED] * (CROWD // 2))
+        time.sleep(2)
+        began = time.monotonic()
+        booking = book("store-3", "ann", minutes=60)
+        assert time.monotonic() - began < 1.5
+        assert booking in [visit["booking"] for visit in call("GET", FULL)["visits"]]
+        assert outcome(ask(UNATTENDED)) == (200, CHAIN_SIZE - BOOKED - 1)
+        check_writes_get_in("store-4")
+        assert list(lists) == [(200, CHAIN_SIZE), (200, CHAIN_SIZE - BOOKED)] * (CROWD // 2)
+
+
 def one_after_another():
     """The list changes between callers, so no two share it. They read in a drawn order."""
     replies = []
-    for last_number in range(3, CROWD + 3):
+    for last_number in range(4, CROWD + 4):
         replies.append((report("store-1", last_number)["owed_batches"], ask()))
         if random.random() < 0.1:
             ask().close()  # This one gives up.
@@ -75,13 +93,14 @@ os.environ["STET_MEMORY"] = "1G"
 server = start()
 try:
     for index in range(CHAIN_SIZE):
-        register(f"store-{index}", first_number=2)
-        report(f"store-{index}", 2, [2])  # a payment
+        register(f"store-{index}", first_number=3)
+        report(f"store-{index}", 3, [3], free=10**9)  # a payment
 
     # The 30 seconds that a call may take don't include reading its reply.
     with ThreadPoolExecutor(1) as pool:
         slowest_reader = pool.submit(read_after, 33)
         all_at_once()
+        half_for_each_list()
         one_after_another()
         assert slowest_reader.result() == (200, CHAIN_SIZE)
 finally:
