@@ -262,13 +262,21 @@ fn plan(
   visit: Visit,
   now: Moment,
 ) -> Plan {
+  proved require visits.needed(projected) == visit
   claim result.cost
     == cost.of_waiting(projected, result.booking?.slot.value.arrives_at else (now + 24h), now)
 
+  // A store is left off the unattended list only if someone is due there, or has just fixed it.
+  claim result.dispatch.is_unattended or any key: Text {
+    state.bookings.row(key) is some(booking) and booking.store == id and match booking.ending {
+      none => now <= booking.slot.leaves_at
+      some(ending) => ending.outcome is :fixed
+        and now <= ending.ended_at + store.settings.silent_after_seconds * 1s
+    }
+  }
+
   // A store that's shown as booked loses nothing while its technician is still to come.
-  claim if visits.needed(projected) == visit
-      and result.dispatch is :booked
-      and result.cost.until > now {
+  claim if result.dispatch is :booked and result.cost.until > now {
     lost = result.cost.overwritten
     lost.payment == 0
       and lost.stock == 0
@@ -277,6 +285,7 @@ fn plan(
       and lost.unreported_bytes == 0
   }
 
+  proof visits.no_loss_comes_before_the_first(projected, visit)
   open = state.open_booking(id)
   slot = open.map(((_, booking)) => booking.slot)
   Plan {
@@ -352,6 +361,10 @@ fn stop_at(state: State, id: Str, store: Store, now: Moment) -> Stop? {
     stop.summary.store == id and (stop.visit.first_loss_at is not none or not stop.visit.is_urgent)
   }
 
+  claim if state.stores.row(id) == some(store) {
+    (result is not none) == is_on_visit_list(state, id, now)
+  }
+
   // A closed store never takes a technician from one that's about to lose data.
   claim if store.settings.is_closed and result is some(stop) {
     not stop.visit.is_urgent and stop.visit.first_loss_at is none
@@ -367,9 +380,6 @@ fn stop_at(state: State, id: Str, store: Store, now: Moment) -> Stop? {
 }
 
 pub fn is_on_visit_list(state: State, id: Str, now: Moment) -> Bool {
-  claim result
-    == (state.stores.row(id) is some(store) and stop_at(state, id, store, now) is not none)
-
   state.stores.get(id) is some(store)
     and visits.needed(backlog_of(state, id, store, now)) is not none
 }
@@ -427,4 +437,21 @@ fn ranked_stops(state: State, now: Moment) -> List<Stop> {
   // The sort is stable, so ties stay in the order of their ids.
   stops.sort_by(stop => stop.visit.rank())
   stops
+}
+
+// Nothing calls this. `ranked_stops` claims that a store's place follows from its visit and its id.
+pub fn bookings_change_no_stop(
+  a: State,
+  b: State,
+  id: Str,
+  store: Store,
+  now: Moment,
+) -> ProofOnly<Bool> {
+  claim result
+
+  (one, other) = (stop_at(a, id, store, now), stop_at(b, id, store, now))
+  proof_only(
+    not identical(a, State { ..b, bookings: a.bookings })
+      or (one?.visit == other?.visit and one?.summary == other?.summary)
+  )
 }

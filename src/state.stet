@@ -333,6 +333,10 @@ pub fn State.open_booking(self, id: Str) -> (Text, Booking)? {
 }
 
 pub fn State.last_booking(self, id: Str) -> Booking? {
+  claim if result is some(booking) {
+    booking.store == id and any key: Text { @bookings.row(key) == some(booking) }
+  }
+
   @bookings.all_with_key(it => it.store, id).reversed().limit(1).values().first()
 }
 

@@ -91,6 +91,29 @@ pub fn needed(projected: Backlog) -> Visit? {
   }
 }
 
+pub proof fn no_loss_comes_before_the_first(projected: Backlog, visit: Visit) {
+  require needed(projected) == visit
+  claim every each in projected.order {
+    if each.will_be_overwritten and each.job.overwritten_at is some(loss) {
+      visit.first_loss_at is some(first) and first <= loss
+    }
+  }
+
+  claim if projected.unreported is some(records) and records.overwritten_at is some(loss) {
+    visit.first_loss_at is some(first) and first <= loss
+  }
+
+  prove every each in projected.order {
+    if each.will_be_overwritten and each.job.overwritten_at is some(loss) {
+      is_loss_at(projected, loss)
+    }
+  }
+
+  prove if projected.unreported is some(records) and records.overwritten_at is some(loss) {
+    is_loss_at(projected, loss)
+  }
+}
+
 fn earlier(so_far: Int?, time: Int) -> Int { min(so_far else time, time) }
 
 // Visits are made in rising order of this: urgent ones by when they lose data, and then the rest by
