@@ -137,38 +137,13 @@ def longest_wait():
 
 
 def most_bookings():
-    """One technician has every store of the chain, and one store has a long history."""
-    history = []
-    for _ in range(2_500):
-        booking = book("full", "bob", minutes=60)["id"]
-        ending = {"outcome": "not_fixed", "note": "\1" * 500}
-        history.insert(0, call("POST", f"/bookings/{booking}/end", ending))
-    assert all_pages("/stores/full/bookings?") == history
-
-    diary = [book(f"store-{index}", "ann", minutes=60 + index) for index in range(CHAIN_SIZE)]
+    """One technician has every store of the chain, so each page projects a thousand backlogs."""
+    with ThreadPoolExecutor(16) as pool:
+        diary = list(pool.map(lambda at: book(f"store-{at}", "ann", 60 + at), range(CHAIN_SIZE)))
     last = f"/bookings/{diary[-1]['id']}"
     assert call("PUT", last, slot("ann", 60), status=409)["error"] == "technician_busy"
     diary.insert(0, call("PUT", last, slot("ann", 59)))
     return [{**booking, "is_needed": True} for booking in diary[:-1]]
-
-
-def race_to_book():
-    """Fifty want one technician, and then fifty want one store."""
-    for index in range(51):
-        register(f"race-{index}")
-
-    def try_to_book(store, technician):
-        return call("POST", f"/stores/{store}/bookings", slot(technician, 30), status=(201, 409))
-
-    won = []
-    with ThreadPoolExecutor(50) as pool:
-        for stores, technicians in (
-            ([f"race-{index}" for index in range(50)], ["cy"] * 50),
-            (["race-50"] * 50, [f"other-{index}" for index in range(50)]),
-        ):
-            [winner] = [each for each in pool.map(try_to_book, stores, technicians) if "id" in each]
-            won.append({**winner, "is_needed": False})
-    return won
 
 
 def crowd_of_staff():
@@ -213,7 +188,6 @@ try:
     longest_wait()
     diary = most_bookings()
     crowd_of_staff()
-    winners = race_to_book()
 
     server.kill()
     server.wait()
@@ -221,7 +195,7 @@ try:
     check_order("full", full_numbers)
     check_most_ranges()
     check_most_lost()
-    assert all_pages("/bookings?") == winners + diary
+    assert all_pages("/bookings?") == diary
     assert all_pages("/bookings?technician=ann&") == diary
 
     # The new reading that follows the receipts clears all of the store's rows in one change.

@@ -15,6 +15,17 @@ CHAIN_SIZE, BOOKED, CROWD = 3_000, 1_000, 600
 FULL, UNATTENDED = "/visits", "/visits?unattended=true"
 
 
+def for_each(indexes, write):
+    """Writes that come together share their wait for the disk."""
+    with ThreadPoolExecutor(16) as pool:
+        list(pool.map(write, indexes))
+
+
+def add_store(index):
+    register(f"store-{index}", first_number=3)
+    report(f"store-{index}", 3, [3], free=10**9)  # a payment
+
+
 def ask(path=FULL):
     """Returns once the reply has begun. Little of it fits in the connection until it's read."""
     connection = HTTPConnection("127.0.0.1", PORT)
@@ -55,8 +66,8 @@ def all_at_once():
 
 def half_for_each_list():
     # These come before the disks are full, in 46 hours.
-    for index in range(CHAIN_SIZE - BOOKED, CHAIN_SIZE):
-        book(f"store-{index}", f"technician-{index}", minutes=60)
+    booked = range(CHAIN_SIZE - BOOKED, CHAIN_SIZE)
+    for_each(booked, lambda index: book(f"store-{index}", f"technician-{index}", minutes=60))
 
     with ThreadPoolExecutor(CROWD) as pool:
         lists = pool.map(read_after, [4] * CROWD, [FULL, UNATTENDED] * (CROWD // 2))
@@ -92,9 +103,7 @@ random.seed(1)
 os.environ["STET_MEMORY"] = "1G"
 server = start()
 try:
-    for index in range(CHAIN_SIZE):
-        register(f"store-{index}", first_number=3)
-        report(f"store-{index}", 3, [3], free=10**9)  # a payment
+    for_each(range(CHAIN_SIZE), add_store)
 
     # The 30 seconds that a call may take don't include reading its reply.
     with ThreadPoolExecutor(1) as pool:
