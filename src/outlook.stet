@@ -263,6 +263,14 @@ fn plan(
   now: Moment,
 ) -> Plan {
   proved require visits.needed(projected) == visit
+  claim match state.open_booking(id) {
+    none => result.booking is none
+    some((key, open)) =>
+      result.booking is some(shown) and shown.id == key and shown.slot.value == open.slot
+  }
+
+  claim result.dispatch
+    == visit.dispatch(store, result.booking?.slot.value, state.last_booking(id)?.ending, now)
   claim result.cost
     == cost.of_waiting(projected, result.booking?.slot.value.arrives_at else (now + 24h), now)
 
