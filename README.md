@@ -1,5 +1,5 @@
 # Store Backlog Deadlines
-An HTTP service that predicts when unsent records on disconnected supermarket servers will become late or be overwritten. Stores report their numbered batches, and headquarters confirms the ones that it has received. Support staff get the missing ranges, a sending order for each store, and a ranked list of necessary visits.
+An HTTP service that predicts when unsent records on disconnected supermarket servers will become late or be overwritten. Stores report their numbered batches, and headquarters confirms the ones that it has received. Support staff get the missing ranges, a sending order for each store, and a ranked list of necessary visits. They book technicians for those, and see what waiting for one costs.
 
 ## Running it
 Build it with `stet build`, and give it `name:token` pairs, separated by commas, for staff and for headquarters:
@@ -28,6 +28,23 @@ It listens on `HOST` (127.0.0.1) and `PORT` (8080), and keeps its data in the fo
     curl -H "$staff" $url/stores/leeds/sending-order  # 3, and then 1
     curl -H "$staff" $url/visits                      # Leeds, whose disk is full in 7 hours
 
+Here's one visit, from booking to end. **Staff must allow for travel themselves.** A technician can be booked to arrive at one store in the second that they leave another.
+
+    in_hours() { date -u -d "$1 hours" +%FT%TZ; }
+    curl -H "$staff" "$url/stores/leeds/cost?until=$(in_hours 8)"  # 1 and 3 are lost by then
+
+    id=$(curl -H "$staff" $url/stores/leeds/bookings --json '{"technician": "ann",
+      "arrives_at": "'$(in_hours 8)'", "leaves_at": "'$(in_hours 9)'"}' | cut -d'"' -f4)
+    curl -H "$staff" "$url/visits?unattended=true"  # Leeds is booked_too_late
+
+    curl -H "$staff" -X PUT $url/bookings/$id --json '{"technician": "ann",
+      "arrives_at": "'$(in_hours 1)'", "leaves_at": "'$(in_hours 2)'"}'
+    curl -H "$staff" "$url/visits?unattended=true"  # Leeds is booked, so this is empty
+    curl -H "$staff" "$url/bookings?technician=ann"
+
+    curl -H "$staff" $url/bookings/$id/end --json '{"outcome": "fixed", "note": "New router"}'
+    curl -H "$staff" $url/visits                    # Leeds is awaiting_report
+
 ## Routes
 | Route | Who | What it does |
 |-|-|-|
@@ -40,7 +57,13 @@ It listens on `HOST` (127.0.0.1) and `PORT` (8080), and keeps its data in the fo
 | `GET /stores/:id/ranges` | the same | The `known`, `received` and `missing` numbers |
 | `GET /stores/:id/backlog` | the same | Totals, the `overwritten` ranges, an estimate of `unreported` records, and the `visit` if it needs one |
 | `GET /stores/:id/sending-order?limit=` | the same | The first 1,000 batches to send, or up to 100,000, each with its forecast |
-| `GET /visits` | staff | The stores that need a technician, in the order to visit them |
+| `GET /visits?unattended=` | staff | The stores that need a technician, in the order to visit them. With `true`, only the unattended ones |
+| `GET /stores/:id/cost?until=` | staff | The harm that's done by then if nobody comes |
+| `POST /stores/:id/bookings` | staff | Books a `technician` from `arrives_at` to `leaves_at` |
+| `PUT /bookings/:id` | staff | Replaces those three in an open booking |
+| `POST /bookings/:id/end` | staff | Ends it with an `outcome` (`fixed`, `not_fixed` or `cancelled`), and an optional `note` of up to 500 bytes |
+| `GET /bookings?technician=&from=&limit=` | staff | The open bookings by arrival, then store. `is_needed` says whether the store is on the visit list |
+| `GET /stores/:id/bookings?from=&limit=` | staff | All of a store's bookings, the last made first |
 | `GET /healthz` | anyone | Whether the server is up |
 
 A store's id has lower-case letters, digits and hyphens. Its settings are `name` and, with their defaults, `deliver_within_seconds` (`{"payment": 14400, "stock": 43200, "sales": 86400}`), `silent_after_seconds` (900), `is_closed` (false) and `first_number` (1).
@@ -59,13 +82,28 @@ A closed store's write speed is taken as 0, so its backlog gets the whole link, 
 
 Reports and receipts are safe to repeat, and can come in any order. Times are RFC 3339, and a projected time of `null` means never. A refusal looks like `{"error": "batch_differs", "message": "…"}`. [NOTES.md](NOTES.md) has the rules behind the projections.
 
+## Bookings and the cost of waiting
+A technician is spelled like a store's id, and isn't registered. `arrives_at` may be past, or up to 30 days ahead. `leaves_at` must be in the future, after `arrives_at`, and within 24 hours of it. Fractions of a second in them are dropped. A booking stays open until staff end it. A clash gets 409 and changes nothing: `booking_ended`, or `store_booked` if the store has another open booking, or else `technician_busy` if the time overlaps another of that technician's.
+
+A cost's `until` is at most 30 days ahead, and a past time counts as now. Its `late` and `overwritten` each count the `payment`, `stock`, `sales` and `unlisted` batches that come to that harm in a second before `until`, and estimate the `unreported_bytes` that do. A batch can count in both.
+
+Each entry of the visit list has its open `booking` or null, and its `cost` until that arrival, or else for 24 hours. Its `dispatch` is the first of these that applies:
+
+| `dispatch` | When | Unattended |
+|-|-|-|
+| `overdue` | The open booking's `leaves_at` has passed | yes |
+| `booked_too_late` | Its arrival is still ahead, and after `first_loss_at` | yes |
+| `booked` | It has an open booking | no |
+| `awaiting_report` | Its last booking ended as `fixed`, at most `silent_after_seconds` ago, and no report was taken after that | no |
+| `unbooked` | Otherwise | yes |
+
 ## Limits
 A report or a receipt gets 409 `too_many_owed`, and changes nothing, if it would do any of these to a store:
 - leave over 100,000 owed batches on its disk, going by `oldest_on_disk` as it would stand afterwards. Overwritten batches stay owed, but don't count here;
 - raise the number that it owes by over 100,000 at once;
 - leave it owing over 1,000,000 in all.
 
-Staff who ask for the visit list together share one compressed copy, and each reader takes about 100 KB more, however long the list is. Those who ask later get a newer copy. If the copies that are still being read ever fill a fifth of the memory, the next callers wait for room, within their 30 seconds, so that reports and receipts are still taken.
+Staff who ask for either visit list together share one compressed copy of it, and each reader takes about 100 KB more, however long the list is. Those who ask later get a newer copy. If the copies that are still being read ever fill a fifth of the memory, the next callers wait for room, within their 30 seconds, so that reports, receipts and bookings are still taken.
 
 The forecasts are only as good as the reports:
 - Stores' servers must measure `free_bytes` as it's defined above, and send `oldest_on_disk` when they overwrite. If one doesn't, a loss can be hidden.
@@ -83,8 +121,9 @@ The proofs cover calls that return, and take it that Stet's store keeps rows as 
 - Only headquarters confirms a batch. No store, receipt or known number is forgotten, an owed batch is never dropped, and a listed one is never redated.
 - Only staff register a store, change its settings or issue its key, and a store changes only its own rows.
 - The time of a store's latest report never goes back or gets over 5 minutes ahead, and headquarters can't move it.
+- Only staff make or change a booking. None is removed, an ended one never changes, and an open one keeps its store and who booked it. A write that changes a booking changes no store or batch.
 
-**Proved for every route, with no check as it runs:** each owed number has a stored batch. That's true of an empty data folder, and every change keeps it true. Data that's already saved isn't examined.
+**Proved for every route, with no check as it runs:** each owed number has a stored batch, a store has at most one open booking, and a technician's open bookings never overlap. Those are true of an empty data folder, and every change keeps them true. Data that's already saved isn't examined.
 
 **Proved of the code that works each one out:**
 - A receipt that's taken confirms exactly the numbers that it names, and makes no higher one known.
@@ -98,7 +137,12 @@ The proofs cover calls that return, and take it that Stet's store keeps rows as 
 - A silent store's backlog is marked as estimated, and none of its batches is forecast to arrive.
 - A visit is called for exactly when records are piling up unreported, or a batch would be overwritten or miss its deadline or its hour to catch up. It's due at the first such loss or deadline.
 - The visit list has each store that needs a visit once, and no other. Those that lose data within 24 hours come first, soonest first, then the rest by when they're due, and ties go by id.
-- What a store's key gets from the four `GET /stores/:id…` routes, refusals included, is the same whatever other stores there are (src/privacy.stet). That trusts sign-in and each handler to pass on the real caller, and says nothing of timing.
+- Whatever bookings there are, a store needs the same visit, with the same figures, and so has the same place on the full list. `is_needed` is true exactly for the stores on that list.
+- The check of a booking's times refuses exactly those outside the limits above. The check for a clash refuses exactly when another open booking has the store, or has the technician for some of the time.
+- A cost counts exactly the batches that are forecast to be late or overwritten before its second, by kind. Its unreported bytes are the speed at which they pile up, times the seconds since their deadline or overwriting. A visit shows its store's open booking, and its cost runs until that arrival, or else for 24 hours.
+- `dispatch` follows the table above, and the unattended list is the full one with just those three kept. A store is left off it only if it has an open booking that hasn't run over, or one that was `fixed` within its `silent_after_seconds`. That it's the last booking that counts is only tested.
+- While a `booked` store's technician is still to come, its cost has nothing overwritten.
+- What a store's key gets from the four `GET` routes that it may call, refusals included, is the same whatever other stores or bookings there are (src/privacy.stet). That trusts sign-in and each handler to pass on the real caller, and says nothing of timing.
 - The two `panic` lines in the scheduler can't be reached. That its arithmetic doesn't overflow is checked at run time, and tested at the extremes.
 
 **Only tested:**
@@ -108,11 +152,12 @@ The proofs cover calls that return, and take it that Stet's store keeps rows as 
 - That the times of overwriting match a real ring's, whichever batches are confirmed.
 - That a less important kind is given up first, against every order of 20,000 small backlogs, and on 1,000 backlogs of up to 100.
 - Sign-in, who may call each route, that a replaced key stops a report that's under way, and that a store learns nothing of another from the replies to its writes. For that, one scene is played with and without the other's data.
+- The order and paging of the lists of bookings, and that a booking is saved as it was given, less its fractions.
 - That acknowledged writes survive races, crashes and disk faults.
-- That staff who ask for the visit list at once all get it, with nothing stale in it, even if they read slowly, while reports and receipts are still taken.
+- That staff who ask for either visit list at once all get it, with nothing stale in it, even if they read slowly, while reports, receipts and bookings are still taken.
 
-test/largest.py runs the largest requests through the built program, and 600 calls for the visit list at once. A store that owes 100,000 batches got its order in 0.2 s. With 3,000 stores that each owe 1,000 batches, the visit list took 0.4 to 0.8 s, and 600 calls at once were all answered within 2 s.
+test/largest.py runs the largest requests through the built program, and 600 calls for the visit list at once. A store that owes 100,000 batches got its order in 0.2 s. With 3,000 stores that each owe 1,000 batches, the visit list took 0.4 to 0.8 s, and 600 calls at once were all answered within 2 s. Later runs on a slower machine, with 1,500 such stores, took up to 4.5 s for those. A page of 1,000 bookings at such stores took 0.3 s. test/bookings.py races for bookings, and kills the server.
 
-test/slow-readers.py has 600 slow readers of 3,000 visits, on a server with 1 GB, first all at once and then each with a list of their own. All got the whole list, the server used under 150 MB, and a report of 1,000 batches took 0.01 s meanwhile.
+test/slow-readers.py has 600 slow readers of 3,000 visits, on a server with 1 GB, first all at once, then half for each list with 1,000 stores booked, and then each with a list of their own. All got the whole list, the server used about 150 MB, and a booking or a report of 1,000 batches took under 0.05 s meanwhile.
 
 slow/most-lost.py, which is run by hand, has the costliest stores that owe 1,000,000 batches. Reads took up to 0.5 s, and receipts up to 0.9 s. The slowest report, which clears 300,000 confirmed batches and adds 100,000, took 1.7 s.
