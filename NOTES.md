@@ -1,7 +1,7 @@
 # Notes
 
 ## Open questions about the spec
-- Should a booking that comes after a missed deadline count as too late? For now only overwriting does, as the ticket says. So a store with plenty of disk that's booked for three weeks' time is `booked`, and off the unattended list, while its payments run late. Its `cost` does show them.
+- What should a handover do if `to` is already booked for some of those times? The ticket gives `to` all of `from`'s open bookings, but rule 16 forbids an overlap. For now the whole handover gets 409 `technician_busy`, and staff first have to move or end one of the two bookings. That's so even if both have run over, since they're still open.
 
 ## Rules that must always hold
 1. A batch stays owed until headquarters confirms that exact batch, whatever later ones arrive. Nobody else can confirm it.
@@ -23,6 +23,8 @@
 17. No booking or outcome changes what's owed, any forecast, or the stores on the full visit list and their order.
 18. An acknowledged booking is never lost, and an ended one never changes.
 19. Only staff make, change or see a booking, or see the cost of waiting.
+20. A handover changes nothing in a booking but its technician.
+21. A handover is taken whole or not at all, even if the service crashes.
 
 ## Other rules
 ### Settled by the owner
@@ -37,6 +39,7 @@
 - A store's times are taken as given. A clock that's up to 5 minutes fast makes its deadlines and overwriting look that much later.
 - The first visits go to stores that will overwrite unsent records within 24 hours, soonest first, since that can't be undone. The rest follow by their first missed deadline or loss, whatever the kind, and ties go by id. Travel isn't considered.
 - If the memory for unread visit lists fills, no reader is cut off. New callers wait.
+- Only overwriting makes a booking `booked_too_late`, and a missed deadline doesn't. In a large outage most technicians arrive after some deadline, so the unattended list would never empty.
 
 ### Projections
 - New records take their share of the link, so the backlog gets its speed less the write speed. If that leaves nothing, the backlog never clears.
