@@ -97,6 +97,8 @@ Each entry of the visit list has its open `booking` or null, and its `cost` unti
 | `awaiting_report` | Its last booking ended as `fixed`, at most `silent_after_seconds` ago, and no report was taken after that | no |
 | `unbooked` | Otherwise | yes |
 
+Only overwriting makes a booking too late. **A `booked` store's records may still run late,** and its `cost` shows them.
+
 ## Limits
 A report or a receipt gets 409 `too_many_owed`, and changes nothing, if it would do any of these to a store:
 - leave over 100,000 owed batches on its disk, going by `oldest_on_disk` as it would stand afterwards. Overwritten batches stay owed, but don't count here;

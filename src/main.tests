@@ -1858,6 +1858,14 @@ test "a booking isn't too late once its technician is due, or if nothing will be
   })
 }
 
+test "a store whose payment runs late before its technician comes is booked, and its cost shows it" {
+  with_server(() => {
+    add_store("leeds", filling_up())
+    expect book("leeds", "ann", 45, 120).status() == 201 and dispatch() == "booked"
+    expect listed_cost(staff().get("/visits")).late == Harm { payment: 1, unlisted: 1 }
+  })
+}
+
 test "a booking that has run over still holds its store, until it's moved or ended" {
   with_server(() => {
     add_store("leeds", filling_up())
