@@ -14,6 +14,7 @@ pub fn add_routes(edit router: http.Router<Text>) {
   router.read("GET /stores/:id/bookings", list_history)
   router.write("PUT /bookings/:id", move)
   router.write("POST /bookings/:id/end", end)
+  router.write("POST /handovers", hand_over)
 
   // A page projects up to a thousand stores, so it gets as long as the visit list does.
   router.with(http.Options { cpu: 60s }, group => group.read("GET /bookings", list_open))
@@ -65,6 +66,11 @@ fn checked(given: Slot, now: Moment) -> Slot {
   Slot { technician: given.technician, arrives_at, leaves_at }
 }
 
+// Returns a technician's open bookings with their ids, by arrival and then store.
+fn diary_of(state: State, technician: Str) -> List<(Text, Booking)> {
+  state.bookings.all_by(it => it.open_for).under(technician).to_list()
+}
+
 // Whether an open booking with another id has the store, or has the technician for some of the
 // time.
 spec fn is_in_the_way(state: State, id: Str, wanted: Booking) -> Bool {
@@ -86,7 +92,7 @@ fn check_free(state: State, id: Str, wanted: Booking) {
     fail error.conflict("the store has another open booking", code: "store_booked")
   }
 
-  diary = state.bookings.all_by(it => it.open_for).under(wanted.slot.technician).to_list()
+  diary = diary_of(state, wanted.slot.technician)
   if diary.any(((other_id, other)) => other_id != id and other.slot.overlaps(wanted.slot)) {
     fail error.conflict("the technician is booked for some of that time", code: "technician_busy")
   }
@@ -134,6 +140,49 @@ fn end(caller: Staff<Text>, request: Request, id: Str, given: GivenEnding) -> Re
     booking = Booking { ..still_open(state, id), ending }
     state.bookings.put(id, booking)
     http.json_of(200, view(id, booking))
+  })
+}
+
+data Handover is Json { from: Technician, to: Technician }
+data HandedOver is Json { bookings: List<BookingView> }
+
+// Both diaries are in order of arrival, so a booking that's over before the other diary's next one
+// begins can't overlap any of the rest. One pass matters, since other writes wait for it.
+fn diaries_overlap(ours: [(Text, Booking)], theirs: [(Text, Booking)]) -> Bool {
+  var i = 0, j = 0
+  while i < ours.size and j < theirs.size {
+    (one, other) = (ours[i].1.slot, theirs[j].1.slot)
+    if one.overlaps(other) { return true }
+    if one.leaves_at <= other.arrives_at { i += 1 } else { j += 1 }
+  }
+
+  false
+}
+
+fn reassign(edit state: State, from: Technician, to: Technician) -> HandedOver {
+  if from == to {
+    fail error.bad_request("from and to are the same technician")
+  }
+
+  diary = diary_of(state, from)
+  if diaries_overlap(diary, diary_of(state, to)) {
+    fail error.conflict("the two technicians have bookings that overlap", code: "technician_busy")
+  }
+
+  var bookings = List<BookingView>()
+  for (id, was) in diary {
+    booking = Booking { ..was, slot: Slot { ..was.slot, technician: to } }
+    state.bookings.put(id, booking)
+    bookings.push(view(id, booking))
+  }
+
+  HandedOver { bookings }
+}
+
+fn hand_over(caller: Staff<Text>, request: Request, given: Handover) -> Response {
+  database.write(request, caller, (state, tx) => {
+    access.permit_managing(tx.role)
+    http.json_of(200, reassign(edit state, given.from, given.to))
   })
 }
 

@@ -11,7 +11,7 @@ with scenarios
 
 fn with_server(scene: fn()) {
   tokens: List<Text> = [
-    "STAFF_TOKENS=sam:token-of-sam-for-tests,sue:token-of-sue-for-tests",
+    "STAFF_TOKENS=sam:token-of-sam-for-tests,sue:token-of-sue-for-tests,pat:token-of-pat-for-tests",
     "HEADQUARTERS_TOKENS=hq:token-of-hq-for-tests",
   ]
   scenarios.run(main, settings: tokens, scene)
@@ -969,12 +969,13 @@ fn set_up_store(name: Str) -> Customer {
   expect move_booking(booking, "for-{name}", 30, 90).status() == 200
   expect end_booking(booking, "fixed").status() == 200
   expect book(name, "for-{name}", 60, 120).status() == 201
+  expect handover("for-{name}", "relief-for-{name}").status() == 200
   Customer {
     people: [server],
     staff: [staff(), headquarters()],
     staff_only: [
       "GET /stores", "PUT /stores/:id", "/stores/:id/key", "/stores/:id/receipts", "/visits",
-      "/stores/:id/bookings", "/bookings/*", "/stores/:id/cost",
+      "/stores/:id/bookings", "/bookings/*", "/stores/:id/cost", "/handovers",
     ],
   }
 }
@@ -1787,6 +1788,7 @@ test "headquarters and a store's own key are refused by every route for bookings
         caller.post("/stores/leeds/bookings", body),
         caller.put("/bookings/{id}", body),
         caller.post("/bookings/{id}/end", `{"outcome":"fixed"}`),
+        caller.post("/handovers", `{"from":"ann","to":"bob"}`),
         caller.get("/bookings"),
         caller.get("/visits?unattended=true"),
         caller.get("/stores/leeds/bookings"),
@@ -1795,6 +1797,8 @@ test "headquarters and a store's own key are refused by every route for bookings
         expect reply.status() == 403
       }
     }
+
+    expect stores_of("ann") == ["leeds"]
   })
 }
 
@@ -1951,5 +1955,149 @@ test "staff who book and look at once each see their own booking, on either list
         expect not visit_list("?unattended=true").has("{ids[caller]} link_down")
       }
     }))
+  })
+}
+
+fn handover(from: Str, to: Str) -> Reply {
+  with_token("pat", "token-of-pat-for-tests")
+    .post("/handovers", json.object().put("from", from).put("to", to).finish())
+}
+
+// Whether a handover was taken, and returned exactly these bookings.
+fn hands_over(reply: Reply, expected: List<Text>) -> Bool {
+  reply.status() == 200 and reply.body == `{"bookings":[` + expected.join(",") + "]}"
+}
+
+// Returns the JSON of one of Ann's bookings, with nothing changed but that it's Bob's.
+fn as_bobs(booked: Reply) -> Text {
+  booked.body.replace(`"technician":"ann"`, `"technician":"bob"`)
+}
+
+fn stores_of(technician: Str) -> List<Text> {
+  listed_bookings("/bookings?technician={technician}", "store")
+}
+
+test "a handover changes only the technician, can be repeated, and outlasts a crash" {
+  with_server(() => {
+    for id in ["york", "leeds"] { register(id) }
+    (york, leeds) = (book("york", "ann", 180, 240), book("leeds", "ann", 60, 120))
+    expect hands_over(handover("ann", "bob"), [as_bobs(leeds), as_bobs(york)])
+    expect stores_of("bob") == ["leeds", "york"] and stores_of("ann").is_empty()
+    expect hands_over(handover("ann", "bob"), [])
+
+    scenarios.power_loss()
+    start([])
+    expect stores_of("bob") == ["leeds", "york"] and stores_of("ann").is_empty()
+    expect listed_bookings("/bookings", "booked_by") == ["sam", "sam"]
+    expect staff().get("/stores/york/bookings").json_at("bookings.0") == as_bobs(york)
+  })
+}
+
+test "a handover leaves others' bookings alone, and frees its technician at once" {
+  with_server(() => {
+    for id in ["leeds", "hull", "york", "bath"] { register(id) }
+    leeds = book("leeds", "ann", 60, 120)
+    expect book("hull", "cy", 60, 120).status() == 201
+    expect book("york", "bob", 10_080, 10_140).status() == 201
+    before = staff().get("/bookings?technician=cy").body
+
+    expect hands_over(handover("ann", "bob"), [as_bobs(leeds)])
+    expect stores_of("bob") == ["leeds", "york"]
+    expect staff().get("/bookings?technician=cy").body == before
+    expect book("bath", "ann", 60, 120).status() == 201
+  })
+}
+
+test "an ended booking isn't handed over" {
+  with_server(() => {
+    register("leeds")
+    ended = end_booking(book("leeds", "ann", 0, 60).text_at("id"), "not_fixed")
+    tomorrow = book("leeds", "ann", 1_440, 1_500)
+    expect hands_over(handover("ann", "bob"), [as_bobs(tomorrow)])
+    expect staff().get("/stores/leeds/bookings").json_at("bookings")
+      == "[{as_bobs(tomorrow)},{ended.body}]"
+  })
+}
+
+test "a booking that's under way or has run over is handed over, and the visit lists show it" {
+  (delay, shown) = each((1s, "booked"), (4s, "overdue"))
+  with_server(() => {
+    add_store("leeds", filling_up())
+    booked = staff().post("/stores/leeds/bookings", slot("ann", at(-1), at(0) + 2s))
+    wait(delay)
+    expect dispatch() == shown
+
+    expect hands_over(handover("ann", "bob"), [as_bobs(booked)]) and dispatch() == shown
+    for path in ["/visits", "/visits?unattended={shown == "overdue"}"] {
+      expect staff().get(path).json_at("visits.0.booking") == as_bobs(booked)
+    }
+  })
+}
+
+test "a handover needs two different names, but no bookings" {
+  with_server(() => {
+    register("leeds")
+    expect book("leeds", "ann", 60, 120).status() == 201
+    for (from, to) in [
+      ("ann", "ann"),
+      ("zed", "zed"),
+      ("ann", "Bob!"),
+      ("Ann", "bob"),
+      ("ann", ""),
+    ] {
+      expect handover(from, to).status() == 400
+    }
+
+    for body in [`{"from":"ann"}`, `{"to":"bob"}`, `{"from":"ann","to":null}`] {
+      expect staff().post("/handovers", body).status() == 400
+    }
+
+    for from in ["zed", "an"] { expect hands_over(handover(from, "bob"), []) }
+    expect stores_of("ann") == ["leeds"]
+  })
+}
+
+test "one overlap refuses a whole handover, even a past one, until it's ended" {
+  delay = each(0h, 24h)
+  with_server(() => {
+    for id in ["leeds", "york", "hull"] { register(id) }
+    (leeds, york) = (book("leeds", "ann", 60, 120), book("york", "ann", 180, 240))
+    hull = book("hull", "bob", 239, 300).text_at("id")
+    wait(delay)
+    before = staff().get("/bookings").body
+    expect is_clash(handover("ann", "bob"), "technician_busy")
+    expect staff().get("/bookings").body == before
+
+    expect end_booking(hull, "cancelled").status() == 200
+    expect hands_over(handover("ann", "bob"), [as_bobs(leeds), as_bobs(york)])
+  })
+}
+
+test "a handover's bookings may touch the other technician's, but not overlap them" {
+  (arrival, leaving, status) = each(
+    (0, 60, 200),
+    (120, 180, 200),
+    (240, 300, 200),
+    (0, 61, 409),
+    (119, 180, 409),
+    (120, 181, 409),
+    (180, 240, 409),
+    (200, 210, 409),
+    (130, 290, 409),
+  )
+  with_server(() => {
+    for id in ["bath", "leeds", "york", "ely", "hull"] { register(id) }
+    for booked in [
+      book("bath", "bob", 300, 360),
+      book("leeds", "ann", 60, 120),
+      book("york", "ann", 180, 240),
+      book("ely", "ann", 360, 420),
+      book("hull", "bob", arrival, leaving),
+    ] {
+      expect booked.status() == 201
+    }
+
+    expect handover("ann", "bob").status() == status
+    expect stores_of("bob").size == if status == 200 { 5 } else { 2 }
   })
 }
