@@ -1683,6 +1683,7 @@ test "a booking stays open when its store recovers, but is no longer needed" {
     expect report("leeds", back).status() == 200
     expect visit_list().is_empty() and visit_list("?unattended=true").is_empty()
     expect staff().get("/bookings").json_at("bookings.0") == booked + `,"is_needed":false}`
+    expect handover("ann", "bob").status() == 200 and stores_of("bob") == ["leeds"]
   })
 }
 
@@ -2099,5 +2100,68 @@ test "a handover's bookings may touch the other technician's, but not overlap th
 
     expect handover("ann", "bob").status() == status
     expect stores_of("bob").size == if status == 200 { 5 } else { 2 }
+  })
+}
+
+test "whatever fails, a handover is taken whole or not at all, and can be tried again" {
+  with_server(() => {
+    ids: List<Text> = ["leeds", "york", "hull"]
+    for i, id in ids {
+      register(id)
+      expect book(id, "ann", 60 * i, 60 * i + 60).status() == 201
+    }
+
+    before = staff().get("/bookings").body
+    after = before.replace(`"ann"`, `"bob"`)
+    reply = simulate(() => handover("ann", "bob"))
+    kept = (stores_of("ann"), stores_of("bob"))
+    expect kept == ([], ids) or (kept == (ids, []) and reply.end is not :status(200))
+
+    expect handover("ann", "bob").int_at("bookings.size") == kept.0.size
+    expect staff().get("/bookings").body == after
+  })
+}
+
+test "of two handovers and a booking that want Bob at once, one gets him" {
+  with_server(() => {
+    for id in ["leeds", "york", "hull", "ely", "bath"] { register(id) }
+    for booked in [
+      book("leeds", "ann", 0, 60),
+      book("york", "ann", 60, 120),
+      book("hull", "cy", 60, 120),
+      book("ely", "cy", 120, 180),
+    ] {
+      expect booked.status() == 201
+    }
+
+    replies = simulate(only: [], () => tasks.map_index(3, caller => match caller {
+      0 => handover("ann", "bob")
+      1 => handover("cy", "bob")
+      else => book("bath", "bob", 60, 120)
+    }))
+
+    expected = match replies.map(reply => reply.status()) {
+      [200, 409, 409] => "bob cy bob cy"
+      [409, 200, 409] => "ann bob ann bob"
+      [409, 409, 201] => "ann bob cy ann cy"
+      else => panic("there wasn't exactly one winner")
+    }
+
+    expect listed_bookings("/bookings", "technician").join(" ") == expected
+  })
+}
+
+test "a booking that's ended during a handover stays as it ended" {
+  with_server(() => {
+    register("leeds")
+    id = book("leeds", "ann", 60, 120).text_at("id")
+    replies = simulate(only: [], () => tasks.map_index(2, caller => {
+      if caller == 0 { handover("ann", "bob") } else { end_booking(id, "fixed") }
+    }))
+
+    (handed, ended) = (replies[0], replies[1])
+    expect staff().get("/stores/leeds/bookings").json_at("bookings.0") == ended.body
+    expect handed.int_at("bookings.size")
+      == if ended.text_at("technician") == "bob" { 1 } else { 0 }
   })
 }
