@@ -14,7 +14,9 @@ pub fn add_routes(edit router: http.Router<Text>) {
   router.read("GET /stores/:id/bookings", list_history)
   router.write("PUT /bookings/:id", move)
   router.write("POST /bookings/:id/end", end)
-  router.write("POST /handovers", hand_over)
+
+  // Handing over 100,000 bookings takes about a second, which is all that a change gets by default.
+  router.with(http.Options { cpu: 10s }, group => group.write("POST /handovers", hand_over))
 
   // A page projects up to a thousand stores, so it gets as long as the visit list does.
   router.with(http.Options { cpu: 60s }, group => group.read("GET /bookings", list_open))

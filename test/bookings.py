@@ -1,5 +1,6 @@
 #!/usr/bin/env python3
-# Races for bookings on all of the built server's cores, fills a store's history, and kills it.
+# Races for bookings on all of the built server's cores, fills a store's history, hands over a long
+# diary, and kills it.
 from concurrent.futures import ThreadPoolExecutor
 
 from service import all_pages, book, call, register, slot, slowest, start
@@ -35,15 +36,30 @@ def long_history():
     return history
 
 
+def long_handover():
+    """Ann has a thousand bookings of ten minutes, one after another, and Bob has none."""
+
+    def book_ann(index):
+        register(f"round-{index}")
+        return book(f"round-{index}", "ann", minutes=60 + 10 * index, stay=10)
+
+    with ThreadPoolExecutor(16) as pool:
+        diary = [{**each, "technician": "bob"} for each in pool.map(book_ann, range(1_000))]
+    assert call("POST", "/handovers", {"from": "ann", "to": "bob"}) == {"bookings": diary}
+    assert slowest["POST handovers"] < 1
+    return [{**each, "is_needed": False} for each in diary]
+
+
 server = start()
 try:
     history = long_history()
     winners = race_to_book()
+    handed_over = long_handover()
 
     server.kill()
     server.wait()
     server = start()
-    assert all_pages("/bookings?") == winners
+    assert all_pages("/bookings?") == winners + handed_over
     assert all_pages("/stores/leeds/bookings?") == history
 finally:
     server.kill()

@@ -76,9 +76,9 @@ def confirm(store, numbers, status=200):
     return call("POST", f"/stores/{store}/receipts", {"numbers": numbers}, HEADQUARTERS, status)
 
 
-def slot(technician, minutes):
-    """One minute, that many from now."""
-    arrival, leaving = (NOW + timedelta(minutes=minutes + m) for m in (0, 1))
+def slot(technician, minutes, stay=1):
+    """It lasts `stay` minutes, and begins `minutes` from now."""
+    arrival, leaving = (NOW + timedelta(minutes=minutes + m) for m in (0, stay))
     return {
         "technician": technician,
         "arrives_at": arrival.isoformat(),
@@ -86,8 +86,8 @@ def slot(technician, minutes):
     }
 
 
-def book(store, technician, minutes, status=201):
-    return call("POST", f"/stores/{store}/bookings", slot(technician, minutes), status=status)
+def book(store, technician, minutes, stay=1, status=201):
+    return call("POST", f"/stores/{store}/bookings", slot(technician, minutes, stay), status=status)
 
 
 def all_pages(path):
