@@ -68,8 +68,29 @@ fn checked(given: Slot, now: Moment) -> Slot {
   Slot { technician: given.technician, arrives_at, leaves_at }
 }
 
+spec fn is_open_for(booking: Booking, technician: Str) -> Bool {
+  booking.ending is none and booking.slot.technician == technician
+}
+
+spec fn is_by_arrival(diary: [(Text, Booking)]) -> Bool {
+  every j in 0..diary.size {
+    every i in 0..j { diary[i].1.slot.arrives_at <= diary[j].1.slot.arrives_at }
+  }
+}
+
 // Returns a technician's open bookings with their ids, by arrival and then store.
 fn diary_of(state: State, technician: Str) -> List<(Text, Booking)> {
+  claim is_by_arrival(result)
+  claim every entry in result {
+    state.bookings.row(entry.0) == some(entry.1) and is_open_for(entry.1, technician)
+  }
+
+  claim every id: Text {
+    if state.bookings.row(id) is some(booking) and is_open_for(booking, technician) {
+      any entry in result { entry.0 == id }
+    }
+  }
+
   state.bookings.all_by(it => it.open_for).under(technician).to_list()
 }
 
@@ -151,8 +172,19 @@ data HandedOver is Json { bookings: List<BookingView> }
 // Both diaries are in order of arrival, so a booking that's over before the other diary's next one
 // begins can't overlap any of the rest. One pass matters, since other writes wait for it.
 fn diaries_overlap(ours: [(Text, Booking)], theirs: [(Text, Booking)]) -> Bool {
+  proved require is_by_arrival(ours) and is_by_arrival(theirs)
+  claim result == any one in ours {
+    any other in theirs { one.1.slot.overlaps(other.1.slot) }
+  }
+
   var i = 0, j = 0
   while i < ours.size and j < theirs.size {
+    invariant every a in 0..ours.size {
+      every b in 0..theirs.size {
+        if a < i or b < j { not ours[a].1.slot.overlaps(theirs[b].1.slot) }
+      }
+    }
+
     (one, other) = (ours[i].1.slot, theirs[j].1.slot)
     if one.overlaps(other) { return true }
     if one.leaves_at <= other.arrives_at { i += 1 } else { j += 1 }
@@ -161,7 +193,63 @@ fn diaries_overlap(ours: [(Text, Booking)], theirs: [(Text, Booking)]) -> Bool {
   false
 }
 
+spec fn are_booked_at_once(state: State, technician: Str, colleague: Str) -> Bool {
+  any id: Text {
+    any other_id: Text {
+      state.bookings.row(id) is some(one)
+        and state.bookings.row(other_id) is some(other)
+        and is_open_for(one, technician)
+        and is_open_for(other, colleague)
+        and one.slot.arrives_at < other.slot.leaves_at
+        and other.slot.arrives_at < one.slot.leaves_at
+    }
+  }
+}
+
+fn given_to(booking: Booking, technician: Technician) -> Booking {
+  Booking { ..booking, slot: Slot { ..booking.slot, technician } }
+}
+
 fn reassign(edit state: State, from: Technician, to: Technician) -> HandedOver {
+  claim fails == (from == to or are_booked_at_once(old state, from, to))
+  claim identical(state, State { ..old state, bookings: state.bookings })
+
+  // Only the technician changes, in all of `from`'s open bookings or, if it's refused, in none.
+  claim every id: Text {
+    if succeeds and (old state).bookings.row(id) is some(was) and is_open_for(was, from) {
+      state.bookings.row(id) == some(Booking { ..was, slot: Slot { ..was.slot, technician: to } })
+    } else {
+      state.bookings.row(id) == (old state).bookings.row(id)
+    }
+  }
+
+  // No store is left waiting for someone who isn't coming, or who has to be somewhere else.
+  claim if succeeds {
+    every id: Text {
+      if state.bookings.row(id) is some(booking) { not is_open_for(booking, from) }
+    }
+  }
+
+  claim if (old state).has_no_clash() { state.has_no_clash() }
+
+  // The reply has just the bookings that were handed over, as they now stand.
+  claim if succeeds {
+    every shown in result.bookings {
+      (old state).bookings.row(shown.id) is some(was)
+        and is_open_for(was, from)
+        and state.bookings.row(shown.id) is some(booking)
+        and identical(shown, view(shown.id, booking))
+    }
+  }
+
+  claim if succeeds {
+    every id: Text {
+      if (old state).bookings.row(id) is some(was) and is_open_for(was, from) {
+        any shown in result.bookings { shown.id == id }
+      }
+    }
+  }
+
   if from == to {
     fail error.bad_request("from and to are the same technician")
   }
@@ -172,8 +260,13 @@ fn reassign(edit state: State, from: Technician, to: Technician) -> HandedOver {
   }
 
   var bookings = List<BookingView>()
-  for (id, was) in diary {
-    booking = Booking { ..was, slot: Slot { ..was.slot, technician: to } }
+  for done, (id, was) in diary {
+    invariant bookings.size == done
+    invariant every i in 0..done {
+      identical(bookings[i], view(diary[i].0, given_to(diary[i].1, to)))
+    }
+
+    booking = given_to(was, to)
     state.bookings.put(id, booking)
     bookings.push(view(id, booking))
   }
