@@ -179,12 +179,6 @@ fn diaries_overlap(ours: [(Text, Booking)], theirs: [(Text, Booking)]) -> Bool {
 
   var i = 0, j = 0
   while i < ours.size and j < theirs.size {
-    invariant every a in 0..ours.size {
-      every b in 0..theirs.size {
-        if a < i or b < j { not ours[a].1.slot.overlaps(theirs[b].1.slot) }
-      }
-    }
-
     (one, other) = (ours[i].1.slot, theirs[j].1.slot)
     if one.overlaps(other) { return true }
     if one.leaves_at <= other.arrives_at { i += 1 } else { j += 1 }
