@@ -41,6 +41,7 @@ Here's one visit, from booking to end. **Staff must allow for travel themselves.
       "arrives_at": "'$(in_hours 1)'", "leaves_at": "'$(in_hours 2)'"}'
     curl -H "$staff" "$url/visits?unattended=true"  # Leeds is booked, so this is empty
     curl -H "$staff" "$url/bookings?technician=ann"
+    curl -H "$staff" $url/handovers --json '{"from": "ann", "to": "bob"}'  # Bob goes instead
 
     curl -H "$staff" $url/bookings/$id/end --json '{"outcome": "fixed", "note": "New router"}'
     curl -H "$staff" $url/visits                    # Leeds is awaiting_report
@@ -62,6 +63,7 @@ Here's one visit, from booking to end. **Staff must allow for travel themselves.
 | `POST /stores/:id/bookings` | staff | Books a `technician` from `arrives_at` to `leaves_at` |
 | `PUT /bookings/:id` | staff | Replaces those three in an open booking |
 | `POST /bookings/:id/end` | staff | Ends it with an `outcome` (`fixed`, `not_fixed` or `cancelled`), and an optional `note` of up to 500 bytes |
+| `POST /handovers` | staff | Gives all of the technician `from`'s open bookings to `to` |
 | `GET /bookings?technician=&from=&limit=` | staff | The open bookings by arrival, then store. `is_needed` says whether the store is on the visit list |
 | `GET /stores/:id/bookings?from=&limit=` | staff | All of a store's bookings, the last made first |
 | `GET /healthz` | anyone | Whether the server is up |
@@ -85,6 +87,8 @@ Reports and receipts are safe to repeat, and can come in any order. Times are RF
 ## Bookings and the cost of waiting
 A technician is spelled like a store's id, and isn't registered. `arrives_at` may be past, or up to 30 days ahead. `leaves_at` must be in the future, after `arrives_at`, and within 24 hours of it. Fractions of a second in them are dropped. A booking stays open until staff end it. A clash gets 409 and changes nothing: `booking_ended`, or `store_booked` if the store has another open booking, or else `technician_busy` if the time overlaps another of that technician's.
 
+A handover takes every open booking, even one that's under way, has run over or is no longer needed. Its reply's `bookings` has them as they now stand, by arrival and then store, with no paging. If `from` has none, the list is empty, so a handover is safe to repeat. A missing or badly spelled name, or the same one twice, gets 400. **If any of the bookings overlaps an open one of `to`'s, the handover gets 409 `technician_busy`, and they all stay with `from`.** Move or end one of the two, and try again.
+
 A cost's `until` is at most 30 days ahead, and a past time counts as now. Its `late` and `overwritten` each count the `payment`, `stock`, `sales` and `unlisted` batches that come to that harm in a second before `until`, and estimate the `unreported_bytes` that do. A batch can count in both.
 
 Each entry of the visit list has its open `booking` or null, and its `cost` until that arrival, or else for 24 hours. Its `dispatch` is the first of these that applies:
@@ -104,6 +108,8 @@ A report or a receipt gets 409 `too_many_owed`, and changes nothing, if it would
 - leave over 100,000 owed batches on its disk, going by `oldest_on_disk` as it would stand afterwards. Overwritten batches stay owed, but don't count here;
 - raise the number that it owes by over 100,000 at once;
 - leave it owing over 1,000,000 in all.
+
+A handover has no limit of its own, but has to fit in a request's 256 MiB of memory. One of 100,000 bookings took about a second, while other writes waited. One of 200,000 got `over_memory`, and changed nothing.
 
 Staff who ask for either visit list together share one compressed copy of it, and each reader takes about 100 KB more, however long the list is. Those who ask later get a newer copy. If the copies that are still being read ever fill a fifth of the memory, the next callers wait for room, within their 30 seconds, so that reports, receipts and bookings are still taken.
 
@@ -141,6 +147,7 @@ The proofs cover calls that return, and take it that Stet's store keeps rows as 
 - The visit list has each store that needs a visit once, and no other. Those that lose data within 24 hours come first, soonest first, then the rest by when they're due, and ties go by id.
 - Whatever bookings there are, a store needs the same visit, with the same figures, and so has the same place on the full list. `is_needed` is true exactly for the stores on that list.
 - The check of a booking's times refuses exactly those outside the limits above. The check for a clash refuses exactly when another open booking has the store, or has the technician for some of the time.
+- A handover that's taken gives `to` all of `from`'s open bookings, and changes nothing else in them or in any other row. Its reply has those bookings, as they now stand, and no other. Its checks refuse exactly when the two names are the same or have open bookings that overlap, and then nothing changes.
 - A cost counts exactly the batches that are forecast to be late or overwritten before its second, by kind. Its unreported bytes are the speed at which they pile up, times the seconds since their deadline or overwriting. A visit shows its store's open booking, and its cost runs until that arrival, or else for 24 hours.
 - `dispatch` follows the table above, and the unattended list is the full one with just those three kept. A store is left off it only if it has an open booking that hasn't run over, or one that was `fixed` within its `silent_after_seconds`. That it's the last booking that counts is only tested.
 - While a `booked` store's technician is still to come, its cost has nothing overwritten.
@@ -154,12 +161,12 @@ The proofs cover calls that return, and take it that Stet's store keeps rows as 
 - That the times of overwriting match a real ring's, whichever batches are confirmed.
 - That a less important kind is given up first, against every order of 20,000 small backlogs, and on 1,000 backlogs of up to 100.
 - Sign-in, who may call each route, that a replaced key stops a report that's under way, and that a store learns nothing of another from the replies to its writes. For that, one scene is played with and without the other's data.
-- The order and paging of the lists of bookings, and that a booking is saved as it was given, less its fractions.
-- That acknowledged writes survive races, crashes and disk faults.
+- The order and paging of the lists of bookings, that a handover's reply has each one once and in order, and that a booking is saved as it was given, less its fractions.
+- That acknowledged writes survive races, crashes and disk faults, and that those leave a handover whole or not taken at all.
 - That staff who ask for either visit list at once all get it, with nothing stale in it, even if they read slowly, while reports, receipts and bookings are still taken.
 
-test/largest.py runs the largest requests through the built program, and 600 calls for the visit list at once. A store that owes 100,000 batches got its order in 0.2 s. With 3,000 stores that each owe 1,000 batches, the visit list took 0.4 to 0.8 s, and 600 calls at once were all answered within 2 s. Later runs on a slower machine, with 1,500 such stores, took up to 4.5 s for those. A page of 1,000 bookings at such stores took 0.3 s. test/bookings.py races for bookings, and kills the server.
+test/largest.py runs the largest requests through the built program, and 600 calls for the visit list at once. A store that owes 100,000 batches got its order in 0.2 s. With 3,000 stores that each owe 1,000 batches, the visit list took 0.4 to 0.8 s, and 600 calls at once were all answered within 2 s. Later runs on a slower machine, with 1,500 such stores, took up to 4.5 s for those. A page of 1,000 bookings at such stores took 0.3 s. test/bookings.py races for bookings, hands over 1,000, which takes about 0.01 s, and kills the server.
 
-test/slow-readers.py has 600 slow readers of 3,000 visits, on a server with 1 GB, first all at once, then half for each list with 1,000 stores booked, and then each with a list of their own. All got the whole list, the server used about 150 MB, and a booking or a report of 1,000 batches took under 0.05 s meanwhile.
+test/slow-readers.py has 600 slow readers of 3,000 visits, on a server with 1 GB, first all at once, then half for each list with 1,000 stores booked, and then each with a list of their own. All got the whole list, the server used about 150 MB, and a booking or a report of 1,000 batches took under 0.05 s meanwhile. Run it by `stet test --thorough --scripts`. Without `--thorough`, each list takes ten times as long, so the first readers can be left waiting past their 60 seconds.
 
 slow/most-lost.py, which is run by hand, has the costliest stores that owe 1,000,000 batches. Reads took up to 0.5 s, and receipts up to 0.9 s. The slowest report, which clears 300,000 confirmed batches and adds 100,000, took 1.7 s.
