@@ -147,7 +147,7 @@ The proofs cover calls that return, and take it that Stet's store keeps rows as 
 - The visit list has each store that needs a visit once, and no other. Those that lose data within 24 hours come first, soonest first, then the rest by when they're due, and ties go by id.
 - Whatever bookings there are, a store needs the same visit, with the same figures, and so has the same place on the full list. `is_needed` is true exactly for the stores on that list.
 - The check of a booking's times refuses exactly those outside the limits above. The check for a clash refuses exactly when another open booking has the store, or has the technician for some of the time.
-- A handover that's taken gives `to` all of `from`'s open bookings, and changes nothing else in them or in any other row. Its reply has those bookings, as they now stand, and no other. Its checks refuse exactly when the two names are the same or have open bookings that overlap, and then nothing changes.
+- A handover that's taken gives `to` all of `from`'s open bookings, and changes nothing else in them or in any other row. Its reply is made from those bookings, as they now stand, and no other. That it shows their fields faithfully is only tested. Its checks refuse exactly when the two names are the same or have open bookings that overlap, and then nothing changes.
 - A cost counts exactly the batches that are forecast to be late or overwritten before its second, by kind. Its unreported bytes are the speed at which they pile up, times the seconds since their deadline or overwriting. A visit shows its store's open booking, and its cost runs until that arrival, or else for 24 hours.
 - `dispatch` follows the table above, and the unattended list is the full one with just those three kept. A store is left off it only if it has an open booking that hasn't run over, or one that was `fixed` within its `silent_after_seconds`. That it's the last booking that counts is only tested.
 - While a `booked` store's technician is still to come, its cost has nothing overwritten.
