@@ -123,7 +123,7 @@ The sending order gives up no batch for nothing. One is overwritten only if it c
 It doesn't promise to give up the fewest possible batches. One payment may be kept at the cost of many sales batches, and even within a kind, another order may have fewer late.
 
 ## What's proved, and what isn't
-The proofs cover calls that return, and take it that Stet's store keeps rows as it says. They stop at a reply's values, before those are written as JSON.
+The proofs cover calls that return, and take it that Stet's store keeps rows as it says. They also trust sign-in to say who is calling.
 
 **Proved for every route, and also checked on every write** (`State.rules` in src/state.stet):
 - Only headquarters confirms a batch. No store, receipt or known number is forgotten, an owed batch is never dropped, and a listed one is never redated.
@@ -133,37 +133,38 @@ The proofs cover calls that return, and take it that Stet's store keeps rows as 
 
 **Proved for every route, with no check as it runs:** each owed number has a stored batch, a store has at most one open booking, and a technician's open bookings never overlap. Those are true of an empty data folder, and every change keeps them true. Data that's already saved isn't examined.
 
-**Proved of the code that works each one out:**
+**Proved of the code that works each one out.** That each route calls this code with what was asked, and shows its answer faithfully, is only tested.
 - A receipt that's taken confirms exactly the numbers that it names, and makes no higher one known.
 - A report that's taken makes its numbers known, and stores each owed batch as it was listed. The free space and the speeds are those of the report with the latest `taken_at`, and that's when the store was last heard from. Changing its settings doesn't move that time. A delayed report's `oldest_on_disk` is taken if it's newer than the report that last gave one.
 - A report or a receipt that's taken leaves its store within the three limits on owed batches, and the check of those limits refuses nothing that's within them.
 - Each known number is either received or missing, and no ranges overlap. The `overwritten` ranges have exactly the owed numbers that are no longer on the disk.
 - The sending order has exactly the owed batches that are still on the disk, once each, with their own sizes and deadlines whatever the time is.
-- No other order saves a further batch without losing one, or has a further one on time without losing one or making one late. So if some order loses nothing, or has everything on time, this one does. Here a batch with an hour to catch up is on time within that hour. Which kind is given up first is only tested.
-- A batch is forecast to arrive when the link, less what new records take, has carried it and those ahead of it. It's overwritten when new records have used the free space and the room of the older, listed batches that are stored. A report with new figures drops the confirmed ones, except those up to 100,000 behind the oldest owed batch on the disk. Which ones a receipt drops sooner is only tested. A batch is forecast to be late or lost exactly if it doesn't arrive by its deadline or by then.
+- No other order saves a further batch without losing one, or has a further one on time without losing one or making one late. So if some order loses nothing, or has everything on time, this one does. When a link comes back, a batch that's already late gets an hour to catch up, and here it counts as on time within that hour. Which kind is given up first is only tested.
+- A batch is forecast to arrive when the link, less what new records take, has carried it and those ahead of it. It's forecast to be late exactly if it doesn't arrive by its deadline, and lost exactly if it doesn't arrive by its time of overwriting.
+- That time is when new records have used the free space, and the room of the older, listed batches that are still counted. A report with new figures stops confirmed batches from counting, except in the 100,000 numbers after the oldest owed batch on the disk. That this matches the real disk isn't proved, and the time can be too soon if a receipt overtakes a report ([REVIEWS.md](REVIEWS.md), bug 2).
 - No batch on a closed store's disk is forecast to be overwritten, and its visit is never urgent. Closing or reopening a store leaves an hour to catch up running if there's still speed to spare, and one that closing starts runs from the latest report.
 - A silent store's backlog is marked as estimated, and none of its batches is forecast to arrive.
-- A visit is called for exactly when records are piling up unreported, or a batch would be overwritten or miss its deadline or its hour to catch up. It's due at the first such loss or deadline.
+- A visit is called for exactly when records are piling up unreported, or a batch would be overwritten or late. A late batch that arrives within its hour to catch up needs none. The visit is due at the first such loss or deadline.
 - The visit list has each store that needs a visit once, and no other. Those that lose data within 24 hours come first, soonest first, then the rest by when they're due, and ties go by id.
 - Whatever bookings there are, a store needs the same visit, with the same figures, and so has the same place on the full list. `is_needed` is true exactly for the stores on that list.
 - The check of a booking's times refuses exactly those outside the limits above. The check for a clash refuses exactly when another open booking has the store, or has the technician for some of the time.
-- A handover that's taken gives `to` all of `from`'s open bookings, and changes nothing else in them or in any other row. Its reply is made from those bookings, as they now stand, and no other. That it shows their fields faithfully is only tested. Its checks refuse exactly when the two names are the same or have open bookings that overlap, and then nothing changes.
+- A handover that's taken gives `to` all of `from`'s open bookings, and changes nothing else in them or in any other row. Its reply is made from those bookings, as they now stand, and no other. Its checks refuse exactly when the two names are the same or have open bookings that overlap, and then nothing changes.
 - A cost counts exactly the batches that are forecast to be late or overwritten before its second, by kind. Its unreported bytes are the speed at which they pile up, times the seconds since their deadline or overwriting. A visit shows its store's open booking, and its cost runs until that arrival, or else for 24 hours.
-- `dispatch` follows the table above, and the unattended list is the full one with just those three kept. A store is left off it only if it has an open booking that hasn't run over, or one that was `fixed` within its `silent_after_seconds`. That it's the last booking that counts is only tested.
+- `dispatch` follows the table above, and the unattended list is the full one with just the `overdue`, `booked_too_late` and `unbooked` stores kept. A store that needs a visit is left off it only if it has an open booking that hasn't run over, or one that was `fixed` within its `silent_after_seconds`. That it's the last booking that counts is only tested.
 - While a `booked` store's technician is still to come, its cost has nothing overwritten.
-- What a store's key gets from the four `GET` routes that it may call, refusals included, is the same whatever other stores or bookings there are (src/privacy.stet). That trusts sign-in and each handler to pass on the real caller, and says nothing of timing.
+- What a store's key gets from the four `GET` routes that it may call, refusals included, is the same whatever other stores or bookings there are (src/privacy.stet). That assumes that each of those routes checks whose key it is, which is only tested. It says nothing of timing.
 - The two `panic` lines in the scheduler can't be reached. That its arithmetic doesn't overflow is checked at run time, and tested at the extremes.
 
 **Only tested:**
-- That valid requests are taken, and which refusal a bad one gets.
+- That valid requests are taken, which refusal a bad one gets, and that a store's settings are saved as they were given.
 - The guessed dates and sizes of unlisted batches, the estimate of unreported bytes, the counts, a visit's `cause`, and that replies show the forecasts faithfully. The whole server is compared with a plain model for these.
 - That drawn reports give the same figures and guessed sizes, and no later a guessed deadline, when they're shuffled, repeated and mixed with receipts.
-- That the times of overwriting match a real ring's, whichever batches are confirmed.
+- That the times of overwriting match a real ring's, whichever batches are confirmed, so long as no receipt overtakes a report.
 - That a less important kind is given up first, against every order of 20,000 small backlogs, and on 1,000 backlogs of up to 100.
 - Sign-in, who may call each route, that a replaced key stops a report that's under way, and that a store learns nothing of another from the replies to its writes. For that, one scene is played with and without the other's data.
 - The order and paging of the lists of bookings, that a handover's reply has each one once and in order, and that a booking is saved as it was given, less its fractions.
 - That acknowledged writes survive races, crashes and disk faults, and that those leave a handover whole or not taken at all.
-- That staff who ask for either visit list at once all get it, with nothing stale in it, even if they read slowly, while reports, receipts and bookings are still taken.
+- That staff who ask for either visit list at once all get it, with nothing stale in it, even if they read slowly, while reports, receipts and bookings are still taken. That fails once a list takes over about 15 seconds to make ([REVIEWS.md](REVIEWS.md), bug 1).
 
 test/largest.py runs the largest requests through the built program, and 600 calls for the visit list at once. A store that owes 100,000 batches got its order in 0.2 s. With 3,000 stores that each owe 1,000 batches, the visit list took 0.4 to 0.8 s, and 600 calls at once were all answered within 2 s. Later runs on a slower machine, with 1,500 such stores, took up to 4.5 s for those. A page of 1,000 bookings at such stores took 0.3 s. test/bookings.py races for bookings, hands over 1,000, which takes about 0.01 s, and kills the server.
 
