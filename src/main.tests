@@ -47,6 +47,7 @@ data SentReport is Json {
   taken_at: Moment = at(0),
   last_number: Int,
   oldest_on_disk: Int? = none,
+  oldest_unconfirmed: Int? = none,
   free_bytes: Int = 1_000_000_000,
   write_bytes_per_second: Int = 10,
   link_bytes_per_second: Int = 0,
@@ -874,6 +875,154 @@ test "closing doesn't restart an hour that's running, but reopening can end one"
 
     for is_closed in [false, true] { set_closed("leeds", is_closed) }
     expect visit_list().is_empty() == ends
+  })
+}
+
+// The store writes 1,000 bytes a second, and its link has as much again to spare.
+fn measured(minutes: Int, last_number: Int, free_bytes: Int) -> SentReport {
+  SentReport {
+    taken_at: at(minutes),
+    last_number,
+    free_bytes,
+    write_bytes_per_second: 1_000,
+    link_bytes_per_second: 2_000,
+  }
+}
+
+type Message = report(SentReport) | receipt(Int)
+
+fn deliver(id: Str, messages: [Message]) {
+  for message in messages {
+    reply = match message {
+      :report(sent) => report(id, sent)
+      :receipt(number) => confirm(id, [number])
+    }
+
+    expect reply.status() == 200
+  }
+}
+
+const orders_of_three = [[0, 1, 2], [0, 2, 1], [1, 0, 2], [1, 2, 0], [2, 0, 1], [2, 1, 0]]
+
+// Returns the sending order, with the second after 09:00 in which each batch is overwritten.
+fn overwriting(id: Str) -> List<(Int, Int)> {
+  (order, times) = (sending_order(id), forecast_times(id, "overwritten_at"))
+  List.filled_by(order.size, i => (order[i], times[i] else panic("the store is writing")))
+}
+
+fn loses_only(id: Str, number: Int) -> Bool {
+  forecast_as(id, "will_be_overwritten") == [number] and backlog_at(id, "visit.is_urgent") == "true"
+}
+
+fn loses_nothing(id: Str) -> Bool {
+  forecast_as(id, "will_be_overwritten").is_empty() and backlog_at(id, "visit") == "null"
+}
+
+test "a slow receipt doesn't hide a loss" {
+  arrivals = each(orders_of_three)
+  with_server(() => {
+    first = SentReport {
+      ..measured(-10, 2, 700_000),
+      oldest_unconfirmed: 1,
+      link_bytes_per_second: 3_000,
+      batches: [
+        SentBatch { number: 1, bytes: 1_000_000, created_at: at(-11) },
+        SentBatch { number: 2, kind: "payment", bytes: 1_500_000, created_at: at(-11) },
+      ],
+    }
+
+    second = SentReport { ..measured(0, 2, 1_100_000), oldest_unconfirmed: 2 }
+    messages: List<Message> = [:report(first), :report(second), :receipt(1)]
+    register("leeds")
+    deliver("leeds", [messages[arrivals[0]], messages[arrivals[1]]])
+    if arrivals[2] == 2 {
+      expect ranges("leeds", "missing") == "1-2"
+      expect overwriting("leeds").sorted() == [(1, 1_100), (2, 1_100)]
+    }
+
+    deliver("leeds", [messages[arrivals[2]]])
+    expect overwriting("leeds") == [(2, 1_100)] and forecast_times("leeds", "arrives_at") == [1_500]
+    expect loses_only("leeds", 2) and visit_list() == ["leeds link_too_slow"]
+  })
+}
+
+// With 100,000 bytes free, the payment can be saved only if the sales before it count as room.
+fn payment_behind_sales(first: Int) -> List<SentBatch> {
+  [
+    SentBatch { number: first, bytes: 1_000_000, created_at: at(-1) },
+    SentBatch { number: first + 1, kind: "payment", bytes: 500_000, created_at: at(-1) },
+    SentBatch { number: first + 2, bytes: 590_000, created_at: at(-1) },
+    SentBatch { number: first + 3, bytes: 500_000, created_at: at(-1) },
+  ]
+}
+
+test "an early receipt gives up a payment only if the store had seen it" {
+  (oldest_unconfirmed, is_receipt_first) = (each(1, 2), each(true, false))
+  with_server(() => {
+    sent = SentReport {
+      ..measured(0, 4, 100_000),
+      oldest_unconfirmed,
+      batches: payment_behind_sales(1),
+    }
+
+    messages: List<Message> = [:receipt(1), :report(sent)]
+    register("leeds")
+    deliver("leeds", if is_receipt_first { messages } else { messages.reversed() })
+    if oldest_unconfirmed == 1 {
+      expect overwriting("leeds") == [(2, 1_100), (3, 1_600), (4, 2_190)] and loses_nothing("leeds")
+    } else {
+      expect overwriting("leeds") == [(3, 600), (4, 1_190), (2, 100)] and loses_only("leeds", 2)
+    }
+  })
+}
+
+test "a batch keeps its room until the store has seen it confirmed, even over a crash" {
+  arrivals = each(orders_of_three)
+  with_server(() => {
+    second = SentReport { ..measured(0, 4, 100_000), oldest_unconfirmed: 1 }
+    first = SentReport {
+      ..second,
+      taken_at: at(0) - 30s,
+      free_bytes: 130_000,
+      batches: payment_behind_sales(1),
+    }
+
+    messages: List<Message> = [:report(first), :receipt(1), :report(second)]
+    register("leeds")
+    deliver("leeds", arrivals.map(i => messages[i]))
+    for _ in 0..2 {
+      expect overwriting("leeds") == [(2, 1_100), (3, 1_600), (4, 2_190)] and loses_nothing("leeds")
+      scenarios.power_loss()
+      start([])
+    }
+
+    later = measured(1, 4, 100_000)
+    for oldest_unconfirmed in [6, 0, -1] {
+      expect report("leeds", SentReport { ..later, oldest_unconfirmed }).status() == 400
+    }
+
+    expect report("leeds", SentReport { ..later, oldest_unconfirmed: 5 }).status() == 200
+    expect ranges("leeds", "missing") == "2-4"
+    expect overwriting("leeds").sorted() == [(2, 160), (3, 160), (4, 160)]
+  })
+}
+
+test "only the latest report's oldest_unconfirmed is shown, and it isn't carried over" {
+  with_server(() => {
+    last = 1_000_000_000_000_000
+    settings = json.object().put("name", "Leeds").put("first_number", last).finish()
+    expect staff().put("/stores/leeds", settings).status() == 201
+    for (minutes, given, shown) in [
+      (-2, some(last + 1), "{last + 1}"),
+      (-3, some(last), "{last + 1}"),
+      (0, none, "null"),
+      (-1, some(last), "null"),
+    ] {
+      deliver("leeds", [
+        :report(SentReport { ..measured(minutes, last, 0), oldest_unconfirmed: given }),
+      ])
+      expect staff().get("/stores/leeds").json_at("last_report.oldest_unconfirmed") == shown
+    }
   })
 }
 
