@@ -1194,7 +1194,7 @@ data ModelBatch {
   bytes: Int,
   made_at: Int,
   is_received: Bool = false,
-  takes_room: Bool = true,
+  is_freed: Bool = false,
 }
 
 data ModelStore {
@@ -1259,6 +1259,7 @@ fn ModelStore.send_report(edit self, edit rng: random.Rng, taken_at: Moment) {
       kind,
       bytes: 1 + rng.below(5_000),
       made_at: now - rng.below(1_000),
+      is_freed: false,
     }
 
     listing.push(SentBatch {
@@ -1272,6 +1273,7 @@ fn ModelStore.send_report(edit self, edit rng: random.Rng, taken_at: Moment) {
   sent = SentReport {
     taken_at,
     last_number,
+    oldest_unconfirmed: if rng.below(2) == 0 { none } else { 1 + rng.below(last_number + 1) },
     oldest_on_disk: min((@latest.oldest_on_disk else 1) + rng.below(2), last_number + 1),
     free_bytes: rng.below(20_000),
     write_bytes_per_second: 5 * rng.below(3),
@@ -1288,9 +1290,10 @@ fn ModelStore.send_report(edit self, edit rng: random.Rng, taken_at: Moment) {
     @typical_bytes = listing.sum(batch => batch.bytes).ceil_div(listing.size)
   }
 
+  oldest_owed = @on_disk().first_where(batch => not batch.is_received)?.number
+  free_until = sent.oldest_unconfirmed else oldest_owed else (@batches.size + 1)
   for edit batch in @batches {
-    if not batch.is_received and batch.number >= (sent.oldest_on_disk else 1) { break }
-    batch.takes_room = false
+    if batch.is_received and batch.number < free_until { batch.is_freed = true }
   }
 }
 
@@ -1303,13 +1306,15 @@ fn ModelStore.send_receipt(edit self, edit rng: random.Rng) {
 }
 
 fn ModelStore.on_disk(self) -> List<ModelBatch> {
-  @batches.filter(batch => batch.takes_room and batch.number >= (@latest.oldest_on_disk else 1))
+  @batches.filter(batch => not batch.is_freed and batch.number >= (@latest.oldest_on_disk else 1))
 }
 
 fn ModelStore.overwritten_at(self, number: Int) -> Int? {
   if @write_speed() == 0 { return none }
 
-  older = @on_disk().filter(batch => batch.number < number).sum(batch => batch.bytes)
+  older = @on_disk()
+    .filter(batch => (@latest.oldest_unconfirmed else 1) <= batch.number < number)
+    .sum(batch => batch.bytes)
   @heard_at() + (@latest.free_bytes + older) / @write_speed()
 }
 
@@ -1614,6 +1619,62 @@ test "a batch is overwritten when the ring reaches it, whichever are confirmed" 
         expect seconds_at(order, "batches.{i}.overwritten_at")
           == at(0).seconds() + starts[order.int_at("batches.{i}.number") - 1] / 10
       }
+    }
+  })
+}
+
+// What a store with that ring and headquarters send, in the order that it happens. The store hears
+// of each receipt late, or never, and `starts` ends with where its next batch would go.
+fn draw_messages(batches: [SentBatch], starts: [Int], edit rng: random.Rng) -> List<Message> {
+  var messages = List<Message>(), confirmed = List<Int>(), seen = Set<Int>(), last_number = 0
+  for minutes in -5..=0 {
+    listed_through = if rng.below(4) == 0 { 0 } else { last_number }
+    last_number = if minutes == 0 { 8 } else { min(last_number + rng.below(5), 8) }
+    for number in 1..=last_number {
+      if rng.below(4) == 0 {
+        confirmed.push(number)
+        messages.push(:receipt(number))
+      }
+    }
+
+    seen.extend(confirmed.filter(_ => rng.below(2) == 0))
+    var oldest_unconfirmed = 1
+    while seen.has(oldest_unconfirmed) { oldest_unconfirmed += 1 }
+
+    // A report may come in two parts, and may list batches again.
+    middle = listed_through + rng.below(last_number - listed_through + 1)
+    for part in [batches[listed_through..middle], batches[middle..last_number]] {
+      messages.push(:report(SentReport {
+        taken_at: at(minutes),
+        last_number,
+        oldest_unconfirmed,
+        free_bytes: starts[oldest_unconfirmed - 1] - 600 * minutes,
+        batches: copy part,
+      }))
+    }
+  }
+
+  messages
+}
+
+test "if a store says what it has seen confirmed, the ring is followed in any order" (seed: u32) {
+  set_time_limit(5m)
+  with_server(() => {
+    var rng = random.new(seed)
+    batches = List.filled_by(8, i => {
+      SentBatch { number: i + 1, bytes: 1 + rng.below(5_000), created_at: at(-5) }
+    })
+
+    starts = List.filled_by(9, i => 100_000 + batches[..i].sum(batch => batch.bytes))
+    for index in 0..10 {
+      var messages = draw_messages(batches, starts, edit rng)
+      for _ in 0..rng.below(4) { messages.push(messages[rng.below(messages.size)]) }
+      rng.shuffle(edit messages)
+
+      id = "store-{index}"
+      register(id)
+      deliver(id, messages)
+      for (number, time) in overwriting(id) { expect time == starts[number - 1] / 10 }
     }
   })
 }
