@@ -70,8 +70,9 @@ spec fn is_job_for(store: Store, row: (Int, Batch), job: Job) -> Bool {
   }
 }
 
-// What a batch is known to take up on the disk.
+// What a batch is known to take up on the disk, beyond the store's free space.
 spec fn bytes_on_disk(store: Store, row: (Int, Batch)) -> Int {
+  if store.oldest_unconfirmed() is some(oldest) and row.0 < oldest { return 0 }
   if row.0 >= store.oldest_on_disk() and row.1 is :listed(details) { details.bytes } else { 0 }
 }
 
@@ -223,7 +224,7 @@ pub fn project(store: Store, rows: Rows, now: Moment) -> Backlog {
   }
 }
 
-// Returns the owed batches that are still on the disk, and the bytes that are known to be there.
+// Returns the owed batches that are still on the disk, and the known bytes beyond the free space.
 fn jobs_of(store: Store, rows: Rows) -> (List<Job>, Int) {
   proved require are_in_order(rows)
   claim every row in rows {
@@ -257,7 +258,8 @@ fn jobs_of(store: Store, rows: Rows) -> (List<Job>, Int) {
     }
 
     // A guessed size isn't relied on to put off the overwriting of later batches.
-    if batch is :listed(details) { listed_bytes += details.bytes }
+    is_in_free_space = store.oldest_unconfirmed() is some(oldest) and number < oldest
+    if batch is :listed(details) and not is_in_free_space { listed_bytes += details.bytes }
   }
 
   (jobs, listed_bytes)

@@ -1111,7 +1111,13 @@ test "the ranges and the sending order agree with a plain list of what's owed" (
 fn set_up_store(name: Str) -> Customer {
   register(name)
   server = server_of(name)
-  sent = SentReport { last_number: 3, oldest_on_disk: 1, batches: one_of_each() }
+  sent = SentReport {
+    last_number: 3,
+    oldest_on_disk: 1,
+    oldest_unconfirmed: 1,
+    batches: one_of_each(),
+  }
+
   expect server.post("/stores/{name}/reports", json.encode(sent)).status() == 200
   expect confirm(name, [2]).status() == 200
   booking = book(name, "for-{name}", 60, 120).text_at("id")

@@ -50,6 +50,16 @@ fn apply(edit state: State, id: Str, numbers: [Number]) -> Recorded {
       and now.is_within_quota(was.ledger.owed_in_all())
   }
 
+  // The store may not have heard of it, so it takes away the room of no batch on the disk.
+  claim if succeeds and (old state).stores.row(id) is some(was) {
+    state.stores.row(id) is some(now) and now.reading == was.reading and every number: Int {
+      if number >= was.oldest_on_disk()
+          and (old state).batches.row((id, number)) is some(:listed(_)) {
+        state.batches.row((id, number)) == (old state).batches.row((id, number))
+      }
+    }
+  }
+
   claim if succeeds and (old state).is_valid() { state.is_valid() }
 
   var store = error.found(state.stores.get(id))

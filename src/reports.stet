@@ -7,8 +7,8 @@ import ./access { Reporter }
 import ./backlog { has_speed_to_spare }
 import ./ledger { covers, Number }
 import ./state {
-  database, BatchBytes, Details, DiskBytes, Kind, LastNumber, Reading, Speed, Stamp, State, Store,
-  WriteSpeed,
+  database, BatchBytes, Details, DiskBytes, Kind, LastNumber, NumberOrNext, Reading, Speed, Stamp,
+  State, Store, WriteSpeed,
 }
 
 pub fn add_routes(edit router: http.Router<Text>) {
@@ -25,6 +25,7 @@ data Report is Json {
   taken_at: Moment,
   last_number: LastNumber,
   oldest_on_disk: Number?,
+  oldest_unconfirmed: NumberOrNext?,
   free_bytes: DiskBytes,
   write_bytes_per_second: WriteSpeed,
   link_bytes_per_second: Speed,
@@ -51,6 +52,10 @@ fn check_alone(report: Report, now: Moment) {
 
   if report.oldest_on_disk is some(oldest) and oldest > report.last_number + 1 {
     fail error.bad_request("oldest_on_disk is more than one past last_number")
+  }
+
+  if report.oldest_unconfirmed is some(oldest) and oldest > report.last_number + 1 {
+    fail error.bad_request("oldest_unconfirmed is more than one past last_number")
   }
 
   for batch in report.batches {
@@ -97,6 +102,7 @@ spec fn has_taken_reading(was: Store, report: Report, store: Store) -> Bool {
   reading.taken_at == report.taken_at
     and reading.last_number == report.last_number
     and reading.oldest_on_disk == (report.oldest_on_disk else was.oldest_on_disk())
+    and reading.oldest_unconfirmed == report.oldest_unconfirmed
     and reading.free_bytes == report.free_bytes
     and reading.write_bytes_per_second == report.write_bytes_per_second
     and reading.link_bytes_per_second == report.link_bytes_per_second
@@ -151,12 +157,12 @@ fn apply(edit state: State, id: Str, report: Report, now: Moment) -> Recorded {
   }
 
   // A confirmed batch's room isn't counted again beside a new free space that includes it. One that
-  // is behind an owed batch keeps its room, and so do all if the report changes no figure.
+  // it leaves out keeps its room, and so do all if the report changes no figure.
   claim if succeeds
       and (old state).stores.row(id) is some(was)
       and state.stores.row(id) is some(store) {
     every number: Int {
-      if store.reading == was.reading or store.is_behind_owed(number) {
+      if store.reading == was.reading or store.holds_room(number) {
         (old state).batches.row((id, number)) is none or state.batches.row((id, number)) is not none
       } else {
         not covers(store.ledger.received, number) or state.batches.row((id, number)) is none
@@ -176,6 +182,17 @@ fn apply(edit state: State, id: Str, report: Report, now: Moment) -> Recorded {
   claim if succeeds {
     (old state).stores.row(id) is some(was) and every batch in report.batches {
       covers(was.ledger.received, batch.number) or is_stored(state, id, batch)
+    }
+  }
+
+  // A batch that the store hasn't seen confirmed has a row, even if its receipt came first.
+  claim if succeeds
+      and state.stores.row(id) is some(store)
+      and store.oldest_unconfirmed() is some(oldest) {
+    every batch in report.batches {
+      if oldest <= batch.number < oldest + 100_000 {
+        state.batches.row((id, batch.number)) is not none
+      }
     }
   }
 
@@ -211,7 +228,7 @@ fn apply(edit state: State, id: Str, report: Report, now: Moment) -> Recorded {
 }
 
 spec fn is_freed(store: Store, number: Int) -> Bool {
-  covers(store.ledger.received, number) and not store.is_behind_owed(number)
+  covers(store.ledger.received, number) and not store.holds_room(number)
 }
 
 // Removes the confirmed batches whose room is now part of the store's free space.
@@ -228,7 +245,7 @@ fn remove_freed(edit state: State, id: Str, store: Store) {
 
   rows = state.rows_of(id, store.ledger.first)
   for (number, _) in rows {
-    if store.ledger.is_received(number) and not store.is_behind_owed(number) {
+    if store.ledger.is_received(number) and not store.holds_room(number) {
       state.batches.remove((id, number))
     }
   }
@@ -250,8 +267,14 @@ fn add_listing(edit state: State, id: Str, store: Store, listing: [Listed]) {
     }
   }
 
+  claim if succeeds {
+    every batch in listing {
+      if store.holds_room(batch.number) { state.batches.row((id, batch.number)) is not none }
+    }
+  }
+
   for batch in listing {
-    is_new_room = store.is_behind_owed(batch.number) and not state.batches.has((id, batch.number))
+    is_new_room = store.holds_room(batch.number) and not state.batches.has((id, batch.number))
     if not store.ledger.is_received(batch.number) or is_new_room {
       add_details(edit state, id, batch)
     }
@@ -278,6 +301,7 @@ fn take_reading(edit store: Store, report: Report) {
     taken_at: report.taken_at,
     last_number: report.last_number,
     oldest_on_disk: report.oldest_on_disk else store.oldest_on_disk(),
+    oldest_unconfirmed: report.oldest_unconfirmed,
     free_bytes: report.free_bytes,
     write_bytes_per_second: report.write_bytes_per_second,
     link_bytes_per_second: report.link_bytes_per_second,

@@ -47,6 +47,7 @@ pub type DiskBytes = Int where 0 <= it <= 1_000_000_000_000_000
 pub type Speed = Int where 0 <= it <= 10_000_000_000  // in bytes a second
 pub type WriteSpeed = Int where 0 <= it <= 100_000_000
 pub type LastNumber = Int where 0 <= it <= 1_000_000_000_000_000  // 0 before the first batch
+pub type NumberOrNext = Int where 1 <= it <= 1_000_000_000_000_001
 
 pub data Details { kind: Kind, bytes: BatchBytes, created_at: Moment }
 
@@ -58,15 +59,18 @@ pub type Batch = listed(Details) | unlisted(Moment)
 pub data Stamp { taken_at: Moment, last_number: LastNumber }
 pub Stamp is Ordered
 
-// A store's disk and connection. Each figure is from the latest report that gave it.
-pub data Reading is Json {
+// A store's disk and connection, as its latest report gave them.
+pub data Reading {
   taken_at: Moment,
   last_number: LastNumber,
-  oldest_on_disk: Number,
+  oldest_on_disk: Number,                    // from the latest report that gave it
+  oldest_unconfirmed: NumberOrNext? = none,  // the batch that `free_bytes` runs up to
   free_bytes: DiskBytes,
   write_bytes_per_second: WriteSpeed,
   link_bytes_per_second: Speed,
 }
+
+pub Reading is Json { writes_null = true }
 
 pub data Store {
   settings: Settings,
@@ -114,6 +118,12 @@ pub fn Store.oldest_on_disk(self) -> Number {
   @reading?.oldest_on_disk else @ledger.first
 }
 
+pub fn Store.oldest_unconfirmed(self) -> NumberOrNext? {
+  claim result == if @reading is some(reading) { reading.oldest_unconfirmed } else { none }
+
+  (try @reading).oldest_unconfirmed
+}
+
 const max_owed_on_disk = 100_000   // This bounds the work of a projection.
 const max_newly_owed = 100_000     // A wrong number can't open a vast gap.
 const max_owed_in_all = 1_000_000  // One faulty server can't fill the service.
@@ -149,12 +159,17 @@ pub fn Store.check_quota(self, owed_before: Int) {
   }
 }
 
-// A store's free space ends at the oldest owed batch on its disk, so it leaves out the room of the
-// confirmed batches behind that. The limit bounds the rows that one stuck batch can keep.
-pub fn Store.is_behind_owed(self, number: Int) -> Bool {
-  claim result
-    == ((any older in @oldest_on_disk()..number { @ledger.owes(older) })
-      and not (any older in @oldest_on_disk()..number - 100_000 { @ledger.owes(older) }))
+// Whether a confirmed batch keeps its row, for room that the store's free space leaves out. That
+// ends at `oldest_unconfirmed`, or else is guessed to end at the oldest owed batch on the disk. The
+// limit bounds the rows that one stuck batch can keep.
+pub fn Store.holds_room(self, number: Int) -> Bool {
+  claim result == match @oldest_unconfirmed() {
+    some(oldest) => oldest <= number < oldest + 100_000
+    none => (any older in @oldest_on_disk()..number { @ledger.owes(older) })
+      and not (any older in @oldest_on_disk()..number - 100_000 { @ledger.owes(older) })
+  }
+
+  if @oldest_unconfirmed() is some(oldest) { return oldest <= number < oldest + max_owed_on_disk }
 
   @ledger.first_owed_from(@oldest_on_disk()) is some(oldest)
     and oldest < number <= oldest + max_owed_on_disk
