@@ -1026,6 +1026,46 @@ test "only the latest report's oldest_unconfirmed is shown, and it isn't carried
   })
 }
 
+test "a delayed report doesn't take the room of a batch that was confirmed after the latest" {
+  oldest_unconfirmed: Int? = each(none, some(2))
+  with_server(() => {
+    latest = SentReport {
+      ..measured(0, 5, 100_000),
+      oldest_unconfirmed,
+      batches: payment_behind_sales(2),
+    }
+
+    delayed = SentReport { ..measured(-45, 1, 2_800_000), oldest_on_disk: 2 }
+    register("leeds")
+    deliver("leeds", [:receipt(1), :report(latest), :receipt(2), :report(delayed)])
+    expect overwriting("leeds") == [(3, 1_100), (4, 1_600), (5, 2_190)] and loses_nothing("leeds")
+  })
+}
+
+test "a delayed report takes the room that the latest free space already includes" {
+  is_delayed = each(true, false)
+  with_server(() => {
+    first = SentReport {
+      ..measured(-10, 3, 100_000),
+      batches: [
+        SentBatch { number: 1, bytes: 1_000_000, created_at: at(-11) },
+        SentBatch { number: 2, bytes: 1_000_000, created_at: at(-11) },
+        SentBatch { number: 3, kind: "payment", bytes: 2_000_000, created_at: at(-11) },
+      ],
+    }
+
+    rest: List<Message> = [
+      :report(SentReport { ..measured(-5, 3, 1_800_000), oldest_on_disk: 2 }),
+      :report(measured(0, 3, 1_500_000)),
+    ]
+    register("leeds")
+    deliver("leeds", [:report(first), :receipt(2)])
+    deliver("leeds", if is_delayed { rest.reversed() } else { rest })
+    expect backlog_at("leeds", "overwritten") == `[{"first":1,"last":1}]`
+    expect overwriting("leeds") == [(3, 1_500)] and loses_only("leeds", 3)
+  })
+}
+
 // Sends one of three writes that overlap in the batches that they name.
 fn overlapping_write(which: Int) -> Reply {
   match which {
