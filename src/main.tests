@@ -1669,8 +1669,17 @@ test "a batch is overwritten when the ring reaches it, whichever are confirmed" 
   })
 }
 
-// What a store with that ring and headquarters send, in the order that it happens. The store hears
-// of each receipt late, or never, and `starts` ends with where its next batch would go.
+// Returns the batches of such a ring, and where each starts, followed by where the next one would.
+fn draw_ring(edit rng: random.Rng) -> (List<SentBatch>, List<Int>) {
+  batches = List.filled_by(8, i => {
+    SentBatch { number: i + 1, bytes: 1 + rng.below(5_000), created_at: at(-5) }
+  })
+
+  (batches, List.filled_by(9, i => 100_000 + batches[..i].sum(batch => batch.bytes)))
+}
+
+// What a store and headquarters send, in the order that it happens. The store hears of each receipt
+// late, or never.
 fn draw_messages(batches: [SentBatch], starts: [Int], edit rng: random.Rng) -> List<Message> {
   var messages = List<Message>(), confirmed = List<Int>(), seen = Set<Int>(), last_number = 0
   for minutes in -5..=0 {
@@ -1707,11 +1716,7 @@ test "if a store says what it has seen confirmed, the ring is followed in any or
   set_time_limit(5m)
   with_server(() => {
     var rng = random.new(seed)
-    batches = List.filled_by(8, i => {
-      SentBatch { number: i + 1, bytes: 1 + rng.below(5_000), created_at: at(-5) }
-    })
-
-    starts = List.filled_by(9, i => 100_000 + batches[..i].sum(batch => batch.bytes))
+    (batches, starts) = draw_ring(edit rng)
     for index in 0..10 {
       var messages = draw_messages(batches, starts, edit rng)
       for _ in 0..rng.below(4) { messages.push(messages[rng.below(messages.size)]) }
@@ -1720,6 +1725,51 @@ test "if a store says what it has seen confirmed, the ring is followed in any or
       id = "store-{index}"
       register(id)
       deliver(id, messages)
+      for (number, time) in overwriting(id) { expect time == starts[number - 1] / 10 }
+    }
+  })
+}
+
+// No receipt crosses the latest report, but only a delayed one says which batches have left the
+// disk. Older ones that arrive late too may be wrong about that.
+test "delayed reports leave each batch's room counted once, as the ring has it" (seed: u32) {
+  set_time_limit(5m)
+  with_server(() => {
+    var rng = random.new(seed)
+    (batches, starts) = draw_ring(edit rng)
+    for index in 0..20 {
+      (id, oldest_on_disk) = ("store-{index}", 1 + rng.below(8))
+      var numbers = List.filled_by(8, i => i + 1)
+      rng.shuffle(edit numbers)
+      (seen, unseen) = (numbers.first_items(rng.below(6)), numbers.last_items(rng.below(4)))
+
+      var free_until = oldest_on_disk
+      while seen.has(free_until) { free_until += 1 }
+
+      latest = SentReport {
+        last_number: 8,
+        oldest_unconfirmed: if rng.below(4) == 0 { free_until } else { none },
+        free_bytes: starts[free_until - 1],
+      }
+
+      register(id)
+      deliver(id, [:report(SentReport { taken_at: at(-5), last_number: 8, batches })])
+      deliver(id, seen.map(number => Message.receipt(number)) + [Message.report(latest)])
+
+      // Receipts may be repeated, and so may the latest report.
+      var late = (unseen + seen.first_items(rng.below(3))).map(number => Message.receipt(number))
+      if rng.below(2) == 0 { late.push(:report(latest)) }
+      for age in 1..=1 + rng.below(3) {
+        late.push(:report(SentReport {
+          taken_at: at(-age),
+          last_number: 8,
+          oldest_on_disk: if age == 1 { oldest_on_disk } else { 1 + rng.below(9) },
+          batches: if rng.below(4) == 0 { batches } else { [] },
+        }))
+      }
+
+      rng.shuffle(edit late)
+      deliver(id, late)
       for (number, time) in overwriting(id) { expect time == starts[number - 1] / 10 }
     }
   })

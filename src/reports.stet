@@ -157,12 +157,12 @@ fn apply(edit state: State, id: Str, report: Report, now: Moment) -> Recorded {
   }
 
   // A confirmed batch's room isn't counted again beside a new free space that includes it. One that
-  // it leaves out keeps its room, and so do all if the report changes no figure.
+  // it leaves out keeps its row, and so do all if the report is delayed or changes no figure.
   claim if succeeds
       and (old state).stores.row(id) is some(was)
       and state.stores.row(id) is some(store) {
     every number: Int {
-      if store.reading == was.reading or store.holds_room(number) {
+      if not result.is_latest or store.reading == was.reading or store.holds_room(number) {
         (old state).batches.row((id, number)) is none or state.batches.row((id, number)) is not none
       } else {
         not covers(store.ledger.received, number) or state.batches.row((id, number)) is none
