@@ -26,6 +26,7 @@
 20. A handover changes nothing in a booking but its technician.
 21. A handover is taken whole or not at all, even if the service crashes.
 22. If a store always gives `oldest_unconfirmed`, its times of overwriting don't depend on whether a receipt arrives before or after a report, within the limits below on a confirmed batch's room.
+23. A batch's room is never counted twice because of a delayed report, nor dropped by one while it still protects a later batch.
 
 ## Other rules
 ### Settled by the owner
@@ -62,6 +63,7 @@
 - An older report adds its batches, but leaves the free space, the speeds and the hour to catch up alone. `oldest_on_disk` is from the latest report that gave it, whenever that arrived, so a newer one can correct it either way.
 - If the latest report gives `oldest_unconfirmed`, a listed batch on the disk counts as room for later ones exactly when its number is at least that, whether or not its receipt has arrived. The field confirms nothing, so a lower number that's owed stays in the sending order, with just the free space ahead of it. A report with new figures or a new time frees the confirmed batches outside the 100,000 numbers from there, and those count again only if they're listed again. `last_report` shows the field as null if the latest report, or the last of its parts to arrive, left it out.
 - Without that field, a listed batch that's confirmed still counts as room on the disk while an older one there is owed, and then until the next report with new figures or a new time. Repeating a report doesn't end that. Only the 100,000 numbers after the oldest owed batch are held this way, so later ones may be forecast to be overwritten too soon. A batch that's confirmed while it's over 100,000 numbers below `oldest_on_disk` gets no room back from a correction, unless it's listed again.
+- A delayed report takes away only the room of batches that have left the disk, or that the latest `free_bytes` already includes. Without `oldest_unconfirmed`, that's guessed to run up to the oldest batch on the disk that was owed when the latest report arrived. A delayed report's own `oldest_unconfirmed` is checked, but not used. Data from an earlier release doesn't say which receipts came after the latest report, so where that's in doubt, the room isn't counted.
 - A request is taken whole or not at all. It gets 409 if it lists an owed batch with other details than before (`batch_differs`), makes `last_number` fall over time (`numbering_went_back`), lists or confirms a number below the store's first, or has a `last_number` over one below it (`before_first_number`), or would pass one of README.md's three limits on owed batches (`too_many_owed`).
 - `first_number` is kept if a `PUT` leaves it out, and is fixed once the store has a report or a receipt (`numbering_begun`). Other settings that are left out go back to their defaults.
 - Another store's id gets 404 for a store's key. The server won't start if staff and headquarters share a name or a token.

@@ -72,7 +72,7 @@ spec fn is_job_for(store: Store, row: (Int, Batch), job: Job) -> Bool {
 
 // What a batch is known to take up on the disk, beyond the store's free space.
 spec fn bytes_on_disk(store: Store, row: (Int, Batch)) -> Int {
-  if store.oldest_unconfirmed() is some(oldest) and row.0 < oldest { return 0 }
+  if row.0 < store.free_until() { return 0 }
   if row.0 >= store.oldest_on_disk() and row.1 is :listed(details) { details.bytes } else { 0 }
 }
 
@@ -246,6 +246,7 @@ fn jobs_of(store: Store, rows: Rows) -> (List<Job>, Int) {
   claim result.0.all_distinct(job => job.number)
   claim result.1 == rows.sum(row => bytes_on_disk(store, row))
 
+  free_until = store.free_until()
   var jobs = List<Job>(), listed_bytes = 0
   for at, (number, batch) in rows {
     invariant listed_bytes == rows[..at].sum(row => bytes_on_disk(store, row))
@@ -258,8 +259,7 @@ fn jobs_of(store: Store, rows: Rows) -> (List<Job>, Int) {
     }
 
     // A guessed size isn't relied on to put off the overwriting of later batches.
-    is_in_free_space = store.oldest_unconfirmed() is some(oldest) and number < oldest
-    if batch is :listed(details) and not is_in_free_space { listed_bytes += details.bytes }
+    if number >= free_until and batch is :listed(details) { listed_bytes += details.bytes }
   }
 
   (jobs, listed_bytes)

@@ -75,6 +75,17 @@ pub fn Ledger.first_owed_from(self, start: Int) -> Int? {
   if next <= @highest { next } else { none }
 }
 
+// Returns the lowest received number from this one on.
+pub fn Ledger.first_received_from(self, start: Int) -> Int? {
+  claim if result is some(lowest) { lowest >= start and covers(@received, lowest) }
+  claim every number: Int {
+    if number >= start and covers(@received, number) { result is some(lowest) and lowest <= number }
+  }
+
+  range = try @received.get(@received.partition_point(each => each.last < start))
+  max(start, range.first)
+}
+
 // Records that this batch exists, and so do all those before it.
 pub fn Ledger.learn_of(edit self, number: Number) {
   claim @first == old @first and @highest == max(old @highest, number)

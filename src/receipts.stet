@@ -60,9 +60,16 @@ fn apply(edit state: State, id: Str, numbers: [Number]) -> Recorded {
     }
   }
 
+  // Nor does it change where the free space is guessed to end.
+  claim if succeeds and (old state).stores.row(id) is some(was) and was.since_reading is not none {
+    state.stores.row(id) is some(now) and every number: Int {
+      if number <= was.ledger.highest { now.owed_at_reading(number) == was.owed_at_reading(number) }
+    }
+  }
+
   claim if succeeds and (old state).is_valid() { state.is_valid() }
 
-  var store = error.found(state.stores.get(id))
+  var store = state.store_to_update(id)
   (known_through, owed_before) = (store.ledger.highest, store.ledger.owed_count())
   for number in numbers {
     invariant store.ledger.highest >= known_through
@@ -75,7 +82,7 @@ fn apply(edit state: State, id: Str, numbers: [Number]) -> Recorded {
       fail error.conflict("a number is below the store's first", code: "before_first_number")
     }
 
-    store.ledger.confirm(number)
+    store.confirm(number)
     if store.is_long_gone(number) or state.batches.get((id, number)) is some(:unlisted(_)) {
       state.batches.remove((id, number))
     }

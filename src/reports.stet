@@ -5,7 +5,7 @@ import server/http { Request, Response }
 import server/verbs { Verbs }
 import ./access { Reporter }
 import ./backlog { has_speed_to_spare }
-import ./ledger { covers, Number }
+import ./ledger { covers, Ledger, Number }
 import ./state {
   database, BatchBytes, Details, DiskBytes, Kind, LastNumber, NumberOrNext, Reading, Speed, Stamp,
   State, Store, WriteSpeed,
@@ -170,6 +170,17 @@ fn apply(edit state: State, id: Str, report: Report, now: Moment) -> Recorded {
     }
   }
 
+  // Only a new reading changes which batches the free space is guessed from.
+  claim if succeeds
+      and (old state).stores.row(id) is some(was)
+      and state.stores.row(id) is some(store) {
+    if result.is_latest and store.reading != was.reading {
+      store.since_reading is some(since) and since.received.is_empty()
+    } else {
+      was.since_reading is none or store.since_reading == was.since_reading
+    }
+  }
+
   // Every number up to its last is now known.
   claim if succeeds {
     (old state).stores.row(id) is some(was)
@@ -203,7 +214,7 @@ fn apply(edit state: State, id: Str, report: Report, now: Moment) -> Recorded {
   }
 
   check_alone(report, now)
-  var store = error.found(state.stores.get(id))
+  var store = state.store_to_update(id)
   check_numbering(store, report)
 
   (known_through, owed_before) = (store.ledger.highest, store.ledger.owed_count())
@@ -220,8 +231,12 @@ fn apply(edit state: State, id: Str, report: Report, now: Moment) -> Recorded {
   state.add_unlisted(id, store.ledger, known_through, last_heard_at)
   add_listing(edit state, id, store, report.batches)
 
-  // A repeat's free space doesn't include the batches that have been confirmed since.
-  if store.reading != previous { remove_freed(edit state, id, store) }
+  // A repeat or a delayed report brings no new free space, so the batches that have been confirmed
+  // since the reading keep their rows.
+  if replaces_reading and store.reading != previous {
+    remove_freed(edit state, id, store)
+    store.since_reading = Ledger(1)
+  }
 
   state.stores.put(id, store)
   Recorded { is_latest: replaces_reading, owed_batches: store.ledger.owed_count() }
