@@ -152,3 +152,25 @@ test "a caller that's stopped while it's being sent the list gives back its room
 
   expect reports_in_list() == 1
 }
+
+// A lone caller gets this list in `length`. Its size is how many reports there were when it began.
+fn slow_lists(wanted: [Which], length: Duration) -> Lists {
+  reports = Chain.list()
+  if Timer.sleep(length) is not :woke { fail error.unavailable() }
+  Map.of(wanted, which => (which, Frozen.of(Packed("r".repeat(reports)))))
+}
+
+// Reports, asks for a list that has to include that, and returns how long it took.
+fn wait_for_list(which: Which, length: Duration) -> Duration {
+  (reports, asked_at) = (Chain.report(), Clock.monotonic())
+  share(which, wanted => slow_lists(wanted, length), list => { expect list.size >= reports })
+  Clock.monotonic() - asked_at
+}
+
+test "after a long, wide outage, all get a list that a lone caller would" {
+  (length, (callers, gap)) = (each(16s, 29s), each((1, 0s), (10, 0s), (24, 5s)))
+  tasks.each_index(callers, caller => {
+    _ = Timer.sleep(caller * gap)
+    expect wait_for_list(:full, length) <= 2 * length
+  })
+}
