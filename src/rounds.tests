@@ -174,3 +174,40 @@ test "after a long, wide outage, all get a list that a lone caller would" {
     expect wait_for_list(:full, length) <= 2 * length
   })
 }
+
+type Seconds = Int where 0 <= it <= 60
+data Caller { gap: Seconds, which: Which, hangs_up_after: Seconds? }
+type Crowd = List<Caller> where it.size <= 30
+
+// A round that's shared, or runs beside writes, may take somewhat longer than a lone caller's 30 s.
+type RoundSeconds = Int where 1 <= it <= 45
+
+test "however calls are spaced, and whoever hangs up, the rest wait two rounds at most" (
+  crowd: Crowd,
+  seconds: RoundSeconds,
+) {
+  length = seconds * 1s
+  with Rounds = Latest(1_000_000) {
+    tasks.each_index(crowd.size, at => {
+      _ = Timer.sleep(crowd[..at + 1].sum(caller => Int(caller.gap)) * 300ms)
+      if crowd[at].hangs_up_after is some(patience) {
+        _ = tasks.race(
+          () => {
+            _ = wait_for_list(crowd[at].which, length) catch _ { 0s }
+          },
+          () => Timer.sleep(patience * 1s),
+        )
+      } else {
+        expect wait_for_list(crowd[at].which, length) <= 2 * length
+      }
+    })
+  }
+}
+
+test "a caller who waits for slow readers to make room still gets the list" {
+  tasks.each_index(3, caller => {
+    _ = Timer.sleep(caller * 2s)
+    _ = Chain.report()
+    expect reports_in_list(reading_time: 10m) == caller + 1
+  })
+}
