@@ -16,7 +16,7 @@
 10. Every owed number has a stored batch.
 11. A store was last heard from when its latest report was taken. A receipt or a change of settings is no sign of life.
 12. Only staff register a store, change its settings or issue its key.
-13. Staff who ask for either visit list at the same time all get it, and don't keep reports, receipts or bookings out. Each one's list has all that was acknowledged before they asked.
+13. Staff who ask for either visit list never keep each other from getting it, and don't keep reports, receipts or bookings out. Each one's list has all that was acknowledged before they asked.
 14. No batch on a closed store's disk is forecast to be overwritten, so a closed store's visit is never urgent.
 15. An overwritten batch stays owed until headquarters confirms it, and uses none of the allowance for batches on the disk.
 16. A store has at most one open booking, and a technician's open bookings never overlap.
@@ -55,7 +55,7 @@
 ### Visits
 - A store needs a visit if a batch on its disk will be late or overwritten, if it writes faster than its link can send, or if it's silent, even when it owed nothing.
 - When a link comes back with speed to spare, batches that were already late need no visit if they'll arrive within an hour of that report. Reopening a store ends its hour if it leaves no speed to spare, so closing it again starts a new one.
-- Staff who wait together for either visit list are sent lists with the same `as_of`. A call gets 503 or 504 if its list isn't ready in 30 seconds. Reading it may take any time, but a reader who takes nothing for 60 seconds is cut off.
+- Staff who wait together for either visit list are sent lists with the same `as_of`. Whenever a lone caller would get a list within 30 seconds, everyone does, in about twice that time, or later if they have to wait for memory. A call gets 503 or 504 if its list can't be made in 55 seconds, however long it has waited for its turn. A list that has been begun is finished even if its caller hangs up. Reading it may take any time, but a reader who takes nothing for 60 seconds is cut off.
 - A closed store is expected to make no new records, so it needs a visit only for batches on its disk. Stores can't be deleted.
 
 ### Reports and receipts

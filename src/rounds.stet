@@ -6,7 +6,9 @@ import semaphore
 import tasks
 import ./packed { Packed }
 
-const time_limit = 30s
+// A list that a lone caller gets in 30 seconds may take longer in a crowd, as when both are wanted.
+// This leaves as much to spare as it can, within the minute of CPU time that a request may use.
+const round_limit = 55s
 
 pub type Which = full | unattended
 
@@ -50,6 +52,8 @@ fn Latest.begin(edit self) -> List<Which>? {
   Set.of(@waiting.values()).keys()
 }
 
+fn Latest.has_tried(self, ticket: Ticket) -> Bool { @begun >= ticket.wanted_round }
+
 fn Latest.finish(edit self, take lists: Lists) { (@finished, @lists) = (@begun, lists) }
 
 fn Latest.hand_out(edit self, ticket: Ticket) -> Frozen<Packed>? {
@@ -61,32 +65,31 @@ fn Latest.hand_out(edit self, ticket: Ticket) -> Frozen<Packed>? {
   reply
 }
 
-pub locked port Rounds = Latest { join, leave, begin, finish, hand_out }
+pub locked port Rounds = Latest { join, leave, begin, has_tried, finish, hand_out }
 
 // Its one permit is held for the length of a round.
 pub locked port Turns = semaphore.Semaphore
 
-// The time limit is on getting the list, and `send` takes as long as its reader does.
+// Only a round has a time limit. A caller waits for as long as others' rounds and unread lists are
+// in the way, and `send` takes as long as its reader does.
 pub fn share(which: Which, make: fn([Which]) -> Lists fails error.Error, send: fn(Packed)) {
   ticket = Rounds.join(which)
-  reply = tasks.limit_waits(time_limit, () => {
-    reply_for(ticket, make) catch e {
-      if tasks.cancel_reason() == :timed_out { fail error.new(504) }
-      fail e
-    }
-  })
-
-  send(reply)
+  send(reply_for(ticket, make))
 }
 
-// If `make` fails or is canceled, the next caller in line begins another round.
+// If `make` fails, the next caller in line begins another round. Those who have already waited as
+// long as one may take give up, so that a crowd doesn't try one after another.
 fn reply_for(ticket: Ticket, make: fn([Which]) -> Lists fails error.Error) -> Frozen<Packed> {
+  asked_at = Clock.monotonic()
   semaphore.with_permit(Turns, () => {
     loop {
       if Rounds.hand_out(ticket) is some(reply) { return reply }
+      if Rounds.has_tried(ticket) and Clock.monotonic() - asked_at >= round_limit {
+        fail error.new(504)
+      }
 
       if Rounds.begin() is some(wanted) {
-        Rounds.finish(make(wanted))
+        Rounds.finish(run_round(wanted, make))
       } else if tasks.sleep(50ms) is not :woke {
         fail error.new(503, code: "unavailable")
       }
@@ -94,4 +97,14 @@ fn reply_for(ticket: Ticket, make: fn([Which]) -> Lists fails error.Error) -> Fr
   }) catch tasks.CancelReason(_) {
     fail error.new(503, code: "unavailable")
   }
+}
+
+// Others are waiting for the round, so it goes on even if the caller who began it hangs up.
+fn run_round(wanted: [Which], make: fn([Which]) -> Lists fails error.Error) -> Lists {
+  tasks.uncanceled(round_limit, () => {
+    make(wanted) catch e {
+      if tasks.cancel_reason() == :timed_out { fail error.new(504) }
+      fail e
+    }
+  })
 }

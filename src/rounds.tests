@@ -87,20 +87,15 @@ test "those who waited for a round that failed don't get an older list" {
   expect seen == [1, 0, 3]
 }
 
-test "a caller gets 504 after 30 seconds, whether making the list or waiting for it" {
+test "if a list can't be made in 55 seconds, a crowd gets 504 after two rounds at most" {
   began = Clock.monotonic()
-  tasks.each_index(2, _ => {
-    expect share(
-      :full,
-      _ => {
-        _ = Timer.sleep(1m)
-        fail error.unavailable()
-      },
-      _ => {},
-    ) fails error.Error { status: 504, .. }
+  tasks.each_index(10, caller => {
+    _ = Timer.sleep(caller * 1s)
+    expect wait_for_list(:full, 56s) fails error.Error { status: 504, .. }
+    expect Clock.monotonic() - began == if caller == 0 { 55s } else { 110s }
   })
 
-  expect Clock.monotonic() - began == 30s
+  expect Chain.lists == 2 and wait_for_list(:full, 54s) == 54s
 }
 
 test "a list counts once, however many are still reading it" {
