@@ -371,6 +371,25 @@ test "a receipt that overtakes the first report doesn't put off a deadline" {
   })
 }
 
+test "a gap's deadline runs from a report that was taken just as the store was registered" {
+  with_server(() => {
+    register("leeds")
+    taken_at = moment_at(staff().get("/stores/leeds"), "registered_at")
+    sent = SentReport {
+      taken_at,
+      last_number: 1,
+      write_bytes_per_second: 1,
+      link_bytes_per_second: 1_000,
+      batches: [SentBatch { number: 1, bytes: 10, created_at: taken_at - 20_000s }],
+    }
+
+    deliver("leeds", [:report(sent), :receipt(3)])
+    expect sending_order("leeds") == [2, 1]
+    expect seconds_at(staff().get("/stores/leeds/sending-order"), "batches.0.deadline")
+      == taken_at.seconds() + 14_400
+  })
+}
+
 test "an overwritten batch can't be sent, but is still owed" {
   with_server(() => {
     register("leeds")
