@@ -1653,6 +1653,39 @@ test "what reports tell of a store holds in whatever order they arrive" (seed: u
   })
 }
 
+// Each message makes two more numbers known, and tells of only the second.
+test "a gap is dated by the last report before it, whenever that was taken" (seed: u32) {
+  set_time_limit(5m)
+  with_server(() => {
+    var rng = random.new(seed)
+    for index in 0..10 {
+      id = "store-{index}"
+      register(id)
+      registered_at = moment_at(staff().get("/stores/{id}"), "registered_at")
+      var taken_at = registered_at - rng.below(3) * 1s, earliest = registered_at
+      var latest: Moment? = none, reported_before = List<Moment?>()
+      for number in 2..=8 by 2 {
+        reported_before.push(latest)
+        if rng.below(3) == 0 {
+          deliver(id, [:receipt(number)])
+          continue
+        }
+
+        listed = SentBatch { number, created_at: taken_at - rng.below(20_000) * 1s }
+        deliver(id, [:report(SentReport { taken_at, last_number: number, batches: [listed] })])
+        (latest, earliest) = (taken_at, min(earliest, listed.created_at))
+        taken_at += rng.below(2) * 1s
+      }
+
+      (order, deadlines) = (sending_order(id), forecast_times(id, "deadline"))
+      for i, reported_at in reported_before {
+        place = order.find(2 * i + 1) else panic("it's owed")
+        expect deadlines[place] == (reported_at else earliest).seconds() + 14_400 - at(0).seconds()
+      }
+    }
+  })
+}
+
 // This follows a real ring, and not NOTES.md. It has 100,000 empty bytes at 09:00, followed by the
 // batches, and is written over at 10 bytes a second. Nothing that's sent changes that.
 test "a batch is overwritten when the ring reaches it, whichever are confirmed" (seed: u32) {
