@@ -56,11 +56,12 @@ spec fn is_job_for(store: Store, row: (Int, Batch), job: Job) -> Bool {
           :stock => windows.stock
           :sales => windows.sales
         }
-    :unlisted(made_after) => job.is_estimated
+    :unlisted(made_after) | :after_report(made_after) => job.is_estimated
       and job.kind == :payment
       and job.bytes == store.typical_bytes
       and job.deadline - min(windows.payment, min(windows.stock, windows.sales))
-        == if store.trading_since is some(since)
+        == if row.1 is :unlisted(_)
+            and store.trading_since is some(since)
             and since < made_after
             and made_after == store.registered_at {
               since.seconds()
@@ -283,6 +284,8 @@ fn job_of(store: Store, number: Int, batch: Batch, overwritten_at: Int?) -> Job 
       store.typical_bytes,
       guessed_date(store, made_after).seconds() + windows.shortest(),
     )
+    :after_report(taken_at) =>
+      (Kind.payment, store.typical_bytes, taken_at.seconds() + windows.shortest())
   }
 
   Job {
@@ -292,12 +295,12 @@ fn job_of(store: Store, number: Int, batch: Batch, overwritten_at: Int?) -> Job 
     deadline,
     wanted_by: wanted_by(deadline, store.catching_up_since()),
     overwritten_at,
-    is_estimated: batch is :unlisted(_),
+    is_estimated: batch is not :listed(_),
   }
 }
 
 // A batch that no report came before is dated from the registration, unless reports have since
-// shown that the store was trading earlier.
+// shown that the store was trading earlier. Any other time is a report's, from an earlier release.
 fn guessed_date(store: Store, made_after: Moment) -> Moment {
   if made_after != store.registered_at { return made_after }
   min(made_after, store.trading_since else made_after)

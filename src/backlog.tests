@@ -79,6 +79,11 @@ test "an unlisted batch is assumed to be urgent, and makes the backlog an estima
   expect overwrite_times(store_with(link: 0, free: 500), rows) == [(1, 1_050), (2, 1_050)]
 }
 
+test "a gap that an earlier release dated by a report keeps that date" {
+  store = Store { ..store_with(link: 110), trading_since: at(-500) }
+  expect project(store, [(1, :unlisted(at(100)))], at(1_000)).order[0].job.deadline == 14_500
+}
+
 test "a store goes silent after 15 minutes, and keeps writing" {
   store = store_with(link: 110, free: 500_000)
   expect not project(store, three_batches(), at(1_900)).is_estimated

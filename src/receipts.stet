@@ -83,13 +83,14 @@ fn apply(edit state: State, id: Str, numbers: [Number]) -> Recorded {
     }
 
     store.confirm(number)
-    if store.is_long_gone(number) or state.batches.get((id, number)) is some(:unlisted(_)) {
+    if store.is_long_gone(number)
+        or state.batches.get((id, number)) is some(:unlisted(_) | :after_report(_)) {
       state.batches.remove((id, number))
     }
   }
 
   store.check_quota(owed_before)
-  state.add_unlisted(id, store.ledger, known_through, store.heard_at())
+  state.add_unlisted(id, store.ledger, known_through, store.unlisted_row())
   owed_batches = store.ledger.owed_count()
   state.stores.put(id, store)
   Recorded { owed_batches }

@@ -220,7 +220,7 @@ fn apply(edit state: State, id: Str, report: Report, now: Moment) -> Recorded {
   (known_through, owed_before) = (store.ledger.highest, store.ledger.owed_count())
   if Number.of(report.last_number) is some(last) { store.ledger.learn_of(last) }
 
-  (previous, last_heard_at) = (store.reading, store.heard_at())
+  (previous, unlisted) = (store.reading, store.unlisted_row())
   replaces_reading = is_latest(report, previous)
   if replaces_reading { take_reading(edit store, report) }
   take_oldest_on_disk(edit store, report)
@@ -228,7 +228,7 @@ fn apply(edit state: State, id: Str, report: Report, now: Moment) -> Recorded {
   take_earliest_time(edit store, report)
   store.check_quota(owed_before)
 
-  state.add_unlisted(id, store.ledger, known_through, last_heard_at)
+  state.add_unlisted(id, store.ledger, known_through, unlisted)
   add_listing(edit state, id, store, report.batches)
 
   // A repeat or a delayed report brings no new free space, so the batches that have been confirmed

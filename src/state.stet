@@ -51,9 +51,10 @@ pub type NumberOrNext = Int where 1 <= it <= 1_000_000_000_000_001
 
 pub data Details { kind: Kind, bytes: BatchBytes, created_at: Moment }
 
-// An unlisted batch is known only because a later number is. It has the time when the store was
-// last heard from before that, which is its registration if it hadn't yet reported.
-pub type Batch = listed(Details) | unlisted(Moment)
+// A batch that isn't listed is known only because a later number is. It's `after_report` with the
+// time of the last report before that, or `unlisted` with the registration's if there was none. An
+// earlier release saved both as `unlisted`.
+pub type Batch = listed(Details) | unlisted(Moment) | after_report(Moment)
 
 // A report's place among a store's others, whenever it arrives.
 pub data Stamp { taken_at: Moment, last_number: LastNumber }
@@ -92,6 +93,15 @@ pub fn Store.heard_at(self) -> Moment {
   claim result == if @reading is some(reading) { reading.taken_at } else { @registered_at }
 
   @reading?.taken_at else @registered_at
+}
+
+// The row for a number that becomes known now, without a listing.
+pub fn Store.unlisted_row(self) -> Batch {
+  if @reading is some(reading) {
+    :after_report(reading.taken_at)
+  } else {
+    :unlisted(@registered_at)
+  }
 }
 
 pub fn Store.is_silent(self, now: Moment) -> Bool {
@@ -376,24 +386,18 @@ pub fn State.store_to_update(self, id: Str) -> Store {
 }
 
 // Adds a row for each owed batch that the ledger has learned of since it ended at `known_through`.
-pub fn State.add_unlisted(
-  edit self,
-  id: Str,
-  ledger: Ledger,
-  known_through: Int,
-  made_after: Moment,
-) {
+pub fn State.add_unlisted(edit self, id: Str, ledger: Ledger, known_through: Int, unlisted: Batch) {
   claim identical(self, State { ..old self, batches: @batches })
   claim every key: (Text, Int) {
     if key.0 == id and known_through < key.1 <= ledger.highest and not ledger.is_received(key.1) {
-      (old @batches).row(key) is none and @batches.row(key) == some(Batch.unlisted(made_after))
+      (old @batches).row(key) is none and @batches.row(key) == some(unlisted)
     } else {
       @batches.row(key) == (old @batches).row(key)
     }
   }
 
   for number in known_through + 1..=ledger.highest {
-    if not ledger.is_received(number) { @batches.insert((id, number), :unlisted(made_after)) }
+    if not ledger.is_received(number) { @batches.insert((id, number), unlisted) }
   }
 }
 
@@ -462,7 +466,7 @@ pub State is saved_state.Stored {
 
     owed_kept = batches.all_changes(before.batches, ((id, number), old_batch, new_batch) => {
       match (old_batch, new_batch) {
-        (none, _) | (some(:unlisted(_)), some(:listed(_))) => true
+        (none, _) | (some(:unlisted(_) | :after_report(_)), some(:listed(_))) => true
         (_, none) => stores.read(id, store => store.ledger.is_received(number)) == true
         else => old_batch == new_batch
       }

@@ -93,6 +93,10 @@ test "an owed batch is never dropped or redated" {
   expect allows(access.staff_role, state => state.batches.put(("leeds", 3), listed(later)))
   expect not allows(access.staff_role, state => state.batches.remove(("leeds", 5)))
   expect not allows(access.staff_role, state => state.batches.put(("leeds", 5), listed(later)))
+  expect not allows(
+    access.staff_role,
+    state => state.batches.put(("leeds", 3), :after_report(later)),
+  )
   expect not allows(access.staff_role, state => state.batches.put(("leeds", 3), :unlisted(later)))
 }
 
