@@ -104,6 +104,31 @@ def stuck_batch():
     assert losses[last] - losses[1] == 1 + MAX_OWED  # Each batch takes a second to write over.
 
 
+def unheard_receipts():
+    """Every receipt overtakes its batch's listing, and the store has heard of none."""
+    register("unheard")
+    last = MAX_OWED + MAX_LISTED + 1
+
+    def room_ahead():
+        """In batches, which each take a second to write over."""
+        [batch] = check_order("unheard", [last])
+        return seconds(batch["overwritten_at"]) - int(NOW.timestamp())
+
+    for part in in_requests(range(1, last)):
+        confirm("unheard", part)
+        report("unheard", part[-1], part, size=6_000, unconfirmed=1, free=0)
+    report("unheard", last, unconfirmed=1, free=0)
+    assert room_ahead() == MAX_OWED
+
+    # A delayed report takes away only what has left the disk, and a new one frees the rest.
+    report("unheard", last, oldest=11, later=-1)
+    assert room_ahead() == MAX_OWED - 10
+    report("unheard", last, unconfirmed=last, free=0)
+    assert room_ahead() == 0
+    confirm("unheard", [last])
+    report("unheard", last, unconfirmed=last + 1, link=10_000)
+
+
 def most_lost():
     """Ten outages each lose all that a disk may hold."""
     register("lost")
@@ -183,6 +208,7 @@ try:
     full_numbers = fullest_store()
     most_ranges()
     stuck_batch()
+    unheard_receipts()
     most_lost()
     whole_chain()
     longest_wait()

@@ -49,7 +49,16 @@ def register(store, first_number=1):
 
 
 def report(
-    store, last_number, numbers=(), link=0, size=None, status=200, oldest=None, later=0, free=10**6
+    store,
+    last_number,
+    numbers=(),
+    link=0,
+    size=None,
+    status=200,
+    oldest=None,
+    unconfirmed=None,
+    later=0,
+    free=10**6,
 ):
     batches = [
         {
@@ -64,6 +73,7 @@ def report(
         "taken_at": (NOW + timedelta(seconds=later)).isoformat(),
         "last_number": last_number,
         "oldest_on_disk": oldest,
+        "oldest_unconfirmed": unconfirmed,
         "free_bytes": free,
         "write_bytes_per_second": 6_000,
         "link_bytes_per_second": link,
