@@ -89,6 +89,11 @@ try:
         ("behind some who hang up", [*quitters, {"delay": 10, "path": "/visits?unattended=true"}]),
     ]:
         assert check_crowd(name, callers) < 3 * lone
+
+    # A list that's still being made doesn't hold up a shutdown.
+    assert seconds_for_list(patience=1) is None
+    server.terminate()
+    assert server.wait(timeout=12) == 0
 finally:
     server.kill()
     server.wait()

@@ -4,6 +4,7 @@
 import error
 import semaphore
 import tasks
+import server/http
 import ./packed { Packed }
 
 // A list that a lone caller gets in 30 seconds may take longer in a crowd, as when both are wanted.
@@ -102,9 +103,18 @@ fn reply_for(ticket: Ticket, make: fn([Which]) -> Lists fails error.Error) -> Fr
 // Others are waiting for the round, so it goes on even if the caller who began it hangs up.
 fn run_round(wanted: [Which], make: fn([Which]) -> Lists fails error.Error) -> Lists {
   tasks.uncanceled(round_limit, () => {
-    make(wanted) catch e {
+    tasks.cancel_when(() => make(wanted), wait_for_shutdown) catch e {
       if tasks.cancel_reason() == :timed_out { fail error.new(504) }
       fail e
     }
   })
+}
+
+// A shutdown gives other requests about as long, and would otherwise wait for the whole round.
+fn wait_for_shutdown() {
+  while not http.is_draining() {
+    if tasks.sleep(250ms) is not :woke { return }
+  }
+
+  _ = tasks.sleep(8s)
 }
