@@ -1,7 +1,7 @@
 # Notes
 
 ## Open questions about the spec
-- What should a handover do if `to` is already booked for some of those times? The ticket gives `to` all of `from`'s open bookings, but rule 16 forbids an overlap. For now the whole handover gets 409 `technician_busy`, and staff first have to move or end one of the two bookings. That's so even if both have run over, since they're still open.
+None.
 
 ## Rules that must always hold
 1. A batch stays owed until headquarters confirms that exact batch, whatever later ones arrive. Nobody else can confirm it.
@@ -42,6 +42,8 @@
 - The first visits go to stores that will overwrite unsent records within 24 hours, soonest first, since that can't be undone. The rest follow by their first missed deadline or loss, whatever the kind, and ties go by id. Travel isn't considered.
 - If the memory for unread visit lists fills, no reader is cut off. New callers wait.
 - Only overwriting makes a booking `booked_too_late`, and a missed deadline doesn't. In a large outage most technicians arrive after some deadline, so the unattended list would never empty.
+- A handover that would overlap any of `to`'s open bookings gets 409 `technician_busy`, even if both have run over.
+- The points for the owner in REVIEWS.md's two reviews of 2027-01-08 stand as they are. README.md warns of those that can hide a loss or a needed visit.
 
 ### Projections
 - New records take their share of the link, so the backlog gets its speed less the write speed. If that leaves nothing, the backlog never clears.

@@ -16,7 +16,7 @@ It listens on `HOST` (127.0.0.1) and `PORT` (8080), and keeps its data in the fo
     key=$(curl -H "$staff" -X POST $url/stores/leeds/key | cut -d'"' -f8)
 
     curl -H "Authorization: Bearer $key" $url/stores/leeds/reports --json '{
-      "taken_at": "'$now'", "last_number": 3, "free_bytes": 5000000,
+      "taken_at": "'$now'", "last_number": 3, "oldest_unconfirmed": 1, "free_bytes": 5000000,
       "write_bytes_per_second": 200, "link_bytes_per_second": 0,
       "batches": [
         {"number": 1, "kind": "sales", "bytes": 90000, "created_at": "'$now'"},
@@ -77,12 +77,15 @@ A closed store's write speed is taken as 0, so its backlog gets the whole link, 
 | `taken_at` | When the store measured all this |
 | `last_number` | The highest number that it has used, or one below its first |
 | `oldest_on_disk` | The lowest number that it can still send. If left out, it's unchanged |
+| `oldest_unconfirmed` | The batch that `free_bytes` runs up to: the lowest number on its disk that it hasn't seen confirmed, or one past `last_number` if there's none. It confirms nothing, and isn't carried over to a later report |
 | `free_bytes` | What it can write before it overwrites an unconfirmed batch |
 | `write_bytes_per_second` | How fast it makes records while it's trading, up to 100 MB/s |
 | `link_bytes_per_second` | What its connection can carry, or 0 if that's down |
 | `batches` | Up to 1,000, each of up to 1 GB. For more, repeat the report with the next ones. A batch needs listing only once |
 
-Reports and receipts are safe to repeat, and can come in any order. Times are RFC 3339, and a projected time of `null` means never. A refusal looks like `{"error": "batch_differs", "message": "…"}`. [NOTES.md](NOTES.md) has the rules behind the projections.
+**Stores should send `oldest_unconfirmed` in every report, and in each of its parts.** Without it, the service has to guess which confirmations the store had seen. A report and a receipt that cross can then hide a loss, or give up a batch that could be saved, until the next report.
+
+Apart from that and the [warnings below](#what-can-hide-a-loss-or-a-needed-visit), reports and receipts are safe to repeat, and can come in any order. Times are RFC 3339, and a projected time of `null` means never. A refusal looks like `{"error": "batch_differs", "message": "…"}`. [NOTES.md](NOTES.md) has the rules behind the projections.
 
 ## Bookings and the cost of waiting
 A technician is spelled like a store's id, and isn't registered. `arrives_at` may be past, or up to 30 days ahead. `leaves_at` must be in the future, after `arrives_at`, and within 24 hours of it. Fractions of a second in them are dropped. A booking stays open until staff end it. A clash gets 409 and changes nothing: `booking_ended`, or `store_booked` if the store has another open booking, or else `technician_busy` if the time overlaps another of that technician's.
@@ -111,9 +114,20 @@ A report or a receipt gets 409 `too_many_owed`, and changes nothing, if it would
 
 A handover has no limit of its own, but has to fit in a request's 256 MiB of memory. One of 100,000 bookings took about a second, while other writes waited. One of 200,000 got `over_memory`, and changed nothing.
 
-Staff who ask for either visit list together share one compressed copy of it, and each reader takes about 100 KB more, however long the list is. Those who ask later get a newer copy. If the copies that are still being read ever fill a fifth of the memory, the next callers wait for room, within their 30 seconds, so that reports, receipts and bookings are still taken.
+Whenever a lone caller would get a visit list within 30 seconds, everyone gets it, however their calls are spaced. They may wait about twice that long, so set clients' and proxies' timeouts to two minutes. A list that can't be made in 55 seconds gets 504. One that has been begun is finished even if its caller hangs up.
 
-The forecasts are only as good as the reports:
+Staff who ask for either visit list together share one compressed copy of it, and each reader takes about 100 KB more, however long the list is. Those who ask later get a newer copy. If the copies that are still being read ever fill a fifth of the memory, the next callers wait for room, however long that takes, so that reports, receipts and bookings are still taken.
+
+## What can hide a loss or a needed visit
+- **Closing a silent store hides what it sold since its last report,** and takes it off the visit list if it owed nothing then. Get a last report first.
+- A `PUT` with just `name` and `is_closed` puts the store's windows back to their defaults.
+- A booking can be ended as `fixed` before it has begun, which takes its store off the unattended list for a time. A handover that's refused leaves the absent technician's stores `booked`.
+- A store whose last report gave a write speed of 0, as at night, is never urgent, however long it's then silent.
+- The hour to catch up starts again after each silence. A store that reports less often than its `silent_after_seconds` can keep a late batch for ever, and be off the list after each report.
+- An unlisted batch's size is a guess. If that's too small, it can be shown as safe, though estimated.
+- A report that's refused warns nobody, whatever it said, until the store counts as silent. That includes `too_many_owed`, and `numbering_went_back` for up to 5 minutes after a fast clock is put right.
+- Of two reports with the same `taken_at` and `last_number`, the last to arrive wins, so a retry can undo a correction.
+- A server that counts from 1 again isn't always caught, and its new batches then pass for received ones.
 - Stores' servers must measure `free_bytes` as it's defined above, and send `oldest_on_disk` when they overwrite. If one doesn't, a loss can be hidden.
 - A store's times are taken as given. A clock that's up to 5 minutes fast makes its deadlines and overwriting look that much later.
 
@@ -141,7 +155,8 @@ The proofs cover calls that return, and take it that Stet's store keeps rows as 
 - The sending order has exactly the owed batches that are still on the disk, once each, with their own sizes and deadlines whatever the time is.
 - No other order saves a further batch without losing one, or has a further one on time without losing one or making one late. So if some order loses nothing, or has everything on time, this one does. When a link comes back, a batch that's already late gets an hour to catch up, and here it counts as on time within that hour. Which kind is given up first is only tested.
 - A batch is forecast to arrive when the link, less what new records take, has carried it and those ahead of it. It's forecast to be late exactly if it doesn't arrive by its deadline, and lost exactly if it doesn't arrive by its time of overwriting.
-- That time is when new records have used the free space, and the room of the older, listed batches that are still counted. A report with new figures stops confirmed batches from counting, except in the 100,000 numbers after the oldest owed batch on the disk. That this matches the real disk isn't proved, and the time can be too soon if a receipt overtakes a report ([REVIEWS.md](REVIEWS.md), bug 2).
+- That time is when new records have used the free space, and the room of the older batches on the disk whose listings are kept, from the one that the free space runs up to. That's the latest report's `oldest_unconfirmed` if it gave one. Otherwise it's the oldest on the disk that was owed when that report arrived, unless an earlier release took the report.
+- No receipt drops the listing of a batch on the disk, and no delayed report drops any. A new reading drops just the confirmed ones outside the 100,000 numbers from `oldest_unconfirmed`, or without that, after the oldest owed batch on the disk. That the times match the real disk is only tested.
 - No batch on a closed store's disk is forecast to be overwritten, and its visit is never urgent. Closing or reopening a store leaves an hour to catch up running if there's still speed to spare, and one that closing starts runs from the latest report.
 - A silent store's backlog is marked as estimated, and none of its batches is forecast to arrive.
 - A visit is called for exactly when records are piling up unreported, or a batch would be overwritten or late. A late batch that arrives within its hour to catch up needs none. The visit is due at the first such loss or deadline.
@@ -159,15 +174,18 @@ The proofs cover calls that return, and take it that Stet's store keeps rows as 
 - That valid requests are taken, which refusal a bad one gets, and that a store's settings are saved as they were given.
 - The guessed dates and sizes of unlisted batches, the estimate of unreported bytes, the counts, a visit's `cause`, and that replies show the forecasts faithfully. The whole server is compared with a plain model for these.
 - That drawn reports give the same figures and guessed sizes, and no later a guessed deadline, when they're shuffled, repeated and mixed with receipts.
-- That the times of overwriting match a real ring's, whichever batches are confirmed, so long as no receipt overtakes a report.
+- That the times of overwriting match a real ring's, whichever batches are confirmed. With `oldest_unconfirmed`, that's for reports and receipts in any order. Without it, it's so long as none cross, though delayed reports may say what has left the disk.
+- What's assumed of an earlier release's data, which doesn't say whether a receipt came before the latest report or after.
 - That a less important kind is given up first, against every order of 20,000 small backlogs, and on 1,000 backlogs of up to 100.
 - Sign-in, who may call each route, that a replaced key stops a report that's under way, and that a store learns nothing of another from the replies to its writes. For that, one scene is played with and without the other's data.
 - The order and paging of the lists of bookings, that a handover's reply has each one once and in order, and that a booking is saved as it was given, less its fractions.
 - That acknowledged writes survive races, crashes and disk faults, and that those leave a handover whole or not taken at all.
-- That staff who ask for either visit list at once all get it, with nothing stale in it, even if they read slowly, while reports, receipts and bookings are still taken. That fails once a list takes over about 15 seconds to make ([REVIEWS.md](REVIEWS.md), bug 1).
+- That staff who ask for either visit list at once all get it, with nothing stale in it, even if they read slowly, while reports, receipts and bookings are still taken. On a simulated clock, drawn crowds get a list that takes up to 45 seconds within twice that, whoever hangs up.
 
 test/largest.py runs the largest requests through the built program, and 600 calls for the visit list at once. A store that owes 100,000 batches got its order in 0.2 s. With 3,000 stores that each owe 1,000 batches, the visit list took 0.4 to 0.8 s, and 600 calls at once were all answered within 2 s. Later runs on a slower machine, with 1,500 such stores, took up to 4.5 s for those. A page of 1,000 bookings at such stores took 0.3 s. test/bookings.py races for bookings, hands over 1,000, which takes about 0.01 s, and kills the server.
 
 test/slow-readers.py has 600 slow readers of 3,000 visits, on a server with 1 GB, first all at once, then half for each list with 1,000 stores booked, and then each with a list of their own. All got the whole list, the server used about 150 MB, and a booking or a report of 1,000 batches took under 0.05 s meanwhile. Run it by `stet test --thorough --scripts`. Without `--thorough`, each list takes ten times as long, so the first readers can be left waiting past their 60 seconds.
 
 slow/most-lost.py, which is run by hand, has the costliest stores that owe 1,000,000 batches. Reads took up to 0.5 s, and receipts up to 0.9 s. The slowest report, which clears 300,000 confirmed batches and adds 100,000, took 1.7 s.
+
+slow/long-outage.py, also run by hand, has 3,000 stores that each owe 9,000 batches. A lone caller got the visit list in 25 to 28 s. Ten at once, and 24 who came one every 5 seconds, each got it within 54 s, while reports and receipts took under 0.3 s.

@@ -1,4 +1,5 @@
 # Reviews
+Bugs 1 to 4 below have been mended, 2 and 3 for stores that send `oldest_unconfirmed`. The owner has settled that the other points stand.
 
 ## 2027-01-08, at e255ad1
 Two bugs, both seen in the built program. Sizes are in bytes, and speeds in bytes a second.
