@@ -6,6 +6,13 @@ import server/access_test { Customer }
 import server/request_search
 import server/scenarios { Reply, TestClient, anonymous, as_user, kill, start, wait }
 import server/two_worlds
+import ./scenes/helpers {
+  add_store, at, backlog_at, book, confirm, cost_until, deliver, dispatch, end_booking, filling_up,
+  forecast_as, forecast_times, handover, headquarters, is_clash, is_true_at, listed_bookings,
+  measured, moment_at, move_booking, nearly_full, one_of_each, outpaced, overwriting, ranges,
+  register, report, seconds_at, sending_order, server_of, set_closed, slot, staff, stores_of,
+  visit_list, with_token, Harm, Message, SentBatch, SentReport, ShownCost,
+}
 
 with scenarios
 
@@ -15,61 +22,6 @@ fn with_server(scene: fn()) {
     "HEADQUARTERS_TOKENS=hq:token-of-hq-for-tests",
   ]
   scenarios.run(main, settings: tokens, scene)
-}
-
-fn with_token(name: Str, token: Str) -> TestClient {
-  as_user(name).with_header("authorization", "Bearer {token}")
-}
-
-fn staff() -> TestClient { with_token("sam", "token-of-sam-for-tests") }
-fn headquarters() -> TestClient { with_token("hq", "token-of-hq-for-tests") }
-
-fn register(id: Str) {
-  expect staff().put("/stores/{id}", json.object().put("name", id).finish()).status() == 201
-}
-
-// Issues a new key, and returns the store's server signed in with it.
-fn server_of(id: Str) -> TestClient {
-  with_token(id, staff().post("/stores/{id}/key", "").text_at("key"))
-}
-
-// A scene starts a moment after 09:00. This is that many minutes later.
-fn at(minutes: Int) -> Moment { Moment.from_seconds(1_803_891_600) + minutes * 1m }
-
-data SentBatch is Json {
-  number: Int,
-  kind: Text = "sales",
-  bytes: Int = 1_000,
-  created_at: Moment = at(0),
-}
-
-data SentReport is Json {
-  taken_at: Moment = at(0),
-  last_number: Int,
-  oldest_on_disk: Int? = none,
-  oldest_unconfirmed: Int? = none,
-  free_bytes: Int = 1_000_000_000,
-  write_bytes_per_second: Int = 10,
-  link_bytes_per_second: Int = 0,
-  batches: List<SentBatch> = [],
-}
-
-fn report(id: Str, sent: SentReport) -> Reply {
-  staff().post("/stores/{id}/reports", json.encode(sent))
-}
-
-fn confirm(id: Str, numbers: List<Int>) -> Reply {
-  headquarters().post("/stores/{id}/receipts", json.object().put("numbers", numbers).finish())
-}
-
-// Returns the "received" or "missing" ranges, as in "1-2 4-4".
-fn ranges(id: Str, which: Str) -> Text {
-  reply = staff().get("/stores/{id}/ranges")
-  List
-    .filled_by(reply.int_at("{which}.size"), i => {
-      "{reply.int_at("{which}.{i}.first")}-{reply.int_at("{which}.{i}.last")}"
-    })
-    .join(" ")
 }
 
 test "a store is registered once, and its settings can be replaced" {
@@ -259,21 +211,6 @@ test "a report that can't be true is refused whole" {
     expect ranges("leeds", "missing") == "3-5"
     expect staff().get("/stores/leeds").int_at("last_report.last_number") == 5
   })
-}
-
-fn backlog_at(id: Str, path: Str) -> Text { staff().get("/stores/{id}/backlog").json_at(path) }
-
-fn sending_order(id: Str) -> List<Int> {
-  reply = staff().get("/stores/{id}/sending-order")
-  List.filled_by(reply.int_at("batches.size"), i => reply.int_at("batches.{i}.number"))
-}
-
-fn one_of_each() -> List<SentBatch> {
-  [
-    SentBatch { number: 1 },
-    SentBatch { number: 2, kind: "stock" },
-    SentBatch { number: 3, kind: "payment" },
-  ]
 }
 
 test "the sending order puts deadlines first, and drops what's confirmed" {
@@ -478,19 +415,6 @@ test "the extremes of time, space and speed can be shown" {
   })
 }
 
-// Returns each store on the visit list, with why it's there.
-fn visit_list(query: Str = "") -> List<Text> {
-  reply = staff().get("/visits{query}")
-  List.filled_by(reply.int_at("visits.size"), i => {
-    "{reply.text_at("visits.{i}.store")} {reply.text_at("visits.{i}.visit.cause")}"
-  })
-}
-
-fn add_store(id: Str, sent: SentReport) {
-  register(id)
-  expect report(id, sent).status() == 200
-}
-
 test "visits that save data come first, then the soonest deadline, and a healthy store gets none" {
   with_server(() => {
     down = SentReport { last_number: 3, batches: one_of_each() }
@@ -562,26 +486,6 @@ test "a link that comes back gets one hour to clear what's already late" {
     again = SentReport { taken_at: at(90), last_number: 1, link_bytes_per_second: 20 }
     expect report("leeds", again).status() == 200 and visit_list().is_empty()
   })
-}
-
-// Returns the batches whose forecast says this of them, in the order that they're sent.
-fn forecast_as(id: Str, harm: Str) -> List<Int> {
-  reply = staff().get("/stores/{id}/sending-order")
-  List
-    .filled_by(reply.int_at("batches.size"), i => i)
-    .filter(i => reply.json_at("batches.{i}.{harm}") == "true")
-    .map(i => reply.int_at("batches.{i}.number"))
-}
-
-// The disk is full in 1,000 seconds, and the link has 500 bytes a second to spare.
-fn nearly_full(batches: List<SentBatch>) -> SentReport {
-  SentReport {
-    last_number: batches.size,
-    free_bytes: 1_000_000,
-    write_bytes_per_second: 1_000,
-    link_bytes_per_second: 1_500,
-    batches,
-  }
 }
 
 test "sales that fit beside a payment are saved, though the stock between them is lost" {
@@ -780,31 +684,6 @@ test "when not all can be on time, an overdue payment's hour to catch up is its 
   })
 }
 
-// Registers the store if it's new.
-fn set_closed(id: Str, is_closed: Bool) {
-  body = json.object().put("name", id).put("is_closed", is_closed).finish()
-  expect is_true_at(staff().put("/stores/{id}", body), "settings.is_closed") == is_closed
-}
-
-// Returns one of each batch's times, in the order that they're sent, as seconds after 09:00.
-fn forecast_times(id: Str, field: Str) -> List<Int?> {
-  reply = staff().get("/stores/{id}/sending-order")
-  List.filled_by(reply.int_at("batches.size"), i => {
-    seconds_at(reply, "batches.{i}.{field}").map(time => time - at(0).seconds())
-  })
-}
-
-// The store writes faster than its link can send, and owes one payment.
-fn outpaced(bytes: Int, taken_at: Moment = at(0), created_at: Moment = at(0)) -> SentReport {
-  SentReport {
-    taken_at,
-    last_number: 1,
-    write_bytes_per_second: 200,
-    link_bytes_per_second: 150,
-    batches: [SentBatch { number: 1, kind: "payment", bytes, created_at }],
-  }
-}
-
 test "a closed store's backlog gets the whole link and isn't overwritten, until it reopens" {
   with_server(() => {
     set_closed("leeds", true)
@@ -897,37 +776,7 @@ test "closing doesn't restart an hour that's running, but reopening can end one"
   })
 }
 
-// The store writes 1,000 bytes a second, and its link has as much again to spare.
-fn measured(minutes: Int, last_number: Int, free_bytes: Int) -> SentReport {
-  SentReport {
-    taken_at: at(minutes),
-    last_number,
-    free_bytes,
-    write_bytes_per_second: 1_000,
-    link_bytes_per_second: 2_000,
-  }
-}
-
-type Message = report(SentReport) | receipt(Int)
-
-fn deliver(id: Str, messages: [Message]) {
-  for message in messages {
-    reply = match message {
-      :report(sent) => report(id, sent)
-      :receipt(number) => confirm(id, [number])
-    }
-
-    expect reply.status() == 200
-  }
-}
-
 const orders_of_three = [[0, 1, 2], [0, 2, 1], [1, 0, 2], [1, 2, 0], [2, 0, 1], [2, 1, 0]]
-
-// Returns the sending order, with the second after 09:00 in which each batch is overwritten.
-fn overwriting(id: Str) -> List<(Int, Int)> {
-  (order, times) = (sending_order(id), forecast_times(id, "overwritten_at"))
-  List.filled_by(order.size, i => (order[i], times[i] else panic("the store is writing")))
-}
 
 fn loses_only(id: Str, number: Int) -> Bool {
   forecast_as(id, "will_be_overwritten") == [number] and backlog_at(id, "visit.is_urgent") == "true"
@@ -1424,14 +1273,6 @@ fn ModelStore.forecasts(self, order: [Int], now: Moment) -> List<ModelForecast> 
   all
 }
 
-fn moment_at(reply: Reply, path: Str) -> Moment { json.decode<Moment>(reply.json_at(path)) }
-
-fn seconds_at(reply: Reply, path: Str) -> Int? {
-  if reply.json_at(path) == "null" { none } else { moment_at(reply, path).seconds() }
-}
-
-fn is_true_at(reply: Reply, path: Str) -> Bool { json.decode<Bool>(reply.json_at(path)) }
-
 fn ModelStore.check_order(self) -> List<Int> {
   reply = staff().get("/stores/{@id}/sending-order")
   order = List.filled_by(reply.int_at("batches.size"), i => reply.int_at("batches.{i}.number"))
@@ -1827,38 +1668,6 @@ test "delayed reports leave each batch's room counted once, as the ring has it" 
   })
 }
 
-fn slot(technician: Str, arrives_at: Moment, leaves_at: Moment) -> Text {
-  json.object()
-    .put("technician", technician)
-    .put("arrives_at", arrives_at)
-    .put("leaves_at", leaves_at)
-    .finish()
-}
-
-// The times are minutes after 09:00.
-fn book(id: Str, technician: Str, arrival: Int, leaving: Int) -> Reply {
-  staff().post("/stores/{id}/bookings", slot(technician, at(arrival), at(leaving)))
-}
-
-fn move_booking(id: Str, technician: Str, arrival: Int, leaving: Int) -> Reply {
-  staff().put("/bookings/{id}", slot(technician, at(arrival), at(leaving)))
-}
-
-fn end_booking(id: Str, outcome: Str, note: Text? = none) -> Reply {
-  staff()
-    .post("/bookings/{id}/end", json.object().put("outcome", outcome).put("note", note).finish())
-}
-
-fn is_clash(reply: Reply, code: Str) -> Bool {
-  reply.status() == 409 and reply.text_at("error") == code
-}
-
-// Returns one field of each booking in a list.
-fn listed_bookings(path: Str, field: Str) -> List<Text> {
-  reply = staff().get(path)
-  List.filled_by(reply.int_at("bookings.size"), i => reply.text_at("bookings.{i}.{field}"))
-}
-
 test "a booking is kept with its times in whole seconds, and with who made it" {
   with_server(() => {
     register("leeds")
@@ -2017,20 +1826,6 @@ test "open bookings are listed by arrival and then store, a page at a time" {
   })
 }
 
-// Batches 1 and 3 are due in 30 minutes, and the three are overwritten in 60, 90 and 120. Its
-// unreported records are due in 4 hours, and overwritten from 2.
-fn filling_up() -> SentReport {
-  SentReport {
-    last_number: 3,
-    free_bytes: 360_000,
-    write_bytes_per_second: 100,
-    batches: [
-      SentBatch { number: 1, kind: "payment", bytes: 180_000, created_at: at(-210) },
-      SentBatch { number: 2, bytes: 180_000, created_at: at(-210) },
-    ],
-  }
-}
-
 test "a booking stays open when its store recovers, but is no longer needed" {
   with_server(() => {
     add_store("leeds", filling_up())
@@ -2078,20 +1873,6 @@ test "whatever fails, an acknowledged booking is kept, and none that clashes wit
       expect Set.of(taken).size == taken.size
     }
   })
-}
-
-data Harm is Json {
-  payment: Int = 0,
-  stock: Int = 0,
-  sales: Int = 0,
-  unlisted: Int = 0,
-  unreported_bytes: Int = 0,
-}
-
-data ShownCost is Json { until: Moment, is_estimated: Bool, late: Harm, overwritten: Harm }
-
-fn cost_until(id: Str, until: Moment) -> ShownCost {
-  json.decode_strict<ShownCost>(staff().get("/stores/{id}/cost?until={until}").body)
 }
 
 test "the cost of waiting counts what's late or overwritten in a second before then" {
@@ -2159,16 +1940,6 @@ test "headquarters and a store's own key are refused by every route for bookings
 
     expect stores_of("ann") == ["leeds"]
   })
-}
-
-// Returns the `dispatch` of the only store that needs a visit, and checks which lists it's on.
-fn dispatch() -> Text {
-  list = staff().get("/visits")
-  expect list.int_at("visits.size") == 1
-  shown = list.text_at("visits.0.dispatch")
-  is_unattended = shown is "overdue" | "booked_too_late" | "unbooked"
-  expect visit_list("?unattended=true") == visit_list().filter(_ => is_unattended)
-  shown
 }
 
 fn listed_cost(list: Reply) -> ShownCost {
@@ -2317,11 +2088,6 @@ test "staff who book and look at once each see their own booking, on either list
   })
 }
 
-fn handover(from: Str, to: Str) -> Reply {
-  with_token("pat", "token-of-pat-for-tests")
-    .post("/handovers", json.object().put("from", from).put("to", to).finish())
-}
-
 // Whether a handover was taken, and returned exactly these bookings.
 fn hands_over(reply: Reply, expected: List<Text>) -> Bool {
   reply.status() == 200 and reply.body == `{"bookings":[` + expected.join(",") + "]}"
@@ -2330,10 +2096,6 @@ fn hands_over(reply: Reply, expected: List<Text>) -> Bool {
 // Returns the JSON of one of Ann's bookings, with nothing changed but that it's Bob's.
 fn as_bobs(booked: Reply) -> Text {
   booked.body.replace(`"technician":"ann"`, `"technician":"bob"`)
-}
-
-fn stores_of(technician: Str) -> List<Text> {
-  listed_bookings("/bookings?technician={technician}", "store")
 }
 
 test "a handover changes only the technician, can be repeated, and outlasts a crash" {
