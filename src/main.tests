@@ -7,11 +7,12 @@ import server/request_search
 import server/scenarios { Reply, TestClient, anonymous, as_user, kill, start, wait }
 import server/two_worlds
 import ./scenes/helpers {
-  add_store, at, backlog_at, book, confirm, cost_until, deliver, dispatch, end_booking, filling_up,
-  forecast_as, forecast_times, handover, headquarters, is_clash, is_true_at, listed_bookings,
-  measured, moment_at, move_booking, nearly_full, one_of_each, outpaced, overwriting, ranges,
-  register, report, seconds_at, sending_order, server_of, set_closed, slot, staff, stores_of,
-  visit_list, with_token, Harm, Message, SentBatch, SentReport, ShownCost,
+  add_store, at, backlog_at, batches_to_send, items_at, book, confirm, cost_until, deliver,
+  dispatch, end_booking, filling_up, forecast_as, forecast_times, handover, headquarters,
+  is_conflict, is_true_at, listed_bookings, measured, moment_at, move_booking, nearly_full,
+  one_of_each, outpaced, overwriting, ranges, register, report, seconds_at, sending_order,
+  server_of, set_closed, slot, staff, stores_of, visit_list, with_token, Harm, Message, SentBatch,
+  SentReport, ShownCost,
 }
 
 with scenarios
@@ -359,19 +360,18 @@ test "a store that has lost 100,000 batches still has room for as many on its di
     expect backlog_at("leeds", "overwritten") == `[{"first":1,"last":100000}]`
 
     full = SentReport { taken_at: at(1), last_number: 200_000 }
-    expect is_over_limit(report("leeds", SentReport { ..full, last_number: 200_001 }))
+    overfull = SentReport { ..full, last_number: 200_001 }
+    expect is_conflict(report("leeds", overfull), "too_many_owed")
     expect report("leeds", full).int_at("owed_batches") == 200_000
 
     // A correction would put one too many back on the disk, whether or not it's the latest report.
     before = staff().get("/stores/leeds").body
-    expect is_over_limit(report("leeds", SentReport {
-      ..full,
-      taken_at: at(2),
-      oldest_on_disk: 100_000,
-    }))
+    for sent in [SentReport { ..full, taken_at: at(2) }, next] {
+      correction = SentReport { ..sent, oldest_on_disk: 100_000 }
+      expect is_conflict(report("leeds", correction), "too_many_owed")
+    }
 
-    expect is_over_limit(report("leeds", SentReport { ..next, oldest_on_disk: 100_000 }))
-    expect is_over_limit(confirm("leeds", [1, 200_002]))
+    expect is_conflict(confirm("leeds", [1, 200_002]), "too_many_owed")
     expect staff().get("/stores/leeds").body == before and ranges("leeds", "missing") == "1-200000"
 
     // This one is too old to move `oldest_on_disk`.
@@ -381,15 +381,12 @@ test "a store that has lost 100,000 batches still has room for as many on its di
   })
 }
 
-fn is_over_limit(reply: Reply) -> Bool {
-  reply.status() == 409 and reply.text_at("error") == "too_many_owed"
-}
-
 test "a wrong number can't open a vast gap, even of overwritten batches" {
   with_server(() => {
     register("leeds")
     for (last_number, oldest_on_disk) in [(250_000, 249_001), (100_001, 100_002)] {
-      expect is_over_limit(report("leeds", SentReport { last_number, oldest_on_disk }))
+      sent = SentReport { last_number, oldest_on_disk }
+      expect is_conflict(report("leeds", sent), "too_many_owed")
     }
 
     expect ranges("leeds", "missing") == ""
@@ -1275,18 +1272,19 @@ fn ModelStore.forecasts(self, order: [Int], now: Moment) -> List<ModelForecast> 
 
 fn ModelStore.check_order(self) -> List<Int> {
   reply = staff().get("/stores/{@id}/sending-order")
-  order = List.filled_by(reply.int_at("batches.size"), i => reply.int_at("batches.{i}.number"))
+  shown = items_at(reply, "batches")
+  order = shown.map(batch => batch.int_at("number"))
   expect order.sorted()
     == @on_disk().filter(batch => not batch.is_received).map(batch => batch.number)
   for i, each in @forecasts(order, moment_at(reply, "as_of")) {
-    expect json.decode<Text?>(reply.json_at("batches.{i}.kind")) == each.batch.kind
-    expect reply.int_at("batches.{i}.bytes") == each.bytes
-    expect seconds_at(reply, "batches.{i}.deadline") == each.deadline
-    expect seconds_at(reply, "batches.{i}.overwritten_at") == each.overwritten_at
-    expect seconds_at(reply, "batches.{i}.arrives_at") == each.arrives_at
-    expect is_true_at(reply, "batches.{i}.is_estimated") == (each.batch.kind is none)
-    expect is_true_at(reply, "batches.{i}.will_be_late") == each.misses(each.deadline)
-    expect is_true_at(reply, "batches.{i}.will_be_overwritten") == each.misses(each.overwritten_at)
+    expect json.decode<Text?>(shown[i].json_at("kind")) == each.batch.kind
+    expect shown[i].int_at("bytes") == each.bytes
+    expect seconds_at(shown[i], "deadline") == each.deadline
+    expect seconds_at(shown[i], "overwritten_at") == each.overwritten_at
+    expect seconds_at(shown[i], "arrives_at") == each.arrives_at
+    expect is_true_at(shown[i], "is_estimated") == (each.batch.kind is none)
+    expect is_true_at(shown[i], "will_be_late") == each.misses(each.deadline)
+    expect is_true_at(shown[i], "will_be_overwritten") == each.misses(each.overwritten_at)
   }
 
   order
@@ -1481,14 +1479,12 @@ test "what reports tell of a store holds in whatever order they arrive" (seed: u
       expect store.int_at("last_report.oldest_on_disk")
         == (sent.filter_map(each => each.oldest_on_disk).last() else 1)
 
-      order = staff().get("/stores/{id}/sending-order")
-      for i in 0..order.int_at("batches.size") {
-        if not is_true_at(order, "batches.{i}.is_estimated") { continue }
-        expect order.int_at("batches.{i}.bytes") == guessed_bytes(sent)
+      for batch in batches_to_send(id) {
+        if not is_true_at(batch, "is_estimated") { continue }
+        expect batch.int_at("bytes") == guessed_bytes(sent)
 
         // A delay can leave the server knowing less, but never puts off a deadline.
-        expect moment_at(order, "batches.{i}.deadline")
-          <= guessed_date(sent, order.int_at("batches.{i}.number")) + 4h
+        expect moment_at(batch, "deadline") <= guessed_date(sent, batch.int_at("number")) + 4h
       }
     }
   })
@@ -1534,8 +1530,7 @@ test "a batch is overwritten when the ring reaches it, whichever are confirmed" 
   with_server(() => {
     register("leeds")
     var rng = random.new(seed), owed = List.filled_by(8, i => i + 1), is_listed = false
-    batches = owed.map(number => SentBatch { number, bytes: 1 + rng.below(5_000) })
-    starts = List.filled_by(8, i => 100_000 + batches[..i].sum(batch => batch.bytes))
+    (batches, starts) = draw_ring(edit rng)
     for minutes in 0..7 {
       expect confirm("leeds", [owed.remove(rng.below(owed.size))]).status() == 200
       if rng.below(2) == 0 {
@@ -1553,11 +1548,8 @@ test "a batch is overwritten when the ring reaches it, whichever are confirmed" 
       wait(1m)
       if not is_listed { continue }
 
-      order = staff().get("/stores/leeds/sending-order")
-      for i in 0..owed.size {
-        expect seconds_at(order, "batches.{i}.overwritten_at")
-          == at(0).seconds() + starts[order.int_at("batches.{i}.number") - 1] / 10
-      }
+      expect sending_order("leeds").sorted() == owed
+      check_against_ring("leeds", starts)
     }
   })
 }
@@ -1569,6 +1561,10 @@ fn draw_ring(edit rng: random.Rng) -> (List<SentBatch>, List<Int>) {
   })
 
   (batches, List.filled_by(9, i => 100_000 + batches[..i].sum(batch => batch.bytes)))
+}
+
+fn check_against_ring(id: Str, starts: [Int]) {
+  for (number, time) in overwriting(id) { expect time == starts[number - 1] / 10 }
 }
 
 // What a store and headquarters send, in the order that it happens. The store hears of each receipt
@@ -1618,7 +1614,7 @@ test "if a store says what it has seen confirmed, the ring is followed in any or
       id = "store-{index}"
       register(id)
       deliver(id, messages)
-      for (number, time) in overwriting(id) { expect time == starts[number - 1] / 10 }
+      check_against_ring(id, starts)
     }
   })
 }
@@ -1663,7 +1659,7 @@ test "delayed reports leave each batch's room counted once, as the ring has it" 
 
       rng.shuffle(edit late)
       deliver(id, late)
-      for (number, time) in overwriting(id) { expect time == starts[number - 1] / 10 }
+      check_against_ring(id, starts)
     }
   })
 }
@@ -1716,10 +1712,10 @@ test "a store takes one booking, and a technician's may touch but not overlap" {
   with_server(() => {
     for id in ["leeds", "york", "bath", "hull"] { register(id) }
     expect book("leeds", "ann", 60, 120).status() == 201
-    expect is_clash(book("leeds", "bob", 1_440, 1_500), "store_booked")
-    expect is_clash(book("leeds", "ann", 60, 120), "store_booked")
+    expect is_conflict(book("leeds", "bob", 1_440, 1_500), "store_booked")
+    expect is_conflict(book("leeds", "ann", 60, 120), "store_booked")
     for (arrival, leaving) in [(119, 180), (0, 61), (70, 80), (0, 180)] {
-      expect is_clash(book("york", "ann", arrival, leaving), "technician_busy")
+      expect is_conflict(book("york", "ann", arrival, leaving), "technician_busy")
     }
 
     expect listed_bookings("/stores/york/bookings", "id").is_empty()
@@ -1735,7 +1731,7 @@ test "a booking can be moved over its own time, or one that an ending has freed"
     leeds = book("leeds", "ann", 60, 120).text_at("id")
     york = book("york", "ann", 120, 180).text_at("id")
     before = staff().get("/stores/york/bookings").body
-    expect is_clash(move_booking(york, "ann", 90, 150), "technician_busy")
+    expect is_conflict(move_booking(york, "ann", 90, 150), "technician_busy")
     expect move_booking(york, "ann", 150, 150).status() == 400
     expect staff().get("/stores/york/bookings").body == before
 
@@ -1773,8 +1769,8 @@ test "an ended booking stays as it is, and a store's are listed with the last ma
     expect seconds_at(ended, "ended_at") == at(5).seconds()
 
     second = book("hull", "ann", 30, 90).text_at("id")
-    expect is_clash(end_booking(first, "cancelled"), "booking_ended")
-    expect is_clash(move_booking(first, "bob", 60, 120), "booking_ended")
+    expect is_conflict(end_booking(first, "cancelled"), "booking_ended")
+    expect is_conflict(move_booking(first, "bob", 60, 120), "booking_ended")
     expect end_booking(second, "not_fixed").json_at("note") == "null"
 
     kill()
@@ -1846,8 +1842,8 @@ test "of fifty who want one technician or one store at once, one gets it and kee
     for index in 0..=50 { register("store-{index}") }
     for_ann = tasks.map_index(50, index => book("store-{index}", "ann", 60, 120))
     for_store = tasks.map_index(50, index => book("store-50", "other-{index}", 60, 120))
-    expect for_ann.count(reply => is_clash(reply, "technician_busy")) == 49
-    expect for_store.count(reply => is_clash(reply, "store_booked")) == 49
+    expect for_ann.count(reply => is_conflict(reply, "technician_busy")) == 49
+    expect for_store.count(reply => is_conflict(reply, "store_booked")) == 49
 
     scenarios.power_loss()
     start([])
@@ -2008,7 +2004,7 @@ test "a booking that has run over still holds its store, until it's moved or end
     expect dispatch() == "booked" and listed_cost(list).until == moment_at(list, "visits.0.as_of")
 
     wait(4s)
-    expect dispatch() == "overdue" and is_clash(book("leeds", "bob", 60, 120), "store_booked")
+    expect dispatch() == "overdue" and is_conflict(book("leeds", "bob", 60, 120), "store_booked")
     expect move_booking(id, "ann", -1, 60).status() == 200 and dispatch() == "booked"
   })
 }
@@ -2186,7 +2182,7 @@ test "one overlap refuses a whole handover, even a past one, until it's ended" {
     hull = book("hull", "bob", 239, 300).text_at("id")
     wait(delay)
     before = staff().get("/bookings").body
-    expect is_clash(handover("ann", "bob"), "technician_busy")
+    expect is_conflict(handover("ann", "bob"), "technician_busy")
     expect staff().get("/bookings").body == before
 
     expect end_booking(hull, "cancelled").status() == 200

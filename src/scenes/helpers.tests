@@ -30,7 +30,14 @@ pub fn seconds_at(reply: Reply, path: Str) -> Int? {
 
 pub fn is_true_at(reply: Reply, path: Str) -> Bool { json.decode<Bool>(reply.json_at(path)) }
 
-pub fn is_clash(reply: Reply, code: Str) -> Bool {
+// Returns each item of a list as a reply of its own, so that its fields are read in the same way.
+pub fn items_at(reply: Reply, path: Str) -> List<Reply> {
+  List.filled_by(reply.int_at("{path}.size"), i => {
+    Reply { end: reply.end, body: reply.json_at("{path}.{i}") }
+  })
+}
+
+pub fn is_conflict(reply: Reply, code: Str) -> Bool {
   reply.status() == 409 and reply.text_at("error") == code
 }
 
@@ -151,36 +158,29 @@ pub fn filling_up() -> SentReport {
 
 // Returns the "received" or "missing" ranges, as in "1-2 4-4".
 pub fn ranges(id: Str, which: Str) -> Text {
-  reply = staff().get("/stores/{id}/ranges")
-  List
-    .filled_by(reply.int_at("{which}.size"), i => {
-      "{reply.int_at("{which}.{i}.first")}-{reply.int_at("{which}.{i}.last")}"
-    })
+  items_at(staff().get("/stores/{id}/ranges"), which)
+    .map(range => "{range.int_at("first")}-{range.int_at("last")}")
     .join(" ")
 }
 
 pub fn backlog_at(id: Str, path: Str) -> Text { staff().get("/stores/{id}/backlog").json_at(path) }
 
+pub fn batches_to_send(id: Str) -> List<Reply> {
+  items_at(staff().get("/stores/{id}/sending-order"), "batches")
+}
+
 pub fn sending_order(id: Str) -> List<Int> {
-  reply = staff().get("/stores/{id}/sending-order")
-  List.filled_by(reply.int_at("batches.size"), i => reply.int_at("batches.{i}.number"))
+  batches_to_send(id).map(batch => batch.int_at("number"))
 }
 
 // Returns the batches whose forecast says this of them, in the order that they're sent.
 pub fn forecast_as(id: Str, harm: Str) -> List<Int> {
-  reply = staff().get("/stores/{id}/sending-order")
-  List
-    .filled_by(reply.int_at("batches.size"), i => i)
-    .filter(i => reply.json_at("batches.{i}.{harm}") == "true")
-    .map(i => reply.int_at("batches.{i}.number"))
+  batches_to_send(id).filter(batch => is_true_at(batch, harm)).map(batch => batch.int_at("number"))
 }
 
 // Returns one of each batch's times, in the order that they're sent, as seconds after 09:00.
 pub fn forecast_times(id: Str, field: Str) -> List<Int?> {
-  reply = staff().get("/stores/{id}/sending-order")
-  List.filled_by(reply.int_at("batches.size"), i => {
-    seconds_at(reply, "batches.{i}.{field}").map(time => time - at(0).seconds())
-  })
+  batches_to_send(id).map(batch => seconds_at(batch, field).map(time => time - at(0).seconds()))
 }
 
 // Returns the sending order, with the second after 09:00 in which each batch is overwritten.
@@ -193,10 +193,8 @@ pub fn overwriting(id: Str) -> List<(Int, Int)> {
 
 // Returns each store on the visit list, with why it's there.
 pub fn visit_list(query: Str = "") -> List<Text> {
-  reply = staff().get("/visits{query}")
-  List.filled_by(reply.int_at("visits.size"), i => {
-    "{reply.text_at("visits.{i}.store")} {reply.text_at("visits.{i}.visit.cause")}"
-  })
+  items_at(staff().get("/visits{query}"), "visits")
+    .map(stop => "{stop.text_at("store")} {stop.text_at("visit.cause")}")
 }
 
 // Returns the `dispatch` of the only store that needs a visit, and checks which lists it's on.
@@ -254,8 +252,7 @@ pub fn handover(from: Str, to: Str) -> Reply {
 
 // Returns one field of each booking in a list.
 pub fn listed_bookings(path: Str, field: Str) -> List<Text> {
-  reply = staff().get(path)
-  List.filled_by(reply.int_at("bookings.size"), i => reply.text_at("bookings.{i}.{field}"))
+  items_at(staff().get(path), "bookings").map(booking => booking.text_at(field))
 }
 
 pub fn stores_of(technician: Str) -> List<Text> {
