@@ -1,53 +1,24 @@
 // These tests run the real server on a simulated network, disk and clock.
-import json { Json }
+import json
 import random
 import tasks
-import server/access_test { Customer }
-import server/request_search
-import server/scenarios { Reply, TestClient, anonymous, as_user, kill, start, wait }
-import server/two_worlds
+import server/scenarios { kill, start, wait, Reply }
 import ./scenes/helpers {
-  add_store, at, backlog_at, batches_to_send, items_at, book, confirm, cost_until, deliver,
-  dispatch, end_booking, filling_up, forecast_as, forecast_times, handover, headquarters,
-  is_conflict, is_true_at, listed_bookings, measured, moment_at, move_booking, nearly_full,
-  one_of_each, outpaced, overwriting, ranges, register, report, seconds_at, sending_order,
-  server_of, set_closed, slot, staff, stores_of, visit_list, with_token, Harm, Message, SentBatch,
-  SentReport, ShownCost,
+  add_store, at, backlog_at, batches_to_send, book, confirm, cost_until, deliver, dispatch,
+  end_booking, filling_up, forecast_as, forecast_times, handover, is_conflict, is_true_at, items_at,
+  listed_bookings, measured, moment_at, move_booking, nearly_full, one_of_each, outpaced,
+  overwriting, ranges, register, report, seconds_at, sending_order, set_closed, slot, staff,
+  stores_of, visit_list, with_token, Harm, Message, SentBatch, SentReport, ShownCost,
 }
 
 with scenarios
 
-fn with_server(scene: fn()) {
+pub fn with_server(scene: fn()) {
   tokens: List<Text> = [
     "STAFF_TOKENS=sam:token-of-sam-for-tests,sue:token-of-sue-for-tests,pat:token-of-pat-for-tests",
     "HEADQUARTERS_TOKENS=hq:token-of-hq-for-tests",
   ]
   scenarios.run(main, settings: tokens, scene)
-}
-
-test "a store is registered once, and its settings can be replaced" {
-  with_server(() => {
-    added = staff().put("/stores/leeds", `{"name":"Leeds"}`)
-    expect added.status() == 201
-    expect added.int_at("settings.deliver_within_seconds.payment") == 14_400
-
-    kill()
-    start([])
-    changed =
-      staff().put("/stores/leeds", `{"name":"Leeds","deliver_within_seconds":{"payment":60}}`)
-    expect changed.status() == 200
-    expect changed.int_at("settings.deliver_within_seconds.payment") == 60
-    expect changed.text_at("registered_at") == added.text_at("registered_at")
-  })
-}
-
-test "a stranger, a bad id and bad settings are refused" {
-  with_server(() => {
-    expect anonymous().put("/stores/leeds", `{"name":"Leeds"}`).status() == 401
-    expect staff().put("/stores/Leeds", `{"name":"Leeds"}`).status() == 404
-    expect staff().put("/stores/leeds", `{"name":""}`).status() == 400
-    expect staff().put("/stores/leeds", `{"name":"Leeds","silent_after_seconds":0}`).status() == 400
-  })
 }
 
 test "a batch is owed until its own receipt comes" {
@@ -83,72 +54,6 @@ test "one receipt or report can open the largest gap" {
     for id in ["leeds", "york"] { register(id) }
     expect confirm("leeds", [99_999]).int_at("owed_batches") == 99_998
     expect report("york", SentReport { last_number: 100_000 }).int_at("owed_batches") == 100_000
-  })
-}
-
-test "the first number can be corrected only while no batch is known" {
-  with_server(() => {
-    register("leeds")
-    expect staff().put("/stores/leeds", `{"name":"Leeds","first_number":10}`).status() == 200
-    expect confirm("leeds", [12]).status() == 200
-    moved = staff().put("/stores/leeds", `{"name":"Leeds","first_number":12}`)
-    expect moved.text_at("error") == "numbering_begun"
-    expect staff().put("/stores/leeds", `{"name":"Leeds Central"}`).int_at("first_number") == 10
-    expect ranges("leeds", "missing") == "10-11"
-  })
-}
-
-test "stores are listed a page at a time" {
-  with_server(() => {
-    for id in ["york", "bath", "leeds"] { register(id) }
-    first = staff().get("/stores?limit=2")
-    expect first.text_at("stores.0.id") == "bath" and first.text_at("stores.1.id") == "leeds"
-    second = staff().get("/stores?limit=2&from={first.text_at("next")}")
-    expect second.text_at("stores.0.id") == "york" and second.json_at("next") == "null"
-  })
-}
-
-test "a store's key opens only that store, and only until it's replaced" {
-  with_server(() => {
-    for id in ["leeds", "york"] { register(id) }
-    leeds = server_of("leeds")
-    for page in ["", "/ranges", "/backlog", "/sending-order"] {
-      expect leeds.get("/stores/leeds{page}").status() == 200
-      expect leeds.get("/stores/york{page}").status() == 404
-      expect headquarters().get("/stores/york{page}").status() == 200
-      expect anonymous().get("/stores/york{page}").status() == 401
-    }
-
-    body = json.encode(SentReport { last_number: 1 })
-    expect leeds.post("/stores/leeds/reports", body).status() == 200
-    expect leeds.post("/stores/york/reports", body).status() == 404
-    expect headquarters().post("/stores/york/reports", body).status() == 403
-    expect leeds.get("/stores").status() == 403 and leeds.get("/visits").status() == 403
-    expect leeds.post("/stores/leeds/receipts", `{"numbers":[1]}`).status() == 403
-    expect leeds.put("/stores/leeds", `{"name":"Mine"}`).status() == 403
-    expect leeds.post("/stores/york/key", "").status() == 403
-    expect staff().post("/stores/bath/key", "").status() == 404
-
-    expect server_of("leeds").get("/stores/leeds").status() == 200
-    expect leeds.get("/stores/leeds").status() == 401
-  })
-}
-
-test "a report that's under way saves nothing once its key has been replaced" {
-  with_server(() => {
-    register("leeds")
-    leeds = server_of("leeds")
-    seen = simulate(only: [], () => tasks.map_index(2, caller => {
-      if caller == 0 {
-        _ = server_of("leeds")
-      } else {
-        _ = leeds.post("/stores/leeds/reports", json.encode(SentReport { last_number: 1 }))
-      }
-
-      ranges("leeds", "missing")
-    }))
-
-    expect seen[0] == ranges("leeds", "missing")
   })
 }
 
@@ -1013,91 +918,6 @@ test "the ranges and the sending order agree with a plain list of what's owed" (
   })
 }
 
-fn set_up_store(name: Str) -> Customer {
-  register(name)
-  server = server_of(name)
-  sent = SentReport {
-    last_number: 3,
-    oldest_on_disk: 1,
-    oldest_unconfirmed: 1,
-    batches: one_of_each(),
-  }
-
-  expect server.post("/stores/{name}/reports", json.encode(sent)).status() == 200
-  expect confirm(name, [2]).status() == 200
-  booking = book(name, "for-{name}", 60, 120).text_at("id")
-  expect move_booking(booking, "for-{name}", 30, 90).status() == 200
-  expect end_booking(booking, "fixed").status() == 200
-  expect book(name, "for-{name}", 60, 120).status() == 201
-  expect handover("for-{name}", "relief-for-{name}").status() == 200
-  Customer {
-    people: [server],
-    staff: [staff(), headquarters()],
-    staff_only: [
-      "GET /stores", "PUT /stores/:id", "/stores/:id/key", "/stores/:id/receipts", "/visits",
-      "/stores/:id/bookings", "/bookings/*", "/stores/:id/cost", "/handovers",
-    ],
-  }
-}
-
-test "each route keeps stores apart" {
-  set_time_limit(5m)
-  access_test.run(with_server, set_up_store)
-}
-
-test "no sequence of requests breaks a rule" (seed: request_search.Seed) {
-  set_time_limit(5m)
-  request_search.run(with_server, seed, set_up_store)
-}
-
-// Leeds sends its own reports, which repeat York's numbers, and tries every route on York.
-fn pry(leeds: TestClient) {
-  for id in ["leeds", "york"] {
-    for sent in [
-      SentReport { last_number: 3, batches: [SentBatch { number: 1, bytes: 7 }] },
-      SentReport { last_number: 3, batches: one_of_each() },
-      SentReport { taken_at: at(1), last_number: 2 },
-      SentReport { taken_at: at(1), last_number: 100_001 },
-    ] {
-      _ = leeds.post("/stores/{id}/reports", json.encode(sent))
-    }
-
-    for page in ["", "/ranges", "/backlog", "/sending-order"] {
-      _ = leeds.get("/stores/{id}{page}")
-    }
-  }
-}
-
-test "a store can't tell whether another exists" {
-  set_time_limit(5m)
-  two_worlds.run(with_server, worlds => {
-    register("leeds")
-    leeds = server_of("leeds")
-    _ = worlds.secretly(owner: staff(), outsiders: [leeds, anonymous()], () => {
-      _ = set_up_store("york")
-      confirm("york", [5])
-    })
-
-    pry(leeds)
-  })
-}
-
-test "a store can't tell what another has reported" {
-  set_time_limit(5m)
-  two_worlds.run(with_server, worlds => {
-    for id in ["leeds", "york"] { register(id) }
-    leeds = server_of("leeds")
-    _ = worlds.secretly_either(
-      owner: staff(),
-      outsiders: [leeds, anonymous()],
-      () => report("york", nearly_full(one_of_each())),
-      () => report("york", SentReport { taken_at: at(-60), last_number: 0 }),
-    )
-
-    pry(leeds)
-  })
-}
-
 // A plain model of one store, written from NOTES.md. Times are seconds since 1970.
 data ModelBatch {
   number: Int,
@@ -1912,29 +1732,6 @@ test "a cost needs a time within 30 days, and a past one counts as now" {
       shown = cost_until("leeds", past)
       expect shown.until.seconds() == at(45).seconds() and shown.late.payment == 1
     }
-  })
-}
-
-test "headquarters and a store's own key are refused by every route for bookings and costs" {
-  with_server(() => {
-    add_store("leeds", filling_up())
-    (id, body) = (book("leeds", "ann", 60, 120).text_at("id"), slot("bob", at(30), at(90)))
-    for caller in [headquarters(), server_of("leeds")] {
-      for reply in [
-        caller.post("/stores/leeds/bookings", body),
-        caller.put("/bookings/{id}", body),
-        caller.post("/bookings/{id}/end", `{"outcome":"fixed"}`),
-        caller.post("/handovers", `{"from":"ann","to":"bob"}`),
-        caller.get("/bookings"),
-        caller.get("/visits?unattended=true"),
-        caller.get("/stores/leeds/bookings"),
-        caller.get("/stores/leeds/cost?until={at(60)}"),
-      ] {
-        expect reply.status() == 403
-      }
-    }
-
-    expect stores_of("ann") == ["leeds"]
   })
 }
 
