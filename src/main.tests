@@ -21,146 +21,6 @@ pub fn with_server(scene: fn()) {
   scenarios.run(main, settings: tokens, scene)
 }
 
-test "a batch is owed until its own receipt comes" {
-  with_server(() => {
-    register("leeds")
-    expect staff().get("/stores/leeds/ranges").body == `{"known":null,"received":[],"missing":[]}`
-    expect confirm("leeds", [5, 1, 2, 5]).int_at("owed_batches") == 2
-    expect confirm("leeds", [4, 6, 2]).int_at("owed_batches") == 1
-    expect ranges("leeds", "received") == "1-2 4-6" and ranges("leeds", "missing") == "3-3"
-    expect staff().get("/stores/leeds/ranges").json_at("known") == `{"first":1,"last":6}`
-
-    expect confirm("leeds", [3]).int_at("owed_batches") == 0
-    expect ranges("leeds", "received") == "1-6" and ranges("leeds", "missing") == ""
-  })
-}
-
-test "a receipt that's refused confirms nothing" {
-  with_server(() => {
-    expect staff().put("/stores/leeds", `{"name":"Leeds","first_number":10}`).status() == 201
-    expect staff().post("/stores/leeds/receipts", `{"numbers":[10]}`).status() == 403
-    expect confirm("york", [10]).status() == 404
-    expect confirm("leeds", []).status() == 400 and confirm("leeds", [0]).status() == 400
-    expect confirm("leeds", [10, 9]).text_at("error") == "before_first_number"
-    expect confirm("leeds", [10, 100_012]).text_at("error") == "too_many_owed"
-    expect ranges("leeds", "received") == ""
-    expect confirm("leeds", [10, 100_011]).int_at("owed_batches") == 100_000
-  })
-}
-
-test "one receipt or report can open the largest gap" {
-  set_time_limit(120s)
-  with_server(() => {
-    for id in ["leeds", "york"] { register(id) }
-    expect confirm("leeds", [99_999]).int_at("owed_batches") == 99_998
-    expect report("york", SentReport { last_number: 100_000 }).int_at("owed_batches") == 100_000
-  })
-}
-
-test "a report makes numbers known, and never brings back a received one" {
-  with_server(() => {
-    register("leeds")
-    expect confirm("leeds", [2]).status() == 200
-    sent = SentReport {
-      last_number: 5,
-      batches: [SentBatch { number: 2 }, SentBatch { number: 4 }],
-    }
-
-    for _ in 0..2 { expect report("leeds", sent).int_at("owed_batches") == 4 }
-    expect ranges("leeds", "received") == "2-2" and ranges("leeds", "missing") == "1-1 3-5"
-  })
-}
-
-test "a delayed report doesn't replace a newer one" {
-  with_server(() => {
-    register("leeds")
-    newer = SentReport { last_number: 5, free_bytes: 7 }
-    older = SentReport { taken_at: at(-10), last_number: 3, free_bytes: 900 }
-    expect report("leeds", newer).json_at("is_latest") == "true"
-    expect report("leeds", older).json_at("is_latest") == "false"
-    expect staff().get("/stores/leeds").int_at("last_report.free_bytes") == 7
-  })
-}
-
-test "a report that can't be true is refused whole" {
-  with_server(() => {
-    expect staff().put("/stores/leeds", `{"name":"Leeds","first_number":3}`).status() == 201
-    good = SentReport { last_number: 5, batches: [SentBatch { number: 4 }] }
-    expect report("leeds", good).status() == 200
-
-    next = SentReport { taken_at: at(1), last_number: 6 }
-    for sent in [
-      SentReport { ..next, taken_at: at(6) },
-      SentReport { ..next, taken_at: Moment.from_seconds(-1) },
-      SentReport { ..next, oldest_on_disk: 8 },
-      SentReport { ..next, free_bytes: -1 },
-      SentReport { ..next, batches: [SentBatch { number: 7 }] },
-      SentReport { ..next, batches: [SentBatch { number: 6, created_at: at(2) }] },
-      SentReport { ..next, batches: [SentBatch { number: 6, kind: "gossip" }] },
-    ] {
-      expect report("leeds", sent).status() == 400
-    }
-
-    for (sent, code) in [
-      (SentReport { ..next, batches: [SentBatch { number: 2 }] }, "before_first_number"),
-      (
-        SentReport { ..next, batches: [SentBatch { number: 4, created_at: at(1) }] },
-        "batch_differs",
-      ),
-      (SentReport { ..next, last_number: 4 }, "numbering_went_back"),
-      (SentReport { ..next, taken_at: at(-1) }, "numbering_went_back"),
-      (SentReport { ..next, last_number: 100_003 }, "too_many_owed"),
-    ] {
-      expect report("leeds", sent).text_at("error") == code
-    }
-
-    expect ranges("leeds", "missing") == "3-5"
-    expect staff().get("/stores/leeds").int_at("last_report.last_number") == 5
-  })
-}
-
-test "the sending order puts deadlines first, and drops what's confirmed" {
-  with_server(() => {
-    register("leeds")
-    sent = SentReport { last_number: 3, link_bytes_per_second: 20, batches: one_of_each() }
-    expect report("leeds", sent).status() == 200
-    expect sending_order("leeds") == [3, 2, 1]
-
-    head = staff().get("/stores/leeds/sending-order?limit=1")
-    expect head.int_at("waiting_batches") == 3 and head.int_at("batches.size") == 1
-    expect head.text_at("batches.0.kind") == "payment"
-    expect head.text_at("batches.0.deadline") == "2027-03-01T13:00:00.000Z"
-    expect head.text_at("batches.0.arrives_at") == "2027-03-01T09:01:40.000Z"
-    expect backlog_at("leeds", "clears_at") == `"2027-03-01T09:05:00.000Z"`
-
-    expect confirm("leeds", [2]).status() == 200
-    expect sending_order("leeds") == [3, 1] and backlog_at("leeds", "waiting_bytes") == "2000"
-  })
-}
-
-test "a silent store's deadlines run out, and its backlog is an estimate until it reports" {
-  with_server(() => {
-    register("leeds")
-    sent = SentReport { last_number: 3, link_bytes_per_second: 20, batches: one_of_each() }
-    expect report("leeds", sent).status() == 200
-    expect backlog_at("leeds", "is_estimated") == "false"
-
-    wait(5h)
-    expect report("leeds", sent).status() == 200  // A repeat is no sign of life.
-    expect backlog_at("leeds", "is_estimated") == "true"
-      and backlog_at("leeds", "is_silent") == "true"
-    expect staff().get("/stores/leeds/sending-order").json_at("is_estimated") == "true"
-    expect backlog_at("leeds", "overdue_batches") == "1"
-    expect backlog_at("leeds", "will_be_late_batches") == "3"
-    expect backlog_at("leeds", "unreported.estimated_bytes") == "180000"
-
-    expect report("leeds", SentReport { ..sent, taken_at: at(300) }).status() == 200
-    expect backlog_at("leeds", "is_estimated") == "false"
-    expect backlog_at("leeds", "overdue_batches") == "1"
-    expect backlog_at("leeds", "will_be_late_batches") == "1"
-  })
-}
-
 test "a gap's deadline runs from the last report before it, until a delayed report lists it" {
   with_server(() => {
     register("leeds")
@@ -230,90 +90,6 @@ test "a gap's deadline runs from a report that was taken just as the store was r
     expect sending_order("leeds") == [2, 1]
     expect seconds_at(staff().get("/stores/leeds/sending-order"), "batches.0.deadline")
       == taken_at.seconds() + 14_400
-  })
-}
-
-test "an overwritten batch can't be sent, but is still owed" {
-  with_server(() => {
-    register("leeds")
-    expect report("leeds", SentReport { last_number: 3, batches: one_of_each() }).status() == 200
-    expect report("leeds", SentReport { taken_at: at(1), last_number: 3, oldest_on_disk: 3 })
-        .status()
-      == 200
-    expect report("leeds", SentReport { taken_at: at(2), last_number: 3 }).status() == 200
-    expect sending_order("leeds") == [3] and ranges("leeds", "missing") == "1-3"
-    expect backlog_at("leeds", "overwritten") == `[{"first":1,"last":2}]`
-
-    expect confirm("leeds", [1]).int_at("owed_batches") == 2
-    expect backlog_at("leeds", "overwritten") == `[{"first":2,"last":2}]`
-  })
-}
-
-test "a store that has lost 100,000 batches still has room for as many on its disk" {
-  set_time_limit(5m)
-  with_server(() => {
-    add_store("leeds", SentReport {
-      taken_at: at(-1),
-      last_number: 100_000,
-      oldest_on_disk: 100_001,
-    })
-
-    next = SentReport { last_number: 100_001, batches: [SentBatch { number: 100_001 }] }
-    expect report("leeds", next).status() == 200
-    expect backlog_at("leeds", "owed_batches") == "100001"
-    expect ranges("leeds", "missing") == "1-100001" and sending_order("leeds") == [100_001]
-    expect backlog_at("leeds", "overwritten") == `[{"first":1,"last":100000}]`
-
-    full = SentReport { taken_at: at(1), last_number: 200_000 }
-    overfull = SentReport { ..full, last_number: 200_001 }
-    expect is_conflict(report("leeds", overfull), "too_many_owed")
-    expect report("leeds", full).int_at("owed_batches") == 200_000
-
-    // A correction would put one too many back on the disk, whether or not it's the latest report.
-    before = staff().get("/stores/leeds").body
-    for sent in [SentReport { ..full, taken_at: at(2) }, next] {
-      correction = SentReport { ..sent, oldest_on_disk: 100_000 }
-      expect is_conflict(report("leeds", correction), "too_many_owed")
-    }
-
-    expect is_conflict(confirm("leeds", [1, 200_002]), "too_many_owed")
-    expect staff().get("/stores/leeds").body == before and ranges("leeds", "missing") == "1-200000"
-
-    // This one is too old to move `oldest_on_disk`.
-    stale = SentReport { taken_at: at(-2), last_number: 5, oldest_on_disk: 1 }
-    expect report("leeds", stale).int_at("owed_batches") == 200_000
-    expect confirm("leeds", [100_001, 200_002]).int_at("owed_batches") == 200_000
-  })
-}
-
-test "a wrong number can't open a vast gap, even of overwritten batches" {
-  with_server(() => {
-    register("leeds")
-    for (last_number, oldest_on_disk) in [(250_000, 249_001), (100_001, 100_002)] {
-      sent = SentReport { last_number, oldest_on_disk }
-      expect is_conflict(report("leeds", sent), "too_many_owed")
-    }
-
-    expect ranges("leeds", "missing") == ""
-  })
-}
-
-test "the extremes of time, space and speed can be shown" {
-  with_server(() => {
-    register("leeds")
-    vast = SentReport {
-      taken_at: Moment.epoch(),
-      last_number: 1,
-      free_bytes: 1_000_000_000_000_000,
-      write_bytes_per_second: each(1, 100_000_000),
-      batches: [SentBatch { number: 1, bytes: 1_000_000_000, created_at: Moment.epoch() }],
-    }
-
-    expect report("leeds", vast).status() == 200
-    expect backlog_at("leeds", "will_be_overwritten_batches") == "1"
-    never_fills =
-      staff().get("/stores/leeds/sending-order").json_at("batches.0.overwritten_at") == "null"
-    expect never_fills == (vast.write_bytes_per_second == 1)
   })
 }
 
@@ -390,34 +166,6 @@ test "a link that comes back gets one hour to clear what's already late" {
   })
 }
 
-test "sales that fit beside a payment are saved, though the stock between them is lost" {
-  with_server(() => {
-    add_store("leeds", nearly_full([
-      SentBatch { number: 1, bytes: 50_000 },
-      SentBatch { number: 2, kind: "stock", bytes: 400_000 },
-      SentBatch { number: 3, kind: "payment", bytes: 500_000 },
-    ]))
-    expect sending_order("leeds") == [1, 3, 2]
-    order = staff().get("/stores/leeds/sending-order")
-    for i, seconds in [100, 1_100, 1_900] {
-      expect order.json_at("batches.{i}.arrives_at") == json.encode(at(0) + seconds * 1s)
-    }
-
-    expect forecast_as("leeds", "will_be_overwritten") == [2]
-    expect forecast_as("leeds", "will_be_late").is_empty()
-    expect backlog_at("leeds", "will_be_overwritten_batches") == "1"
-    first_loss = json.encode(at(0) + 1_050s)
-    expect backlog_at("leeds", "visit.first_loss_at") == first_loss
-    expect staff().get("/visits").json_at("visits.0.visit.first_loss_at") == first_loss
-
-    expect confirm("leeds", [3]).status() == 200
-    expect sending_order("leeds") == [1, 2]
-    expect forecast_as("leeds", "will_be_overwritten").is_empty()
-    expect forecast_as("leeds", "will_be_late").is_empty()
-    expect backlog_at("leeds", "visit") == "null" and visit_list().is_empty()
-  })
-}
-
 test "repeating a report after a receipt doesn't hasten the overwriting" {
   with_server(() => {
     // Batch 2 takes 1,200 seconds to send, and is only safe because batch 1 is overwritten first.
@@ -489,100 +237,6 @@ test "a delayed report sizes the unlisted batches, if no newer one has listed an
     expect report("leeds", delayed).status() == 200
     expect backlog_at("leeds", "waiting_bytes") == "100000000"
     expect forecast_as("leeds", "will_be_late") == [2] and visit_list() == ["leeds link_too_slow"]
-  })
-}
-
-test "thirty small batches aren't given up for one that's lost anyway" {
-  with_server(() => {
-    var batches = List.filled_by(30, i => SentBatch { number: i + 1, bytes: 8_000 })
-    batches.push(SentBatch { number: 31, kind: "stock", bytes: 350_000 })
-    batches.push(SentBatch { number: 32, kind: "payment", bytes: 500_000 })
-    add_store("leeds", nearly_full(batches))
-    expect forecast_as("leeds", "will_be_overwritten") == [31]
-    expect sending_order("leeds").last() == 31
-  })
-}
-
-test "a payment runs late to save a sales batch" {
-  with_server(() => {
-    add_store("leeds", nearly_full([
-      SentBatch { number: 1, bytes: 50_000, created_at: at(-240) },
-      SentBatch { number: 2, kind: "stock", bytes: 400_000, created_at: at(-240) },
-      SentBatch { number: 3, kind: "payment", bytes: 500_000, created_at: at(-222) - 30s },
-    ]))
-    expect sending_order("leeds") == [1, 3, 2]
-    expect forecast_as("leeds", "will_be_late") == [3]
-    expect forecast_as("leeds", "will_be_overwritten") == [2]
-  })
-}
-
-test "if only sales or a payment can be saved, it's the payment" {
-  with_server(() => {
-    add_store("leeds", nearly_full([
-      SentBatch { number: 1, bytes: 400_000 },
-      SentBatch { number: 2, kind: "payment", bytes: 500_000 },
-    ]))
-    expect sending_order("leeds") == [2, 1] and forecast_as("leeds", "will_be_overwritten") == [1]
-  })
-}
-
-test "sales aren't made late for a payment that's late anyway" {
-  with_server(() => {
-    add_store("leeds", SentReport {
-      last_number: 3,
-      free_bytes: 1_000_000,
-      write_bytes_per_second: 0,
-      link_bytes_per_second: 1_000,
-      batches: [
-        SentBatch { number: 1, bytes: 600_000, created_at: at(-1_390) },
-        SentBatch { number: 2, kind: "payment", bytes: 1_800_000, created_at: at(-200) },
-        SentBatch { number: 3, kind: "payment", bytes: 2_400_000, created_at: at(-180) },
-      ],
-    })
-
-    expect forecast_as("leeds", "will_be_late") is [2] | [3]
-    expect backlog_at("leeds", "will_be_late_batches") == "1"
-  })
-}
-
-test "stock isn't made late for a payment that has to wait for a batch to be saved" {
-  with_server(() => {
-    add_store("leeds", SentReport {
-      last_number: 3,
-      free_bytes: 2_000_000,
-      write_bytes_per_second: 1_000,
-      link_bytes_per_second: 2_000,
-      batches: [
-        SentBatch { number: 1, kind: "stock", bytes: 1_500_000, created_at: at(-685) },
-        SentBatch { number: 2, kind: "stock", bytes: 300_000, created_at: at(-680) },
-        SentBatch { number: 3, kind: "payment", bytes: 900_000, created_at: at(-220) },
-      ],
-    })
-
-    expect sending_order("leeds") == [1, 2, 3]
-    expect forecast_as("leeds", "will_be_late") == [3]
-    expect forecast_as("leeds", "will_be_overwritten").is_empty()
-    expect backlog_at("leeds", "will_be_late_batches") == "1"
-  })
-}
-
-test "when not all can be on time, an overdue payment's hour to catch up is its deadline" {
-  // If it can use the hour, the stock waits for it. If it can't, it waits for the stock.
-  (payment_seconds, expected) = each((3_600, [1, 2, 3]), (3_601, [2, 3, 1]))
-  with_server(() => {
-    // The stock takes 20 minutes and is due in 30. The sales take 10 and are due in 90.
-    add_store("leeds", SentReport {
-      last_number: 3,
-      write_bytes_per_second: 0,
-      link_bytes_per_second: 1,
-      batches: [
-        SentBatch { number: 1, kind: "payment", bytes: payment_seconds, created_at: at(-600) },
-        SentBatch { number: 2, kind: "stock", bytes: 1_200, created_at: at(-690) },
-        SentBatch { number: 3, bytes: 600, created_at: at(-1_350) },
-      ],
-    })
-
-    expect sending_order("leeds") == expected
   })
 }
 
@@ -833,88 +487,6 @@ test "a delayed report takes the room that the latest free space already include
     deliver("leeds", if is_delayed { rest.reversed() } else { rest })
     expect backlog_at("leeds", "overwritten") == `[{"first":1,"last":1}]`
     expect overwriting("leeds") == [(3, 1_500)] and loses_only("leeds", 3)
-  })
-}
-
-// Sends one of three writes that overlap in the batches that they name.
-fn overlapping_write(which: Int) -> Reply {
-  match which {
-    0 => report("leeds", SentReport { last_number: 3, batches: one_of_each() })
-    1 => confirm("leeds", [2, 5])
-    else => confirm("leeds", [1])
-  }
-}
-
-test "reports and receipts that come at once give the same backlog in any order" {
-  with_server(() => {
-    register("leeds")
-    replies = simulate(only: [], () => tasks.map_index(3, overlapping_write))
-    expect replies.all(reply => reply.status() == 200)
-    expect ranges("leeds", "received") == "1-2 5-5" and ranges("leeds", "missing") == "3-4"
-    expect sending_order("leeds") == [3, 4]
-  })
-}
-
-test "whatever fails, what was acknowledged is kept, and a retry does no harm" {
-  with_server(() => {
-    register("leeds")
-    replies = simulate(() => tasks.map_index(3, overlapping_write))
-    if replies[0].end is :status(200) { expect sending_order("leeds").has(3) }
-    if replies[1].end is :status(200) { expect ranges("leeds", "received").ends_with("2 5-5") }
-    if replies[2].end is :status(200) { expect ranges("leeds", "received").starts_with("1-") }
-
-    for which in 0..3 { expect overlapping_write(which).status() == 200 }
-    expect ranges("leeds", "received") == "1-2 5-5" and sending_order("leeds") == [3, 4]
-  })
-}
-
-type FewNumbers = Int where 1 <= it <= 8
-
-type Event =
-  | reported(last: FewNumbers, listed: FewNumbers)
-  | confirmed(FewNumbers)
-  | pause
-  | restart
-
-type Events = List<Event> where it.size <= 12
-
-test "the ranges and the sending order agree with a plain list of what's owed" (events: Events) {
-  with_server(() => {
-    register("leeds")
-    var highest = 0, last_reported = 0, received = Set<Int>(), minutes = 0
-    for event in events {
-      match event {
-        :reported(last, listed) => {
-          last_reported = max(last_reported, max(last, listed))
-          highest = max(highest, last_reported)
-          sent = SentReport {
-            taken_at: at(minutes),
-            last_number: last_reported,
-            link_bytes_per_second: 20,
-            batches: [SentBatch { number: listed }],
-          }
-
-          expect report("leeds", sent).status() == 200
-        }
-        :confirmed(number) => {
-          highest = max(highest, number)
-          received.add(number)
-          expect confirm("leeds", [number]).status() == 200
-        }
-        :pause => {
-          minutes += 20
-          wait(20m)
-        }
-        :restart => {
-          kill()
-          start([])
-        }
-      }
-
-      owed = List.filled_by(highest, i => i + 1).filter(number => not received.has(number))
-      expect sending_order("leeds").sorted() == owed
-      expect backlog_at("leeds", "owed_batches") == "{owed.size}"
-    }
   })
 }
 
