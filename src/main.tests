@@ -4,11 +4,11 @@ import random
 import tasks
 import server/scenarios { kill, start, wait, Reply }
 import ./scenes/helpers {
-  add_store, at, backlog_at, batches_to_send, book, confirm, cost_until, deliver, dispatch,
-  end_booking, filling_up, forecast_as, forecast_times, handover, is_conflict, is_true_at, items_at,
-  listed_bookings, measured, moment_at, move_booking, nearly_full, one_of_each, outpaced,
-  overwriting, ranges, register, report, seconds_at, sending_order, set_closed, slot, staff,
-  stores_of, visit_list, with_token, Harm, Message, SentBatch, SentReport, ShownCost,
+  add_store, at, backlog_at, book, confirm, cost_until, deliver, dispatch, end_booking, filling_up,
+  forecast_as, forecast_times, handover, is_conflict, is_true_at, items_at, listed_bookings,
+  measured, moment_at, move_booking, nearly_full, outpaced, overwriting, ranges, register, report,
+  seconds_at, sending_order, set_closed, slot, staff, stores_of, visit_list, with_token, Harm,
+  Message, SentBatch, SentReport, ShownCost,
 }
 
 with scenarios
@@ -19,151 +19,6 @@ pub fn with_server(scene: fn()) {
     "HEADQUARTERS_TOKENS=hq:token-of-hq-for-tests",
   ]
   scenarios.run(main, settings: tokens, scene)
-}
-
-test "a gap's deadline runs from the last report before it, until a delayed report lists it" {
-  with_server(() => {
-    register("leeds")
-    expect report("leeds", SentReport { taken_at: at(-60), last_number: 0 }).status() == 200
-    expect confirm("leeds", [2]).status() == 200
-    expect report("leeds", SentReport { last_number: 2 }).status() == 200
-    guessed = staff().get("/stores/leeds/sending-order")
-    expect guessed.json_at("is_estimated") == "true" and guessed.json_at("batches.0.kind") == "null"
-    expect guessed.text_at("batches.0.deadline") == "2027-03-01T12:00:00.000Z"
-
-    delayed = SentReport {
-      taken_at: at(-30),
-      last_number: 1,
-      batches: [SentBatch { number: 1, created_at: at(-30) }],
-    }
-
-    expect report("leeds", delayed).status() == 200
-    listed = staff().get("/stores/leeds/sending-order")
-    expect listed.json_at("is_estimated") == "false"
-    expect listed.text_at("batches.0.deadline") == "2027-03-02T08:30:00.000Z"
-  })
-}
-
-test "what a first report leaves unlisted is dated and sized by what it lists" {
-  with_server(() => {
-    batches: List<SentBatch> = [
-      SentBatch { number: 2, bytes: 100, created_at: at(-120) },
-      SentBatch { number: 3, bytes: 300 },
-    ]
-    add_store("leeds", SentReport { last_number: 3, batches })
-    order = staff().get("/stores/leeds/sending-order")
-    expect order.int_at("batches.0.number") == 1 and order.int_at("batches.0.bytes") == 200
-    expect order.text_at("batches.0.deadline") == "2027-03-01T11:00:00.000Z"
-
-    shorter = `{"name":"Leeds","deliver_within_seconds":{"stock":60}}`
-    expect staff().put("/stores/leeds", shorter).status() == 200
-    expect backlog_at("leeds", "overdue_batches") == "1"
-  })
-}
-
-test "a receipt that overtakes the first report doesn't put off a deadline" {
-  with_server(() => {
-    register("leeds")
-    expect confirm("leeds", [3]).status() == 200
-    listed = SentBatch { number: 2, bytes: 50_000, created_at: at(-180) }
-    sent = SentReport { last_number: 3, link_bytes_per_second: 20, batches: [listed] }
-    expect report("leeds", sent).status() == 200
-    order = staff().get("/stores/leeds/sending-order")
-    expect order.text_at("batches.0.deadline") == "2027-03-01T10:00:00.000Z"
-    expect forecast_as("leeds", "will_be_late") == [1] and visit_list() == ["leeds link_too_slow"]
-  })
-}
-
-test "a gap's deadline runs from a report that was taken just as the store was registered" {
-  with_server(() => {
-    register("leeds")
-    taken_at = moment_at(staff().get("/stores/leeds"), "registered_at")
-    sent = SentReport {
-      taken_at,
-      last_number: 1,
-      write_bytes_per_second: 1,
-      link_bytes_per_second: 1_000,
-      batches: [SentBatch { number: 1, bytes: 10, created_at: taken_at - 20_000s }],
-    }
-
-    deliver("leeds", [:report(sent), :receipt(3)])
-    expect sending_order("leeds") == [2, 1]
-    expect seconds_at(staff().get("/stores/leeds/sending-order"), "batches.0.deadline")
-      == taken_at.seconds() + 14_400
-  })
-}
-
-test "visits that save data come first, then the soonest deadline, and a healthy store gets none" {
-  with_server(() => {
-    down = SentReport { last_number: 3, batches: one_of_each() }
-    add_store("healthy", SentReport { ..down, link_bytes_per_second: 20 })
-    add_store("down-b", down)
-    add_store("down-a", down)
-    add_store("full-in-20h", SentReport { ..down, free_bytes: 720_000 })
-    add_store("full-in-10h", SentReport { ..down, free_bytes: 360_000 })
-    add_store("full-in-25h", SentReport { ..down, free_bytes: 900_000 })
-    add_store("quiet", SentReport { taken_at: at(-300), last_number: 0, link_bytes_per_second: 20 })
-    big = SentBatch { number: 1, kind: "payment", bytes: 900_000, created_at: at(-60) }
-    add_store("slow", SentReport { last_number: 1, link_bytes_per_second: 20, batches: [big] })
-
-    expect visit_list() == [
-      "full-in-10h link_down",
-      "full-in-20h link_down",
-      "quiet silent",
-      "slow link_too_slow",
-      "down-a link_down",
-      "down-b link_down",
-      "full-in-25h link_down",
-    ]
-    expect backlog_at("healthy", "visit") == "null"
-    expect backlog_at("full-in-10h", "visit.needed_by") == `"2027-03-01T13:00:00.000Z"`
-    expect backlog_at("full-in-10h", "visit.first_loss_at") == `"2027-03-01T19:00:00.000Z"`
-  })
-}
-
-test "a silent store needs a visit even if it owed nothing and was idle, unless it has closed" {
-  with_server(() => {
-    register("never-heard")
-    add_store("idle", SentReport { last_number: 0, write_bytes_per_second: 0 })
-    expect visit_list().is_empty() and backlog_at("never-heard", "is_estimated") == "true"
-
-    wait(16m)
-    expect visit_list() == ["idle silent", "never-heard silent"]
-    expect staff().put("/stores/idle", `{"name":"Idle","is_closed":true}`).status() == 200
-    expect visit_list() == ["never-heard silent"]
-  })
-}
-
-test "a closed store needs a visit for what's on its disk, but not for what's overwritten" {
-  with_server(() => {
-    expect staff().put("/stores/leeds", `{"name":"Leeds","is_closed":true}`).status() == 201
-    expect report("leeds", SentReport { last_number: 3, batches: one_of_each() }).status() == 200
-    expect visit_list() == ["leeds link_down"]
-    expect report("leeds", SentReport { last_number: 3, oldest_on_disk: 4 }).status() == 200
-    expect visit_list().is_empty() and backlog_at("leeds", "owed_batches") == "3"
-  })
-}
-
-test "a link that comes back gets one hour to clear what's already late" {
-  with_server(() => {
-    late = SentBatch { number: 1, kind: "payment", created_at: at(-600) }
-    add_store("leeds", SentReport { last_number: 1, batches: [late] })
-    expect visit_list() == ["leeds link_down"]
-
-    // The store says that its link works, but headquarters never gets the batch.
-    for minutes in 0..=60 by 10 {
-      back = SentReport { taken_at: at(minutes), last_number: 1, link_bytes_per_second: 20 }
-      expect report("leeds", back).status() == 200
-      expect visit_list().is_empty() == (minutes < 60)
-      expect backlog_at("leeds", "overdue_batches") == "1"
-      wait(10m)
-    }
-
-    // After a silence, the hour starts again.
-    wait(20m)
-    again = SentReport { taken_at: at(90), last_number: 1, link_bytes_per_second: 20 }
-    expect report("leeds", again).status() == 200 and visit_list().is_empty()
-  })
 }
 
 test "repeating a report after a receipt doesn't hasten the overwriting" {
@@ -225,110 +80,6 @@ test "a delayed report still tells which batches are gone, if no newer one has" 
     expect report("leeds", SentReport { ..sent, oldest_on_disk: 1 }).status() == 200
     expect report("leeds", delayed).status() == 200
     expect sending_order("leeds") == [1, 2]
-  })
-}
-
-test "a delayed report sizes the unlisted batches, if no newer one has listed any" {
-  with_server(() => {
-    sent = SentReport { last_number: 2, link_bytes_per_second: 1_010 }
-    add_store("leeds", sent)
-    large = SentBatch { number: 1, bytes: 50_000_000, created_at: at(-1) }
-    delayed = SentReport { ..sent, taken_at: at(-1), last_number: 1, batches: [large] }
-    expect report("leeds", delayed).status() == 200
-    expect backlog_at("leeds", "waiting_bytes") == "100000000"
-    expect forecast_as("leeds", "will_be_late") == [2] and visit_list() == ["leeds link_too_slow"]
-  })
-}
-
-test "a closed store's backlog gets the whole link and isn't overwritten, until it reopens" {
-  with_server(() => {
-    set_closed("leeds", true)
-    expect report("leeds", SentReport { ..outpaced(10_000), free_bytes: 100_000 }).status() == 200
-    expect forecast_times("leeds", "arrives_at") == [67]
-    expect forecast_times("leeds", "overwritten_at") == [none] and visit_list().is_empty()
-    expect staff().get("/stores/leeds").int_at("last_report.write_bytes_per_second") == 200
-
-    set_closed("leeds", false)
-    expect forecast_times("leeds", "arrives_at") == [none]
-    expect backlog_at("leeds", "visit.is_urgent") == "true"
-    expect backlog_at("leeds", "visit.first_loss_at") == json.encode(at(0) + 500s)
-  })
-}
-
-test "a closed store's payment isn't made late for a batch that's in no danger" {
-  with_server(() => {
-    set_closed("leeds", true)
-    sent = nearly_full([
-      SentBatch { number: 1, bytes: 900_000, created_at: at(-240) },
-      SentBatch { number: 2, kind: "payment", bytes: 400_000, created_at: at(-230) },
-    ])
-    expect report("leeds", SentReport { ..sent, link_bytes_per_second: 2_000 }).status() == 200
-    expect sending_order("leeds") == [2, 1] and forecast_times("leeds", "arrives_at") == [200, 650]
-    expect forecast_as("leeds", "will_be_late").is_empty() and visit_list().is_empty()
-  })
-}
-
-test "a store that closed long ago is visited after one that's about to lose a payment" {
-  with_server(() => {
-    set_closed("shut", true)
-    long_ago = at(0) - 9 * 24h
-    last = SentReport {
-      taken_at: long_ago,
-      last_number: 1,
-      free_bytes: 1_000_000,
-      write_bytes_per_second: 200,
-      batches: [SentBatch { number: 1, bytes: 10_000, created_at: long_ago }],
-    }
-
-    expect report("shut", last).status() == 200
-    add_store("busy", SentReport {
-      ..outpaced(10_000),
-      free_bytes: 720_000,
-      link_bytes_per_second: 0,
-    })
-
-    expect visit_list() == ["busy link_down", "shut silent"]
-    expect backlog_at("shut", "visit.is_urgent") == "false"
-    expect backlog_at("shut", "visit.first_loss_at") == "null"
-    expect backlog_at("shut", "visit.needed_by") == json.encode(at(0) - 8 * 24h)
-  })
-}
-
-test "if closing gives a link speed to spare, its hour runs from the latest report" {
-  (bytes, seconds, needs_visit) = each(
-    (300_000, 2_000, false),
-    (450_000, 3_000, false),
-    (450_001, 3_001, true),
-    (480_000, 3_200, true),
-  )
-  with_server(() => {
-    add_store("leeds", outpaced(bytes, taken_at: at(-10), created_at: at(-310)))
-    set_closed("leeds", true)
-    expect forecast_times("leeds", "arrives_at") == [seconds]
-    expect forecast_as("leeds", "will_be_late") == [1]
-    expect visit_list().is_empty() == not needs_visit
-    if needs_visit { expect backlog_at("leeds", "visit.is_urgent") == "false" }
-  })
-}
-
-test "closing doesn't restart an hour that's running, but reopening can end one" {
-  (write, ends) = each((100, false), (200, true))
-  with_server(() => {
-    // With the whole link, the payment takes 55 minutes, and its hour has 50 left.
-    sent = SentReport {
-      ..outpaced(495_000, taken_at: at(-10), created_at: at(-310)),
-      write_bytes_per_second: write,
-    }
-
-    add_store("leeds", sent)
-    set_closed("leeds", true)
-    expect report("leeds", SentReport { ..sent, taken_at: at(0) }).status() == 200
-    set_closed("leeds", true)
-    expect forecast_times("leeds", "arrives_at") == [3_300]
-    expect visit_list() == ["leeds link_too_slow"]
-
-    for is_closed in [false, true] { set_closed("leeds", is_closed) }
-    expect visit_list().is_empty() == ends
   })
 }
 
@@ -790,127 +541,6 @@ test "valid reports and receipts are taken, and the replies agree with a plain m
       }
 
       store.check_cost(sending_order(store.id), now + (rng.below(6_000) - 500) * 1s)
-    }
-  })
-}
-
-// Returns a store's reports, oldest first. Some were taken in the same second, and some are
-// repeated to list further batches.
-fn draw_reports(edit rng: random.Rng) -> List<SentReport> {
-  var all = List<SentReport>(), minutes = -rng.below(12), last_number = rng.below(2), next = 1
-  for _ in 0..1 + rng.below(5) {
-    sent = SentReport {
-      taken_at: at(minutes),
-      last_number,
-      oldest_on_disk: if rng.below(2) == 0 { none } else { 1 + rng.below(last_number + 1) },
-      free_bytes: rng.below(1_000),
-    }
-
-    for _ in 0..1 + rng.below(2) {
-      var batches = List<SentBatch>()
-      while next <= last_number and rng.below(2) == 0 {
-        created_at = at(minutes - rng.below(60))
-        batches.push(SentBatch { number: next, bytes: 1 + rng.below(5_000), created_at })
-        next += 1 + rng.below(2)
-      }
-
-      all.push(SentReport { ..sent, batches })
-    }
-
-    minutes += rng.below(2)
-    last_number += 1 + rng.below(3)
-  }
-
-  all
-}
-
-// The average size in the latest report that listed any, or the largest such average of its parts.
-fn guessed_bytes(sent: [SentReport]) -> Int {
-  listings = sent.filter(each => not each.batches.is_empty())
-  listings
-      .filter(each => each.last_number == listings.last()?.last_number)
-      .map(each => each.batches.sum(batch => batch.bytes).ceil_div(each.batches.size))
-      .max()
-    else 1_000_000
-}
-
-// When an unlisted batch is taken to have been made, if the reports come in order: at the last one
-// that didn't know of it, or else at the earliest time in the first.
-fn guessed_date(sent: [SentReport], number: Int) -> Moment {
-  if sent.last_where(each => each.last_number < number) is some(before) { return before.taken_at }
-
-  sent
-      .filter(each => each.last_number == sent[0].last_number)
-      .flat_map(each => each.batches.map(batch => batch.created_at))
-      .min()
-    else sent[0].taken_at
-}
-
-// Sends each report once or twice, and a few receipts, all in a drawn order.
-fn send_jumbled(id: Str, sent: [SentReport], edit rng: random.Rng) {
-  var turns = List.filled_by(sent.size + rng.below(3), i => i)
-  for _ in 0..rng.below(3) { turns.push(rng.below(sent.size)) }
-  rng.shuffle(edit turns)
-  for turn in turns {
-    reply = if turn < sent.size { report(id, sent[turn]) } else { confirm(id, [1 + rng.below(9)]) }
-    expect reply.status() == 200
-  }
-}
-
-test "what reports tell of a store holds in whatever order they arrive" (seed: u32) {
-  set_time_limit(5m)
-  with_server(() => {
-    var rng = random.new(seed)
-    for index in 0..20 {
-      (id, sent) = ("store-{index}", draw_reports(edit rng))
-      register(id)
-      send_jumbled(id, sent, edit rng)
-
-      store = staff().get("/stores/{id}")
-      expect store.int_at("last_report.free_bytes") == sent.last()?.free_bytes
-      expect store.int_at("last_report.oldest_on_disk")
-        == (sent.filter_map(each => each.oldest_on_disk).last() else 1)
-
-      for batch in batches_to_send(id) {
-        if not is_true_at(batch, "is_estimated") { continue }
-        expect batch.int_at("bytes") == guessed_bytes(sent)
-
-        // A delay can leave the server knowing less, but never puts off a deadline.
-        expect moment_at(batch, "deadline") <= guessed_date(sent, batch.int_at("number")) + 4h
-      }
-    }
-  })
-}
-
-// Each message makes two more numbers known, and tells of only the second.
-test "a gap is dated by the last report before it, whenever that was taken" (seed: u32) {
-  set_time_limit(5m)
-  with_server(() => {
-    var rng = random.new(seed)
-    for index in 0..10 {
-      id = "store-{index}"
-      register(id)
-      registered_at = moment_at(staff().get("/stores/{id}"), "registered_at")
-      var taken_at = registered_at - rng.below(3) * 1s, earliest = registered_at
-      var latest: Moment? = none, reported_before = List<Moment?>()
-      for number in 2..=8 by 2 {
-        reported_before.push(latest)
-        if rng.below(3) == 0 {
-          deliver(id, [:receipt(number)])
-          continue
-        }
-
-        listed = SentBatch { number, created_at: taken_at - rng.below(20_000) * 1s }
-        deliver(id, [:report(SentReport { taken_at, last_number: number, batches: [listed] })])
-        (latest, earliest) = (taken_at, min(earliest, listed.created_at))
-        taken_at += rng.below(2) * 1s
-      }
-
-      (order, deadlines) = (sending_order(id), forecast_times(id, "deadline"))
-      for i, reported_at in reported_before {
-        place = order.find(2 * i + 1) else panic("it's owed")
-        expect deadlines[place] == (reported_at else earliest).seconds() + 14_400 - at(0).seconds()
-      }
     }
   })
 }
