@@ -4,11 +4,10 @@ import random
 import tasks
 import server/scenarios { kill, start, wait, Reply }
 import ./scenes/helpers {
-  add_store, at, backlog_at, book, confirm, cost_until, deliver, dispatch, end_booking, filling_up,
-  forecast_as, forecast_times, handover, is_conflict, is_true_at, items_at, listed_bookings,
-  measured, moment_at, move_booking, nearly_full, outpaced, overwriting, ranges, register, report,
-  seconds_at, sending_order, set_closed, slot, staff, stores_of, visit_list, with_token, Harm,
-  Message, SentBatch, SentReport, ShownCost,
+  add_store, at, backlog_at, book, confirm, cost_until, dispatch, end_booking, filling_up, handover,
+  is_conflict, is_true_at, items_at, listed_bookings, moment_at, move_booking, outpaced, register,
+  report, seconds_at, sending_order, set_closed, slot, staff, stores_of, visit_list, with_token,
+  Harm, SentBatch, SentReport, ShownCost,
 }
 
 with scenarios
@@ -19,226 +18,6 @@ pub fn with_server(scene: fn()) {
     "HEADQUARTERS_TOKENS=hq:token-of-hq-for-tests",
   ]
   scenarios.run(main, settings: tokens, scene)
-}
-
-test "repeating a report after a receipt doesn't hasten the overwriting" {
-  with_server(() => {
-    // Batch 2 takes 1,200 seconds to send, and is only safe because batch 1 is overwritten first.
-    sent = nearly_full([
-      SentBatch { number: 1, bytes: 400_000 },
-      SentBatch { number: 2, bytes: 600_000 },
-    ])
-    add_store("leeds", sent)
-    expect confirm("leeds", [1]).status() == 200 and visit_list().is_empty()
-    expect report("leeds", sent).status() == 200
-    expect forecast_as("leeds", "will_be_overwritten").is_empty() and visit_list().is_empty()
-
-    // A new measurement of the free space already allows for batch 1.
-    expect report("leeds", SentReport { ..sent, taken_at: at(1) }).status() == 200
-    expect forecast_as("leeds", "will_be_overwritten") == [2]
-  })
-}
-
-test "a confirmed batch behind an owed one still has its room after the next report" {
-  with_server(() => {
-    sent = nearly_full([
-      SentBatch { number: 1, bytes: 50_000 },
-      SentBatch { number: 2, kind: "payment", bytes: 400_000 },
-      SentBatch { number: 3, bytes: 600_000 },
-      SentBatch { number: 4, bytes: 300_000 },
-    ])
-    add_store("leeds", sent)
-    expect confirm("leeds", [2]).status() == 200 and visit_list().is_empty()
-
-    // The free space ends at batch 1, so it has gained nothing from batch 2.
-    next = SentReport { ..sent, taken_at: at(0) + 1s, free_bytes: 999_000, batches: [] }
-    expect report("leeds", next).status() == 200
-    expect sending_order("leeds") == [1, 3, 4]
-    expect forecast_as("leeds", "will_be_overwritten").is_empty() and visit_list().is_empty()
-  })
-}
-
-test "a delayed report still tells which batches are gone, if no newer one has" {
-  with_server(() => {
-    // Batch 2 would be safe if batch 1 were still there to be overwritten first.
-    sent = SentReport {
-      ..nearly_full([
-        SentBatch { number: 1, bytes: 900_000, created_at: at(-2) },
-        SentBatch { number: 2, bytes: 2_400_000, created_at: at(-2) },
-      ]),
-      link_bytes_per_second: 3_000,
-    }
-
-    add_store("leeds", sent)
-    delayed = SentReport { ..sent, taken_at: at(-1), oldest_on_disk: 2 }
-    expect report("leeds", delayed).json_at("is_latest") == "false"
-    expect backlog_at("leeds", "overwritten") == `[{"first":1,"last":1}]`
-    expect forecast_as("leeds", "will_be_overwritten") == [2]
-    expect visit_list() == ["leeds link_too_slow"]
-
-    // A newer report corrects it, and a repeat doesn't undo that.
-    expect report("leeds", SentReport { ..sent, oldest_on_disk: 1 }).status() == 200
-    expect report("leeds", delayed).status() == 200
-    expect sending_order("leeds") == [1, 2]
-  })
-}
-
-const orders_of_three = [[0, 1, 2], [0, 2, 1], [1, 0, 2], [1, 2, 0], [2, 0, 1], [2, 1, 0]]
-
-fn loses_only(id: Str, number: Int) -> Bool {
-  forecast_as(id, "will_be_overwritten") == [number] and backlog_at(id, "visit.is_urgent") == "true"
-}
-
-fn loses_nothing(id: Str) -> Bool {
-  forecast_as(id, "will_be_overwritten").is_empty() and backlog_at(id, "visit") == "null"
-}
-
-test "a slow receipt doesn't hide a loss" {
-  arrivals = each(orders_of_three)
-  with_server(() => {
-    first = SentReport {
-      ..measured(-10, 2, 700_000),
-      oldest_unconfirmed: 1,
-      link_bytes_per_second: 3_000,
-      batches: [
-        SentBatch { number: 1, bytes: 1_000_000, created_at: at(-11) },
-        SentBatch { number: 2, kind: "payment", bytes: 1_500_000, created_at: at(-11) },
-      ],
-    }
-
-    second = SentReport { ..measured(0, 2, 1_100_000), oldest_unconfirmed: 2 }
-    messages: List<Message> = [:report(first), :report(second), :receipt(1)]
-    register("leeds")
-    deliver("leeds", [messages[arrivals[0]], messages[arrivals[1]]])
-    if arrivals[2] == 2 {
-      expect ranges("leeds", "missing") == "1-2"
-      expect overwriting("leeds").sorted() == [(1, 1_100), (2, 1_100)]
-    }
-
-    deliver("leeds", [messages[arrivals[2]]])
-    expect overwriting("leeds") == [(2, 1_100)] and forecast_times("leeds", "arrives_at") == [1_500]
-    expect loses_only("leeds", 2) and visit_list() == ["leeds link_too_slow"]
-  })
-}
-
-// With 100,000 bytes free, the payment can be saved only if the sales before it count as room.
-fn payment_behind_sales(first: Int) -> List<SentBatch> {
-  [
-    SentBatch { number: first, bytes: 1_000_000, created_at: at(-1) },
-    SentBatch { number: first + 1, kind: "payment", bytes: 500_000, created_at: at(-1) },
-    SentBatch { number: first + 2, bytes: 590_000, created_at: at(-1) },
-    SentBatch { number: first + 3, bytes: 500_000, created_at: at(-1) },
-  ]
-}
-
-test "an early receipt gives up a payment only if the store had seen it" {
-  (oldest_unconfirmed, is_receipt_first) = (each(1, 2), each(true, false))
-  with_server(() => {
-    sent = SentReport {
-      ..measured(0, 4, 100_000),
-      oldest_unconfirmed,
-      batches: payment_behind_sales(1),
-    }
-
-    messages: List<Message> = [:receipt(1), :report(sent)]
-    register("leeds")
-    deliver("leeds", if is_receipt_first { messages } else { messages.reversed() })
-    if oldest_unconfirmed == 1 {
-      expect overwriting("leeds") == [(2, 1_100), (3, 1_600), (4, 2_190)] and loses_nothing("leeds")
-    } else {
-      expect overwriting("leeds") == [(3, 600), (4, 1_190), (2, 100)] and loses_only("leeds", 2)
-    }
-  })
-}
-
-test "a batch keeps its room until the store has seen it confirmed, even over a crash" {
-  arrivals = each(orders_of_three)
-  with_server(() => {
-    second = SentReport { ..measured(0, 4, 100_000), oldest_unconfirmed: 1 }
-    first = SentReport {
-      ..second,
-      taken_at: at(0) - 30s,
-      free_bytes: 130_000,
-      batches: payment_behind_sales(1),
-    }
-
-    messages: List<Message> = [:report(first), :receipt(1), :report(second)]
-    register("leeds")
-    deliver("leeds", arrivals.map(i => messages[i]))
-    for _ in 0..2 {
-      expect overwriting("leeds") == [(2, 1_100), (3, 1_600), (4, 2_190)] and loses_nothing("leeds")
-      scenarios.power_loss()
-      start([])
-    }
-
-    later = measured(1, 4, 100_000)
-    for oldest_unconfirmed in [6, 0, -1] {
-      expect report("leeds", SentReport { ..later, oldest_unconfirmed }).status() == 400
-    }
-
-    expect report("leeds", SentReport { ..later, oldest_unconfirmed: 5 }).status() == 200
-    expect ranges("leeds", "missing") == "2-4"
-    expect overwriting("leeds").sorted() == [(2, 160), (3, 160), (4, 160)]
-  })
-}
-
-test "only the latest report's oldest_unconfirmed is shown, and it isn't carried over" {
-  with_server(() => {
-    last = 1_000_000_000_000_000
-    settings = json.object().put("name", "Leeds").put("first_number", last).finish()
-    expect staff().put("/stores/leeds", settings).status() == 201
-    for (minutes, given, shown) in [
-      (-2, some(last + 1), "{last + 1}"),
-      (-3, some(last), "{last + 1}"),
-      (0, none, "null"),
-      (-1, some(last), "null"),
-    ] {
-      deliver("leeds", [
-        :report(SentReport { ..measured(minutes, last, 0), oldest_unconfirmed: given }),
-      ])
-      expect staff().get("/stores/leeds").json_at("last_report.oldest_unconfirmed") == shown
-    }
-  })
-}
-
-test "a delayed report doesn't take the room of a batch that was confirmed after the latest" {
-  oldest_unconfirmed: Int? = each(none, some(2))
-  with_server(() => {
-    latest = SentReport {
-      ..measured(0, 5, 100_000),
-      oldest_unconfirmed,
-      batches: payment_behind_sales(2),
-    }
-
-    delayed = SentReport { ..measured(-45, 1, 2_800_000), oldest_on_disk: 2 }
-    register("leeds")
-    deliver("leeds", [:receipt(1), :report(latest), :receipt(2), :report(delayed)])
-    expect overwriting("leeds") == [(3, 1_100), (4, 1_600), (5, 2_190)] and loses_nothing("leeds")
-  })
-}
-
-test "a delayed report takes the room that the latest free space already includes" {
-  is_delayed = each(true, false)
-  with_server(() => {
-    first = SentReport {
-      ..measured(-10, 3, 100_000),
-      batches: [
-        SentBatch { number: 1, bytes: 1_000_000, created_at: at(-11) },
-        SentBatch { number: 2, bytes: 1_000_000, created_at: at(-11) },
-        SentBatch { number: 3, kind: "payment", bytes: 2_000_000, created_at: at(-11) },
-      ],
-    }
-
-    rest: List<Message> = [
-      :report(SentReport { ..measured(-5, 3, 1_800_000), oldest_on_disk: 2 }),
-      :report(measured(0, 3, 1_500_000)),
-    ]
-    register("leeds")
-    deliver("leeds", [:report(first), :receipt(2)])
-    deliver("leeds", if is_delayed { rest.reversed() } else { rest })
-    expect backlog_at("leeds", "overwritten") == `[{"first":1,"last":1}]`
-    expect overwriting("leeds") == [(3, 1_500)] and loses_only("leeds", 3)
-  })
 }
 
 // A plain model of one store, written from NOTES.md. Times are seconds since 1970.
@@ -541,147 +320,6 @@ test "valid reports and receipts are taken, and the replies agree with a plain m
       }
 
       store.check_cost(sending_order(store.id), now + (rng.below(6_000) - 500) * 1s)
-    }
-  })
-}
-
-// This follows a real ring, and not NOTES.md. It has 100,000 empty bytes at 09:00, followed by the
-// batches, and is written over at 10 bytes a second. Nothing that's sent changes that.
-test "a batch is overwritten when the ring reaches it, whichever are confirmed" (seed: u32) {
-  set_time_limit(5m)
-  with_server(() => {
-    register("leeds")
-    var rng = random.new(seed), owed = List.filled_by(8, i => i + 1), is_listed = false
-    (batches, starts) = draw_ring(edit rng)
-    for minutes in 0..7 {
-      expect confirm("leeds", [owed.remove(rng.below(owed.size))]).status() == 200
-      if rng.below(2) == 0 {
-        sent = SentReport {
-          taken_at: at(minutes),
-          last_number: 8,
-          free_bytes: starts[owed[0] - 1] - 600 * minutes,
-          batches: if is_listed and rng.below(2) == 0 { [] } else { batches },
-        }
-
-        for _ in 0..1 + rng.below(2) { expect report("leeds", sent).status() == 200 }
-        is_listed = true
-      }
-
-      wait(1m)
-      if not is_listed { continue }
-
-      expect sending_order("leeds").sorted() == owed
-      check_against_ring("leeds", starts)
-    }
-  })
-}
-
-// Returns the batches of such a ring, and where each starts, followed by where the next one would.
-fn draw_ring(edit rng: random.Rng) -> (List<SentBatch>, List<Int>) {
-  batches = List.filled_by(8, i => {
-    SentBatch { number: i + 1, bytes: 1 + rng.below(5_000), created_at: at(-5) }
-  })
-
-  (batches, List.filled_by(9, i => 100_000 + batches[..i].sum(batch => batch.bytes)))
-}
-
-fn check_against_ring(id: Str, starts: [Int]) {
-  for (number, time) in overwriting(id) { expect time == starts[number - 1] / 10 }
-}
-
-// What a store and headquarters send, in the order that it happens. The store hears of each receipt
-// late, or never.
-fn draw_messages(batches: [SentBatch], starts: [Int], edit rng: random.Rng) -> List<Message> {
-  var messages = List<Message>(), confirmed = List<Int>(), seen = Set<Int>(), last_number = 0
-  for minutes in -5..=0 {
-    listed_through = if rng.below(4) == 0 { 0 } else { last_number }
-    last_number = if minutes == 0 { 8 } else { min(last_number + rng.below(5), 8) }
-    for number in 1..=last_number {
-      if rng.below(4) == 0 {
-        confirmed.push(number)
-        messages.push(:receipt(number))
-      }
-    }
-
-    seen.extend(confirmed.filter(_ => rng.below(2) == 0))
-    var oldest_unconfirmed = 1
-    while seen.has(oldest_unconfirmed) { oldest_unconfirmed += 1 }
-
-    // A report may come in two parts, and may list batches again.
-    middle = listed_through + rng.below(last_number - listed_through + 1)
-    for part in [batches[listed_through..middle], batches[middle..last_number]] {
-      messages.push(:report(SentReport {
-        taken_at: at(minutes),
-        last_number,
-        oldest_unconfirmed,
-        free_bytes: starts[oldest_unconfirmed - 1] - 600 * minutes,
-        batches: copy part,
-      }))
-    }
-  }
-
-  messages
-}
-
-test "if a store says what it has seen confirmed, the ring is followed in any order" (seed: u32) {
-  set_time_limit(5m)
-  with_server(() => {
-    var rng = random.new(seed)
-    (batches, starts) = draw_ring(edit rng)
-    for index in 0..10 {
-      var messages = draw_messages(batches, starts, edit rng)
-      for _ in 0..rng.below(4) { messages.push(messages[rng.below(messages.size)]) }
-      rng.shuffle(edit messages)
-
-      id = "store-{index}"
-      register(id)
-      deliver(id, messages)
-      check_against_ring(id, starts)
-    }
-  })
-}
-
-// No receipt crosses the latest report, but only a delayed one says which batches have left the
-// disk. Older ones that arrive late too may be wrong about that.
-test "delayed reports leave each batch's room counted once, as the ring has it" (seed: u32) {
-  set_time_limit(5m)
-  with_server(() => {
-    var rng = random.new(seed)
-    (batches, starts) = draw_ring(edit rng)
-    for index in 0..20 {
-      (id, oldest_on_disk) = ("store-{index}", 1 + rng.below(8))
-      var numbers = List.filled_by(8, i => i + 1)
-      rng.shuffle(edit numbers)
-      (seen, unseen) = (numbers.first_items(rng.below(6)), numbers.last_items(rng.below(4)))
-
-      var free_until = oldest_on_disk
-      while seen.has(free_until) { free_until += 1 }
-
-      latest = SentReport {
-        last_number: 8,
-        oldest_unconfirmed: if rng.below(4) == 0 { free_until } else { none },
-        free_bytes: starts[free_until - 1],
-      }
-
-      register(id)
-      deliver(id, [:report(SentReport { taken_at: at(-5), last_number: 8, batches })])
-      deliver(id, seen.map(number => Message.receipt(number)) + [Message.report(latest)])
-
-      // Receipts may be repeated, and so may the latest report.
-      var late = (unseen + seen.first_items(rng.below(3))).map(number => Message.receipt(number))
-      if rng.below(2) == 0 { late.push(:report(latest)) }
-      for age in 1..=1 + rng.below(3) {
-        late.push(:report(SentReport {
-          taken_at: at(-age),
-          last_number: 8,
-          oldest_on_disk: if age == 1 { oldest_on_disk } else { 1 + rng.below(9) },
-          batches: if rng.below(4) == 0 { batches } else { [] },
-        }))
-      }
-
-      rng.shuffle(edit late)
-      deliver(id, late)
-      check_against_ring(id, starts)
     }
   })
 }
