@@ -4,8 +4,8 @@ import server/scenarios { kill, start, wait }
 import /src/main { with_server }
 import ./helpers {
   add_store, at, book, end_booking, filling_up, handover, is_conflict, listed_bookings, moment_at,
-  move_booking, register, report, seconds_at, slot, staff, stores_of, visit_list, with_token,
-  SentReport,
+  move_booking, one_payment, register, report, seconds_at, slot, staff, stores_of, visit_list,
+  with_token, SentReport,
 }
 
 with scenarios
@@ -214,5 +214,18 @@ test "whatever fails, an acknowledged booking is kept, and none that clashes wit
       taken = listed_bookings("/bookings", field)
       expect Set.of(taken).size == taken.size
     }
+  })
+}
+
+test "impossible times are refused before an unknown store or an ended booking is" {
+  with_server(() => {
+    expect book("york", "ann", -120, -60).status() == 400
+    expect book("york", "ann", 60, 120).status() == 404
+
+    add_store("leeds", SentReport { ..one_payment(-1), link_bytes_per_second: 0 })
+    id = book("leeds", "ann", 1_440, 1_500).text_at("id")
+    expect end_booking(id, "fixed").status() == 200
+    expect move_booking(id, "ann", -120, -60).status() == 400
+    expect is_conflict(move_booking(id, "ann", 60, 120), "booking_ended")
   })
 }

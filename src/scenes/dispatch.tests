@@ -5,8 +5,8 @@ import server/scenarios { wait, Reply }
 import /src/main { with_server }
 import ./helpers {
   add_store, at, backlog_at, book, cost_until, dispatch, end_booking, filling_up, is_conflict,
-  moment_at, move_booking, outpaced, report, set_closed, slot, staff, visit_list, Harm, SentReport,
-  ShownCost,
+  moment_at, move_booking, one_payment, outpaced, report, set_closed, slot, staff, visit_list, Harm,
+  SentReport, ShownCost,
 }
 
 with scenarios
@@ -154,5 +154,15 @@ test "staff who book and look at once each see their own booking, on either list
         expect not visit_list("?unattended=true").has("{ids[caller]} link_down")
       }
     }))
+  })
+}
+
+test "tomorrow's booking can be ended as fixed, which takes its store off the unattended list" {
+  with_server(() => {
+    add_store("leeds", SentReport { ..one_payment(-1), link_bytes_per_second: 0 })
+    id = book("leeds", "ann", 1_440, 1_500).text_at("id")
+    expect dispatch() == "booked_too_late"
+    expect end_booking(id, "fixed").status() == 200
+    expect dispatch() == "awaiting_report" and visit_list("?unattended=true").is_empty()
   })
 }

@@ -140,6 +140,12 @@ pub fn measured(minutes: Int, last_number: Int, free_bytes: Int) -> SentReport {
   }
 }
 
+// Such a store's report of one small payment, which its link has time to send.
+pub fn one_payment(minutes: Int) -> SentReport {
+  payment = SentBatch { number: 1, kind: "payment", bytes: 10_000, created_at: at(-2) }
+  SentReport { ..measured(minutes, 1, 100_000), batches: [payment] }
+}
+
 // Batches 1 and 3 are due in 30 minutes, and the three are overwritten in 60, 90 and 120. Its
 // unreported records are due in 4 hours, and overwritten from 2.
 pub fn filling_up() -> SentReport {

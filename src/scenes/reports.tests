@@ -3,8 +3,8 @@ import tasks
 import server/scenarios { kill, start, wait, Reply }
 import /src/main { with_server }
 import ./helpers {
-  add_store, at, backlog_at, confirm, is_conflict, one_of_each, ranges, register, report,
-  sending_order, staff, SentBatch, SentReport,
+  add_store, at, backlog_at, confirm, is_conflict, is_true_at, one_of_each, one_payment, ranges,
+  register, report, sending_order, staff, visit_list, SentBatch, SentReport,
 }
 
 with scenarios
@@ -250,6 +250,22 @@ test "the ranges and the sending order agree with a plain list of what's owed" (
       owed = List.filled_by(highest, i => i + 1).filter(number => not received.has(number))
       expect sending_order("leeds").sorted() == owed
       expect backlog_at("leeds", "owed_batches") == "{owed.size}"
+    }
+  })
+}
+
+test "of two reports with the same time and last number, the last to arrive wins" {
+  with_server(() => {
+    register("leeds")
+    for link in [2_000, 0, 2_000] {
+      sent = SentReport { ..one_payment(0), link_bytes_per_second: link }
+      expect is_true_at(report("leeds", sent), "is_latest")
+      if link == 0 {
+        expect visit_list() == ["leeds link_down"]
+        expect backlog_at("leeds", "visit.is_urgent") == "true"
+      } else {
+        expect visit_list().is_empty()
+      }
     }
   })
 }

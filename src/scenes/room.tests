@@ -3,9 +3,9 @@ import json
 import server/scenarios { start }
 import /src/main { with_server }
 import ./helpers {
-  add_store, at, backlog_at, confirm, deliver, forecast_as, forecast_times, measured, nearly_full,
-  overwriting, ranges, register, report, sending_order, staff, visit_list, Message, SentBatch,
-  SentReport,
+  add_store, at, backlog_at, confirm, deliver, forecast_as, forecast_times, is_true_at, measured,
+  nearly_full, overwriting, ranges, register, report, sending_order, staff, visit_list, Message,
+  SentBatch, SentReport,
 }
 
 with scenarios
@@ -227,5 +227,75 @@ test "a delayed report takes the room that the latest free space already include
     deliver("leeds", if is_delayed { rest.reversed() } else { rest })
     expect backlog_at("leeds", "overwritten") == `[{"first":1,"last":1}]`
     expect overwriting("leeds") == [(3, 1_500)] and loses_only("leeds", 3)
+  })
+}
+
+// The payment is overwritten after 1,100 seconds if the sales count as room, and else after 100.
+fn sales_then_payment(oldest_unconfirmed: Int?, listed: [Int]) -> SentReport {
+  both = [
+    SentBatch { number: 1, bytes: 1_000_000, created_at: at(-2) },
+    SentBatch { number: 2, kind: "payment", bytes: 500_000, created_at: at(-2) },
+  ]
+  batches = both.filter(batch => listed.has(batch.number))
+  SentReport { ..measured(0, 2, 100_000), oldest_unconfirmed, batches }
+}
+
+test "a batch that was freed counts as room again only once it's listed again" {
+  with_server(() => {
+    frees_it = SentReport { ..sales_then_payment(2, listed: [1, 2]), taken_at: at(-1) }
+    register("leeds")
+    deliver("leeds", [:receipt(1), :report(frees_it), :report(sales_then_payment(1, listed: []))])
+    expect overwriting("leeds") == [(2, 100)] and loses_only("leeds", 2)
+
+    deliver("leeds", [:report(sales_then_payment(1, listed: [1]))])
+    expect overwriting("leeds") == [(2, 1_100)] and loses_nothing("leeds")
+  })
+}
+
+test "the last part of a report to arrive decides its oldest_unconfirmed" {
+  is_given_last = each(true, false)
+  with_server(() => {
+    parts: List<Message> = [
+      :report(sales_then_payment(1, listed: [1])),
+      :report(sales_then_payment(none, listed: [2])),
+    ]
+    register("leeds")
+    deliver("leeds", [:receipt(1)])
+    deliver("leeds", if is_given_last { parts.reversed() } else { parts })
+    shown = staff().get("/stores/leeds").json_at("last_report.oldest_unconfirmed")
+    if is_given_last {
+      expect shown == "1" and overwriting("leeds") == [(2, 1_100)] and loses_nothing("leeds")
+    } else {
+      expect shown == "null" and overwriting("leeds") == [(2, 100)] and loses_only("leeds", 2)
+    }
+  })
+}
+
+test "a delayed report's oldest_unconfirmed is checked, but isn't used" {
+  with_server(() => {
+    register("leeds")
+    deliver("leeds", [:report(sales_then_payment(1, listed: [1, 2])), :receipt(1)])
+    delayed = measured(-1, 1, 100_000)
+    expect report("leeds", SentReport { ..delayed, oldest_unconfirmed: 3 }).status() == 400
+    taken = report("leeds", SentReport { ..delayed, oldest_unconfirmed: 2 })
+    expect taken.status() == 200 and not is_true_at(taken, "is_latest")
+    expect overwriting("leeds") == [(2, 1_100)] and loses_nothing("leeds")
+  })
+}
+
+test "a confirmed batch that was never listed counts as no room, and makes nothing an estimate" {
+  with_server(() => {
+    add_store("leeds", SentReport {
+      ..measured(0, 3, 100_000),
+      oldest_unconfirmed: 1,
+      batches: [
+        SentBatch { number: 1, bytes: 50_000, created_at: at(-2) },
+        SentBatch { number: 3, kind: "payment", bytes: 500_000, created_at: at(-2) },
+      ],
+    })
+
+    deliver("leeds", [:receipt(2)])
+    expect overwriting("leeds") == [(1, 100), (3, 150)] and loses_only("leeds", 3)
+    expect backlog_at("leeds", "is_estimated") == "false"
   })
 }

@@ -1,7 +1,11 @@
 // Registering and listing stores.
+import json
 import server/scenarios { anonymous, kill, start }
 import /src/main { with_server }
-import ./helpers { confirm, ranges, register, staff }
+import ./helpers {
+  at, confirm, deliver, forecast_times, measured, ranges, register, set_closed, staff, SentBatch,
+  SentReport,
+}
 
 with scenarios
 
@@ -49,5 +53,25 @@ test "stores are listed a page at a time" {
     expect first.text_at("stores.0.id") == "bath" and first.text_at("stores.1.id") == "leeds"
     second = staff().get("/stores?limit=2&from={first.text_at("next")}")
     expect second.text_at("stores.0.id") == "york" and second.json_at("next") == "null"
+  })
+}
+
+test "settings that are left out go back to their defaults, but the first number is kept" {
+  with_server(() => {
+    settings = json.object()
+      .put("name", "Leeds")
+      .object("deliver_within_seconds", json.object().put("payment", 600))
+      .put("silent_after_seconds", 3_600)
+      .put("first_number", 2)
+    expect staff().put("/stores/leeds", settings.finish()).status() == 201
+    payment = SentBatch { number: 2, kind: "payment", bytes: 500_000, created_at: at(-2) }
+    deliver("leeds", [:report(SentReport { ..measured(0, 2, 100_000), batches: [payment] })])
+    expect forecast_times("leeds", "deadline") == [480]
+
+    set_closed("leeds", true)
+    expect forecast_times("leeds", "deadline") == [14_280]
+    store = staff().get("/stores/leeds")
+    expect store.int_at("settings.silent_after_seconds") == 900
+    expect store.int_at("first_number") == 2
   })
 }
