@@ -1,47 +1,31 @@
-import ./ledger { Ledger, Number }
-import ./state { BatchBytes, Details, DiskBytes, Reading, Settings, Speed, WriteSpeed }
+import ./ledger { Number }
+import ./samples { listed, reading_with, store_with }
+import ./state { DiskBytes, Speed, WriteSpeed }
 
 fn at(seconds: Int) -> Moment { Moment.from_seconds(seconds) }
 
 // A store that reported batches 1 to 3 at time 1,000.
-fn store_with(
+fn reported(
   link: Speed,
   write: WriteSpeed = 10,
   free: DiskBytes = 1_000_000_000,
   received: [Number] = [],
   oldest: Number = 1,
 ) -> Store {
-  var ledger = Ledger(1)
-  ledger.learn_of(3)
-  for number in received { ledger.confirm(number) }
-  reading = Reading {
-    taken_at: at(1_000),
-    last_number: 3,
-    oldest_on_disk: oldest,
-    free_bytes: free,
-    write_bytes_per_second: write,
-    link_bytes_per_second: link,
-  }
-
-  Store {
-    settings: Settings { name: "Leeds" },
-    registered_at: at(0),
-    ledger,
-    reading,
-    typical_bytes: 70,
-  }
-}
-
-fn listed(kind: Kind, bytes: BatchBytes) -> Batch {
-  :listed(Details { kind, bytes, created_at: at(500) })
+  reading = reading_with(3, at(1_000), oldest, free, write, link)
+  Store { ..store_with(reading, received), typical_bytes: 70 }
 }
 
 fn three_batches() -> List<(Int, Batch)> {
-  [(1, listed(:sales, 1_000)), (2, listed(:stock, 2_000)), (3, listed(:payment, 450))]
+  [
+    (1, listed(:sales, 1_000, at(500))),
+    (2, listed(:stock, 2_000, at(500))),
+    (3, listed(:payment, 450, at(500))),
+  ]
 }
 
 test "the backlog gets what's left of the link after new records" {
-  backlog = project(store_with(link: 110), three_batches(), at(1_000))
+  backlog = project(reported(link: 110), three_batches(), at(1_000))
   expect backlog.order.map(each => (each.job.number, each.job.deadline, each.arrives_at else -1))
     == [(3, 14_900, 1_005), (2, 43_700, 1_025), (1, 86_900, 1_035)]
   expect not backlog.is_estimated and backlog.unreported is none
@@ -50,7 +34,7 @@ test "the backlog gets what's left of the link after new records" {
 
 test "a batch that arrives exactly at its deadline is in time" {
   for (bytes, is_late) in [(13_900, false), (13_901, true)] {
-    backlog = project(store_with(link: 11), [(3, listed(:payment, bytes))], at(1_000))
+    backlog = project(reported(link: 11), [(3, listed(:payment, bytes, at(500)))], at(1_000))
     expect backlog.order[0].will_be_late == is_late
   }
 }
@@ -61,31 +45,31 @@ fn overwrite_times(store: Store, rows: Rows) -> List<(Int, Int)> {
 }
 
 test "the oldest batch is overwritten first, and a receipt doesn't hasten the others" {
-  expect overwrite_times(store_with(link: 0, free: 500), three_batches())
+  expect overwrite_times(reported(link: 0, free: 500), three_batches())
     == [(1, 1_050), (2, 1_150), (3, 1_350)]
-  expect overwrite_times(store_with(link: 0, free: 500, received: [1]), three_batches())
+  expect overwrite_times(reported(link: 0, free: 500, received: [1]), three_batches())
     == [(2, 1_150), (3, 1_350)]
-  expect overwrite_times(store_with(link: 0, free: 0, oldest: 2), three_batches())
+  expect overwrite_times(reported(link: 0, free: 0, oldest: 2), three_batches())
     == [(2, 1_000), (3, 1_200)]
-  expect overwrite_times(store_with(link: 0, write: 0, free: 0), three_batches())
+  expect overwrite_times(reported(link: 0, write: 0, free: 0), three_batches())
     == [(3, -1), (2, -1), (1, -1)]
 }
 
 test "an unlisted batch is assumed to be urgent, and makes the backlog an estimate" {
-  rows: List<(Int, Batch)> = [(1, :unlisted(at(100))), (2, listed(:sales, 5))]
-  backlog = project(store_with(link: 110), rows, at(1_000))
+  rows: List<(Int, Batch)> = [(1, :unlisted(at(100))), (2, listed(:sales, 5, at(500)))]
+  backlog = project(reported(link: 110), rows, at(1_000))
   expect backlog.is_estimated and not backlog.is_silent
   expect backlog.order[0].job.deadline == 14_500 and backlog.order[0].job.bytes == 70
-  expect overwrite_times(store_with(link: 0, free: 500), rows) == [(1, 1_050), (2, 1_050)]
+  expect overwrite_times(reported(link: 0, free: 500), rows) == [(1, 1_050), (2, 1_050)]
 }
 
 test "a gap that an earlier release dated by a report keeps that date" {
-  store = Store { ..store_with(link: 110), trading_since: at(-500) }
+  store = Store { ..reported(link: 110), trading_since: at(-500) }
   expect project(store, [(1, :unlisted(at(100)))], at(1_000)).order[0].job.deadline == 14_500
 }
 
 test "a store goes silent after 15 minutes, and keeps writing" {
-  store = store_with(link: 110, free: 500_000)
+  store = reported(link: 110, free: 500_000)
   expect not project(store, three_batches(), at(1_900)).is_estimated
 
   backlog = project(store, three_batches(), at(1_901))
@@ -96,15 +80,16 @@ test "a store goes silent after 15 minutes, and keeps writing" {
 }
 
 test "records pile up behind a link that's slower than they're written" {
-  expect project(store_with(link: 4), [], at(1_100)).unreported?.bytes == 600
-  expect project(store_with(link: 4), [], at(900)).unreported?.bytes == 0
-  expect project(store_with(link: 10), [], at(1_100)).unreported is none
+  expect project(reported(link: 4), [], at(1_100)).unreported?.bytes == 600
+  expect project(reported(link: 4), [], at(900)).unreported?.bytes == 0
+  expect project(reported(link: 10), [], at(1_100)).unreported is none
 }
 
 test "a store that was closed under an earlier release has its hour, though none was saved" {
-  var store = store_with(link: 5)
+  var store = reported(link: 5)
   store.settings.is_closed = true
   store.settings.deliver_within_seconds.payment = 1
   expect store.clearing_since is none
-  expect project(store, [(3, listed(:payment, 450))], at(1_100)).order[0].job.wanted_by == 4_600
+  expect project(store, [(3, listed(:payment, 450, at(500)))], at(1_100)).order[0].job.wanted_by
+    == 4_600
 }

@@ -1,36 +1,11 @@
-import ./state { Settings }
+import ./samples { listed, reading_with, state_with, store_with }
 
 // As an earlier release saved it. Batch 1 has no row, 2 to 5 have 1,000 bytes each, and there's no
 // free space. Returns the second in which batch 5 is overwritten, after these delayed reports.
 fn overwritten_after(confirmed: [Number], delayed_oldest: [Number]) -> Int? {
   now = Moment.epoch() + 1h
-  var state = State {}, ledger = Ledger(1)
-  ledger.learn_of(5)
-  for number in confirmed { ledger.confirm(number) }
-  for number in 2..=5 {
-    state.batches.put(("leeds", number), :listed(Details {
-      kind: :sales,
-      bytes: 1_000,
-      created_at: now,
-    }))
-  }
-
-  reading = Reading {
-    taken_at: now,
-    last_number: 5,
-    oldest_on_disk: 1,
-    free_bytes: 0,
-    write_bytes_per_second: 1,
-    link_bytes_per_second: 0,
-  }
-
-  state.stores.put("leeds", Store {
-    settings: Settings { name: "Leeds" },
-    registered_at: now,
-    ledger,
-    reading,
-  })
-
+  store = store_with(reading_with(5, now, write: 1), confirmed)
+  var state = state_with(store, [2, 3, 4, 5].map(number => (number, listed(:sales, 1_000, now))))
   for oldest_on_disk in delayed_oldest {
     delayed = Report {
       taken_at: now - 1m,

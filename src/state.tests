@@ -1,26 +1,6 @@
 // Each test breaks a rule in `State.rules` on purpose, so that it's noticed if the rule is
 // weakened.
-import ./ledger { Number }
-
-fn ledger_with(highest: Number, received: [Number]) -> Ledger {
-  var ledger = Ledger(1)
-  ledger.learn_of(highest)
-  for number in received { ledger.confirm(number) }
-  ledger
-}
-
-fn listed(created_at: Moment) -> Batch { :listed(Details { kind: :sales, bytes: 1, created_at }) }
-
-fn reading_at(taken_at: Moment) -> Reading {
-  Reading {
-    taken_at,
-    last_number: 5,
-    oldest_on_disk: 1,
-    free_bytes: 0,
-    write_bytes_per_second: 0,
-    link_bytes_per_second: 0,
-  }
-}
+import ./samples { ledger_with, listed, reading_with, state_with, store_with }
 
 fn booking(ending: Ending? = none) -> Booking {
   slot = Slot { technician: "ann", arrives_at: Moment.epoch(), leaves_at: Moment.epoch() + 1h }
@@ -34,19 +14,8 @@ fn fixed() -> Ending {
 // Returns whether the rules allow a change to a store that has had batches 1, 2 and 4 of 5
 // confirmed, and has an ended booking and an open one.
 fn allows(role: Int, change: fn(edit State)) -> Bool {
-  var before = State {}
-  before.stores.put("leeds", Store {
-    settings: Settings { name: "Leeds" },
-    registered_at: Moment.epoch(),
-    ledger: ledger_with(5, [1, 2, 4]),
-    reading: reading_at(Moment.epoch()),
-  })
-
-  before.batches.put(("leeds", 3), :unlisted(Moment.epoch()))
-  for number in [4, 5] {
-    before.batches.put(("leeds", number), listed(Moment.epoch()))
-  }
-
+  rows: List<(Int, Batch)> = [(3, :unlisted(Moment.epoch())), (4, listed()), (5, listed())]
+  var before = state_with(store_with(reading_with(5), received: [1, 2, 4]), rows)
   before.bookings.put("ended", booking(fixed()))
   before.bookings.put("open", booking())
 
@@ -90,9 +59,15 @@ test "only staff issue keys" {
 test "an owed batch is never dropped or redated" {
   later = Moment.epoch() + 1h
   expect allows(access.staff_role, state => state.batches.remove(("leeds", 4)))
-  expect allows(access.staff_role, state => state.batches.put(("leeds", 3), listed(later)))
+  expect allows(
+    access.staff_role,
+    state => state.batches.put(("leeds", 3), listed(created_at: later)),
+  )
   expect not allows(access.staff_role, state => state.batches.remove(("leeds", 5)))
-  expect not allows(access.staff_role, state => state.batches.put(("leeds", 5), listed(later)))
+  expect not allows(
+    access.staff_role,
+    state => state.batches.put(("leeds", 5), listed(created_at: later)),
+  )
   expect not allows(
     access.staff_role,
     state => state.batches.put(("leeds", 3), :after_report(later)),
@@ -111,11 +86,11 @@ fn allows_reading(role: Int, reading: Reading?) -> Bool {
 
 test "only a newer reading is a sign of life" {
   now = Moment.epoch()
-  expect allows_reading(access.staff_role, reading_at(now + 5m))
-  expect not allows_reading(access.staff_role, reading_at(now + 5m + 1ms))
-  expect not allows_reading(access.staff_role, reading_at(now - 1ms))
+  expect allows_reading(access.staff_role, reading_with(5, now + 5m))
+  expect not allows_reading(access.staff_role, reading_with(5, now + 5m + 1ms))
+  expect not allows_reading(access.staff_role, reading_with(5, now - 1ms))
   expect not allows_reading(access.staff_role, none)
-  expect not allows_reading(access.headquarters_role, reading_at(now + 1m))
+  expect not allows_reading(access.headquarters_role, reading_with(5, now + 1m))
   expect not allows_edit(access.staff_role, store => { store.registered_at = now + 1m })
 }
 
