@@ -20,25 +20,42 @@ with Chain = Tally {},
   Rounds = Latest(Packed("r").packed_bytes() * 3 / 2),
   Turns = semaphore.Semaphore.new(1)
 
-// A round takes a second, and the full list's size is how many reports there were when it began.
-// The unattended list's is twice that.
-fn make_lists(wanted: [Which]) -> Lists {
+// The full list's size is how many reports there were when the round began. The unattended list's
+// is twice that.
+fn make_lists(wanted: [Which], length: Duration = 1s) -> Lists {
   reports = Chain.list()
-  _ = Timer.sleep(1s)
+  if Timer.sleep(length) is not :woke { fail error.unavailable() }
   Map.of(wanted, which => {
     per_report = if which is :full { "r" } else { "ru" }
     (which, Frozen.of(Packed(per_report.repeat(reports))))
   })
 }
 
-fn reports_in_list(reading_time: Duration = 0s, which: Which = :full) -> Int {
+// Asks for a list that takes `length` to make.
+fn reports_in_list(
+  reading_time: Duration = 0s,
+  which: Which = :full,
+  length: Duration = 1s,
+) -> Int {
   var reports = -1
-  share(which, make_lists, list => {
-    _ = Timer.sleep(reading_time)
-    reports = if which is :full { list.size } else { list.size / 2 }
-  })
+  share(
+    which,
+    wanted => make_lists(wanted, length),
+    list => {
+      _ = Timer.sleep(reading_time)
+      reports = if which is :full { list.size } else { list.size / 2 }
+    },
+  )
 
   reports
+}
+
+// Reports, asks for a list that has to include that, and returns how long it took.
+fn wait_for_list(which: Which, length: Duration) -> Duration {
+  (reports, asked_at) = (Chain.report(), Clock.monotonic())
+  in_list = reports_in_list(which: which, length: length)
+  expect in_list >= reports
+  Clock.monotonic() - asked_at
 }
 
 test "callers who ask during one round all share the next, whichever list they want" {
@@ -146,20 +163,6 @@ test "a caller that's stopped while it's being sent the list gives back its room
   }
 
   expect reports_in_list() == 1
-}
-
-// A lone caller gets this list in `length`. Its size is how many reports there were when it began.
-fn slow_lists(wanted: [Which], length: Duration) -> Lists {
-  reports = Chain.list()
-  if Timer.sleep(length) is not :woke { fail error.unavailable() }
-  Map.of(wanted, which => (which, Frozen.of(Packed("r".repeat(reports)))))
-}
-
-// Reports, asks for a list that has to include that, and returns how long it took.
-fn wait_for_list(which: Which, length: Duration) -> Duration {
-  (reports, asked_at) = (Chain.report(), Clock.monotonic())
-  share(which, wanted => slow_lists(wanted, length), list => { expect list.size >= reports })
-  Clock.monotonic() - asked_at
 }
 
 test "after a long, wide outage, all get a list that a lone caller would" {
