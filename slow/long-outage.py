@@ -10,7 +10,7 @@ from http.client import HTTPConnection
 from pathlib import Path
 
 sys.path.append(str(Path(__file__).resolve().parent.parent / "test"))
-from service import NOW, PORT, STAFF, call, confirm, in_requests, register, slowest, start
+from service import NOW, PORT, STAFF, Server, call, confirm, in_requests, register
 
 CHAIN_SIZE, OWED = 3_000, 9_000
 
@@ -76,8 +76,7 @@ def check_crowd(name, callers):
 
 
 unconfirmed = iter(range(1, OWED))
-server = start()
-try:
+with Server() as server:
     with ThreadPoolExecutor(8) as pool:
         list(pool.map(add_store, range(CHAIN_SIZE)))
 
@@ -92,9 +91,5 @@ try:
 
     # A list that's still being made doesn't hold up a shutdown.
     assert seconds_for_list(patience=1) is None
-    server.terminate()
-    assert server.wait(timeout=12) == 0
-finally:
-    server.kill()
-    server.wait()
-    print({route: f"{seconds:.2f}s" for route, seconds in slowest.items()})
+    server.process.terminate()
+    assert server.process.wait(timeout=12) == 0

@@ -5,8 +5,8 @@ import sys
 from pathlib import Path
 
 sys.path.append(str(Path(__file__).resolve().parent.parent / "test"))
-from service import MAX_IN_ALL, MAX_LISTED, MAX_OWED, slowest
-from service import call, confirm, in_requests, register, report, start
+from service import MAX_IN_ALL, MAX_LISTED, MAX_OWED, Server, slowest
+from service import call, confirm, in_requests, register, report
 
 FIRST = 10**15 - 2 * MAX_IN_ALL  # The longest numbers and ids take the most room.
 
@@ -52,12 +52,7 @@ def most_ranges(store):
     assert confirm(store, lowest)["owed_batches"] == MAX_IN_ALL - MAX_LISTED
 
 
-server = start()
-try:
+with Server():
     all_recovered("a" * 64)
     most_ranges("b" * 64)
     assert max(slowest.values()) < 2
-finally:
-    server.kill()
-    server.wait()
-    print({route: f"{seconds:.2f}s" for route, seconds in slowest.items()})

@@ -3,7 +3,7 @@
 # diary, and kills it.
 from concurrent.futures import ThreadPoolExecutor
 
-from service import all_pages, book, call, register, slot, slowest, start
+from service import Server, all_pages, book, call, register, slot, slowest
 
 
 def race_to_book():
@@ -50,18 +50,11 @@ def long_handover():
     return [{**each, "is_needed": False} for each in diary]
 
 
-server = start()
-try:
+with Server() as server:
     history = long_history()
     winners = race_to_book()
     handed_over = long_handover()
 
-    server.kill()
-    server.wait()
-    server = start()
+    server.crash_and_restart()
     assert all_pages("/bookings?") == winners + handed_over
     assert all_pages("/stores/leeds/bookings?") == history
-finally:
-    server.kill()
-    server.wait()
-    print({route: f"{seconds:.2f}s" for route, seconds in slowest.items()})

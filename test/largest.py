@@ -6,9 +6,8 @@ import time
 from concurrent.futures import ThreadPoolExecutor
 from datetime import datetime, timedelta
 
-from service import MAX_IN_ALL, MAX_LISTED, MAX_OWED, NOW, slowest
+from service import MAX_IN_ALL, MAX_LISTED, MAX_OWED, NOW, Server, slot, slowest
 from service import all_pages, book, call, check_order, confirm, in_requests, register, report
-from service import slot, start
 
 CHAIN_SIZE = int(os.environ.get("CHAIN_SIZE", 1_500))  # enough for the list to take over 250 ms
 CROWD = 600  # more than the 512 requests that the server runs at once
@@ -203,8 +202,7 @@ def crowd_of_staff():
 
 
 random.seed(1)
-server = start()
-try:
+with Server() as server:
     full_numbers = fullest_store()
     most_ranges()
     stuck_batch()
@@ -215,9 +213,7 @@ try:
     diary = most_bookings()
     crowd_of_staff()
 
-    server.kill()
-    server.wait()
-    server = start()
+    server.crash_and_restart()
     check_order("full", full_numbers)
     check_most_ranges()
     check_most_lost()
@@ -229,7 +225,3 @@ try:
         confirm("full", part)
     assert report("full", full_numbers[-1], link=10_001)["owed_batches"] == 0
     assert call("GET", "/stores/full/backlog")["visit"] is None
-finally:
-    server.kill()
-    server.wait()
-    print({route: f"{seconds:.2f}s" for route, seconds in slowest.items()})

@@ -15,16 +15,35 @@ NOW = datetime.now(timezone.utc)
 slowest = {}
 
 
-def start():
-    tokens = {"STAFF_TOKENS": f"sam:{STAFF}", "HEADQUARTERS_TOKENS": f"hq:{HEADQUARTERS}"}
-    server = subprocess.Popen([os.environ["PROGRAM"]], env={**os.environ, **tokens})
-    while server.poll() is None:
-        try:
-            socket.create_connection(("127.0.0.1", PORT)).close()
-            return server
-        except ConnectionRefusedError:
-            time.sleep(0.05)
-    raise AssertionError("the server didn't start")
+class Server:
+    """Runs the built server during a `with`, and then prints each route's slowest call."""
+
+    def __enter__(self):
+        self.start()
+        return self
+
+    def __exit__(self, *_failure):
+        self.kill()
+        print({route: f"{seconds:.2f}s" for route, seconds in slowest.items()})
+
+    def start(self):
+        tokens = {"STAFF_TOKENS": f"sam:{STAFF}", "HEADQUARTERS_TOKENS": f"hq:{HEADQUARTERS}"}
+        self.process = subprocess.Popen([os.environ["PROGRAM"]], env={**os.environ, **tokens})
+        while self.process.poll() is None:
+            try:
+                socket.create_connection(("127.0.0.1", PORT)).close()
+                return
+            except ConnectionRefusedError:
+                time.sleep(0.05)
+        raise AssertionError("the server didn't start")
+
+    def kill(self):
+        self.process.kill()
+        self.process.wait()
+
+    def crash_and_restart(self):
+        self.kill()
+        self.start()
 
 
 def call(method, path, body=None, token=STAFF, status=200, read=json.loads):

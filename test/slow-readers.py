@@ -9,7 +9,7 @@ from collections import Counter
 from concurrent.futures import ThreadPoolExecutor
 from http.client import HTTPConnection
 
-from service import MAX_LISTED, PORT, STAFF, book, call, confirm, register, report, slowest, start
+from service import MAX_LISTED, PORT, STAFF, Server, book, call, confirm, register, report
 
 CHAIN_SIZE, BOOKED, CROWD = 3_000, 1_000, 600
 FULL, UNATTENDED = "/visits", "/visits?unattended=true"
@@ -101,18 +101,13 @@ def one_after_another():
 
 random.seed(1)
 os.environ["STET_MEMORY"] = "1G"
-server = start()
-try:
+with Server():
     for_each(range(CHAIN_SIZE), add_store)
 
-    # The 30 seconds that a call may take don't include reading its reply.
+    # Reading a list has no time limit, so this outlasts the default one on other routes.
     with ThreadPoolExecutor(1) as pool:
         slowest_reader = pool.submit(read_after, 33)
         all_at_once()
         half_for_each_list()
         one_after_another()
         assert slowest_reader.result() == (200, CHAIN_SIZE)
-finally:
-    server.kill()
-    server.wait()
-    print({route: f"{seconds:.2f}s" for route, seconds in slowest.items()})
