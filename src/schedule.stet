@@ -181,16 +181,16 @@ fn jobs_at_risk(jobs: [Job], link: Link, aim: Aim) -> List<AtRisk> {
     // Leaving out the jobs that aren't at risk doesn't change what fits.
     invariant stands_for(at_risk, jobs[..at], link, aim, backlog)
 
-    proof safe_job_needs_no_booking(at_risk, jobs[..at], job, link, aim, backlog)
+    proof safe_job_needs_no_reservation(at_risk, jobs[..at], job, link, aim, backlog)
     goal = link.cutoff(backlog, job.goal(aim)) else continue
     each = AtRisk { job, goal, fallback: link.cutoff(backlog, job.fallback(aim)) }
-    proof booking_stands_for_job(at_risk, jobs[..at], each, link, aim, backlog)
+    proof reservation_stands_for_job(at_risk, jobs[..at], each, link, aim, backlog)
     at_risk.push(each)
   }
 
   spec unsorted = at_risk
   at_risk.sort_by(each => each.job.expendability())
-  proof order_of_bookings_is_ignored(at_risk, unsorted, jobs, link, aim, backlog)
+  proof order_of_reservations_is_ignored(at_risk, unsorted, jobs, link, aim, backlog)
   at_risk
 }
 
@@ -200,11 +200,11 @@ fn crowded_out(at_risk: [AtRisk]) -> Set<Int> {
   proved require at_risk.all_distinct(each => each.job.number)
   proved require every each in at_risk { 0 <= each.goal <= (each.fallback else each.goal) }
   proved require every sent: Int {
-    if sent >= 0 { booked_at_fallbacks(at_risk, sent) <= sent }
+    if sent >= 0 { reserved_at_fallbacks(at_risk, sent) <= sent }
   }
 
   claim every sent: Int {
-    if sent >= 0 { booked(at_risk, result, sent) <= sent }
+    if sent >= 0 { reserved(at_risk, result, sent) <= sent }
   }
 
   claim every each in at_risk {
@@ -219,7 +219,7 @@ fn crowded_out(at_risk: [AtRisk]) -> Set<Int> {
     Timetable(at_risk.map(each => each.goal) + at_risk.filter_map(each => each.fallback))
   for at, each in at_risk {
     invariant every sent: Int {
-      timetable.booked_by(sent) == booked_at_fallbacks(at_risk[..at], sent)
+      timetable.reserved_by(sent) == reserved_at_fallbacks(at_risk[..at], sent)
     }
 
     timetable.move(each.job.bytes, none, each.fallback)
@@ -229,11 +229,11 @@ fn crowded_out(at_risk: [AtRisk]) -> Set<Int> {
   for at, each in at_risk {
     invariant every i in at..at_risk.size { not numbers.has(at_risk[i].job.number) }
     invariant every sent: Int {
-      timetable.booked_by(sent) == booked_so_far(at_risk, at, numbers, sent)
+      timetable.reserved_by(sent) == reserved_so_far(at_risk, at, numbers, sent)
     }
 
     invariant every sent: Int {
-      if sent >= 0 { timetable.booked_by(sent) <= sent }
+      if sent >= 0 { timetable.reserved_by(sent) <= sent }
     }
 
     invariant every i in 0..at {
@@ -246,8 +246,8 @@ fn crowded_out(at_risk: [AtRisk]) -> Set<Int> {
     spec missed = numbers
     timetable.move(each.job.bytes, each.fallback, each.goal)
     if not timetable.fits() {
-      prove every sent: Int { timetable.booked_by(sent) <= bytes_at_risk(at_risk) } by {
-        books_next(at_risk, at, missed, missed, sent)
+      prove every sent: Int { timetable.reserved_by(sent) <= bytes_at_risk(at_risk) } by {
+        reserves_next(at_risk, at, missed, missed, sent)
       }
 
       timetable.move(each.job.bytes, each.goal, each.fallback)
@@ -255,15 +255,18 @@ fn crowded_out(at_risk: [AtRisk]) -> Set<Int> {
     }
 
     prove every sent: Int {
-      timetable.booked_by(sent) == booked_so_far(at_risk, at + 1, numbers, sent)
+      timetable.reserved_by(sent) == reserved_so_far(at_risk, at + 1, numbers, sent)
     } by {
-      books_next(at_risk, at, missed, numbers, sent)
+      reserves_next(at_risk, at, missed, numbers, sent)
     }
 
-    proof more_bookings_make_no_room(earlier, timetable, bytes_at_risk(at_risk))
+    proof more_reservations_make_no_room(earlier, timetable, bytes_at_risk(at_risk))
   }
 
-  prove every sent: Int { timetable.booked_by(sent) == booked(at_risk, numbers, sent) }
+  prove every sent: Int {
+    timetable.reserved_by(sent) == reserved(at_risk, numbers, sent)
+  }
+
   numbers
 }
 

@@ -1,13 +1,14 @@
-// Keeps track of whether one link can send a set of batches by their limits, as batches are booked
-// and moved. A limit here is the most bytes that may have been sent when a batch is complete.
+// Keeps track of whether one link can send a set of batches by their limits, as batches are
+// reserved and moved. A limit here is the most bytes that may have been sent when a batch is
+// complete.
 //
-// They all fit exactly when no limit is less than the bytes booked at or before it. A segment tree
-// keeps that answer, so that a change takes logarithmic time.
+// They all fit exactly when no limit is less than the bytes reserved at or before it. A segment
+// tree keeps that answer, so that a change takes logarithmic time.
 
 part proofs/timetable
 
 // A run of consecutive limits. It gains the bytes between each limit and the one before, and loses
-// the bytes that are booked there. `lowest` is the least that this running total gets to.
+// the bytes that are reserved there. `lowest` is the least that this running total gets to.
 data Span { total: Int, lowest: Int }
 
 fn joined(first: Span, second: Span) -> Span {
@@ -27,8 +28,8 @@ pub spec fn Timetable.has_limit(self, limit: Int?) -> Bool {
   if limit is some(most) { @limits.has(most) } else { true }
 }
 
-// The bytes that are booked at limits up to `sent`.
-pub spec fn Timetable.booked_by(self, sent: Int) -> Int {
+// The bytes that are reserved at limits up to `sent`.
+pub spec fn Timetable.reserved_by(self, sent: Int) -> Int {
   opaque
   reached = count_up_to(@limits, sent)
   if reached == 0 {
@@ -38,16 +39,16 @@ pub spec fn Timetable.booked_by(self, sent: Int) -> Int {
   }
 }
 
-// What one booking adds to that.
+// What one reservation adds to that.
 pub spec fn share(bytes: Int, limit: Int?, sent: Int) -> Int {
   if limit is some(most) and most <= sent { bytes } else { 0 }
 }
 
-// Returns an empty timetable, in which bytes can be booked at these limits.
+// Returns an empty timetable, in which bytes can be reserved at these limits.
 pub fn Timetable.new(take limits: List<Int>) -> Timetable {
   proved require every limit in limits { limit >= 0 }
   claim every limit in old limits { result.has_limit(limit) }
-  claim every sent: Int { result.booked_by(sent) == 0 }
+  claim every sent: Int { result.reserved_by(sent) == 0 }
 
   limits.sort_by_int(limit => limit)
   limits.dedup()
@@ -81,10 +82,10 @@ pub fn Timetable.new(take limits: List<Int>) -> Timetable {
   Timetable { limits, spans }
 }
 
-// Whether some order sends everything that's booked by its limit.
+// Whether some order sends everything that's reserved by its limit.
 pub fn Timetable.fits(self) -> Bool {
   claim result == every sent: Int {
-    if sent >= 0 { @booked_by(sent) <= sent }
+    if sent >= 0 { @reserved_by(sent) <= sent }
   }
 
   proof level_agrees_with_root(@spans, @spans.size / 2)
@@ -92,14 +93,14 @@ pub fn Timetable.fits(self) -> Bool {
   @spans[1].lowest >= 0
 }
 
-// Moves a booking from one limit to another. Bytes with no limit aren't booked, as they can go
-// last.
+// Moves a reservation from one limit to another. Bytes with no limit aren't reserved, as they can
+// go last.
 pub fn Timetable.move(edit self, bytes: Int, from: Int?, to: Int?) {
   proved require @has_limit(from) and @has_limit(to)
   claim @limits == old @limits
   claim every sent: Int {
-    @booked_by(sent)
-      == (old self).booked_by(sent) - share(bytes, from, sent) + share(bytes, to, sent)
+    @reserved_by(sent)
+      == (old self).reserved_by(sent) - share(bytes, from, sent) + share(bytes, to, sent)
   }
 
   if from == to { return }
@@ -111,7 +112,7 @@ fn Timetable.add_room(edit self, bytes: Int, limit: Int) {
   proved require @has_limit(limit)
   claim @limits == old @limits
   claim every sent: Int {
-    @booked_by(sent) == (old self).booked_by(sent) - share(bytes, limit, sent)
+    @reserved_by(sent) == (old self).reserved_by(sent) - share(bytes, limit, sent)
   }
 
   at = @limits.partition_point(each => each < limit)

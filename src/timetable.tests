@@ -1,4 +1,4 @@
-test "bytes fit up to their limit, counting those that are booked earlier" {
+test "bytes fit up to their limit, counting those that are reserved earlier" {
   var timetable = Timetable([30, 10, 0, 10, 20])
   timetable.move(10, none, 10)
   timetable.move(20, none, 30)

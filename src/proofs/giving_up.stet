@@ -53,7 +53,7 @@ proof fn saved_jobs_fit(jobs: [Job], link: Link, lost: Set<Int>) {
 }
 
 // The timetable only has the jobs that are at risk, with their limits as cutoffs.
-spec fn booked(at_risk: [AtRisk], missed: Set<Int>, sent: Int) -> Int {
+spec fn reserved(at_risk: [AtRisk], missed: Set<Int>, sent: Int) -> Int {
   at_risk.sum(
     each => share(
       each.job.bytes,
@@ -63,54 +63,60 @@ spec fn booked(at_risk: [AtRisk], missed: Set<Int>, sent: Int) -> Int {
   )
 }
 
-spec fn booked_at_fallbacks(at_risk: [AtRisk], sent: Int) -> Int {
+spec fn reserved_at_fallbacks(at_risk: [AtRisk], sent: Int) -> Int {
   at_risk.sum(each => share(each.job.bytes, each.fallback, sent))
 }
 
-spec fn booked_so_far(at_risk: [AtRisk], tried: Int, missed: Set<Int>, sent: Int) -> Int {
+spec fn reserved_so_far(at_risk: [AtRisk], tried: Int, missed: Set<Int>, sent: Int) -> Int {
   if not 0 <= tried <= at_risk.size { return 0 }
-  booked(at_risk[..tried], missed, sent) + booked_at_fallbacks(at_risk[tried..], sent)
+  reserved(at_risk[..tried], missed, sent) + reserved_at_fallbacks(at_risk[tried..], sent)
 }
 
 spec fn bytes_at_risk(at_risk: [AtRisk]) -> Int { at_risk.sum(each => Int(each.job.bytes)) }
 
-// What moving a job from its fallback to its goal adds to the bookings.
+// What moving a job from its fallback to its goal adds to the reservations.
 spec fn cost_of_goal(each: AtRisk, sent: Int) -> Int {
   share(each.job.bytes, each.goal, sent) - share(each.job.bytes, each.fallback, sent)
 }
 
 spec fn overflows(each: AtRisk, timetable: Timetable, total: Int) -> Bool {
   any sent: Int {
-    0 <= sent < total and timetable.booked_by(sent) + cost_of_goal(each, sent) > sent
+    0 <= sent < total and timetable.reserved_by(sent) + cost_of_goal(each, sent) > sent
   }
 }
 
 spec fn has_no_room(each: AtRisk, at_risk: [AtRisk], missed: Set<Int>) -> Bool {
   any sent: Int {
     0 <= sent < bytes_at_risk(at_risk)
-      and booked(at_risk, missed, sent) + cost_of_goal(each, sent) > sent
+      and reserved(at_risk, missed, sent) + cost_of_goal(each, sent) > sent
   }
 }
 
-proof fn more_bookings_make_no_room(earlier: Timetable, later: Timetable, total: Int) {
-  require every sent: Int { earlier.booked_by(sent) <= later.booked_by(sent) }
+proof fn more_reservations_make_no_room(earlier: Timetable, later: Timetable, total: Int) {
+  require every sent: Int { earlier.reserved_by(sent) <= later.reserved_by(sent) }
   claim every each: AtRisk {
     if overflows(each, earlier, total) { overflows(each, later, total) }
   }
 }
 
-proof fn books_next(at_risk: [AtRisk], at: Int, missed: Set<Int>, now_missed: Set<Int>, sent: Int) {
+proof fn reserves_next(
+  at_risk: [AtRisk],
+  at: Int,
+  missed: Set<Int>,
+  now_missed: Set<Int>,
+  sent: Int,
+) {
   require 0 <= at < at_risk.size
   require every each in at_risk[..at] {
     now_missed.has(each.job.number) == missed.has(each.job.number)
   }
 
-  claim booked_so_far(at_risk, at + 1, now_missed, sent)
-    == booked_so_far(at_risk, at, missed, sent)
+  claim reserved_so_far(at_risk, at + 1, now_missed, sent)
+    == reserved_so_far(at_risk, at, missed, sent)
       + if now_missed.has(at_risk[at].job.number) { 0 } else { cost_of_goal(at_risk[at], sent) }
-  claim booked_so_far(at_risk, at + 1, now_missed, sent) <= bytes_at_risk(at_risk)
+  claim reserved_so_far(at_risk, at + 1, now_missed, sent) <= bytes_at_risk(at_risk)
 
-  prove booked(at_risk[..at], now_missed, sent) == booked(at_risk[..at], missed, sent)
+  prove reserved(at_risk[..at], now_missed, sent) == reserved(at_risk[..at], missed, sent)
 }
 
 spec fn is_cutoff(cutoff: Int?, link: Link, backlog: Int, by: Int?) -> Bool {
@@ -124,16 +130,16 @@ spec fn has_cutoffs(each: AtRisk, link: Link, aim: Aim, backlog: Int) -> Bool {
     and 0 <= each.goal <= (each.fallback else each.goal)
 }
 
-// Bookings equal the jobs' load until the whole backlog has been sent, and are never more.
-spec fn matches(bookings: Int, jobs_load: Int, sent: Int, backlog: Int) -> Bool {
-  sent < 0 or bookings == jobs_load or (sent >= backlog and bookings < jobs_load)
+// Reservations equal the jobs' load until the whole backlog has been sent, and are never more.
+spec fn matches(reservations: Int, jobs_load: Int, sent: Int, backlog: Int) -> Bool {
+  sent < 0 or reservations == jobs_load or (sent >= backlog and reservations < jobs_load)
 }
 
 spec fn stands_for(at_risk: [AtRisk], jobs: [Job], link: Link, aim: Aim, backlog: Int) -> Bool {
   bytes_at_risk(at_risk) <= bytes_of(jobs)
     and (every sent: Int {
       matches(
-        booked_at_fallbacks(at_risk, sent),
+        reserved_at_fallbacks(at_risk, sent),
         load_at_fallbacks(jobs, link, aim, sent),
         sent,
         backlog,
@@ -141,12 +147,12 @@ spec fn stands_for(at_risk: [AtRisk], jobs: [Job], link: Link, aim: Aim, backlog
     })
     and every missed: Set<Int> {
       every sent: Int {
-        matches(booked(at_risk, missed, sent), load(jobs, link, aim, missed, sent), sent, backlog)
+        matches(reserved(at_risk, missed, sent), load(jobs, link, aim, missed, sent), sent, backlog)
       }
     }
 }
 
-proof fn safe_job_needs_no_booking(
+proof fn safe_job_needs_no_reservation(
   at_risk: [AtRisk],
   jobs: [Job],
   job: Job,
@@ -160,7 +166,7 @@ proof fn safe_job_needs_no_booking(
   }
 }
 
-proof fn booking_stands_for_job(
+proof fn reservation_stands_for_job(
   at_risk: [AtRisk],
   jobs: [Job],
   each: AtRisk,
@@ -172,7 +178,7 @@ proof fn booking_stands_for_job(
   claim stands_for(at_risk + [each], jobs + [each.job], link, aim, backlog)
 }
 
-proof fn order_of_bookings_is_ignored(
+proof fn order_of_reservations_is_ignored(
   sorted: [AtRisk],
   at_risk: [AtRisk],
   jobs: [Job],

@@ -88,14 +88,14 @@ spec fn count_up_to(limits: [Int], sent: Int) -> Int {
 
 proof fn leaves_have_room(timetable: Timetable) {
   claim if every sent: Int {
-    if sent >= 0 { timetable.booked_by(sent) <= sent }
+    if sent >= 0 { timetable.reserved_by(sent) <= sent }
   } {
     level_has_room(timetable.spans, timetable.spans.size / 2)
   }
 
   leaves = timetable.spans.size / 2
   if every sent: Int {
-    if sent >= 0 { timetable.booked_by(sent) <= sent }
+    if sent >= 0 { timetable.reserved_by(sent) <= sent }
   } {
     prove every i in 0..leaves { has_room_in(timetable.spans, leaves, i) } by {
       total_is_room(timetable, i + 1)
@@ -106,7 +106,7 @@ proof fn leaves_have_room(timetable: Timetable) {
 proof fn total_is_room(timetable: Timetable, count: Int) {
   require 0 <= count <= timetable.spans.size / 2
   require every sent: Int {
-    if sent >= 0 { timetable.booked_by(sent) <= sent }
+    if sent >= 0 { timetable.reserved_by(sent) <= sent }
   }
 
   claim total_before(timetable.spans, timetable.spans.size / 2, count) >= 0
