@@ -51,7 +51,7 @@ fn main() {
   // The data may take half of the memory, and writes are refused at three quarters.
   max_unread_bytes = (runtime.read(:memory_limit) else system.no_limit) / 5
   with saved_state.Store = database.open(),
-      Rounds = rounds.Latest(max_unread_bytes),
+      Rounds = rounds.RoundState(max_unread_bytes),
       Turns = semaphore.Semaphore.new(1) {
     cores.each(config.core_count(port), _ => {
       http.serve(

@@ -21,31 +21,31 @@ pub unique type Ticket { id: Int, which: Which, wanted_round: Int } cleanup Roun
 
 data Unread { round: Int, which: Which, bytes: Int }
 
-pub type Latest {
+pub type RoundState {
   max_unread_bytes: Int,
-  begun: Int = 0,
-  finished: Int = 0,
-  lists: Lists = Map(),
-  tickets: Int = 0,
+  begun: Int = 0,                    // the number of the latest round to begin
+  finished: Int = 0,                 // and of the latest to finish
+  lists: Lists = Map(),              // what that one made
+  tickets: Int = 0,                  // how many have been given out
   waiting: Map<Int, Which> = Map(),  // by ticket
   unread: Map<Int, Unread> = Map(),  // by ticket
 }
 
-pub fn Latest.new(max_unread_bytes: Int) -> Latest { Latest { max_unread_bytes } }
+pub fn RoundState.new(max_unread_bytes: Int) -> RoundState { RoundState { max_unread_bytes } }
 
-fn Latest.join(edit self, which: Which) -> Ticket {
+fn RoundState.join(edit self, which: Which) -> Ticket {
   @tickets += 1
   @waiting[@tickets] = which
   Ticket { id: @tickets, which, wanted_round: @begun + 1 }
 }
 
-fn Latest.leave(edit self, id: Int) {
+fn RoundState.leave(edit self, id: Int) {
   _ = @waiting.swap_remove(id)
   _ = @unread.swap_remove(id)
 }
 
 // Returns the lists to make, or none if those that are still being read leave no room for more.
-fn Latest.begin(edit self) -> List<Which>? {
+fn RoundState.begin(edit self) -> List<Which>? {
   sizes = Map.of(@unread.values(), list => ((list.round, list.which), list.bytes))
   if sizes.values().sum() > @max_unread_bytes { return none }
 
@@ -53,11 +53,11 @@ fn Latest.begin(edit self) -> List<Which>? {
   Set.of(@waiting.values()).keys()
 }
 
-fn Latest.has_tried(self, ticket: Ticket) -> Bool { @begun >= ticket.wanted_round }
+fn RoundState.has_tried(self, ticket: Ticket) -> Bool { @begun >= ticket.wanted_round }
 
-fn Latest.finish(edit self, take lists: Lists) { (@finished, @lists) = (@begun, lists) }
+fn RoundState.finish(edit self, take lists: Lists) { (@finished, @lists) = (@begun, lists) }
 
-fn Latest.hand_out(edit self, ticket: Ticket) -> Frozen<Packed>? {
+fn RoundState.hand_out(edit self, ticket: Ticket) -> Frozen<Packed>? {
   if @finished < ticket.wanted_round { return none }
 
   reply = try @lists.get(ticket.which)
@@ -66,7 +66,7 @@ fn Latest.hand_out(edit self, ticket: Ticket) -> Frozen<Packed>? {
   reply
 }
 
-pub locked port Rounds = Latest { join, leave, begin, has_tried, finish, hand_out }
+pub locked port Rounds = RoundState { join, leave, begin, has_tried, finish, hand_out }
 
 // Its one permit is held for the length of a round.
 pub locked port Turns = semaphore.Semaphore

@@ -17,7 +17,7 @@ shared port Chain = Tally { report, list }
 
 // A round may begin while one list is unread, but not two.
 with Chain = Tally {},
-  Rounds = Latest(Packed("r").packed_bytes() * 3 / 2),
+  Rounds = RoundState(Packed("r").packed_bytes() * 3 / 2),
   Turns = semaphore.Semaphore.new(1)
 
 // The full list's size is how many reports there were when the round began. The unattended list's
@@ -185,7 +185,7 @@ test "however calls are spaced, and whoever hangs up, the rest wait two rounds a
   seconds: RoundSeconds,
 ) {
   length = seconds * 1s
-  with Rounds = Latest(1_000_000) {
+  with Rounds = RoundState(1_000_000) {
     tasks.each_index(crowd.size, at => {
       _ = Timer.sleep(crowd[..at + 1].sum(caller => Int(caller.gap)) * 300ms)
       if crowd[at].hangs_up_after is some(patience) {
