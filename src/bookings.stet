@@ -6,8 +6,8 @@ import server/http { Request, Response, Staff }
 import server/verbs { Verbs }
 import ./access
 import ./outlook
+import ./paging { PageQuery, PageSize }
 import ./state { database, Booking, Ending, Note, Outcome, Slot, State, StoreId, Technician }
-import ./stores { PageSize, Wanted }
 
 pub fn add_routes(edit router: http.Router<Text>) {
   router.write("POST /stores/:id/bookings", book)
@@ -278,17 +278,17 @@ fn hand_over(caller: Staff<Text>, request: Request, given: Handover) -> Response
 data History { bookings: List<BookingView>, next: Text? }
 History is Json { writes_null = true }
 
-fn list_history(_: Staff<Text>, request: Request, id: StoreId, wanted: Wanted) -> History {
+fn list_history(_: Staff<Text>, request: Request, id: StoreId, query: PageQuery) -> History {
   database.read(request, state => {
     if not state.stores.has(id) { fail error.not_found() }
 
     newest_first = state.bookings.all_with_key(it => it.store, id).reversed()
-    page = newest_first.page(wanted.from, wanted.limit, (key, booking) => some(view(key, booking)))
+    page = newest_first.page(query.from, query.limit, (key, booking) => some(view(key, booking)))
     History { bookings: page.items, next: page.next }
   })
 }
 
-data WantedOpen is http.Query { technician: Technician?, from: Text = "", limit: PageSize = 100 }
+data OpenQuery is http.Query { technician: Technician?, from: Text = "", limit: PageSize = 100 }
 data OpenBooking is Json { booking: format.Flat<BookingView>, is_needed: Bool }
 data OpenBookings { bookings: List<OpenBooking>, next: Text? }
 OpenBookings is Json { writes_null = true }
@@ -300,17 +300,17 @@ fn open_view(state: State, id: Str, booking: Booking, now: Moment) -> OpenBookin
   }
 }
 
-fn list_open(_: Staff<Text>, request: Request, wanted: WantedOpen) -> OpenBookings {
+fn list_open(_: Staff<Text>, request: Request, query: OpenQuery) -> OpenBookings {
   now = Clock.now()
   database.read(request, state => {
-    page = match wanted.technician {
+    page = match query.technician {
       none => state.bookings
         .all_by(it => it.open)
-        .page(wanted.from, wanted.limit, (id, booking) => some(open_view(state, id, booking, now)))
+        .page(query.from, query.limit, (id, booking) => some(open_view(state, id, booking, now)))
       some(technician) => state.bookings
         .all_by(it => it.open_for)
         .under(technician)
-        .page(wanted.from, wanted.limit, (id, booking) => some(open_view(state, id, booking, now)))
+        .page(query.from, query.limit, (id, booking) => some(open_view(state, id, booking, now)))
     }
 
     OpenBookings { bookings: page.items, next: page.next }

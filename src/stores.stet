@@ -9,6 +9,7 @@ import server/verbs { Verbs }
 import ./access { Viewer }
 import ./backlog { has_speed_to_spare }
 import ./ledger { Ledger, Number }
+import ./paging { PageQuery }
 import ./state { database, Key, Reading, Settings, State, Store, StoreId }
 
 pub fn add_routes(edit router: http.Router<Text>) {
@@ -38,15 +39,12 @@ fn view(id: Str, store: Store) -> StoreView {
   }
 }
 
-pub type PageSize = Int where 1 <= it <= 1_000
-pub data Wanted is http.Query { from: Text = "", limit: PageSize = 100 }
-
 data Stores { stores: List<StoreView>, next: Text? }
 Stores is Json { writes_null = true }
 
-fn list(_: Staff<Text>, request: Request, wanted: Wanted) -> Stores {
+fn list(_: Staff<Text>, request: Request, query: PageQuery) -> Stores {
   database.read(request, state => {
-    page = state.stores.all().page(wanted.from, wanted.limit, (id, store) => some(view(id, store)))
+    page = state.stores.all().page(query.from, query.limit, (id, store) => some(view(id, store)))
     Stores { stores: page.items, next: page.next }
   })
 }
