@@ -1,7 +1,7 @@
 // Projects what will become of the batches that a store owes. Nothing here is stored, so deadlines
 // run whether or not the store reports. Times are whole seconds since 1970.
 import ./schedule { Job, Link }
-import ./state { are_in_order, Batch, Kind, Store }
+import ./state { are_in_order, Batch, Kind, State, Store }
 
 // What becomes of a job if the store follows the sending order.
 pub data Forecast { job: Job, arrives_at: Int?, will_be_late: Bool, will_be_overwritten: Bool }
@@ -109,6 +109,25 @@ spec fn is_forecast_after(each: Forecast, link: Link, sent: Int) -> Bool {
     and each.will_be_late == not arrives_by(each, each.job.deadline)
     and each.will_be_overwritten
       == (each.job.overwritten_at is some(limit) and not arrives_by(each, limit))
+}
+
+pub spec fn has_gone_quiet(store: Store, now: Moment) -> Bool {
+  now - store.heard_at() > store.settings.silent_after_seconds * 1s
+}
+
+pub fn backlog_of(state: State, id: Str, store: Store, now: Moment) -> Backlog {
+  // The order has exactly the owed batches that are still on the disk.
+  claim if state.is_valid() and state.stores.row(id) == some(store) {
+    every number: Int {
+      (any each in result.order { each.job.number == number })
+        == (store.ledger.owes(number) and number >= store.oldest_on_disk())
+    }
+  }
+
+  // Time runs on, however long ago the store reported.
+  claim result.link.now == now.seconds() and result.is_silent == has_gone_quiet(store, now)
+
+  project(store, state.rows_of(id, store.oldest_on_disk()), now)
 }
 
 pub fn project(store: Store, rows: Rows, now: Moment) -> Backlog {

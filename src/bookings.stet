@@ -5,9 +5,9 @@ import json { Json }
 import server/http { Request, Response, Staff }
 import server/verbs { Verbs }
 import ./access
-import ./outlook
 import ./paging { PageQuery, PageSize }
 import ./state { database, Booking, Ending, Note, Outcome, Slot, State, StoreId, Technician }
+import ./visits
 
 pub fn add_routes(edit router: http.Router<Text>) {
   router.write("POST /stores/:id/bookings", book)
@@ -296,7 +296,7 @@ OpenBookings is Json { writes_null = true }
 fn open_view(state: State, id: Str, booking: Booking, now: Moment) -> OpenBooking {
   OpenBooking {
     booking: format.Flat(view(id, booking)),
-    is_needed: outlook.is_on_visit_list(state, booking.store, now),
+    is_needed: visits.is_on_visit_list(state, booking.store, now),
   }
 }
 

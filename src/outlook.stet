@@ -5,7 +5,7 @@ import json { Json }
 import server/http { Request, Staff }
 import server/verbs { Verbs }
 import ./access { Viewer }
-import ./backlog { Backlog, Forecast }
+import ./backlog { backlog_of, has_gone_quiet, Backlog, Forecast }
 import ./bookings { BookingView }
 import ./cost { Cost }
 import ./ledger { covers, are_apart, Number, Range }
@@ -26,25 +26,6 @@ pub fn add_routes(edit router: http.Router<Text>) {
   // As a stream, the list takes neither the slots nor the memory for bodies that reports need. A
   // `time_limit` here would cut slow readers off, so `rounds.share` limits the time to make it.
   router.with(http.Options { cpu: 60s }, group => group.stream("GET /visits", list_visits))
-}
-
-spec fn has_gone_quiet(store: Store, now: Moment) -> Bool {
-  now - store.heard_at() > store.settings.silent_after_seconds * 1s
-}
-
-fn backlog_of(state: State, id: Str, store: Store, now: Moment) -> Backlog {
-  // The order has exactly the owed batches that are still on the disk.
-  claim if state.is_valid() and state.stores.row(id) == some(store) {
-    every number: Int {
-      (any each in result.order { each.job.number == number })
-        == (store.ledger.owes(number) and number >= store.oldest_on_disk())
-    }
-  }
-
-  // Time runs on, however long ago the store reported.
-  claim result.link.now == now.seconds() and result.is_silent == has_gone_quiet(store, now)
-
-  backlog.project(store, state.rows_of(id, store.oldest_on_disk()), now)
 }
 
 const end_of_year_9999 = 253_402_300_799
@@ -370,7 +351,7 @@ fn stop_at(state: State, id: Str, store: Store, now: Moment) -> Stop? {
   }
 
   claim if state.stores.row(id) == some(store) {
-    (result is not none) == is_on_visit_list(state, id, now)
+    (result is not none) == visits.is_on_visit_list(state, id, now)
   }
 
   // A closed store never takes a technician from one that's about to lose data.
@@ -385,11 +366,6 @@ fn stop_at(state: State, id: Str, store: Store, now: Moment) -> Stop? {
     summary: summary(id, store, projected, now),
     plan: plan(state, id, store, projected, visit, now),
   }
-}
-
-pub fn is_on_visit_list(state: State, id: Str, now: Moment) -> Bool {
-  state.stores.get(id) is some(store)
-    and visits.needed(backlog_of(state, id, store, now)) is not none
 }
 
 fn ranked_stops(state: State, now: Moment) -> List<Stop> {

@@ -1,6 +1,6 @@
 // Decides which stores need a technician, and in what order. Times are whole seconds since 1970.
-import ./backlog { arrives_by, Backlog, Forecast }
-import ./state { Ending, Slot, Store }
+import ./backlog { arrives_by, backlog_of, Backlog, Forecast }
+import ./state { Ending, Slot, State, Store }
 
 // Overwriting can't be undone, so a store that's this close to it comes before any that's only
 // late.
@@ -115,6 +115,10 @@ pub proof fn no_loss_comes_before_the_first(projected: Backlog, visit: Visit) {
 }
 
 fn earlier(so_far: Int?, time: Int) -> Int { min(so_far else time, time) }
+
+pub fn is_on_visit_list(state: State, id: Str, now: Moment) -> Bool {
+  state.stores.get(id) is some(store) and needed(backlog_of(state, id, store, now)) is not none
+}
 
 // Visits are made in rising order of this: urgent ones by when they lose data, and then the rest by
 // when they're needed.
