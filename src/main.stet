@@ -18,6 +18,7 @@ import ./reports
 import ./rounds { Rounds, Turns }
 import ./state { database }
 import ./stores
+import ./visit_list
 
 fn add_routes(edit router: http.Router<Text>) {
   stores.add_routes(edit router)
@@ -30,6 +31,7 @@ fn add_routes(edit router: http.Router<Text>) {
   })
 
   outlook.add_routes(edit router)
+  visit_list.add_routes(edit router)
   bookings.add_routes(edit router)
   router.health("/healthz", () => true)
 }

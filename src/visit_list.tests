@@ -1,5 +1,6 @@
+import ./outlook { backlog_view }
 import ./samples { listed, reading_with, state_with, store_with }
-import ./state { BatchBytes, DiskBytes, Settings, Speed, WriteSpeed }
+import ./state { BatchBytes, DiskBytes, Kind, Settings, Speed, WriteSpeed }
 
 // One store that overflowed would take the whole visit list down. A u32 has the times from 1970,
 // before which a report is refused, to 2106.
