@@ -1,4 +1,4 @@
-import ./ledger { Number }
+import ./numbers { Number }
 import ./samples { listed, reading_with, store_with }
 import ./state { DiskBytes, Speed, WriteSpeed }
 

@@ -1,23 +1,6 @@
 // Which of a store's batch numbers are known, and which of those headquarters has received.
-import json { Json }
 import server/store
-
-// JavaScript clients read numbers of this size exactly.
-pub type Number = Int where 1 <= it <= 1_000_000_000_000_000
-
-// The numbers from `first` to `last`, both included.
-pub data Range is Json { first: Number, last: Number } where first <= last
-
-pub spec fn covers(ranges: [Range], number: Int) -> Bool {
-  any range in ranges { range.first <= number <= range.last }
-}
-
-// The ranges rise, and no two of them overlap or touch.
-pub spec fn are_apart(ranges: [Range]) -> Bool {
-  every i in 0..ranges.size {
-    every j in i + 1..ranges.size { ranges[i].last + 1 < ranges[j].first }
-  }
-}
+import ./numbers { add_number, are_apart, covers, Number, Range }
 
 // A store numbers its batches without holes, so every number from `first` to `highest` is known to
 // exist. While none is known, `highest` is just below `first`.
@@ -75,17 +58,6 @@ pub fn Ledger.first_owed_from(self, start: Int) -> Int? {
   if next <= @highest { next } else { none }
 }
 
-// Returns the lowest received number from this one on.
-pub fn Ledger.first_received_from(self, start: Int) -> Int? {
-  claim if result is some(lowest) { lowest >= start and covers(@received, lowest) }
-  claim every number: Int {
-    if number >= start and covers(@received, number) { result is some(lowest) and lowest <= number }
-  }
-
-  range = try @received.get(@received.partition_point(each => each.last < start))
-  max(start, range.first)
-}
-
 // Records that this batch exists, and so do all those before it.
 pub fn Ledger.learn_of(edit self, number: Number) {
   claim @first == old @first and @highest == max(old @highest, number)
@@ -105,21 +77,7 @@ pub fn Ledger.confirm(edit self, number: Number) {
   }
 
   @highest = max(@highest, number)
-  at = @received.partition_point(range => range.last < number)
-  if at < @received.size and @received[at].first <= number { return }
-
-  joins_previous = at > 0 and @received[at - 1].last + 1 == number
-  joins_next = at < @received.size and @received[at].first - 1 == number
-  if joins_previous and joins_next {
-    @received[at - 1].last = @received[at].last
-    _ = @received.remove(at)
-  } else if joins_previous {
-    @received[at - 1].last = number
-  } else if joins_next {
-    @received[at].first = number
-  } else {
-    @received.insert(at, Range { first: number, last: number })
-  }
+  add_number(edit @received, number)
 }
 
 // The batches that the store still owes.

@@ -7,7 +7,7 @@ import server/verbs { Verbs }
 import ./access { Viewer }
 import ./backlog { backlog_of, has_gone_quiet, Backlog, Forecast }
 import ./cost { Cost }
-import ./ledger { covers, are_apart, Number, Range }
+import ./numbers { covers, are_apart, Number, Range }
 import ./state { database, Kind, State, Store, StoreId }
 import ./visits { Visit }
 

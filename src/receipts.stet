@@ -4,7 +4,7 @@ import json { Json }
 import server/http { Request, Response }
 import server/verbs { Verbs }
 import ./access { Headquarters, Viewer }
-import ./ledger { are_apart, covers, Number, Range }
+import ./numbers { are_apart, covers, Number, Range }
 import ./state { database, State, StoreId }
 
 pub fn add_routes(edit router: http.Router<Text>) {
@@ -61,7 +61,9 @@ fn apply(edit state: State, id: Str, numbers: [Number]) -> Recorded {
   }
 
   // Nor does it change where the free space is guessed to end.
-  claim if succeeds and (old state).stores.row(id) is some(was) and was.since_reading is not none {
+  claim if succeeds
+      and (old state).stores.row(id) is some(was)
+      and was.confirmed_since_reading is not none {
     state.stores.row(id) is some(now) and every number: Int {
       if number <= was.ledger.highest { now.owed_at_reading(number) == was.owed_at_reading(number) }
     }

@@ -5,7 +5,7 @@ import server/http { Request, Response }
 import server/verbs { Verbs }
 import ./access { Reporter }
 import ./backlog { has_speed_to_spare }
-import ./ledger { covers, Ledger, Number }
+import ./numbers { covers, Number, NumberSet }
 import ./state {
   database, BatchBytes, Details, DiskBytes, Kind, LastNumber, NumberOrNext, Reading, Speed, Stamp,
   State, Store, WriteSpeed,
@@ -175,9 +175,10 @@ fn apply(edit state: State, id: Str, report: Report, now: Moment) -> Recorded {
       and (old state).stores.row(id) is some(was)
       and state.stores.row(id) is some(store) {
     if result.is_latest and store.reading != was.reading {
-      store.since_reading is some(since) and since.received.is_empty()
+      store.confirmed_since_reading is some(since) and since.is_empty()
     } else {
-      was.since_reading is none or store.since_reading == was.since_reading
+      was.confirmed_since_reading is none
+        or store.confirmed_since_reading == was.confirmed_since_reading
     }
   }
 
@@ -235,7 +236,7 @@ fn apply(edit state: State, id: Str, report: Report, now: Moment) -> Recorded {
   // since the reading keep their rows.
   if replaces_reading and store.reading != previous {
     remove_freed(edit state, id, store)
-    store.since_reading = Ledger(1)
+    store.confirmed_since_reading = NumberSet()
   }
 
   state.stores.put(id, store)

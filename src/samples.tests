@@ -1,6 +1,7 @@
 // Stores and rows for the tests that call the code directly. A test names only the figures that it
 // depends on.
-import ./ledger { Ledger, Number }
+import ./ledger { Ledger }
+import ./numbers { Number }
 import ./state {
   Batch, BatchBytes, Details, DiskBytes, Kind, LastNumber, Reading, Settings, Speed, State, Store,
   WriteSpeed,

@@ -4,7 +4,8 @@ import json { Json }
 import server/saved_state { Tx }
 import server/store
 import ./access
-import ./ledger { covers, Ledger, Number }
+import ./ledger { Ledger }
+import ./numbers { Number, NumberSet }
 
 pub type StoreId = Text
   where 1 <= it.size <= 64 and it.bytes.all(byte => byte is 'a'..='z' | '0'..='9' | '-'),
@@ -85,8 +86,10 @@ pub data Store {
   trading_since: Moment? = none,          // the earliest time in any of its reports
   // The receipts that came after its reading, for batches that were owed then. An earlier release
   // didn't keep these.
-  since_reading: Ledger? = none,
+  confirmed_since_reading: NumberSet? = none,
 }
+
+pub Store is store.Row { confirmed_since_reading as "since_reading" }
 
 // Nothing is known of what the store has done since this time.
 pub fn Store.heard_at(self) -> Moment {
@@ -140,7 +143,7 @@ pub fn Store.oldest_unconfirmed(self) -> NumberOrNext? {
 pub spec fn Store.owed_at_reading(self, number: Int) -> Bool {
   @reading is some(reading)
     and number <= reading.last_number
-    and (@ledger.owes(number) or (@since_reading is some(since) and covers(since.received, number)))
+    and (@ledger.owes(number) or (@confirmed_since_reading is some(since) and since.has(number)))
 }
 
 // The batch that the store's free space runs up to. If it didn't say, that's guessed to be the
@@ -149,7 +152,7 @@ pub spec fn Store.owed_at_reading(self, number: Int) -> Bool {
 pub fn Store.free_until(self) -> Int {
   claim if @oldest_unconfirmed() is some(given) {
     result == given
-  } else if @reading is some(reading) and @since_reading is not none {
+  } else if @reading is some(reading) and @confirmed_since_reading is not none {
     (result == reading.last_number + 1
         or (result >= @oldest_on_disk() and @owed_at_reading(result)))
       and every number in @oldest_on_disk()..result { not @owed_at_reading(number) }
@@ -160,12 +163,9 @@ pub fn Store.free_until(self) -> Int {
   if @oldest_unconfirmed() is some(given) { return given }
 
   oldest = @oldest_on_disk()
-  (some(reading), some(since)) = (@reading, @since_reading) else return oldest
+  (some(reading), some(since)) = (@reading, @confirmed_since_reading) else return oldest
   next = reading.last_number + 1
-  min(
-    next,
-    min(@ledger.first_owed_from(oldest) else next, since.first_received_from(oldest) else next),
-  )
+  min(next, min(@ledger.first_owed_from(oldest) else next, since.first_from(oldest) else next))
 }
 
 // Records that headquarters has this batch.
@@ -173,7 +173,7 @@ pub fn Store.confirm(edit self, number: Number) {
   require number >= @ledger.first
 
   was_owed = number <= (@reading?.last_number else 0) and not @ledger.is_received(number)
-  if was_owed and edit @since_reading is some(since) { since.confirm(number) }
+  if was_owed and edit @confirmed_since_reading is some(since) { since.add(number) }
   @ledger.confirm(number)
 }
 
@@ -365,23 +365,24 @@ pub fn State.rows_of(self, id: Str, oldest: Int) -> List<(Int, Batch)> {
   rows
 }
 
-// Returns a store that's about to take a report or a receipt, with its `since_reading` begun.
+// Returns a store that's about to take a report or a receipt, with its `confirmed_since_reading`
+// begun.
 pub fn State.store_to_update(self, id: Str) -> Store {
   var store = error.found(@stores.get(id))
-  if store.since_reading is not none { return store }
+  if store.confirmed_since_reading is not none { return store }
 
   // An earlier release kept no row that the free space included, so the first one on the disk was
   // still owed at the reading. Other receipts are taken to have come before it, which hides no
   // loss.
-  var since = Ledger(1)
+  var since = NumberSet()
   first_row = @batches.all().under(id).from((id, store.oldest_on_disk())).limit(1).keys().first()
   if first_row is some((_, first))
       and Number.of(first) is some(number)
       and store.ledger.is_received(number) {
-    since.confirm(number)
+    since.add(number)
   }
 
-  store.since_reading = since
+  store.confirmed_since_reading = since
   store
 }
 

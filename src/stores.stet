@@ -8,7 +8,8 @@ import server/http { Request, Response, Staff }
 import server/verbs { Verbs }
 import ./access { Viewer }
 import ./backlog { has_speed_to_spare }
-import ./ledger { Ledger, Number }
+import ./ledger { Ledger }
+import ./numbers { Number }
 import ./paging { PageQuery }
 import ./state { database, Key, Reading, Settings, State, Store, StoreId }
 
