@@ -1,5 +1,6 @@
 // Projects what will become of the batches that a store owes. Nothing here is stored, so deadlines
 // run whether or not the store reports. Times are whole seconds since 1970.
+import ./room
 import ./schedule { Job, Link }
 import ./state { are_in_order, Batch, Kind, State, Store }
 
@@ -73,7 +74,7 @@ spec fn is_job_for(store: Store, row: (Int, Batch), job: Job) -> Bool {
 
 // What a batch is known to take up on the disk, beyond the store's free space.
 spec fn bytes_on_disk(store: Store, row: (Int, Batch)) -> Int {
-  if row.0 < store.free_until() { return 0 }
+  if row.0 < room.free_until(store) { return 0 }
   if row.0 >= store.oldest_on_disk() and row.1 is :listed(details) { details.bytes } else { 0 }
 }
 
@@ -266,7 +267,7 @@ fn jobs_of(store: Store, rows: Rows) -> (List<Job>, Int) {
   claim result.0.all_distinct(job => job.number)
   claim result.1 == rows.sum(row => bytes_on_disk(store, row))
 
-  free_until = store.free_until()
+  free_until = room.free_until(store)
   var jobs = List<Job>(), listed_bytes = 0
   for at, (number, batch) in rows {
     invariant listed_bytes == rows[..at].sum(row => bytes_on_disk(store, row))

@@ -5,6 +5,7 @@ import server/http { Request, Response }
 import server/verbs { Verbs }
 import ./access { Headquarters, Viewer }
 import ./numbers { are_apart, covers, Number, Range }
+import ./room { was_owed_at_reading }
 import ./state { database, State, StoreId }
 
 pub fn add_routes(edit router: http.Router<Text>) {
@@ -65,7 +66,9 @@ fn apply(edit state: State, id: Str, numbers: [Number]) -> Recorded {
       and (old state).stores.row(id) is some(was)
       and was.confirmed_since_reading is not none {
     state.stores.row(id) is some(now) and every number: Int {
-      if number <= was.ledger.highest { now.owed_at_reading(number) == was.owed_at_reading(number) }
+      if number <= was.ledger.highest {
+        was_owed_at_reading(now, number) == was_owed_at_reading(was, number)
+      }
     }
   }
 
@@ -84,11 +87,8 @@ fn apply(edit state: State, id: Str, numbers: [Number]) -> Recorded {
       fail error.conflict("a number is below the store's first", code: "before_first_number")
     }
 
-    store.confirm(number)
-    if store.is_long_gone(number)
-        or state.batches.get((id, number)) is some(:unlisted(_) | :after_report(_)) {
-      state.batches.remove((id, number))
-    }
+    room.on_receipt(edit state, id, edit store, number)
+    store.ledger.confirm(number)
   }
 
   store.check_quota(owed_before)

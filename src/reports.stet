@@ -6,6 +6,7 @@ import server/verbs { Verbs }
 import ./access { Reporter }
 import ./backlog { has_speed_to_spare }
 import ./numbers { covers, Number, NumberSet }
+import ./room
 import ./state {
   database, BatchBytes, Details, DiskBytes, Kind, LastNumber, NumberOrNext, Reading, Speed, Stamp,
   State, Store, WriteSpeed,
@@ -162,7 +163,7 @@ fn apply(edit state: State, id: Str, report: Report, now: Moment) -> Recorded {
       and (old state).stores.row(id) is some(was)
       and state.stores.row(id) is some(store) {
     every number: Int {
-      if not result.is_latest or store.reading == was.reading or store.holds_room(number) {
+      if not result.is_latest or store.reading == was.reading or room.keeps_row(store, number) {
         (old state).batches.row((id, number)) is none or state.batches.row((id, number)) is not none
       } else {
         not covers(store.ledger.received, number) or state.batches.row((id, number)) is none
@@ -231,40 +232,12 @@ fn apply(edit state: State, id: Str, report: Report, now: Moment) -> Recorded {
 
   state.add_unlisted(id, store.ledger, known_through, unlisted)
   add_listing(edit state, id, store, report.batches)
-
-  // A repeat or a delayed report brings no new free space, so the batches that have been confirmed
-  // since the reading keep their rows.
   if replaces_reading and store.reading != previous {
-    remove_freed(edit state, id, store)
-    store.confirmed_since_reading = NumberSet()
+    room.on_new_reading(edit state, id, edit store)
   }
 
   state.stores.put(id, store)
   Recorded { is_latest: replaces_reading, owed_batches: store.ledger.owed_count() }
-}
-
-spec fn is_freed(store: Store, number: Int) -> Bool {
-  covers(store.ledger.received, number) and not store.holds_room(number)
-}
-
-// Removes the confirmed batches whose room is now part of the store's free space.
-fn remove_freed(edit state: State, id: Str, store: Store) {
-  claim identical(state, State { ..old state, batches: state.batches })
-  claim every key: (Text, Int) {
-    state.batches.row(key) == (old state).batches.row(key)
-      or (key.0 == id and is_freed(store, key.1) and state.batches.row(key) is none)
-  }
-
-  claim every number: Int {
-    if is_freed(store, number) { state.batches.row((id, number)) is none }
-  }
-
-  rows = state.rows_of(id, store.ledger.first)
-  for (number, _) in rows {
-    if store.ledger.is_received(number) and not store.holds_room(number) {
-      state.batches.remove((id, number))
-    }
-  }
 }
 
 fn add_listing(edit state: State, id: Str, store: Store, listing: [Listed]) {
@@ -285,13 +258,13 @@ fn add_listing(edit state: State, id: Str, store: Store, listing: [Listed]) {
 
   claim if succeeds {
     every batch in listing {
-      if store.holds_room(batch.number) { state.batches.row((id, batch.number)) is not none }
+      if room.keeps_row(store, batch.number) { state.batches.row((id, batch.number)) is not none }
     }
   }
 
   for batch in listing {
-    is_new_room = store.holds_room(batch.number) and not state.batches.has((id, batch.number))
-    if not store.ledger.is_received(batch.number) or is_new_room {
+    if not store.ledger.is_received(batch.number)
+        or room.lacks_row(state, id, store, batch.number) {
       add_details(edit state, id, batch)
     }
   }

@@ -140,43 +140,6 @@ pub fn Store.oldest_unconfirmed(self) -> NumberOrNext? {
   (try @reading).oldest_unconfirmed
 }
 
-pub spec fn Store.owed_at_reading(self, number: Int) -> Bool {
-  @reading is some(reading)
-    and number <= reading.last_number
-    and (@ledger.owes(number) or (@confirmed_since_reading is some(since) and since.has(number)))
-}
-
-// The batch that the store's free space runs up to. If it didn't say, that's guessed to be the
-// oldest on its disk that was owed when the reading arrived. A delayed report can still change
-// which are on the disk, so this isn't stored.
-pub fn Store.free_until(self) -> Int {
-  claim if @oldest_unconfirmed() is some(given) {
-    result == given
-  } else if @reading is some(reading) and @confirmed_since_reading is not none {
-    (result == reading.last_number + 1
-        or (result >= @oldest_on_disk() and @owed_at_reading(result)))
-      and every number in @oldest_on_disk()..result { not @owed_at_reading(number) }
-  } else {
-    result == @oldest_on_disk()
-  }
-
-  if @oldest_unconfirmed() is some(given) { return given }
-
-  oldest = @oldest_on_disk()
-  (some(reading), some(since)) = (@reading, @confirmed_since_reading) else return oldest
-  next = reading.last_number + 1
-  min(next, min(@ledger.first_owed_from(oldest) else next, since.first_from(oldest) else next))
-}
-
-// Records that headquarters has this batch.
-pub fn Store.confirm(edit self, number: Number) {
-  require number >= @ledger.first
-
-  was_owed = number <= (@reading?.last_number else 0) and not @ledger.is_received(number)
-  if was_owed and edit @confirmed_since_reading is some(since) { since.add(number) }
-  @ledger.confirm(number)
-}
-
 const max_owed_on_disk = 100_000   // This bounds the work of a projection.
 const max_newly_owed = 100_000     // A wrong number can't open a vast gap.
 const max_owed_in_all = 1_000_000  // One faulty server can't fill the service.
@@ -210,28 +173,6 @@ pub fn Store.check_quota(self, owed_before: Int) {
   if owed > max_owed_in_all {
     fail error.conflict("the store would owe over 1,000,000 batches in all", code: "too_many_owed")
   }
-}
-
-// Whether a confirmed batch keeps its row, for room that the store's free space leaves out. That
-// ends at `oldest_unconfirmed`, or else is guessed to end at the oldest owed batch on the disk. The
-// limit bounds the rows that one stuck batch can keep.
-pub fn Store.holds_room(self, number: Int) -> Bool {
-  claim result == match @oldest_unconfirmed() {
-    some(oldest) => oldest <= number < oldest + 100_000
-    none => (any older in @oldest_on_disk()..number { @ledger.owes(older) })
-      and not (any older in @oldest_on_disk()..number - 100_000 { @ledger.owes(older) })
-  }
-
-  if @oldest_unconfirmed() is some(oldest) { return oldest <= number < oldest + max_owed_on_disk }
-
-  @ledger.first_owed_from(@oldest_on_disk()) is some(oldest)
-    and oldest < number <= oldest + max_owed_on_disk
-}
-
-// A confirmed batch that was only just overwritten keeps its row until the next report, which may
-// correct `oldest_on_disk`. If older ones did too, that report could have a million rows to remove.
-pub fn Store.is_long_gone(self, number: Int) -> Bool {
-  number < @oldest_on_disk() - max_owed_on_disk
 }
 
 // The hash of the key that a store's server signs in with.
@@ -280,8 +221,7 @@ BookingIndexes is store.Indexes<Text, Booking> {
 pub type State {
   pub stores: store.Table<Text, Store> = store.Table(),
   pub keys: store.Table<Text, Key, store.InMemory, KeyIndexes> = store.Table(),  // by store
-  // Every owed batch, by store and number. A listed one that's confirmed is here too, for the room
-  // that it takes on the disk, until the store's free space includes that.
+  // Every owed batch, by store and number. room.stet says which confirmed ones are here too.
   pub batches: store.Table<(Text, Int), Batch> = store.Table(),
   // By id, which is the order that they were made in.
   pub bookings: store.Table<Text, Booking, store.InMemory, BookingIndexes> = store.Table(),
