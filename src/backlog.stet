@@ -57,18 +57,19 @@ spec fn is_job_for(store: Store, row: (Int, Batch), job: Job) -> Bool {
           :stock => windows.stock
           :sales => windows.sales
         }
-    :unlisted(made_after) | :after_report(made_after) => job.is_estimated
-      and job.kind == :payment
-      and job.bytes == store.typical_bytes
-      and job.deadline - min(windows.payment, min(windows.stock, windows.sales))
-        == if row.1 is :unlisted(_)
-            and store.trading_since is some(since)
-            and since < made_after
-            and made_after == store.registered_at {
-              since.seconds()
-            } else {
-              made_after.seconds()
-            }
+    :unlisted_after_registration(made_after)
+      | :unlisted_after_report(made_after) => job.is_estimated
+        and job.kind == :payment
+        and job.bytes == store.typical_bytes
+        and job.deadline - min(windows.payment, min(windows.stock, windows.sales))
+          == if row.1 is :unlisted_after_registration(_)
+              and store.trading_since is some(since)
+              and since < made_after
+              and made_after == store.registered_at {
+                since.seconds()
+              } else {
+                made_after.seconds()
+              }
   }
 }
 
@@ -299,12 +300,12 @@ fn job_of(store: Store, number: Int, batch: Batch, overwritten_at: Int?) -> Job 
   (kind, bytes, deadline) = match batch {
     :listed(details) =>
       (details.kind, details.bytes, details.created_at.seconds() + windows.for_kind(details.kind))
-    :unlisted(made_after) => (
+    :unlisted_after_registration(made_after) => (
       Kind.payment,
       store.typical_bytes,
       guessed_date(store, made_after).seconds() + windows.shortest(),
     )
-    :after_report(taken_at) =>
+    :unlisted_after_report(taken_at) =>
       (Kind.payment, store.typical_bytes, taken_at.seconds() + windows.shortest())
   }
 

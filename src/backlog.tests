@@ -56,7 +56,10 @@ test "the oldest batch is overwritten first, and a receipt doesn't hasten the ot
 }
 
 test "an unlisted batch is assumed to be urgent, and makes the backlog an estimate" {
-  rows: List<(Int, Batch)> = [(1, :unlisted(at(100))), (2, listed(:sales, 5, at(500)))]
+  rows: List<(Int, Batch)> = [
+    (1, :unlisted_after_registration(at(100))),
+    (2, listed(:sales, 5, at(500))),
+  ]
   backlog = project(reported(link: 110), rows, at(1_000))
   expect backlog.is_estimated and not backlog.is_silent
   expect backlog.order[0].job.deadline == 14_500 and backlog.order[0].job.bytes == 70
@@ -65,7 +68,11 @@ test "an unlisted batch is assumed to be urgent, and makes the backlog an estima
 
 test "a gap that an earlier release dated by a report keeps that date" {
   store = Store { ..reported(link: 110), trading_since: at(-500) }
-  expect project(store, [(1, :unlisted(at(100)))], at(1_000)).order[0].job.deadline == 14_500
+  expect project(
+    store,
+    [(1, :unlisted_after_registration(at(100)))],
+    at(1_000),
+  ).order[0].job.deadline == 14_500
 }
 
 test "a store goes silent after 15 minutes, and keeps writing" {

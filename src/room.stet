@@ -82,7 +82,9 @@ pub fn on_receipt(edit state: State, id: Str, edit store: Store, number: Number)
   // A batch that was only just overwritten keeps its row, since the next report may correct
   // `oldest_on_disk`. An unlisted one has no size to count.
   is_long_gone = number < store.oldest_on_disk() - max_kept_below_disk
-  if is_long_gone or state.batches.get((id, number)) is some(:unlisted(_) | :after_report(_)) {
+  if is_long_gone
+      or state.batches.get((id, number))
+        is some(:unlisted_after_registration(_) | :unlisted_after_report(_)) {
     state.batches.remove((id, number))
   }
 }

@@ -52,10 +52,17 @@ pub type NumberOrNext = Int where 1 <= it <= 1_000_000_000_000_001
 
 pub data Details { kind: Kind, bytes: BatchBytes, created_at: Moment }
 
-// A batch that isn't listed is known only because a later number is. It's `after_report` with the
-// time of the last report before that, or `unlisted` with the registration's if there was none. An
-// earlier release saved both as `unlisted`.
-pub type Batch = listed(Details) | unlisted(Moment) | after_report(Moment)
+// A batch that no report has listed is known only because a later number is. Its row has the time
+// of the last report before that, or the registration's if there was none.
+pub type Batch =
+  | listed(Details)
+  | unlisted_after_registration(Moment)
+  | unlisted_after_report(Moment)
+
+pub Batch is store.Row {
+  unlisted_after_registration as "unlisted"
+  unlisted_after_report as "after_report"
+}
 
 // A report's place among a store's others, whenever it arrives.
 pub data Stamp { taken_at: Moment, last_number: LastNumber }
@@ -101,9 +108,9 @@ pub fn Store.heard_at(self) -> Moment {
 // The row for a number that becomes known now, without a listing.
 pub fn Store.unlisted_row(self) -> Batch {
   if @reading is some(reading) {
-    :after_report(reading.taken_at)
+    :unlisted_after_report(reading.taken_at)
   } else {
-    :unlisted(@registered_at)
+    :unlisted_after_registration(@registered_at)
   }
 }
 
@@ -407,7 +414,9 @@ pub State is saved_state.Stored {
 
     owed_kept = batches.all_changes(before.batches, ((id, number), old_batch, new_batch) => {
       match (old_batch, new_batch) {
-        (none, _) | (some(:unlisted(_) | :after_report(_)), some(:listed(_))) => true
+        (none, _) => true
+        (some(:unlisted_after_registration(_) | :unlisted_after_report(_)), some(:listed(_))) =>
+          true
         (_, none) => stores.read(id, store => store.ledger.is_received(number)) == true
         else => old_batch == new_batch
       }

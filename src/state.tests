@@ -14,7 +14,11 @@ fn fixed() -> Ending {
 // Returns whether the rules allow a change to a store that has had batches 1, 2 and 4 of 5
 // confirmed, and has an ended booking and an open one.
 fn allows(role: Int, change: fn(edit State)) -> Bool {
-  rows: List<(Int, Batch)> = [(3, :unlisted(Moment.epoch())), (4, listed()), (5, listed())]
+  rows: List<(Int, Batch)> = [
+    (3, :unlisted_after_registration(Moment.epoch())),
+    (4, listed()),
+    (5, listed()),
+  ]
   var before = state_with(store_with(reading_with(5), received: [1, 2, 4]), rows)
   before.bookings.put("ended", booking(fixed()))
   before.bookings.put("open", booking())
@@ -70,9 +74,12 @@ test "an owed batch is never dropped or redated" {
   )
   expect not allows(
     access.staff_role,
-    state => state.batches.put(("leeds", 3), :after_report(later)),
+    state => state.batches.put(("leeds", 3), :unlisted_after_report(later)),
   )
-  expect not allows(access.staff_role, state => state.batches.put(("leeds", 3), :unlisted(later)))
+  expect not allows(
+    access.staff_role,
+    state => state.batches.put(("leeds", 3), :unlisted_after_registration(later)),
+  )
 }
 
 test "a store changes only its own rows" {
