@@ -1,5 +1,6 @@
 // Projects what will become of the batches that a store owes. Nothing here is stored, so deadlines
 // run whether or not the store reports. Times are whole seconds since 1970.
+import ./older_data
 import ./room
 import ./schedule { Job, Link }
 import ./state { are_in_order, Batch, Kind, State, Store }
@@ -297,14 +298,11 @@ fn job_of(store: Store, number: Int, batch: Batch, overwritten_at: Int?) -> Job 
   claim is_job_for(store, (number, batch), result)
 
   windows = store.settings.deliver_within_seconds
-  (kind, bytes, deadline) = match batch {
+  (kind, bytes, deadline) = match older_data.upgraded_batch(store, batch) {
     :listed(details) =>
       (details.kind, details.bytes, details.created_at.seconds() + windows.for_kind(details.kind))
-    :unlisted_after_registration(made_after) => (
-      Kind.payment,
-      store.typical_bytes,
-      guessed_date(store, made_after).seconds() + windows.shortest(),
-    )
+    :unlisted_after_registration(_) =>
+      (Kind.payment, store.typical_bytes, guessed_date(store).seconds() + windows.shortest())
     :unlisted_after_report(taken_at) =>
       (Kind.payment, store.typical_bytes, taken_at.seconds() + windows.shortest())
   }
@@ -321,10 +319,9 @@ fn job_of(store: Store, number: Int, batch: Batch, overwritten_at: Int?) -> Job 
 }
 
 // A batch that no report came before is dated from the registration, unless reports have since
-// shown that the store was trading earlier. Any other time is a report's, from an earlier release.
-fn guessed_date(store: Store, made_after: Moment) -> Moment {
-  if made_after != store.registered_at { return made_after }
-  min(made_after, store.trading_since else made_after)
+// shown that the store was trading earlier.
+fn guessed_date(store: Store) -> Moment {
+  min(store.registered_at, store.trading_since else store.registered_at)
 }
 
 const catch_up_seconds = 3_600

@@ -66,7 +66,7 @@ test "an unlisted batch is assumed to be urgent, and makes the backlog an estima
   expect overwrite_times(reported(link: 0, free: 500), rows) == [(1, 1_050), (2, 1_050)]
 }
 
-test "a gap that an earlier release dated by a report keeps that date" {
+test "a gap that was dated by a report before saved/0007 keeps that date" {
   store = Store { ..reported(link: 110), trading_since: at(-500) }
   expect project(
     store,
@@ -92,7 +92,8 @@ test "records pile up behind a link that's slower than they're written" {
   expect project(reported(link: 10), [], at(1_100)).unreported is none
 }
 
-test "a store that was closed under an earlier release has its hour, though none was saved" {
+// Closing a store once left `clearing_since` alone.
+test "a closed store in older data has its hour, though none was saved" {
   var store = reported(link: 5)
   store.settings.is_closed = true
   store.settings.deliver_within_seconds.payment = 1

@@ -5,6 +5,7 @@ import server/http { Request, Response }
 import server/verbs { Verbs }
 import ./access { Headquarters, Viewer }
 import ./numbers { are_apart, covers, Number, Range }
+import ./older_data
 import ./room { was_owed_at_reading }
 import ./state { database, State, StoreId }
 
@@ -74,7 +75,8 @@ fn apply(edit state: State, id: Str, numbers: [Number]) -> Recorded {
 
   claim if succeeds and (old state).is_valid() { state.is_valid() }
 
-  var store = state.store_to_update(id)
+  var store = error.found(state.stores.get(id))
+  older_data.upgrade_store(state, id, edit store)
   (known_through, owed_before) = (store.ledger.highest, store.ledger.owed_count())
   for number in numbers {
     invariant store.ledger.highest >= known_through

@@ -6,6 +6,7 @@ import server/verbs { Verbs }
 import ./access { Reporter }
 import ./backlog { has_speed_to_spare }
 import ./numbers { covers, Number, NumberSet }
+import ./older_data
 import ./room
 import ./state {
   database, BatchBytes, Details, DiskBytes, Kind, LastNumber, NumberOrNext, Reading, Speed, Stamp,
@@ -216,7 +217,8 @@ fn apply(edit state: State, id: Str, report: Report, now: Moment) -> Recorded {
   }
 
   check_alone(report, now)
-  var store = state.store_to_update(id)
+  var store = error.found(state.stores.get(id))
+  older_data.upgrade_store(state, id, edit store)
   check_numbering(store, report)
 
   (known_through, owed_before) = (store.ledger.highest, store.ledger.owed_count())
@@ -308,8 +310,7 @@ fn take_oldest_on_disk(edit store: Store, report: Report) {
   oldest = report.oldest_on_disk else return
   is_news = is_latest(report, store.reading) or match store.oldest_given_by {
     some(stamp) => report.stamp() >= stamp
-    // Data from an earlier release has no stamp, and mustn't get its lost batches back.
-    none => oldest >= store.oldest_on_disk()
+    none => older_data.allows_oldest_on_disk(store, oldest)
   }
 
   if is_news and edit store.reading is some(reading) {

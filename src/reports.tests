@@ -1,6 +1,6 @@
 import ./samples { listed, reading_with, state_with, store_with }
 
-// As an earlier release saved it. Batch 1 has no row, 2 to 5 have 1,000 bytes each, and there's no
+// A store from before saved/0006. Batch 1 has no row, 2 to 5 have 1,000 bytes each, and there's no
 // free space. Returns the second in which batch 5 is overwritten, after these delayed reports.
 fn overwritten_after(confirmed: [Number], delayed_oldest: [Number]) -> Int? {
   now = Moment.epoch() + 1h
@@ -24,7 +24,7 @@ fn overwritten_after(confirmed: [Number], delayed_oldest: [Number]) -> Int? {
   (try (try order.first_where(each => each.job.number == 5)).job.overwritten_at) - now.seconds()
 }
 
-test "an earlier release's confirmed batches keep their room, until what's before them is gone" {
+test "older data's confirmed batches keep their room, until what's before them is gone" {
   expect overwritten_after([1, 2, 3], []) == 3_000
   expect overwritten_after([1, 2, 3], [1]) == 3_000
   expect overwritten_after([1, 2, 3], [2]) == 3_000

@@ -49,7 +49,8 @@ pub fn free_until(store: Store) -> Int {
   if store.oldest_unconfirmed() is some(given) { return given }
 
   oldest = store.oldest_on_disk()
-  (some(reading), some(since)) = (store.reading, store.confirmed_since_reading) else return oldest
+  reading = store.reading else return oldest
+  since = store.confirmed_since_reading else return oldest  // See `older_data.upgrade_store`.
   next = reading.last_number + 1
   min(next, min(store.ledger.first_owed_from(oldest) else next, since.first_from(oldest) else next))
 }

@@ -32,7 +32,8 @@ pub fn ledger_with(highest: LastNumber, received: [Number]) -> Ledger {
   ledger
 }
 
-// It owes every number up to the reading's last, except those received.
+// It owes every number up to the reading's last, except those received. Like data from before
+// saved/0006, it doesn't say when their receipts came, so each of its rows counts as room.
 pub fn store_with(reading: Reading, received: [Number] = []) -> Store {
   Store {
     settings: Settings { name: "Leeds" },

@@ -1,4 +1,5 @@
-// The stored data, and the rules that every change to it has to follow.
+// The stored data, and the rules that every change to it has to follow. The comments here
+// describe what today's program writes. older_data.stet has what else may be found.
 import error
 import json { Json }
 import server/saved_state { Tx }
@@ -91,8 +92,8 @@ pub data Store {
   oldest_given_by: Stamp? = none,         // the report that `oldest_on_disk` is from
   sized_by: Stamp? = none,                // the report that `typical_bytes` is from
   trading_since: Moment? = none,          // the earliest time in any of its reports
-  // The receipts that came after its reading, for batches that were owed then. An earlier release
-  // didn't keep these.
+  // The batches that were owed at its reading, and have been confirmed since (room.stet). Only
+  // older data has none.
   confirmed_since_reading: NumberSet? = none,
 }
 
@@ -310,27 +311,6 @@ pub fn State.rows_of(self, id: Str, oldest: Int) -> List<(Int, Batch)> {
   }
 
   rows
-}
-
-// Returns a store that's about to take a report or a receipt, with its `confirmed_since_reading`
-// begun.
-pub fn State.store_to_update(self, id: Str) -> Store {
-  var store = error.found(@stores.get(id))
-  if store.confirmed_since_reading is not none { return store }
-
-  // An earlier release kept no row that the free space included, so the first one on the disk was
-  // still owed at the reading. Other receipts are taken to have come before it, which hides no
-  // loss.
-  var since = NumberSet()
-  first_row = @batches.all().under(id).from((id, store.oldest_on_disk())).limit(1).keys().first()
-  if first_row is some((_, first))
-      and Number.of(first) is some(number)
-      and store.ledger.is_received(number) {
-    since.add(number)
-  }
-
-  store.confirmed_since_reading = since
-  store
 }
 
 // Adds a row for each owed batch that the ledger has learned of since it ended at `known_through`.

@@ -9,7 +9,7 @@ import server/verbs { Verbs }
 import ./access { Viewer }
 import ./backlog { has_speed_to_spare }
 import ./ledger { Ledger }
-import ./numbers { Number }
+import ./numbers { Number, NumberSet }
 import ./paging { PageQuery }
 import ./state { database, Key, Reading, Settings, State, Store, StoreId }
 
@@ -71,6 +71,10 @@ fn register(caller: Staff<Text>, request: Request, id: StoreId, given: Registrat
   })
 }
 
+fn new_store(settings: Settings, now: Moment) -> Store {
+  Store { settings, registered_at: now, ledger: Ledger(1), confirmed_since_reading: NumberSet() }
+}
+
 fn save_settings(edit state: State, id: Str, given: Registration, now: Moment) -> Store {
   // Changing a store's settings is no sign of life.
   claim if succeeds and (old state).stores.row(id) is some(was) {
@@ -91,7 +95,7 @@ fn save_settings(edit state: State, id: Str, given: Registration, now: Moment) -
   }
 
   settings = given.settings.value
-  var store = state.stores.get(id) else Store { settings, registered_at: now, ledger: Ledger(1) }
+  var store = state.stores.get(id) else new_store(settings, now)
   store.settings = settings
   store.clearing_since = store.catching_up_since()  // Closing can start it, and reopening end it.
   if given.first_number is some(first) and first != store.ledger.first {
