@@ -135,8 +135,7 @@ pub fn backlog_of(state: State, id: Str, store: Store, now: Moment) -> Backlog {
 
 pub fn project(store: Store, rows: Rows, now: Moment) -> Backlog {
   proved require are_in_order(rows)
-  claim result.is_silent == (now - store.heard_at() > store.settings.silent_after_seconds * 1s)
-  claim if result.is_silent { result.is_estimated }
+  claim result.is_silent == has_gone_quiet(store, now)
   claim result.is_estimated
     == (result.is_silent
       or store.reading is none

@@ -27,34 +27,26 @@ fn record(by: Headquarters, request: Request, id: StoreId, receipt: Receipt) -> 
 }
 
 fn apply(edit state: State, id: Str, numbers: [Number]) -> Recorded {
+  spec was = (old state).store_at(id)
+
   // A receipt confirms exactly the numbers that it names.
   claim if succeeds {
-    (old state).stores.row(id) is some(was)
-      and state.stores.row(id) is some(now)
-      and every number: Int {
-        covers(now.ledger.received, number)
-          == (covers(was.ledger.received, number) or any named in numbers { named == number })
-      }
+    every number: Int {
+      covers(state.store_at(id).ledger.received, number)
+        == (covers(was.ledger.received, number) or any named in numbers { named == number })
+    }
   }
 
   // It makes no number known beyond those, since one that's made up would be owed for good.
-  claim if succeeds {
-    (old state).stores.row(id) is some(was)
-      and state.stores.row(id) is some(now)
-      and now.ledger.first == was.ledger.first
-      and (now.ledger.highest == was.ledger.highest
-        or any named in numbers { named == now.ledger.highest })
-  }
-
-  claim if succeeds {
-    (old state).stores.row(id) is some(was)
-      and state.stores.row(id) is some(now)
-      and now.is_within_quota(was.ledger.owed_in_all())
+  claim if succeeds { state.store_at(id).ledger.first == was.ledger.first }
+  claim if succeeds and state.store_at(id).ledger.highest != was.ledger.highest {
+    any named in numbers { named == state.store_at(id).ledger.highest }
   }
 
   // The store may not have heard of it, so it takes away the room of no batch on the disk.
-  claim if succeeds and (old state).stores.row(id) is some(was) {
-    state.stores.row(id) is some(now) and now.reading == was.reading and every number: Int {
+  claim if succeeds { state.store_at(id).reading == was.reading }
+  claim if succeeds {
+    every number: Int {
       if number >= was.oldest_on_disk()
           and (old state).batches.row((id, number)) is some(:listed(_)) {
         state.batches.row((id, number)) == (old state).batches.row((id, number))
@@ -63,16 +55,15 @@ fn apply(edit state: State, id: Str, numbers: [Number]) -> Recorded {
   }
 
   // Nor does it change where the free space is guessed to end.
-  claim if succeeds
-      and (old state).stores.row(id) is some(was)
-      and was.confirmed_since_reading is not none {
-    state.stores.row(id) is some(now) and every number: Int {
+  claim if succeeds and was.confirmed_since_reading is not none {
+    every number: Int {
       if number <= was.ledger.highest {
-        was_owed_at_reading(now, number) == was_owed_at_reading(was, number)
+        was_owed_at_reading(state.store_at(id), number) == was_owed_at_reading(was, number)
       }
     }
   }
 
+  claim if succeeds { state.store_at(id).is_within_quota(was.ledger.owed_in_all()) }
   claim if succeeds and (old state).is_valid() { state.is_valid() }
 
   var store = error.found(state.stores.get(id))

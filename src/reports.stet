@@ -117,103 +117,98 @@ spec fn has_taken_reading(was: Store, report: Report, store: Store) -> Bool {
     }
 }
 
+spec fn has_kept_reading(was: Store, store: Store) -> Bool {
+  was.reading is some(latest)
+    and store.reading == Reading { ..latest, oldest_on_disk: store.oldest_on_disk() }
+    and store.clearing_since == was.clearing_since
+}
+
+spec fn is_delayed(report: Report, was: Store) -> Bool {
+  latest = was.reading else return false
+  report.taken_at < latest.taken_at
+    or (report.taken_at == latest.taken_at and report.last_number < latest.last_number)
+}
+
+// What's still on the disk is as the latest report that told of it says, whenever that arrived.
+spec fn has_latest_word_on_disk(was: Store, report: Report, store: Store) -> Bool {
+  if report.oldest_on_disk is some(oldest)
+      and (not is_delayed(report, was) or match was.oldest_given_by {
+        some(stamp) => (report.taken_at, report.last_number) >= (stamp.taken_at, stamp.last_number)
+        none => oldest >= was.oldest_on_disk()
+      }) {
+    store.oldest_on_disk() == oldest and store.oldest_given_by == report.stamp()
+  } else {
+    store.oldest_on_disk() == was.oldest_on_disk() and store.oldest_given_by == was.oldest_given_by
+  }
+}
+
+spec fn is_new_reading(was: Store, report: Report, store: Store) -> Bool {
+  not is_delayed(report, was) and store.reading != was.reading
+}
+
+// A new reading drops the confirmed batches that its free space includes, so that their room isn't
+// counted twice. No other row is dropped.
+spec fn drops_just_freed_rows(before: State, after: State, id: Str, report: Report) -> Bool {
+  (some(was), some(store)) = (before.stores.row(id), after.stores.row(id)) else return false
+  every number: Int {
+    if is_new_reading(was, report, store) and room.is_freed(store, number) {
+      after.batches.row((id, number)) is none
+    } else {
+      before.batches.row((id, number)) is none or after.batches.row((id, number)) is not none
+    }
+  }
+}
+
+// Only a new reading changes which batches the free space is guessed from.
+spec fn tracks_later_receipts(was: Store, report: Report, store: Store) -> Bool {
+  if is_new_reading(was, report, store) {
+    store.confirmed_since_reading is some(since) and since.is_empty()
+  } else {
+    was.confirmed_since_reading is none
+      or store.confirmed_since_reading == was.confirmed_since_reading
+  }
+}
+
 fn apply(edit state: State, id: Str, report: Report, now: Moment) -> Recorded {
+  spec was = (old state).store_at(id)
   claim if succeeds and (old state).is_valid() { state.is_valid() }
+  claim if succeeds { state.store_at(id).is_within_quota(was.ledger.owed_in_all()) }
+  claim if succeeds { result.is_latest == not is_delayed(report, was) }
 
   // A store was last heard from when its latest report was taken, whenever that arrived.
   claim if succeeds {
-    (old state).stores.row(id) is some(was)
-      and state.stores.row(id) is some(store)
-      and store.heard_at() == max(report.taken_at, was.reading?.taken_at else report.taken_at)
+    state.store_at(id).heard_at()
+      == max(report.taken_at, was.reading?.taken_at else report.taken_at)
   }
 
   // The free space and the speeds are those of the latest report.
-  claim if succeeds {
-    (old state).stores.row(id) is some(was)
-      and state.stores.row(id) is some(store)
-      and if was.reading is some(latest)
-          and (report.taken_at < latest.taken_at
-            or (report.taken_at == latest.taken_at and report.last_number < latest.last_number)) {
-              store.reading == Reading { ..latest, oldest_on_disk: store.oldest_on_disk() }
-                and store.clearing_since == was.clearing_since
-            } else {
-              result.is_latest and has_taken_reading(was, report, store)
-            }
-  }
+  claim if succeeds and result.is_latest { has_taken_reading(was, report, state.store_at(id)) }
+  claim if succeeds and not result.is_latest { has_kept_reading(was, state.store_at(id)) }
 
-  // What's still on the disk is as the latest report that told of it says, whenever that arrived.
-  claim if succeeds
-      and (old state).stores.row(id) is some(was)
-      and state.stores.row(id) is some(store) {
-    if report.oldest_on_disk is some(oldest)
-        and (result.is_latest or match was.oldest_given_by {
-          some(stamp) =>
-            (report.taken_at, report.last_number) >= (stamp.taken_at, stamp.last_number)
-          none => oldest >= was.oldest_on_disk()
-        }) {
-      store.oldest_on_disk() == oldest and store.oldest_given_by == report.stamp()
-    } else {
-      store.oldest_on_disk() == was.oldest_on_disk()
-        and store.oldest_given_by == was.oldest_given_by
-    }
-  }
-
-  // A confirmed batch's room isn't counted again beside a new free space that includes it. One that
-  // it leaves out keeps its row, and so do all if the report is delayed or changes no figure.
-  claim if succeeds
-      and (old state).stores.row(id) is some(was)
-      and state.stores.row(id) is some(store) {
-    every number: Int {
-      if not result.is_latest or store.reading == was.reading or room.keeps_row(store, number) {
-        (old state).batches.row((id, number)) is none or state.batches.row((id, number)) is not none
-      } else {
-        not covers(store.ledger.received, number) or state.batches.row((id, number)) is none
-      }
-    }
-  }
-
-  // Only a new reading changes which batches the free space is guessed from.
-  claim if succeeds
-      and (old state).stores.row(id) is some(was)
-      and state.stores.row(id) is some(store) {
-    if result.is_latest and store.reading != was.reading {
-      store.confirmed_since_reading is some(since) and since.is_empty()
-    } else {
-      was.confirmed_since_reading is none
-        or store.confirmed_since_reading == was.confirmed_since_reading
-    }
-  }
+  claim if succeeds { has_latest_word_on_disk(was, report, state.store_at(id)) }
+  claim if succeeds { drops_just_freed_rows(old state, state, id, report) }
+  claim if succeeds { tracks_later_receipts(was, report, state.store_at(id)) }
 
   // Every number up to its last is now known.
+  claim if succeeds { state.store_at(id).ledger.first == was.ledger.first }
   claim if succeeds {
-    (old state).stores.row(id) is some(was)
-      and state.stores.row(id) is some(store)
-      and store.ledger.first == was.ledger.first
-      and store.ledger.highest == max(was.ledger.highest, report.last_number)
+    state.store_at(id).ledger.highest == max(was.ledger.highest, report.last_number)
   }
 
   // Each owed batch that it lists is stored as it was listed.
   claim if succeeds {
-    (old state).stores.row(id) is some(was) and every batch in report.batches {
+    every batch in report.batches {
       covers(was.ledger.received, batch.number) or is_stored(state, id, batch)
     }
   }
 
   // A batch that the store hasn't seen confirmed has a row, even if its receipt came first.
-  claim if succeeds
-      and state.stores.row(id) is some(store)
-      and store.oldest_unconfirmed() is some(oldest) {
+  claim if succeeds and state.store_at(id).oldest_unconfirmed() is some(oldest) {
     every batch in report.batches {
       if oldest <= batch.number < oldest + 100_000 {
         state.batches.row((id, batch.number)) is not none
       }
     }
-  }
-
-  claim if succeeds {
-    (old state).stores.row(id) is some(was)
-      and state.stores.row(id) is some(store)
-      and store.is_within_quota(was.ledger.owed_in_all())
   }
 
   check_alone(report, now)

@@ -237,6 +237,13 @@ pub type State {
 
 pub State is store.Tables
 
+pub data NoSuchStore {}
+
+// A claim has to prove that its calls don't fail, so one that uses this says that the store exists.
+pub spec fn State.store_at(self, id: Str) -> Store fails NoSuchStore {
+  @stores.row(id) else fail NoSuchStore {}
+}
+
 // Each owed number has a row, or it would drop out of the sending order and the visit list. Each
 // row is of a known number, so none is in the way when the next one is learned of.
 pub spec fn State.is_valid(self) -> Bool {
