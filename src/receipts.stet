@@ -71,6 +71,8 @@ fn apply(edit state: State, id: Str, numbers: [Number]) -> Recorded {
   (known_through, owed_before) = (store.ledger.highest, store.ledger.owed_count())
   for number in numbers {
     invariant store.ledger.highest >= known_through
+    invariant store.ledger.highest == known_through
+      or any named in numbers { named == store.ledger.highest }
     invariant every key: (Text, Int) {
       state.batches.row(key) == (old state).batches.row(key)
         or (key.0 == id and covers(store.ledger.received, key.1) and state.batches.row(key) is none)

@@ -100,6 +100,7 @@ fn ranked_stops(state: State, now: Moment) -> List<Stop> {
 
   var stops = List<Stop>()
   for row in state.stores.all() {
+    // So `rank` goes by the first loss for every urgent visit.
     invariant every stop in stops {
       stop.visit.first_loss_at is not none or not stop.visit.is_urgent
     }
